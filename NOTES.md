@@ -1,0 +1,35 @@
+# Notes
+
+## Open questions
+The brief doesn't settle these. Each says what the app does today.
+
+- **Are the lock and the reveal one moment?** Here they're two, so that a group can discuss the locked layouts before it knows the answer. The figures stay hidden until the reveal.
+- **Is a tie a wrong order?** No. A pair is in the wrong order only if the truly better variety harvests less. If the two harvest exactly the same, that's shown as a dead heat. Two varieties with the same true yield have no order to get wrong.
+- **What if poor soil would take a plot below zero?** A plot yields exactly its two figures added up, so such a field is refused when the officer saves it.
+- **Which trainees take part?** Those who have the trial's code. Anyone may make an account, but it shows them nothing until they enter one.
+
+## Rules that always hold
+### Who may see and do what
+- A **visitor** can only sign in, or make an account.
+- A **trainee** joins a trial with its code. They then see its field, clues and varieties, and hand in a layout. They see no trial that they haven't joined.
+- An **officer** designs trials. She opens, locks, reopens and reveals her own, and sees who has joined them. In another officer's trial she's a trainee like any other.
+- An **admin** is an officer who also gives out roles. So that no group is left waiting, an admin can lock, reopen and reveal any trial that has been opened, but doesn't see its figures early.
+
+### The rules
+1. A layout is accepted only if it fills the field, and every variety has the same number of plots.
+2. Each plot yields exactly its variety's true yield plus its soil bonus.
+3. The reveal shows every pair of varieties that a layout puts in the wrong order, and no other pair as wrong.
+4. Nobody but a trial's own officer sees a soil bonus or a true yield until the layouts are locked and the harvest is revealed.
+5. Nobody sees someone else's layout while the trial is open.
+6. Only I can hand in or replace my layout, only in a trial that I've joined, and only while it's open. Nobody can remove it.
+7. Whoever set a trial's figures can't take part in it.
+8. Once a trial is open, its field, clues, varieties and figures never change.
+9. A trial goes from draft to open to locked to revealed. A locked trial can be reopened, but a revealed one never can.
+10. Only an officer creates a trial, and only she edits or deletes it. Only she or an admin moves it to another stage.
+11. Nobody is put in a trial by someone else, and a trial that someone has joined is never deleted.
+
+## Other things that a user would notice
+- A field has 2 to 8 rows and 2 to 8 columns, with north at the top. It has up to 6 clues, and 2 to 8 differently named varieties, among which its plots must divide evenly.
+- Figures are in tonnes per hectare, to one decimal place. A true yield is from 0.1 to 99.9, and a soil bonus from −20 to +20.
+- Averages are shown to two decimal places, but orders are decided on exact totals.
+- A clue is only a hint. The officer may set the soil to agree with it or not.
