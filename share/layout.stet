@@ -21,7 +21,11 @@ pub fn has_equal_shares(plots: [Variety], variety_count: VarietyCount) -> Bool {
   true
 }
 
-pub fn Layout.plots_each(self) -> Size { @plots.size / @variety_count }
+pub fn Layout.plots_each(self) -> Size {
+  claim every variety in 0..@variety_count { @plots.count(it => it == variety) == result }
+
+  @plots.size / @variety_count
+}
 
 pub fn Layout.fits(self, plan: Plan) -> Bool {
   @plots.size == plan.grid.plot_count() and @variety_count == plan.varieties.size

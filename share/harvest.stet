@@ -1,0 +1,133 @@
+// What a layout would have produced, and which varieties it would have put in the wrong order.
+import ./layout { Layout }
+import ./plan { Figures, Tonnes, Variety }
+
+// A layout, grown on the soil that it was made for.
+pub data Harvest { figures: Figures, layout: Layout }
+  where figures.soil.size == layout.plots.size and figures.true_yields.size == layout.variety_count
+
+// Two varieties, of which `better` has the higher true yield.
+pub data Pair { better: Variety, worse: Variety }
+
+// Tonnes per hectare for each plot, rounded for showing. No order is ever decided by one.
+pub type Average = Decimal(2)
+
+pub fn Harvest.plot_yield(self, plot: Size) -> Tonnes {
+  require plot < @layout.plots.size
+  claim result == @figures.true_yields[@layout.plots[plot]] + @figures.soil[plot]
+
+  @figures.true_yields[@layout.plots[plot]] + @figures.soil[plot]
+}
+
+// What a variety's plots yield between them, in tenths of a tonne, just as the brief puts it.
+spec fn Harvest.weighed(self, variety: Int) -> Int {
+  range_list(0, @layout.plots.size).sum(plot => @weighed_from(plot, variety))
+}
+
+spec fn Harvest.weighed_from(self, plot: Int, variety: Int) -> Int {
+  if @layout.plots[plot] != variety { return 0 }
+  @figures.true_yields[variety].units + @figures.soil[plot].units
+}
+
+// Every variety has the same number of plots, so totals rank them just as exact averages would.
+pub fn Harvest.total(self, variety: Variety) -> Tonnes {
+  require variety < @layout.variety_count
+  claim result.units == @weighed(variety)
+
+  var total: Tonnes = 0
+  for plot in 0..@layout.plots.size {
+    if @layout.plots[plot] == variety { total += @plot_yield(plot) }
+  }
+
+  total
+}
+
+// The bonuses under a variety's plots, which are all that its total owes to the soil.
+pub fn Harvest.soil_total(self, variety: Variety) -> Tonnes {
+  require variety < @layout.variety_count
+  claim result.units
+    == @weighed(variety) - @figures.true_yields[variety].units * @layout.plots_each()
+
+  var total: Tonnes = 0
+  for plot, sown in @layout.plots {
+    invariant total.units
+        + @figures.true_yields[variety].units * @layout.plots[..plot].count(it => it == variety)
+      == range_list(0, plot).sum(earlier => @weighed_from(earlier, variety))
+
+    if sown == variety { total += @figures.soil[plot] }
+  }
+
+  prove @layout.plots.count(it => it == variety) == @layout.plots_each()
+  total
+}
+
+// Every pair whose true yields differ, and so have an order to get right.
+pub fn Harvest.pairs(self) -> List<Pair> {
+  claim every pair: Pair { result.has(pair) == @is_truly_ordered(pair) }
+
+  var pairs = List<Pair>()
+  for better in 0..@layout.variety_count {
+    invariant every pair: Pair {
+      pairs.has(pair) == (@is_truly_ordered(pair) and pair.better < better)
+    }
+
+    for worse in 0..@layout.variety_count {
+      invariant every pair: Pair {
+        pairs.has(pair) == (@is_truly_ordered(pair) and (pair.better, pair.worse) < (better, worse))
+      }
+
+      if @figures.true_yields[better] > @figures.true_yields[worse] {
+        pairs.push(Pair { better, worse })
+      }
+    }
+  }
+
+  pairs
+}
+
+spec fn Harvest.is_truly_ordered(self, pair: Pair) -> Bool {
+  pair.better < @layout.variety_count
+    and pair.worse < @layout.variety_count
+    and @figures.true_yields[pair.better] > @figures.true_yields[pair.worse]
+}
+
+// The pairs in which the worse variety harvests more.
+pub fn Harvest.wrong_pairs(self) -> List<Pair> {
+  claim every pair: Pair {
+    result.has(pair) == (@is_truly_ordered(pair) and @weighed(pair.better) < @weighed(pair.worse))
+  }
+
+  @pairs().filter(pair => @total(pair.better) < @total(pair.worse))
+}
+
+// The pairs that truly differ, but harvest exactly the same.
+pub fn Harvest.dead_heats(self) -> List<Pair> {
+  claim every pair: Pair {
+    result.has(pair) == (@is_truly_ordered(pair) and @weighed(pair.better) == @weighed(pair.worse))
+  }
+
+  @pairs().filter(pair => @total(pair.better) == @total(pair.worse))
+}
+
+// A trainee is never blamed for a pair unless they gave the worse variety the better soil.
+pub proof fn only_soil_makes_a_pair_wrong(harvest: Harvest, pair: Pair) {
+  claim if harvest.wrong_pairs().has(pair) {
+    harvest.soil_total(pair.worse) > harvest.soil_total(pair.better)
+  }
+}
+
+// How much more the soil gave the luckiest variety than the unluckiest, over all their plots.
+pub fn Harvest.distortion(self) -> Tonnes {
+  var least = @soil_total(0), most = @soil_total(0)
+  for variety in 1..@layout.variety_count {
+    least = min(least, @soil_total(variety))
+    most = max(most, @soil_total(variety))
+  }
+
+  most - least
+}
+
+// Shares a total out among one variety's plots.
+pub fn Harvest.per_plot(self, total: Tonnes) -> Average {
+  Average.units(total.units * 10).div(@layout.plots_each(), :half_up)
+}

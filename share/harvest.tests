@@ -1,0 +1,66 @@
+import random
+import ./plan { SoilBonus, TrueYield, VarietyCount }
+import ./samples { sample_figures, sample_layout }
+
+fn grown(letters: Str, figures: Figures = sample_figures()) -> Harvest {
+  Harvest { figures, layout: sample_layout(letters) }
+}
+
+test "a plot yields its variety's true figure plus its soil bonus" {
+  harvest = grown("ABC CBA")
+  expect List.filled_by(6, plot => harvest.plot_yield(plot)) == [8.0, 8.5, 7.8, 6.4, 8.7, 10.0]
+}
+
+test "strips across the slope let the second best variety beat the best" {
+  harvest = grown("ABC ABC")
+  expect [harvest.total(0), harvest.total(1), harvest.total(2)] == [16.4, 17.2, 15.8]
+  expect harvest.wrong_pairs() == [Pair { better: 0, worse: 1 }]
+  expect harvest.per_plot(harvest.distortion()) == 1.70
+}
+
+test "a layout that shares out the slope gets every pair right" {
+  harvest = grown("ABC CBA")
+  expect harvest.wrong_pairs().is_empty() and harvest.dead_heats().is_empty()
+  expect harvest.per_plot(harvest.distortion()) == 0.10
+}
+
+test "a lucky layout gets the order right, however much the soil distorts it" {
+  harvest = grown("CBA CBA")
+  expect harvest.wrong_pairs().is_empty() and harvest.per_plot(harvest.distortion()) == 1.70
+}
+
+test "equal harvests are a dead heat, and not a wrong order" {
+  harvest = grown("ABC ABC", Figures { ..sample_figures(), true_yields: [9.4, 8.5, 7.0] })
+  expect harvest.wrong_pairs().is_empty()
+  expect harvest.dead_heats() == [Pair { better: 0, worse: 1 }]
+}
+
+test "varieties that are truly equal have no order to get wrong" {
+  harvest = grown("ABC ABC", Figures { ..sample_figures(), true_yields: [8.0, 8.0, 8.0] })
+  expect harvest.pairs().is_empty() and harvest.wrong_pairs().is_empty()
+}
+
+test "an order is decided on exact totals, even if the averages look the same" {
+  var soil: List<SoilBonus> = List.filled(64, 0.0)
+  soil[1] = 3.3
+  layout = Layout { variety_count: 2, plots: List.filled_by(64, plot => plot % 2) }
+  harvest = Harvest { figures: Figures { true_yields: [8.1, 8.0], soil }, layout }
+  expect harvest.per_plot(harvest.total(0)) == harvest.per_plot(harvest.total(1))
+  expect harvest.wrong_pairs() == [Pair { better: 0, worse: 1 }]
+}
+
+test "even soil never distorts any layout" (
+  variety_count: VarietyCount,
+  bonus: SoilBonus,
+  seed: u16,
+) {
+  var rng = random.new(seed)
+  var plots: List<Variety> = List.filled_by(variety_count * 4, plot => plot % variety_count)
+  rng.shuffle(edit plots)
+  true_yields: List<TrueYield> =
+    List.filled_by(variety_count, _ => Tonnes.units(1 + rng.below(999)))
+  figures = Figures { true_yields, soil: List.filled(plots.size, bonus) }
+  harvest = Harvest { figures, layout: Layout { variety_count, plots } }
+  expect harvest.distortion() == 0 and harvest.soil_total(0) == bonus * 4
+  expect harvest.wrong_pairs().is_empty() and harvest.dead_heats().is_empty()
+}
