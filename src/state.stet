@@ -1,9 +1,11 @@
 // What the server saves, and the rules that it follows. Rows are held in memory, and each change is
 // synced to a log on disk before the reply is sent.
 import server/members
+import server/private_rows { Private }
 import server/saved_state
 import server/store
-import ../share/plan { Plan }
+import ../share/layout { Layout }
+import ../share/plan { Figures, Note, Plan }
 import ../share/stage { Stage }
 import ./roles { Role }
 
@@ -11,12 +13,36 @@ import ./roles { Role }
 pub type UserName = Text
   where not it.is_blank() and it.char_count() <= 100, "Enter a name of up to 100 characters."
 
-pub data Trial { officer_id: Text, plan: Plan, stage: Stage = :draft }
+// Trainees join by `code`. `revision` goes up with each edit and each change of stage, so that a
+// decision that was made on an old screen can be refused.
+pub data Trial {
+  officer_id: Text,
+  code: Text,
+  plan: Plan,
+  stage: Stage = :draft,
+  revision: Int = 1,
+}
+
+pub data TrialIndexes { code: store.Index<Text> }
+
+pub TrialIndexes is store.Indexes<Text, Trial> {
+  fn add_keys(edit self, _id: Text, trial: Trial) { @code.add_unique(trial.code) }
+}
+
+// What a trainee has handed in.
+pub data Entry { layout: Layout, reasoning: Note }
 
 pub type State {
   // By user id. Show these to others, and not email addresses.
   pub names: store.Table<Text, UserName> = store.Table(),
-  pub trials: store.Table<Text, Trial> = store.Table(),  // by id
+
+  // These two are by trial id. A trial's figures belong to its officer.
+  pub trials: store.Table<Text, Trial, store.InMemory, TrialIndexes> = store.Table(),
+  pub figures: store.Table<Text, Private<Figures>> = store.Table(),
+
+  // These two are by trial id and user id. The roster has when each trainee joined.
+  pub roster: store.Table<(Text, Text), Moment> = store.Table(),
+  pub entries: store.Table<(Text, Text), Private<Entry>> = store.Table(),
 }
 
 pub State is store.Tables
@@ -40,15 +66,101 @@ pub State is saved_state.Stored {
   staff_role = Role.officer.rank()  // The lowest rank for an export that takes `Staff`.
 
   // This runs after every change, whichever mutation, job or sign-up made it. If a rule is broken,
-  // nothing is saved. To add a rule, copy one of these, and test it in state.tests.
+  // nothing is saved. Each `proved require` shows that no mutation can break its rule.
   fn rules(before: State, after: State, edit tx: saved_state.Tx) {
     // A new table won't compile until it's listed here. Give it a rule, or write `name: _`.
-    State { names, trials: _ } = after
+    State { names, trials, figures, roster, entries } = after
 
     only_own_name = names.all_changes(before.names, (member_id, _, _) => member_id == tx.user_id)
     tx.guard_rule(
       "only staff can set someone else's name",
       only_own_name or tx.role >= Role.officer.rank(),
     )
+
+    is_in_charge =
+      trials.all_changes(before.trials, (_, was, now) => may_change(tx.user_id, tx.role, was, now))
+    kept_in_charge = tx.keeps_rule(
+      "only its officer changes a trial, though an admin may move it on",
+      is_in_charge,
+    )
+    proved require kept_in_charge
+
+    is_in_order = trials.all_changes(before.trials, (_, was, now) => is_next_step(was, now))
+    kept_order =
+      tx.keeps_rule("a trial's stages come in order, and only a draft is edited", is_in_order)
+    proved require kept_order
+
+    are_fixed = figures.all_changes(before.figures, (id, _, now) => {
+      trial = trials.get(id) else return now is none
+      trial.stage is :draft and trial.officer_id == tx.user_id
+    })
+
+    kept_figures =
+      tx.keeps_rule("only its officer sets a trial's figures, while it's a draft", are_fixed)
+    proved require kept_figures
+
+    is_just_joining = roster.all_changes(before.roster, ((trial_id, user_id), was, _) => {
+      trial = trials.get(trial_id) else return false
+      was is none
+        and user_id == tx.user_id
+        and user_id != trial.officer_id
+        and trial.stage is not :draft
+    })
+
+    kept_roster =
+      tx.keeps_rule("people only add themselves, to someone else's opened trial", is_just_joining)
+    proved require kept_roster
+
+    nobody_is_stranded = trials.all_changes(
+      before.trials,
+      (id, _, now) => now is not none or roster.count_under(id) == 0,
+    )
+    kept_joined_trials =
+      tx.keeps_rule("a trial that someone has joined isn't deleted", nobody_is_stranded)
+    proved require kept_joined_trials
+
+    is_own_and_in_time = entries.all_changes(before.entries, (key, _, now) => {
+      key.1 == tx.user_id
+        and now?.owner == tx.user_id
+        and roster.has(key)
+        and before.trials.get(key.0)?.stage == :open
+    })
+
+    kept_entries = tx.keeps_rule(
+      "trainees hand in their own layouts, while the trial is open",
+      is_own_and_in_time,
+    )
+    proved require kept_entries
+
+    // Layout's own `where` sees to it that the varieties have equal shares.
+    layouts_fit = entries.all_changes(before.entries, ((trial_id, _), _, now) => {
+      stored = now else return true
+      stored.read(private_rows.read_as(stored.owner)) is some(entry)
+        and trials.get(trial_id) is some(trial)
+        and entry.layout.fits(trial.plan)
+    })
+
+    kept_fit =
+      tx.keeps_rule("a layout fills its trial's field with its trial's varieties", layouts_fit)
+    proved require kept_fit
   }
+}
+
+// In these two, `was` is none for a trial that's being created, and `now` for one being deleted.
+fn may_change(user_id: Str, rank: Int, was: Trial?, now: Trial?) -> Bool {
+  if rank < Role.officer.rank() { return false }
+  match (was, now) {
+    (some(earlier), some(later)) => later.officer_id == earlier.officer_id
+      and (earlier.officer_id == user_id
+        or (rank >= Role.admin.rank() and earlier.stage is not :draft))
+    (some(trial), none) | (none, some(trial)) => trial.officer_id == user_id
+    (none, none) => true
+  }
+}
+
+fn is_next_step(was: Trial?, now: Trial?) -> Bool {
+  later = now else return true
+  earlier = was else return later.stage is :draft
+  (later.stage == earlier.stage or earlier.stage.leads_to(later.stage))
+    and (later.stage is :draft or later.plan == earlier.plan)
 }

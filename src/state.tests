@@ -1,17 +1,122 @@
 // These tests break each rule in `State.rules` on purpose. The mutations never do, so nothing else
-// would notice if a rule were weakened or removed. The same works for a rule that you add.
+// would notice if a rule were weakened or removed.
+import ../share/samples { sample_figures, sample_layout, sample_plan, sown }
 
-// Returns whether the rules let `user_id` make this edit.
-fn is_allowed(user_id: Str, role: Int = 0, make_edit: fn(edit State)) -> Bool {
-  before = State {}
-  var after = copy before, tx = saved_state.fake_tx(user_id, Moment.epoch(), role)
+// Olga runs the trial "t". Ann and Bo have joined it, unless it's a draft, and Ann has handed in.
+fn sample_state(stage: Stage) -> State {
+  var db = State {}
+  db.trials.insert("t", Trial { officer_id: "olga", code: "T", plan: sample_plan(), stage })
+  db.figures.insert("t", Private("olga", sample_figures()))
+  if stage is :draft { return db }
+  for id in ["ann", "bo"] { enroll(edit db, id) }
+  hand_in(edit db, "ann", sample_layout("ABC ABC"))
+  db
+}
+
+table role_of(user_id: Str) -> Role {
+  "admin"          => :admin
+  "olga" or "omar" => :officer
+  else             => :trainee
+}
+
+fn is_allowed(user_id: Str, stage: Stage, make_edit: fn(edit State)) -> Bool {
+  before = sample_state(stage)
+  var after = copy before
+  var tx = saved_state.fake_tx(user_id, Moment.epoch(), role_of(user_id).rank())
   make_edit(edit after)
   saved_state.run_rules(before, after, edit tx)
-  tx.broken_rule is none  // It's an Error, whose text() is the rule's message, or else its name.
+  tx.broken_rule is none
+}
+
+fn enroll(edit db: State, id: Str) { db.roster.put(("t", id), Moment.epoch()) }
+
+fn move_to(edit db: State, stage: Stage) {
+  _ = db.trials.update("t", it => { it.stage = stage })
+}
+
+fn retitle(edit db: State) {
+  _ = db.trials.update("t", it => { it.plan.title = "Short Acre" })
+}
+
+fn hand_in(edit db: State, id: Str, layout: Layout = sample_layout("ABC CBA")) {
+  db.entries.put(("t", id), Private(id, Entry { layout, reasoning: "" }))
+}
+
+fn create(edit db: State, officer_id: Str, stage: Stage = :draft) {
+  db.trials.insert("u", Trial { officer_id, code: "U", plan: sample_plan(), stage })
+}
+
+fn delete(edit db: State) {
+  db.trials.remove("t")
+  db.figures.remove("t")
+}
+
+fn change_figures(edit db: State) {
+  db.figures.put("t", Private("olga", Figures { ..sample_figures(), true_yields: [5.0, 6.0, 7.0] }))
 }
 
 test "only staff can set someone else's name" {
-  expect is_allowed("ann", current => current.names.put("ann", "Ann"))
-  expect not is_allowed("bo", current => current.names.put("ann", "Ann"))
-  expect is_allowed("bo", Role.officer.rank(), current => current.names.put("ann", "Ann"))
+  expect is_allowed(each("ann", "olga"), :open, db => db.names.put("ann", "Ann"))
+  expect not is_allowed("bo", :open, db => db.names.put("ann", "Ann"))
+}
+
+test "only an officer creates a trial, as a draft of her own" {
+  expect is_allowed("omar", :open, db => create(edit db, "omar"))
+  expect not is_allowed("ann", :open, db => create(edit db, "ann"))
+  expect not is_allowed("omar", :open, db => create(edit db, "olga"))
+  expect not is_allowed("omar", :open, db => create(edit db, "omar", stage: :open))
+}
+
+test "only its officer changes a trial, though an admin may move it on" {
+  expect is_allowed(each("olga", "admin"), :open, db => move_to(edit db, :locked))
+  expect not is_allowed(each("omar", "ann"), :open, db => move_to(edit db, :locked))
+  expect not is_allowed("admin", :draft, db => move_to(edit db, :open))
+  expect not is_allowed("admin", :draft, delete)
+  expect not is_allowed("admin", :open, db => {
+    _ = db.trials.update("t", it => { it.officer_id = "admin" })
+  })
+}
+
+test "a trial's stages come in order" {
+  steps: List<(Stage, Stage)> = [
+    (:draft, :open), (:open, :locked), (:locked, :open), (:locked, :revealed),
+  ]
+  for from in Stage.all {
+    for to in Stage.all {
+      expect is_allowed("olga", from, db => move_to(edit db, to))
+        == (from == to or steps.has((from, to)))
+    }
+  }
+}
+
+test "only a draft's plan and figures change, and only by its officer" (stage: Stage) {
+  expect is_allowed("olga", stage, retitle) == (stage is :draft)
+  expect is_allowed("olga", stage, change_figures) == (stage is :draft)
+  expect not is_allowed("admin", stage, retitle) and not is_allowed("admin", stage, change_figures)
+}
+
+test "people only add themselves, to someone else's opened trial" (stage: Stage) {
+  expect is_allowed("cy", stage, db => enroll(edit db, "cy")) == (stage is not :draft)
+  expect not is_allowed("olga", stage, db => enroll(edit db, "cy"))
+  expect not is_allowed("olga", stage, db => enroll(edit db, "olga"))
+  expect not is_allowed("bo", :open, db => db.roster.remove(("t", "bo")))
+}
+
+test "a trial that someone has joined isn't deleted" {
+  expect is_allowed("olga", :draft, delete) and not is_allowed("olga", :open, delete)
+}
+
+test "trainees hand in their own layouts, while the trial is open" (stage: Stage) {
+  expect is_allowed("ann", stage, db => hand_in(edit db, "ann")) == (stage is :open)
+  expect is_allowed("bo", stage, db => hand_in(edit db, "bo")) == (stage is :open)
+  expect not is_allowed(each("bo", "olga"), stage, db => hand_in(edit db, "ann"))
+  expect not is_allowed("cy", stage, db => hand_in(edit db, "cy"))
+  expect not is_allowed("ann", :open, db => db.entries.remove(("t", "ann")))
+}
+
+test "a layout fills its trial's field with its trial's varieties" {
+  too_small = sample_layout("ABC")
+  without_cedar = Layout { variety_count: 2, plots: sown("ABA BAB") }
+  expect not is_allowed("bo", :open, db => hand_in(edit db, "bo", too_small))
+  expect not is_allowed("bo", :open, db => hand_in(edit db, "bo", without_cedar))
 }
