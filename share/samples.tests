@@ -1,4 +1,5 @@
 // A trial that's small enough to work out by hand, which many tests share.
+import ./design { Design }
 import ./field { Clue, Grid }
 import ./layout { Layout }
 import ./plan { Figures, Plan, Variety }
@@ -21,6 +22,8 @@ pub fn sample_plan() -> Plan {
 pub fn sample_figures() -> Figures {
   Figures { true_yields: [9.0, 8.5, 7.0], soil: [-1.0, 0.0, 0.8, -0.6, 0.2, 1.0] }
 }
+
+pub fn sample_design() -> Design { Design(sample_plan(), sample_figures()) }
 
 // Reads a layout that's written a row at a time, as in "ABC CBA".
 pub fn sown(letters: Str) -> List<Variety> {

@@ -1,9 +1,69 @@
 // Who may see and do what. Queries and mutations get their rows from these functions, and don't
 // test the user themselves.
+import calls
 import server/backend { User }
-import ./state { State }
+import server/private_rows
+import ../share/plan { Figures }
+import ./roles { Role }
+import ./state { State, Trial }
 
-// The ids of the trials that `user` may see, newest first.
-pub fn trial_ids(db: State, user: User) -> List<Text> {
-  db.trials.all().reversed().keys().filter(id => db.trials.get(id)?.officer_id == user.id)
+// What someone is to a trial. An admin who has joined one may both run it and take part.
+pub data Standing { is_its_officer: Bool, may_run: Bool, takes_part: Bool }
+
+pub fn standing(db: State, user: User, id: Str, trial: Trial) -> Standing {
+  is_its_officer = is_officer_of(user, trial)
+  may_stand_in = user.role >= Role.admin.rank() and trial.stage is not :draft
+  Standing {
+    is_its_officer,
+    may_run: is_its_officer or may_stand_in,
+    takes_part: db.roster.has((id, user.id)),
+  }
+}
+
+fn is_officer_of(user: User, trial: Trial) -> Bool {
+  trial.officer_id == user.id and may_design(user)
+}
+
+fn may_design(user: User) -> Bool { user.role >= Role.officer.rank() }
+
+pub fn check_may_design(user: User) {
+  if not may_design(user) {
+    fail calls.forbidden("Only a trials officer can design a trial.")
+  }
+}
+
+pub type Action = see | design | run | hand_in
+
+// Returns the trial if `user` may do `action` to it. Otherwise the page shows why they may not.
+pub fn trial(db: State, user: User, id: Str, action: Action) -> Trial {
+  found = visible_trial(db, user, id)
+    else fail calls.not_found("That trial has been deleted, or you haven't joined it.")
+  Standing { is_its_officer, may_run, takes_part } = standing(db, user, id, found)
+  match action {
+    :design if not is_its_officer => fail calls.forbidden("Only this trial's officer can do that.")
+    :run if not may_run =>
+      fail calls.forbidden("Only this trial's officer or an admin can do that.")
+    :hand_in if not takes_part =>
+      fail calls.forbidden("Only those who have joined this trial can hand in a layout.")
+    else => found
+  }
+}
+
+// A stranger can't tell a trial from one that doesn't exist.
+pub fn visible_trial(db: State, user: User, id: Str) -> Trial? {
+  found = try db.trials.get(id)
+  Standing { may_run, takes_part, .. } = standing(db, user, id, found)
+  if may_run or takes_part { found } else { none }
+}
+
+// Returns a trial's soil bonuses and true yields, or none while they're hidden from `user`.
+pub fn figures(db: State, user: User, id: Str) -> Figures? {
+  claim if result is not none {
+    db.trials.row(id) is some(saved) and (saved.officer_id == user.id or saved.stage is :revealed)
+  }
+
+  found = try visible_trial(db, user, id)
+  if found.stage is not :revealed and not is_officer_of(user, found) { return none }
+  stored = try db.figures.get(id)
+  stored.read(private_rows.read_as(stored.owner))
 }

@@ -1,11 +1,39 @@
-// The list of someone's trials.
+// What someone sees of their trials.
 import server/backend { User }
+import ../share/plan { Plan }
 import ../share/stage { Stage }
-import ./access
-import ./state { State }
+import ./access { Standing }
+import ./account
+import ./state { State, Trial }
 
-pub data Summary { key id: Text, stage: Stage }
+pub data Summary {
+  key id: Text,
+  plan: Plan,
+  stage: Stage,
+  revision: Int,
+  officer: Text,
+  standing: Standing,
+  trainee_count: Int,
+  layout_count: Int,
+  has_handed_in: Bool,
+}
 
+fn summarize(db: State, user: User, id: Str, trial: Trial) -> Summary {
+  Summary {
+    id,
+    plan: trial.plan,
+    stage: trial.stage,
+    revision: trial.revision,
+    officer: account.name_of(db, trial.officer_id),
+    standing: access.standing(db, user, id, trial),
+    trainee_count: db.roster.count_under(id),
+    layout_count: db.entries.count_under(id),
+    has_handed_in: db.entries.has((id, user.id)),
+  }
+}
+
+// Gives the newest first.
 export query list(user: User, db: State) -> List<Summary> {
-  access.trial_ids(db, user).filter_map(id => Summary { id, stage: (try db.trials.get(id)).stage })
+  ids = db.trials.all().reversed().keys()
+  ids.filter_map(id => summarize(db, user, id, try access.visible_trial(db, user, id)))
 }

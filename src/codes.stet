@@ -1,0 +1,11 @@
+// The codes by which trainees join a trial.
+
+// A code is read aloud or off a projector, so this leaves out 0, O, 1, I and L.
+const alphabet = "23456789ABCDEFGHJKMNPQRSTUVWXYZ"
+
+// There are about 850 billion codes, which is too many to guess one.
+const length = 8
+
+pub fn draw() -> Text {
+  List.filled_by(length, _ => "{Char(alphabet[Random.below(alphabet.size)])}").join("")
+}

@@ -1,0 +1,47 @@
+// An officer's work on a trial's design.
+import calls { Edit }
+import server/backend { After, Tx, User }
+import server/private_rows { Private }
+import ../share/design { Design }
+import ./access
+import ./codes
+import ./state { State, Trial }
+
+export query get(user: User, db: State, id: Text) -> Design { saved_design(db, user, id) }
+
+fn saved_design(db: State, user: User, id: Str) -> Design {
+  trial = access.trial(db, user, id, :design)
+  Design(trial.plan, access.figures(db, user, id) else panic("a trial is saved with its figures"))
+}
+
+// Saves a new draft, and returns its id. Drawing a code needs a port, which a transaction can't
+// use, so NewTrial's `save` is the transaction.
+export mutation create(_user: User, design: Design) -> After<NewTrial, Text> {
+  After(NewTrial { design, code: codes.draw() })
+}
+
+data NewTrial { design: Design, code: Text }
+
+NewTrial is backend.Change {
+  fn save(self, user: User, edit db: State, edit tx: Tx) -> Text {
+    access.check_may_design(user)
+    (plan, figures) = @design.split()
+    id = tx.new_id()
+    db.trials.insert(id, Trial { officer_id: user.id, code: @code, plan })
+    db.figures.insert(id, Private(user.id, figures))
+    id
+  }
+}
+
+export mutation update(user: User, edit db: State, id: Text, change: Edit<Design>) -> Design {
+  trial = access.trial(db, user, id, :design)
+  if trial.stage is not :draft {
+    fail calls.invalid("This trial has been opened, so its design can't change.")
+  }
+
+  design = change.over(saved_design(db, user, id))
+  (plan, figures) = design.split()
+  db.trials.put(id, Trial { ..trial, plan, revision: trial.revision + 1 })
+  db.figures.put(id, Private(user.id, figures))
+  design
+}
