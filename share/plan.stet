@@ -1,4 +1,5 @@
 // The two halves of a trial's design: the plan that trainees see, and the figures that they don't.
+import json { Json }
 import ./field { Clue, Grid }
 
 pub const max_varieties = 8
@@ -36,3 +37,6 @@ pub type SoilBonus = Tonnes where -20.0 <= it <= 20.0, "Enter a bonus from -20 t
 
 // There's a true yield for each variety, and a soil bonus for each plot.
 pub data Figures { true_yields: List<TrueYield>, soil: List<SoilBonus> }
+
+// Whoever may see a trial's figures is sent all of them.
+pub Figures is Json

@@ -6,6 +6,7 @@ import ./account_mail
 import ./designs
 import ./people
 import ./reset
+import ./running
 import ./state { database }
 import ./trials
 
@@ -22,6 +23,7 @@ pub fn add(edit router: backend.Router) {
   designs.add_routes(edit router)
   people.add_routes(edit router)
   reset.add_routes(edit router)
+  running.add_routes(edit router)
   trials.add_routes(edit router)
   backend.add_sign_out(edit router, database)
   router.background(() => account_mail.send_codes(database))

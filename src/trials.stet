@@ -1,6 +1,6 @@
 // What someone sees of their trials.
 import server/backend { User }
-import ../share/plan { Plan }
+import ../share/plan { Figures, Plan }
 import ../share/stage { Stage }
 import ./access { Standing }
 import ./account
@@ -36,4 +36,12 @@ fn summarize(db: State, user: User, id: Str, trial: Trial) -> Summary {
 export query list(user: User, db: State) -> List<Summary> {
   ids = db.trials.all().reversed().keys()
   ids.filter_map(id => summarize(db, user, id, try access.visible_trial(db, user, id)))
+}
+
+// All that someone may see of one trial. It's one query, so a screen's parts always agree.
+pub data Detail { summary: Summary, figures: Figures? }
+
+export query get(user: User, db: State, id: Text) -> Detail {
+  trial = access.trial(db, user, id, :see)
+  Detail { summary: summarize(db, user, id, trial), figures: access.figures(db, user, id) }
 }

@@ -1,0 +1,39 @@
+// Moving a trial from one stage to the next, and deleting one.
+import calls { Seen }
+import server/backend { User }
+import ../share/stage { Stage }
+import ./access
+import ./state { State, Trial }
+
+// A trial as someone saw it when they decided. A layout that arrives meanwhile doesn't change this.
+pub data Version { id: Text, revision: Int }
+
+const changed = "This trial has changed since you saw it. Take another look first."
+
+export mutation move_to(user: User, edit db: State, seen: Seen<Version>, stage: Stage) {
+  id = seen.value.id
+  trial = access.trial(db, user, id, :run)
+  seen.check_unchanged(Version { id, revision: trial.revision }, message: changed)
+  if not trial.stage.leads_to(stage) { fail calls.invalid(why_not(trial.stage, stage)) }
+  db.trials.put(id, Trial { ..trial, stage, revision: trial.revision + 1 })
+}
+
+table why_not(from: Stage, to: Stage) -> Str {
+  :revealed | _         => "The harvest has been revealed, so this trial is over."
+  _         | :draft    => "A trial can't go back to being a draft."
+  _         | :open     => "This trial is already open."
+  _         | :locked   => "Only an open trial can be locked."
+  _         | :revealed => "Lock the layouts before you reveal the harvest."
+}
+
+export mutation delete(user: User, edit db: State, seen: Seen<Version>) {
+  id = seen.value.id
+  trial = access.trial(db, user, id, :design)
+  seen.check_unchanged(Version { id, revision: trial.revision }, message: changed)
+  if db.roster.count_under(id) > 0 {
+    fail calls.invalid("Someone has joined this trial, so it can't be deleted.")
+  }
+
+  db.trials.remove(id)
+  db.figures.remove(id)
+}
