@@ -5,7 +5,7 @@ import server/backend { User }
 import server/private_rows
 import ../share/plan { Figures }
 import ./roles { Role }
-import ./state { State, Trial }
+import ./state { Entry, State, Trial }
 
 // What someone is to a trial. An admin who has joined one may both run it and take part.
 pub data Standing { is_its_officer: Bool, may_run: Bool, takes_part: Bool }
@@ -66,4 +66,36 @@ pub fn figures(db: State, user: User, id: Str) -> Figures? {
   if found.stage is not :revealed and not is_officer_of(user, found) { return none }
   stored = try db.figures.get(id)
   stored.read(private_rows.read_as(stored.owner))
+}
+
+// Returns what a trainee has handed in, or none if they haven't, or it's hidden from `user`.
+pub fn entry(db: State, user: User, id: Str, trainee_id: Str) -> Entry? {
+  claim if result is not none {
+    trainee_id == user.id
+      or (db.trials.row(id) is some(saved) and saved.stage is :locked | :revealed)
+  }
+
+  found = try visible_trial(db, user, id)
+  if trainee_id != user.id and found.stage is :draft | :open { return none }
+  stored = try db.entries.get((id, trainee_id))
+  stored.read(private_rows.read_as(trainee_id))
+}
+
+// Whoever has the code can join, so only those who run a trial are given it.
+pub fn code(db: State, user: User, id: Str) -> Text? {
+  found = try db.trials.get(id)
+  if standing(db, user, id, found).may_run { found.code } else { none }
+}
+
+// Returns the id of the opened trial that has this code, if `user` may join it.
+pub fn trial_to_join(db: State, user: User, typed: Str) -> Text {
+  unknown =
+    calls.invalid("No opened trial has that code. Check it with your officer.", field: "code")
+  (id, found) = db.trials.find(it => it.code, typed) else fail unknown
+  if found.stage is :draft { fail unknown }
+  if found.officer_id == user.id {
+    fail calls.forbidden("You set this trial's figures, so you can't take part in it.")
+  }
+
+  id
 }

@@ -9,3 +9,6 @@ const length = 8
 pub fn draw() -> Text {
   List.filled_by(length, _ => "{Char(alphabet[Random.below(alphabet.size)])}").join("")
 }
+
+// People may type a code in lower case, or with a space or a hyphen in the middle.
+pub fn tidy(typed: Str) -> Text { typed.trim().upper_ascii().replace(" ", "").replace("-", "") }

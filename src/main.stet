@@ -18,7 +18,7 @@ import ./routes
 import ./state { database }
 
 // Only these can look inside a trial's saved figures or a saved layout. This doesn't cover a copy.
-claim never uses private_rows.read_as except [access.figures, state.State.rules]
+claim never uses private_rows.read_as except [access.entry, access.figures, state.State.rules]
 
 fn main() {
   system.private_file_modes()  // so that this machine's other users can't read what it saves

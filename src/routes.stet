@@ -8,6 +8,7 @@ import ./people
 import ./reset
 import ./running
 import ./state { database }
+import ./taking_part
 import ./trials
 
 // To keep one user from filling the server, add `calls_per_tenant` (`stet doc OVERLOAD`).
@@ -24,6 +25,7 @@ pub fn add(edit router: backend.Router) {
   people.add_routes(edit router)
   reset.add_routes(edit router)
   running.add_routes(edit router)
+  taking_part.add_routes(edit router)
   trials.add_routes(edit router)
   backend.add_sign_out(edit router, database)
   router.background(() => account_mail.send_codes(database))

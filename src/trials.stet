@@ -1,6 +1,8 @@
 // What someone sees of their trials.
+import unicode
 import server/backend { User }
-import ../share/plan { Figures, Plan }
+import ../share/layout { Layout }
+import ../share/plan { Figures, Note, Plan }
 import ../share/stage { Stage }
 import ./access { Standing }
 import ./account
@@ -38,10 +40,33 @@ export query list(user: User, db: State) -> List<Summary> {
   ids.filter_map(id => summarize(db, user, id, try access.visible_trial(db, user, id)))
 }
 
+pub data Work { layout: Layout, reasoning: Note }
+
+// `work` is none if they haven't handed in a layout, or it's still hidden.
+pub data Trainee { key id: Text, name: Text, is_me: Bool, has_handed_in: Bool, work: Work? }
+
 // All that someone may see of one trial. It's one query, so a screen's parts always agree.
-pub data Detail { summary: Summary, figures: Figures? }
+pub data Detail { summary: Summary, code: Text?, figures: Figures?, trainees: List<Trainee> }
 
 export query get(user: User, db: State, id: Text) -> Detail {
   trial = access.trial(db, user, id, :see)
-  Detail { summary: summarize(db, user, id, trial), figures: access.figures(db, user, id) }
+  Detail {
+    summary: summarize(db, user, id, trial),
+    code: access.code(db, user, id),
+    figures: access.figures(db, user, id),
+    trainees: trainees_in(db, user, id),
+  }
+}
+
+fn trainees_in(db: State, user: User, id: Str) -> List<Trainee> {
+  trainees = db.roster.all().under(id).keys().map(((_, trainee_id)) => Trainee {
+    id: trainee_id,
+    name: account.name_of(db, trainee_id),
+    is_me: trainee_id == user.id,
+    has_handed_in: db.entries.has((id, trainee_id)),
+    work: access.entry(db, user, id, trainee_id)
+      .map(it => Work { layout: it.layout, reasoning: it.reasoning }),
+  })
+
+  trainees.sorted_by(it => unicode.name_key(it.name))
 }

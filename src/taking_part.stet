@@ -1,0 +1,56 @@
+// What a trainee does: joining a trial, and handing in a layout.
+import calls { Seen }
+import server/backend { Tx, User }
+import server/private_rows { Private }
+import ../share/layout { Flaw }
+import ../share/plan { Note, Plan, Variety }
+import ./access
+import ./codes
+import ./state { Entry, State }
+
+// Returns the trial's id. Joining twice does no harm.
+export mutation join(user: User, edit db: State, edit tx: Tx, code: Text) -> Text {
+  id = access.trial_to_join(db, user, codes.tidy(code))
+  if not db.roster.has((id, user.id)) { db.roster.insert((id, user.id), tx.now) }
+  id
+}
+
+// A layout as a trainee offers it, which may not be acceptable.
+pub data Offer { plots: List<Variety>, reasoning: Note }
+
+// `replacing` is what their screen showed as handed in, so that an old tab can't undo newer work.
+export mutation hand_in(
+  user: User,
+  edit db: State,
+  id: Text,
+  replacing: Seen<Offer?>,
+  offer: Offer,
+) {
+  trial = access.trial(db, user, id, :hand_in)
+  if trial.stage is not :open {
+    fail calls.invalid("The layouts have been locked, so this one came too late.")
+  }
+
+  saved = access.entry(db, user, id, user.id)
+    .map(it => Offer { plots: it.layout.plots, reasoning: it.reasoning })
+  replacing.check_unchanged(
+    saved,
+    message: "You've just handed in another layout from somewhere else. Press again to replace it.",
+  )
+  accepted = layout.accept(trial.plan, offer.plots) catch flaw {
+    fail calls.invalid(explain(flaw, trial.plan))
+  }
+
+  db.entries.put((id, user.id), Private(user.id, Entry {
+    layout: accepted,
+    reasoning: offer.reasoning,
+  }))
+}
+
+fn explain(flaw: Flaw, plan: Plan) -> Text {
+  match flaw {
+    :wrong_size => "Sow each of the field's {plan.grid.plot_count()} plots."
+    :unknown_variety => "Sow only this trial's varieties."
+    :unequal_share(variety, plots) => "Every variety needs {plan.plots_each().with_noun("plot", "plots")}, but {plan.varieties[variety]} has {plots}."
+  }
+}

@@ -1,0 +1,171 @@
+import calls { ExportCall }
+import tasks
+import server/scenarios { TestClient }
+import ../share/samples { sample_design, sample_figures, sown }
+import ../share/stage { Stage }
+import ./account { joined }
+import ./designs
+import ./main { play }
+import ./people { invited }
+import ./running { as_seen_by, move_on, opened_trial }
+import ./trials
+
+with scenarios
+
+// An open trial, and Olga, who runs it.
+pub data Course { olga: TestClient, id: Text }
+
+pub fn Course.new() -> Course {
+  (olga, _) = invited("olga", :officer)
+  Course { id: opened_trial(olga), olga }
+}
+
+pub fn Course.code(self) -> Text {
+  @olga.send(Server.trials.get(@id)).code else panic("it's her trial")
+}
+
+pub fn Course.move_to(self, stage: Stage) { move_on(@olga, @id, stage) }
+
+// Returns a new trainee who has joined, and has handed in `letters` if there are any.
+pub fn Course.trainee(self, name: Str, letters: Str = "") -> TestClient {
+  trainee = joined(name)
+  _ = trainee.send(Server.taking_part.join(@code()))
+  if not letters.is_empty() { trainee.send(@handing_in(letters)) }
+  trainee
+}
+
+pub fn Course.handing_in(self, letters: Str, replacing: Str? = none) -> ExportCall<()> {
+  Server.taking_part.hand_in(@id, Seen.of(replacing.map(it => offer_of(it))), offer_of(letters))
+}
+
+fn offer_of(letters: Str) -> Offer { Offer { plots: sown(letters), reasoning: "" } }
+
+// The layouts that `person` is sent, in the order of their authors' names.
+pub fn Course.layouts_seen_by(self, person: TestClient) -> List<List<Variety>> {
+  person.send(Server.trials.get(@id)).trainees.filter_map(it => it.work?.layout.plots)
+}
+
+test "a code lets a trainee in once, however it's typed" {
+  play(() => {
+    (course, ann) = (Course(), joined("ann"))
+    expect ann.send(Server.trials.get(course.id)) fails e and e.kind is :not_found
+    expect ann.send(Server.taking_part.join("")) fails e and e.kind is :invalid
+
+    code = course.code()
+    expect ann.send(Server.taking_part.join(" {code[..4]}-{code[4..]} ".lower_ascii())) == course.id
+    expect ann.send(Server.taking_part.join(code)) == course.id
+    seen = ann.send(Server.trials.get(course.id))
+    expect seen.summary.trainee_count == 1 and seen.code is none
+  })
+}
+
+test "nobody joins a draft, or a trial whose figures they set" {
+  play(() => {
+    course = Course()
+    expect course.olga.send(Server.taking_part.join(course.code())) fails e and e.kind is :forbidden
+    expect course.olga.send(course.handing_in("ABC CBA")) fails e and e.kind is :forbidden
+
+    draft = Course { ..course, id: course.olga.send(Server.designs.create(sample_design())) }
+    expect joined("ann").send(Server.taking_part.join(draft.code())) fails e and e.kind is :invalid
+  })
+}
+
+test "a layout that isn't acceptable is refused with the reason, and the last one stands" {
+  play(() => {
+    course = Course()
+    ann = course.trainee("ann", "ABC CBA")
+    for (letters, reason) in [
+      ("AAA BBC", "Every variety needs 2 plots, but Alder has 3."),
+      ("ABC", "Sow each of the field's 6 plots."),
+      ("ABD ABD", "Sow only this trial's varieties."),
+    ] {
+      expect ann.send(course.handing_in(letters, replacing: "ABC CBA")) fails e
+        and e.message == reason
+    }
+
+    expect course.layouts_seen_by(ann) == [sown("ABC CBA")]
+    expect joined("mal").send(course.handing_in("ABC CBA")) fails e and e.kind is :not_found
+  })
+}
+
+test "a layout can be replaced while the trial is open, but not from an old screen" {
+  play(() => {
+    course = Course()
+    ann = course.trainee("ann", "ABC ABC")
+    second_try = course.handing_in("ABC CBA", replacing: "ABC ABC")
+    course.move_to(:locked)
+    expect ann.send(second_try) fails e and e.message.contains("came too late")
+    course.move_to(:open)
+    ann.send(second_try)
+    expect ann.send(course.handing_in("AAB BCC", replacing: "ABC ABC")) fails e
+      and e.code == "changed_elsewhere"
+    expect course.layouts_seen_by(ann) == [sown("ABC CBA")]
+  })
+}
+
+test "the others' layouts come out at the lock, and the figures at the reveal" {
+  play(() => {
+    course = Course()
+    (_, ann) = (course.trainee("bo", "ABC CBA"), course.trainee("ann", "ABC ABC"))
+    expect course.layouts_seen_by(ann) == [sown("ABC ABC")]
+      and course.layouts_seen_by(course.olga).is_empty()
+    expect ann.send(Server.trials.get(course.id)).figures is none
+
+    course.move_to(:locked)
+    expect course.layouts_seen_by(ann) == [sown("ABC ABC"), sown("ABC CBA")]
+    expect ann.send(Server.trials.get(course.id)).figures is none
+
+    course.move_to(:revealed)
+    expect ann.send(Server.trials.get(course.id)).figures == sample_figures()
+    expect joined("mal").send(Server.trials.get(course.id)) fails e and e.kind is :not_found
+  })
+}
+
+test "those who take part can't run the trial, even if they're officers, and it's never deleted" {
+  play(() => {
+    course = Course()
+    (omar, _) = invited("omar", :officer)
+    _ = omar.send(Server.taking_part.join(course.code()))
+    deleting = Server.running.delete(as_seen_by(omar, course.id))
+    for person in [omar, course.trainee("ann")] {
+      expect move_on(person, course.id, :locked) fails e and e.kind is :forbidden
+      expect person.send(deleting) fails e and e.kind is :forbidden
+      expect person.send(Server.designs.get(course.id)) fails e and e.kind is :forbidden
+      expect person.send(Server.trials.get(course.id)).figures is none
+    }
+
+    expect course.olga.send(deleting) fails e and e.message.contains("Someone has joined")
+  })
+}
+
+test "when layouts race the lock, just those that were accepted are in the trial" {
+  play(() => {
+    course = Course()
+    trainees = ["ann", "bo", "cy"].map(name => course.trainee(name))
+    locking = Server.running.move_to(as_seen_by(course.olga, course.id), :locked)
+    simulate(only: [], () => {
+      replies = tasks.map_index(4, i => {
+        if i < 3 {
+          trainees[i].post_call(course.handing_in("ABC CBA"))
+        } else {
+          course.olga.post_call(locking)
+        }
+      })
+
+      seen = course.olga.send(Server.trials.get(course.id))
+      expect seen.summary.stage is :locked
+      expect seen.trainees.map(it => it.has_handed_in) == replies[..3].map(it => it.status() == 200)
+    })
+  })
+}
+
+test "a layout is saved once, even if the server crashes or its disk fails" {
+  play(() => {
+    course = Course()
+    ann = course.trainee("ann")
+    same_call = ann.with_header("idempotency-key", "first-layout")
+    _ = simulate(() => same_call.post_call(course.handing_in("ABC CBA")))
+    same_call.send(course.handing_in("ABC CBA"))
+    expect course.layouts_seen_by(ann) == [sown("ABC CBA")]
+  })
+}
