@@ -1,24 +1,30 @@
+import calls { Edit }
 import server/access_test { Customer }
 import server/scenarios { anonymous }
 import server/two_worlds
+import ../share/design { Design }
+import ../share/plan { Tonnes }
+import ../share/samples { sample_design }
 import ./account { joined, signed_in }
+import ./designs
 import ./main { play }
 import ./people { invited }
+import ./running { as_seen_by, move_on, opened_trial }
+import ./taking_part { Course }
 
 // This fails if a user can see or change what's another's, or use what's only for staff. It finds
-// each export by itself, so keep it when you replace the example. If the app is meant to share
-// something, list that here.
+// each export by itself.
 test "each route keeps users apart" with scenarios {
   set_time_limit(5m)
   access_test.run(play, set_up_users, [
     :shared("/_calls/account/join"),
     :shared("/_calls/reset/*"),
+    :shared_input("/_calls/taking_part/join", "code"),
   ])
 }
 
 // The test above lets a `:shared` route send anything. This one plays a scene twice, changing only
-// a secret, and fails if any route then sends an outsider something different. Copy it for each
-// thing that your app hides, such as a private title or a bid.
+// a secret, and fails if any route then sends an outsider something different.
 test "only staff can tell what a member's email address is" with scenarios {
   set_time_limit(5m)
   two_worlds.run(play, worlds => {
@@ -28,6 +34,52 @@ test "only staff can tell what a member's email address is" with scenarios {
       outsiders: [bo, anonymous()],
       () => admin.post_call(Server.people.invite("Ann", "ann@example.com", :trainee)),
       () => admin.post_call(Server.people.invite("Ann", "amy@example.com", :trainee)),
+    )
+  })
+}
+
+test "nobody else can tell a trial's figures before the reveal, even once it's locked"
+    with scenarios {
+  set_time_limit(5m)
+  is_locked = each(false, true)
+  two_worlds.run(play, worlds => {
+    ((olga, _), (omar, _)) = (invited("olga", :officer), invited("omar", :officer))
+    (ann, admin) = (joined("ann"), signed_in("admin"))
+    course = Course { olga, id: olga.send(Server.designs.create(sample_design())) }
+    _ = worlds.secretly_either(
+      owner: olga,
+      outsiders: [ann, omar, admin],
+      () => olga.post_call(Server.designs.update(course.id, with_first_figures(3.3))),
+      () => olga.post_call(Server.designs.update(course.id, with_first_figures(9.9))),
+    )
+
+    course.move_to(:open)
+    for outsider in [ann, omar, admin] {
+      _ = outsider.send(Server.taking_part.join(course.code()))
+      outsider.send(course.handing_in("ABC CBA"))
+    }
+
+    if is_locked { course.move_to(:locked) }
+  })
+}
+
+fn with_first_figures(figure: Tonnes) -> Edit<Design> {
+  var design = sample_design()
+  design.varieties[0].true_yield = figure
+  design.soil[0][0] = figure
+  Edit.of(sample_design(), design)
+}
+
+test "nobody else can tell what a layout is while the trial is open" with scenarios {
+  set_time_limit(5m)
+  two_worlds.run(play, worlds => {
+    course = Course()
+    (ann, bo) = (course.trainee("ann"), course.trainee("bo", "AAB BCC"))
+    _ = worlds.secretly_either(
+      owner: ann,
+      outsiders: [bo, course.olga],
+      () => ann.post_call(course.handing_in("ABC CBA")),
+      () => ann.post_call(course.handing_in("ABC ABC")),
     )
   })
 }
@@ -45,10 +97,22 @@ fn set_up_users(name: Str) -> Customer {
   expect signed_out.post("/_calls/sign_out", "").status() == 204
   ((clerk, _), (leaver, leaver_id)) =
     (invited("clerk-{name}", :officer), invited("left-{name}", :officer))
+
+  course = Course {
+    olga: clerk,
+    id: opened_trial(clerk, Design { ..sample_design(), title: name }),
+  }
+
+  for trainee in [copy user, copy leaver] {
+    _ = trainee.send(Server.taking_part.join(course.code()))
+    trainee.send(course.handing_in("ABC CBA"))
+  }
+
+  clerk.send(Server.running.delete(as_seen_by(clerk, opened_trial(clerk))))
   Customer {
     people: [user],
-    staff: [copy admin, copy clerk],  // They may see every user's data.
-    staff_only: ["/_calls/people/*"],
+    staff: [copy admin, copy clerk],
+    staff_only: ["/_calls/people/*", "/_calls/designs/*", "/_calls/running/*"],
     refused: [(signed_out, "/_calls/account/my_name"), (clerk, only_for_admins)],
     leavers: [(leaver, admin.new_call(Server.people.set_disabled(leaver_id, true)))],
   }
