@@ -1,0 +1,61 @@
+// The buttons with which an officer takes a trial through its stages.
+import calls { Seen }
+import icons { Icon }
+import router
+import widgets/dialog
+import ../../share/stage { Stage }
+import ../../src/running { Version }
+import ../../src/trials { Summary }
+
+pub view Controls(summary: Summary) {
+  live version = Version { id: summary.id, revision: summary.revision }
+
+  // The version is taken before the question, so the server refuses if it changes meanwhile.
+  fn move_to(stage: Stage) {
+    seen = Seen.of(@version)
+    if await is_sure(summary, stage) { await Server.running.move_to(seen, stage) }
+  }
+
+  fn delete() {
+    seen = Seen.of(@version)
+    if await dialog.confirm("Delete {summary.plan.title}?", accept: "Delete it", is_destructive: true) {
+      await Server.running.delete(seen)
+      router.replace("/")
+    }
+  }
+
+  <div class="controls row">
+    <p>{advice(summary)}</p>
+    if summary.standing.is_its_officer {
+      if summary.trainee_count == 0 { <button class="ghost" on.click={await delete()}>"Delete"</button> }
+    }
+    match summary.stage {
+      :draft => <button class="primary" on.click={await move_to(:open)}><Icon name={icons.door_open}/>"Open to trainees"</button>
+      :open => <button class="primary" on.click={await move_to(:locked)}><Icon name={icons.lock}/>"Lock the layouts"</button>
+      :locked => {
+        <button on.click={await move_to(:open)}>"Reopen"</button>
+        <button class="primary" on.click={await move_to(:revealed)}><Icon name={icons.wheat}/>"Reveal the harvest"</button>
+      }
+      :revealed => {}
+    }
+  </div>
+}
+
+fn advice(summary: Summary) -> Text {
+  match summary.stage {
+    :draft => "Only you can see this draft. Look it over before you open it."
+    :open => "{summary.layout_count} of {summary.trainee_count} handed in. Lock the layouts when time is up."
+    :locked => "Everyone can see the layouts now. Ask which they'd trust, and then reveal."
+    :revealed => "Everyone in this trial can see its figures and results."
+  }
+}
+
+fn is_sure(summary: Summary, next: Stage) -> Bool {
+  missing = summary.trainee_count - summary.layout_count
+  match (summary.stage, next) {
+    (:draft, _) => await dialog.confirm("Open this trial?", detail: "Its field, varieties and figures can't be changed afterward.", accept: "Open it")
+    (_, :locked) if missing > 0 => await dialog.confirm("Lock the layouts?", detail: "{missing.with_noun("trainee has", "trainees have")} yet to hand one in.", accept: "Lock anyway")
+    (_, :revealed) => await dialog.confirm("Reveal the harvest?", detail: "Everyone will see the figures, so the trial can't be reopened.", accept: "Reveal it")
+    else => true
+  }
+}

@@ -1,0 +1,78 @@
+// Drawings of a field, and the parts that they share.
+import icons { Icon }
+import ../../share/field { Clue, Feature, Grid }
+import ../../share/plan { Plan, Variety }
+
+pub fn letter(variety: Variety) -> Str { "ABCDEFGH"[variety..variety + 1] }
+
+// A variety's letter, on its color.
+pub view Stake(variety: Variety) { <span class="stake variety-{variety}">{letter(variety)}</span> }
+
+pub view VarietyName(plan: Plan, variety: Variety) {
+  <span class="variety-name"><Stake variety={variety}/>" {plan.varieties[variety]}"</span>
+}
+
+// The grass around a field. Its children are the plots, in order.
+pub view FieldFrame(grid: Grid, children: view(), ...div) {
+  <div class="field-frame" style.max-width="{min(grid.columns * 120, grid.columns * 560 / grid.rows)}px">
+    <span class="north" aria-hidden="true"><Icon name={icons.navigation_2}/>"North"</span>
+    <div class="plots" style.grid-template-columns="repeat({grid.columns}, 1fr)" ...>children()</div>
+  </div>
+}
+
+// A field as it looks to someone walking it, with a stake in each plot that's `sown`.
+pub view FieldMap(grid: Grid, clues: [Clue], label: Str, sown: [Variety] = []) {
+  <FieldFrame grid={grid} role="group" aria-label={label}>
+    for plot in 0..grid.plot_count() {
+      <div class="plot"><PlotFace grid={grid} clues={clues} plot={plot} sown={sown.get(plot)}/></div>
+    }
+  </FieldFrame>
+}
+
+// The clues' icons stay in sight once a plot is sown, since that's when they matter.
+pub view PlotFace(grid: Grid, clues: [Clue], plot: Size, sown: Variety?) {
+  if sown is some(variety) {
+    <span class="crop variety-{variety}">{letter(variety)}</span>
+  } else {
+    for i, clue in clues key i {
+      <span class="tint feature-{clue.feature.name}" style.opacity={clue.strength(grid, plot) * 0.6}></span>
+    }
+  }
+  <span class="marks">
+    for i, clue in clues_at(grid, clues, plot) key i { <ClueIcon clue={clue}/> }
+  </span>
+}
+
+// A slope is marked only at its foot, or it would cover the field.
+pub fn clues_at(grid: Grid, clues: [Clue], plot: Size) -> List<Clue> {
+  clues.filter(clue => clue.strength(grid, plot) >= if clue.feature is :slope { 1.0 } else { 0.5 })
+}
+
+view ClueIcon(clue: Clue) {
+  <span class="clue-icon feature-{clue.feature.name}"><Icon name={icon_of(clue.feature)}/></span>
+}
+
+table icon_of(feature: Feature) -> icons.Drawing {
+  :slope => icons.triangle_right
+  :wet => icons.droplet
+  :shade => icons.tree_deciduous
+  :stones => icons.mountain
+  :manure => icons.sprout
+  :traffic => icons.tractor
+}
+
+// The officer's briefing, and a key to the clues on the map.
+pub view Briefing(plan: Plan) {
+  <section class="stack">
+    <h2>"Walking the field"</h2>
+    if not plan.briefing.is_blank() { <blockquote>{plan.briefing}</blockquote> }
+    if plan.clues.is_empty() {
+      <p class="muted">"There's nothing to see on the surface. That doesn't mean that the soil is even."</p>
+    }
+    <ul class="clues">
+      for i, clue in plan.clues key i {
+        <li><ClueIcon clue={clue}/><div><b>{clue.description()}</b><small>{clue.feature.lore}</small></div></li>
+      }
+    </ul>
+  </section>
+}

@@ -1,0 +1,72 @@
+// One trial. Which parts it has depends on its stage, and on who is looking.
+import widgets/tabs
+import ../../share/stage { Stage }
+import ../../src/trials { Detail }
+import ./controls { Controls }
+import ./layout { Shell }
+import ./overview { FieldOverview, Roster }
+import ./words
+
+table Part | label: Str {
+  roster | "Trainees"
+  field | "The field"
+}
+
+// The first is shown until another is chosen.
+fn parts_of(trial: Detail) -> List<Part> {
+  stage = trial.summary.stage
+  Part.all.filter(part => match part {
+    :roster => stage is :open | :locked and trial.summary.standing.may_run
+    :field => true
+  })
+}
+
+view TrialScreen(id: Text) at "/trials/{id}" in Shell {
+  live trial = await Server.trials.get(id)
+  live summary = @trial.summary
+
+  <title>{@summary.plan.title}</title>
+  <main class="flow">
+    <header>
+      <hgroup>
+        <h1>{@summary.plan.title}</h1>
+        <p>"{words.plan_in_brief(@summary.plan)} · set by {@summary.officer}"</p>
+      </hgroup>
+      <ol class="stages" aria-label="Stages">
+        for stage in Stage.all {
+          <li aria-current={if stage == @summary.stage { "step" }}>{words.stage_label(stage)}</li>
+        }
+      </ol>
+    </header>
+    if @summary.standing.may_run { <Controls summary={@summary}/> }
+
+    // The key takes everyone to a new stage's first part.
+    <Parts trial={@trial} key={@summary.stage}/>
+  </main>
+}
+
+view Parts(trial: Detail) {
+  var chosen: Part? = none
+  live parts = parts_of(trial)
+  live shown = @parts.first_where(part => part == @chosen) else @parts[0]
+
+  if @parts.size == 1 {
+    <PartBody trial={trial} part={@shown}/>
+  } else {
+    <tabs.Tabs id="parts" aria-label="Parts of this trial" items={@parts} selected={@shown} on.select={@chosen = value}>
+      view label(part) { {part.label} }
+    </tabs.Tabs>
+    <tabs.Panel id="parts"><PartBody trial={trial} part={@shown}/></tabs.Panel>
+  }
+}
+
+view PartBody(trial: Detail, part: Part) {
+  live plan = trial.summary.plan
+
+  <div class="part">
+    match part {
+      :roster => <Roster trial={trial}/>
+      :field => <FieldOverview plan={@plan}/>
+    }
+  </div>
+}

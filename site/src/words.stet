@@ -1,0 +1,14 @@
+// Wording that several screens share.
+import ../../share/plan { Plan }
+import ../../share/stage { Stage }
+
+pub table stage_label(stage: Stage) -> Str {
+  :draft => "Draft"
+  :open => "Open"
+  :locked => "Locked"
+  :revealed => "Revealed"
+}
+
+pub fn plan_in_brief(plan: Plan) -> Text {
+  "{plan.crop} · {plan.varieties.size} varieties · {plan.grid.rows} × {plan.grid.columns} plots"
+}

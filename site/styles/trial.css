@@ -1,0 +1,40 @@
+/* The list of trials, and the frame of a trial's screen. */
+
+h1, h2, h3, blockquote { overflow-wrap: anywhere }
+blockquote { margin: 0; white-space: pre-line }
+
+.part { display: grid; grid-template-columns: minmax(0, 1fr); gap: 1.75rem; align-content: start }
+.workbench, .halves { display: grid; grid-template-columns: minmax(0, 1fr); gap: 1.75rem 2.5rem; align-items: start }
+@media (min-width: 56rem) {
+  .workbench { grid-template-columns: minmax(0, 3fr) minmax(0, 2fr) }
+  .halves { grid-template-columns: repeat(2, minmax(0, 1fr)) }
+}
+
+.tiles {
+  display: grid;
+  grid-template-columns: repeat(auto-fill, minmax(min(17rem, 100%), 1fr));
+  gap: 1.25rem;
+  padding: 0;
+  list-style: none;
+}
+.tiles > li { margin: 0 }
+
+.join { display: flex; flex-flow: row wrap; align-items: start; gap: 0.5rem }
+.join > div { width: 11rem }
+
+.trial-card { position: relative; display: grid; gap: 0.5rem; align-content: start }
+.trial-card:hover { border-color: var(--primary) }
+.trial-card h2 { margin-top: 0.35rem }
+.trial-card a { color: inherit; text-decoration: none }
+.trial-card a::after { content: ""; position: absolute; inset: 0 }
+
+.stages { display: flex; padding: 0.2rem; border-radius: 2rem; background: var(--secondary); list-style: none }
+.stages li { margin: 0; padding: 0.2rem 0.75rem; border-radius: 2rem; color: var(--muted-foreground); font-size: 0.8rem }
+.stages [aria-current] { background: var(--primary); color: var(--primary-foreground); font-weight: 600 }
+
+.controls { padding: 0.75rem 1rem; border-radius: var(--radius); background: var(--selected) }
+.controls p { flex: 1 1 16rem }
+
+.invitation { align-items: center; justify-items: center; padding-block: 2.5rem; text-align: center }
+.invitation button { align-self: center }
+.code { font: 700 clamp(2rem, 5.5vw, 4rem) / 1.2 ui-monospace, monospace; letter-spacing: 0.06em; color: var(--primary-text) }

@@ -1,0 +1,87 @@
+import test_tabs { css, role }
+import server/scenarios { becomes_true, wait }
+import ../../share/samples { sample_design }
+import ../account { joined }
+import ../designs
+import ../main { play }
+import ../people { invited }
+import ../taking_part { Course }
+
+with scenarios
+
+test "a trainee joins by the code on the officer's screen, and she sees who has handed in"
+    with test_tabs {
+  play(() => {
+    course = Course()
+    olga = course.olga.open_tab("/trials/{course.id}")
+    bo = joined("bo").open_tab("/")
+    bo.type("Trial code", "WRONG")
+    bo.click("Join trial")
+    expect bo.is_visible("No opened trial has that code. Check it with your officer.")
+    bo.type("Trial code", olga.texts(css(".code"))[0])
+    bo.click("Join trial")
+    expect bo.is_visible("Winter wheat · 3 varieties · 2 × 3 plots · set by olga")
+    expect not bo.is_visible("Lock the layouts")
+
+    _ = course.trainee("ann", "ABC CBA")
+    expect becomes_true(5s, () => olga.has_text(css(".controls"), "1 of 2 handed in."))
+    expect olga.texts(css(".roster div, .roster .status"))
+      == ["ann", "Handed in", "bo", "No layout yet"]
+    for tab in [olga, bo] { tab.click("Trials") }
+    expect olga.texts(css(".progress-note")) == ["1 of 2 handed in"]
+    expect bo.texts(css(".progress-note")) == ["Waiting for your layout"]
+  })
+}
+
+test "the link that an officer copies leads into her trial" with test_tabs {
+  play(() => {
+    course = Course()
+    olga = course.olga.open_tab("/trials/{course.id}")
+    olga.click("Copy a link")
+    path: Text = "/join/{course.code()}"
+    expect olga.copied() is some(link) and link.starts_with("http") and link.ends_with(path)
+    ann = joined("ann").open_tab(path)
+    ann.click("Join trial")
+    expect ann.address() == "/trials/{course.id}"
+  })
+}
+
+test "the field shows each clue where it lies" with test_tabs {
+  play(() => {
+    course = Course()
+    tab = course.olga.open_tab("/trials/{course.id}")
+    tab.click(role(:tab, "The field"))
+    expect tab.texts(css(".clues b")) == ["Slope down to the east edge"]
+    marks = List.filled_by(6, i => tab.count(css(".plot:nth-child({i + 1}) .clue-icon")))
+    expect marks == [0, 0, 1, 0, 0, 1]
+    expect tab.is_visible("Varieties, with 2 plots each")
+    expect tab.texts(css(".variety-name")) == ["A Alder", "B Birch", "C Cedar"]
+  })
+}
+
+test "an officer is warned before locking someone out, and before the reveal" with test_tabs {
+  play(() => {
+    course = Course()
+    _ = course.trainee("ann")
+    tab = course.olga.open_tab("/trials/{course.id}")
+    expect not tab.is_visible("Delete")
+    tab.click("Lock the layouts")
+    expect tab.is_visible("1 trainee has yet to hand one in.")
+    tab.click("Lock anyway")
+    wait(1s)
+    tab.click("Reveal the harvest")
+    expect tab.texts(css("[aria-current=step]")) == ["Locked"]
+    tab.click("Reveal it")
+    expect tab.texts(css("[aria-current=step]")) == ["Revealed"]
+  })
+}
+
+test "an officer deletes a draft" with test_tabs {
+  play(() => {
+    (olga, _) = invited("olga", :officer)
+    tab = olga.open_tab("/trials/{olga.send(Server.designs.create(sample_design()))}")
+    tab.click("Delete")
+    tab.click("Delete it")
+    expect tab.address() == "/" and tab.is_visible("No trials yet")
+  })
+}
