@@ -23,11 +23,7 @@ pub fn Design.new(plan: Plan, figures: Figures) -> Design {
     true_yield: figures.true_yields[i],
   })
 
-  soil = List.filled_by(
-    grid.rows,
-    row => List.filled_by(grid.columns, column => figures.soil[row * grid.columns + column]),
-  )
-  Design { title, crop, briefing, clues, varieties, soil }
+  Design { title, crop, briefing, clues, varieties, soil: grid.in_rows(figures.soil) }
 }
 
 // Separates what trainees see from what they don't, or tells the officer what to put right.

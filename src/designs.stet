@@ -9,6 +9,12 @@ import ./state { State, Trial }
 
 export query get(user: User, db: State, id: Text) -> Design { saved_design(db, user, id) }
 
+// What the form for a new trial starts from, which is none unless it's to be like an earlier one.
+export query starting_point(user: User, db: State, like: Text?) -> Design? {
+  access.check_may_design(user)
+  saved_design(db, user, try like)
+}
+
 fn saved_design(db: State, user: User, id: Str) -> Design {
   trial = access.trial(db, user, id, :design)
   Design(trial.plan, access.figures(db, user, id) else panic("a trial is saved with its figures"))

@@ -1,4 +1,4 @@
-// A proof that hidden figures make no difference to a reply. It asks the two queries that read
+// A proof that hidden figures make no difference to a reply. It asks the three queries that read
 // figures, changes some, and asks again. Nothing calls it.
 import server/backend { User }
 import server/private_rows { Private }
@@ -28,9 +28,9 @@ pub fn figures_stay_hidden(
   if trial.officer_id == user.id or trial.stage is :revealed { return proof_only(true) }
 
   before =
-    (outcome(() => trials.get(user, db, asked_id)), outcome(() => designs.get(user, db, asked_id)))
+    (outcome(() => trials.get(user, db, asked_id)), outcome(() => designs.get(user, db, asked_id)), outcome(() => designs.starting_point(user, db, asked_id)))
   db.figures.put(id, other)
   after =
-    (outcome(() => trials.get(user, db, asked_id)), outcome(() => designs.get(user, db, asked_id)))
+    (outcome(() => trials.get(user, db, asked_id)), outcome(() => designs.get(user, db, asked_id)), outcome(() => designs.starting_point(user, db, asked_id)))
   proof_only(identical(before, after))
 }

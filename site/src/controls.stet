@@ -28,6 +28,11 @@ pub view Controls(summary: Summary) {
     <p>{advice(summary)}</p>
     if summary.standing.is_its_officer {
       if summary.trainee_count == 0 { <button class="ghost" on.click={await delete()}>"Delete"</button> }
+      if summary.stage is :draft {
+        <a class="button" href="/trials/{summary.id}/edit">"Edit"</a>
+      } else {
+        <a class="button ghost" href="/new?like={summary.id}">"Make a copy"</a>
+      }
     }
     match summary.stage {
       :draft => <button class="primary" on.click={await move_to(:open)}><Icon name={icons.door_open}/>"Open to trainees"</button>

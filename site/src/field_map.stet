@@ -38,6 +38,10 @@ pub view PlotFace(grid: Grid, clues: [Clue], plot: Size, sown: Variety?) {
       <span class="tint feature-{clue.feature.name}" style.opacity={clue.strength(grid, plot) * 0.6}></span>
     }
   }
+  <ClueMarks grid={grid} clues={clues} plot={plot}/>
+}
+
+pub view ClueMarks(grid: Grid, clues: [Clue], plot: Size) {
   <span class="marks">
     for i, clue in clues_at(grid, clues, plot) key i { <ClueIcon clue={clue}/> }
   </span>

@@ -17,6 +17,7 @@ view HomeScreen() at "/" in Shell {
     <header>
       <h1>"Your trials"</h1>
       <JoinForm code="" is_main={not @is_officer}/>
+      if @is_officer { <a class="button primary" href="/new"><Icon name={icons.plus}/>"New trial"</a> }
     </header>
     if @summaries.is_empty() {
       <div class="empty">

@@ -98,3 +98,9 @@
 .thumbnail .plot { aspect-ratio: auto; border-radius: 3px }
 .thumbnail .marks .clue-icon { width: 0.85rem }
 .thumbnail .marks { inset: auto 2px 2px }
+
+/* Poor soil is orange and rich soil is teal, which people who are color-blind can tell apart too. */
+:root { --poor-soil: #dd8f45; --plain-soil: #f7f2e4; --rich-soil: #45ab9b }
+.plot.bare { background: var(--plain-soil) }
+.shade { position: absolute; inset: 0; background: var(--poor-soil) }
+.shade.rich { background: var(--rich-soil) }

@@ -1,0 +1,62 @@
+// The form in which an officer designs a trial.
+import editing { Draft }
+import icons { Icon }
+import router
+import ../../share/design { Design, VarietyDesign }
+import ../../src/designs
+import ./design_fields { DesignFields }
+import ./layout { Shell }
+import ./suggestions
+
+// `like` is the id of one of her trials to start from.
+view NewTrialScreen(like: Text? = none) at "/new" in Shell {
+  live original = await Server.designs.starting_point(like)
+  var draft = Draft<Design>.blank().preset((edit new) => {
+    if @original is some(design) { new.set(design) } else { start_level(edit new) }
+  })
+
+  fn fill_in_example() {
+    var rng = suggestions.new_rng()
+    @draft.set(suggestions.example(edit rng))
+  }
+
+  <title>"New trial"</title>
+  <main class="flow">
+    <header>
+      <h1>"New trial"</h1>
+      <button on.click={fill_in_example()}><Icon name={icons.sparkles}/>"Fill in an example"</button>
+    </header>
+    if @original is not none {
+      <p class="alert warning">"This is a copy. If your trainees have seen the original's figures, change them."</p>
+    }
+    <form class="design" edits={edit @draft} key={like} on.submit={id = await Server.designs.create(form); router.push("/trials/{id}")}>
+      <DesignFields design={edit @draft}/>
+      <footer>
+        <button class="primary">"Save draft"</button>
+        <button type="button" on.click={router.push("/")}>"Cancel"</button>
+      </footer>
+    </form>
+  </main>
+}
+
+fn start_level(edit design: Draft<Design>) {
+  for _ in 0..4 { design.varieties.push(Draft<VarietyDesign>.blank()) }
+  design.soil.set(List.filled(4, List.filled(6, 0.0)))
+}
+
+view EditTrialScreen(id: Text) at "/trials/{id}/edit" in Shell {
+  live saved = await Server.designs.get(id)
+  var draft = Draft.of(@saved)
+
+  <title>"Edit {@saved.title}"</title>
+  <main class="flow">
+    <h1>"Edit {@saved.title}"</h1>
+    <form class="design" edits={edit @draft} key={id} on.submit={await Server.designs.update(id, form); router.push("/trials/{id}")}>
+      <DesignFields design={edit @draft}/>
+      <footer>
+        <button class="primary">"Save draft"</button>
+        <button type="button" on.click={router.push("/trials/{id}")}>"Cancel"</button>
+      </footer>
+    </form>
+  </main>
+}

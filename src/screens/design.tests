@@ -1,0 +1,107 @@
+import test_tabs { BrowserTab, css }
+import server/scenarios { TestClient }
+import ../../share/design { Design }
+import ../../share/samples { sample_design }
+import ../account { joined, signed_in }
+import ../designs
+import ../main { play }
+import ../taking_part { Course }
+import ../trials
+
+with scenarios
+
+fn newest_design(officer: TestClient) -> Design {
+  officer.send(Server.designs.get(officer.send(Server.trials.list())[0].id))
+}
+
+fn type_sample_design(tab: BrowserTab) {
+  tab.type("Title", "Long Acre")
+  tab.type("Crop", "Winter wheat")
+  tab.type("Briefing for trainees", "Mind the slope.")
+  for (letter, name, true_yield) in [
+    ("A", "Alder", "9"), ("B", "Birch", "8.5"), ("C", "Cedar", "7.0"), ("D", "Damson", "6"),
+  ] {
+    tab.type("Name of {letter}", name)
+    tab.type("True yield of {letter}", true_yield)
+  }
+
+  tab.click("Add a clue")
+  tab.type("Clue 1", "Slope")
+  tab.type("Place of clue 1", "east edge")
+  for plot, bonus in ["-1", "0", "0.8", "-0.6", "0.2", "1"] {
+    tab.type("Bonus in row {plot / 3 + 1}, column {plot % 3 + 1}", bonus)
+  }
+
+  tab.type("Rows", "2")
+  tab.type("Columns", "3")
+}
+
+test "an officer designs a trial, is told what doesn't work, and opens it" with test_tabs {
+  play(() => {
+    officer = signed_in("admin")
+    tab = officer.open_tab("/")
+    tab.click("New trial")
+    type_sample_design(tab)
+    tab.click("Save draft")
+    expect tab.texts(css(".form-error")) == ["6 plots can't be shared equally among 4 varieties."]
+
+    tab.click("Remove variety D")
+    expect tab.is_visible("Each gets 2 of the 6 plots.")
+    tab.click("Save draft")
+    expect newest_design(officer) == sample_design()
+    tab.click("Open to trainees")
+    tab.click("Open it")
+    expect tab.is_visible("Trainees join with this code") and not tab.is_visible("Edit")
+  })
+}
+
+test "an officer saves the example, and then widens its field and refills the soil" with test_tabs {
+  play(() => {
+    officer = signed_in("admin")
+    tab = officer.open_tab("/new")
+    tab.click("Fill in an example")
+    tab.click("Save draft")
+    tab.click("Edit")
+    tab.type("Columns", "8")
+    expect tab.value("Bonus in row 4, column 8") == "0.0"
+    tab.click("Fill from the clues")
+    tab.click("Save draft")
+    soil = newest_design(officer).soil
+    expect soil[0][7] < 0 and soil[3][7] > 0
+  })
+}
+
+test "a figure that's out of range is explained, and nothing is saved" with test_tabs {
+  play(() => {
+    tab = signed_in("admin").open_tab("/new")
+    tab.click("Fill in an example")
+    tab.type("True yield of B", "0")
+    tab.click("Save draft")
+    expect tab.is_visible("Enter a yield from 0.1 to 99.9.") and tab.address() == "/new"
+  })
+}
+
+test "an officer copies a trial for another group" with test_tabs {
+  play(() => {
+    course = Course()
+    tab = course.olga.open_tab("/trials/{course.id}")
+    tab.click("Make a copy")
+    tab.type("Title", "Spring group")
+    tab.click("Save draft")
+    expect newest_design(course.olga) == Design { ..sample_design(), title: "Spring group" }
+    expect course.olga.send(Server.designs.get(course.id)) == sample_design()
+  })
+}
+
+test "a trainee isn't offered the form, and can't get the figures by copying a trial"
+    with test_tabs {
+  play(() => {
+    course = Course()
+    tab = course.trainee("ann").open_tab("/")
+    expect not tab.is_visible("New trial")
+    tab.visit("/new?like={course.id}")
+    expect tab.is_visible("Only a trials officer can design a trial.")
+    expect signed_in("admin").send(Server.designs.starting_point(course.id)) fails e
+      and e.kind is :forbidden
+  })
+}
