@@ -1,6 +1,7 @@
 @import "stet/look";
 @import "./styles/field.css";
 @import "./styles/design.css";
+@import "./styles/editor.css";
 @import "./styles/trial.css";
 
 /* The build works out the page's colors from this one. `stet doc PAGE-PARTS.look` has the other settings, and the classes. */

@@ -3,11 +3,13 @@ import widgets/tabs
 import ../../share/stage { Stage }
 import ../../src/trials { Detail }
 import ./controls { Controls }
+import ./editor { Editor }
 import ./layout { Shell }
 import ./overview { FieldOverview, Roster }
 import ./words
 
 table Part | label: Str {
+  editor | "Your layout"
   roster | "Trainees"
   field | "The field"
 }
@@ -15,9 +17,11 @@ table Part | label: Str {
 // The first is shown until another is chosen.
 fn parts_of(trial: Detail) -> List<Part> {
   stage = trial.summary.stage
+  is_sowing = stage is :open and trial.summary.standing.takes_part
   Part.all.filter(part => match part {
+    :editor => is_sowing
     :roster => stage is :open | :locked and trial.summary.standing.may_run
-    :field => true
+    :field => not is_sowing
   })
 }
 
@@ -62,9 +66,11 @@ view Parts(trial: Detail) {
 
 view PartBody(trial: Detail, part: Part) {
   live plan = trial.summary.plan
+  live my_work = trial.trainees.first_where(it => it.is_me)?.work
 
   <div class="part">
     match part {
+      :editor => <Editor id={trial.summary.id} plan={@plan} handed_in={@my_work}/>
       :roster => <Roster trial={trial}/>
       :field => <FieldOverview plan={@plan}/>
     }

@@ -1,0 +1,112 @@
+import test_tabs { BrowserTab, css }
+import server/scenarios { becomes_true, wait }
+import ../../share/samples { sown }
+import ../main { play }
+import ../taking_part { Course }
+
+with scenarios
+
+pub fn plot(number: Int) -> Text { css("#plot-{number}") }
+
+// Types a layout, starting at the first plot.
+fn type_layout(tab: BrowserTab, letters: Str) {
+  tab.focus(plot(0))
+  for letter in letters.chars { tab.press("{letter}") }
+}
+
+// The letters on the field, with a dot for each bare plot.
+fn field_of(tab: BrowserTab) -> Text {
+  tab.texts(css("button.plot")).map(text => if text.is_empty() { "." } else { text }).join("")
+}
+
+test "a trainee sows the field, is told what's uneven, and hands it in" with test_tabs {
+  play(() => {
+    course = Course()
+    ann = course.trainee("ann")
+    tab = ann.open_tab("/trials/{course.id}")
+    expect tab.is_visible("6 plots still to sow.") and tab.is_disabled("Hand in")
+    for number in [0, 1, 5] { tab.click(plot(number)) }
+    expect tab.texts(css(".seed-tray small")) == ["3/2", "0/2", "0/2"]
+    expect tab.is_visible("Alder has 1 plot too many.") and tab.is_disabled("Hand in")
+
+    tab.click(css(".seed-tray button", showing: "Birch"))
+    for number in [1, 4] { tab.click(plot(number)) }
+    expect tab.name_of(plot(5)) == "Row 2, column 3 (Slope): Alder"
+    tab.click("Draw lots for the rest")
+    tab.click("Hand in")
+    expect tab.has_text(css(".readiness"), "Handed in.")
+    expect course.layouts_seen_by(ann) == [sown("ABC CBA")]
+  })
+}
+
+test "the keys sow and move, each step can be undone, and unsent work outlasts a reload"
+    with test_tabs {
+  play(() => {
+    course = Course()
+    tab = course.trainee("ann").open_tab("/trials/{course.id}")
+    type_layout(tab, "abh")
+    for key in ["down", "c", "up", "left", "delete"] { tab.press(key) }
+    expect field_of(tab) == "A....C"
+    for _ in 0..2 { tab.press("ctrl+z") }
+    expect field_of(tab) == "AB...."
+    tab.click("Redo")
+    tab.type("Why this layout? (optional)", "Opposite corners.")
+    tab.reload()
+    expect field_of(tab) == "AB...C"
+      and tab.value("Why this layout? (optional)") == "Opposite corners."
+  })
+}
+
+test "a drag sows the plots that it crosses, as one step" with test_tabs {
+  play(() => {
+    course = Course()
+    tab = course.trainee("ann").open_tab("/trials/{course.id}")
+    tab.hover(plot(0))
+    tab.pointer_down()
+    tab.hover(plot(1))
+    tab.pointer_up()
+    tab.hover(plot(2))
+    expect field_of(tab) == "AA...."
+    tab.click("Undo")
+    expect field_of(tab) == "......"
+  })
+}
+
+test "changes don't count until they're handed in, and can be dropped" with test_tabs {
+  play(() => {
+    course = Course()
+    tab = course.trainee("ann", "ABC ABC").open_tab("/trials/{course.id}")
+    type_layout(tab, "cba")
+    expect tab.is_visible("These changes don't count until you hand them in.")
+    tab.click("Back to what I handed in")
+    expect field_of(tab) == "ABCABC" and tab.has_text(css(".readiness"), "Handed in.")
+  })
+}
+
+test "a layout is handed in, whatever the network does" with test_tabs {
+  play(() => {
+    course = Course()
+    ann = course.trainee("ann", "ABC ABC")
+    tab = ann.open_tab("/trials/{course.id}")
+    type_layout(tab, "cba")
+    tab.set_network(each(:lost_request(1), :lost_reply(1), :repeat(5s)))
+    tab.click("Hand in")
+    wait(45s)
+    expect tab.has_text(css(".readiness"), "Handed in.")
+    expect course.layouts_seen_by(ann) == [sown("CBA ABC")]
+  })
+}
+
+test "a trainee whose layout is overtaken by the lock is told so" with test_tabs {
+  play(() => {
+    course = Course()
+    ann = course.trainee("ann", "ABC ABC")
+    tab = ann.open_tab("/trials/{course.id}")
+    type_layout(tab, "cba")
+    tab.set_network(:late_request(1s))
+    tab.click("Hand in")
+    course.move_to(:locked)
+    expect becomes_true(10s, () => tab.has_text(css("body"), "this one came too late"))
+    expect course.layouts_seen_by(ann) == [sown("ABC ABC")]
+  })
+}
