@@ -6,6 +6,7 @@ import widgets/dialog
 import ../../share/stage { Stage }
 import ../../src/running { Version }
 import ../../src/trials { Summary }
+import ./words
 
 pub view Controls(summary: Summary) {
   live version = Version { id: summary.id, revision: summary.revision }
@@ -49,7 +50,7 @@ pub view Controls(summary: Summary) {
 fn advice(summary: Summary) -> Text {
   match summary.stage {
     :draft => "Only you can see this draft. Look it over before you open it."
-    :open => "{summary.layout_count} of {summary.trainee_count} handed in. Lock the layouts when time is up."
+    :open => "{words.turnout(summary)}. Lock the layouts when time is up."
     :locked => "Everyone can see the layouts now. Ask which they'd trust, and then reveal."
     :revealed => "Everyone in this trial can see its figures and results."
   }

@@ -40,7 +40,7 @@ view VarietyFields(edit varieties: Draft<List<VarietyDesign>>, plot_count: Size)
         <div><input aria-label="Name of {letter(i)}" placeholder="Name" value={edit @varieties[i].name} required/></div>
         <div><label class="input">
           <input aria-label="True yield of {letter(i)}" placeholder="Yield" inputmode="decimal" value={edit @varieties[i].true_yield} required/>
-          "t/ha"
+          <span>"t/ha"</span>
         </label></div>
         <RemoveButton what="variety {letter(i)}" disabled={@varieties.size <= 2} on.remove={_ = @varieties.remove(i)}/>
       </div>

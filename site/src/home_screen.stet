@@ -78,7 +78,7 @@ table tone(stage: Stage) -> Literal {
 
 fn progress(summary: Summary) -> Text {
   if summary.stage is :draft { return "Only you can see it" }
-  if not summary.standing.takes_part { return "{summary.layout_count} of {summary.trainee_count} handed in" }
+  if not summary.standing.takes_part { return words.turnout(summary) }
   if summary.has_handed_in { return "Your layout is in" }
   if summary.stage is :open { "Waiting for your layout" } else { "You didn't hand in a layout" }
 }

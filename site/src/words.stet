@@ -1,6 +1,7 @@
 // Wording that several screens share.
 import ../../share/plan { Plan }
 import ../../share/stage { Stage }
+import ../../src/trials { Summary }
 
 pub table stage_label(stage: Stage) -> Str {
   :draft => "Draft"
@@ -11,4 +12,9 @@ pub table stage_label(stage: Stage) -> Str {
 
 pub fn plan_in_brief(plan: Plan) -> Text {
   "{plan.crop} · {plan.varieties.size} varieties · {plan.grid.rows} × {plan.grid.columns} plots"
+}
+
+pub fn turnout(summary: Summary) -> Text {
+  if summary.trainee_count == 0 { return "Nobody has joined" }
+  "{summary.layout_count} of {summary.trainee_count} handed in"
 }

@@ -1,7 +1,7 @@
 /* The list of trials, and the frame of a trial's screen. */
 
 h1, h2, h3, blockquote { overflow-wrap: anywhere }
-blockquote { margin: 0; white-space: pre-line }
+blockquote { margin: 0; padding-inline-start: 0.75rem; border-inline-start: 3px solid var(--border); white-space: pre-line }
 
 .part { display: grid; grid-template-columns: minmax(0, 1fr); gap: 1.75rem; align-content: start }
 .workbench, .halves { display: grid; grid-template-columns: minmax(0, 1fr); gap: 1.75rem 2.5rem; align-items: start }
@@ -24,16 +24,19 @@ blockquote { margin: 0; white-space: pre-line }
 
 .trial-card { position: relative; display: grid; gap: 0.5rem; align-content: start }
 .trial-card:hover { border-color: var(--primary) }
+.trial-card > * { margin: 0 }
 .trial-card h2 { margin-top: 0.35rem }
 .trial-card a { color: inherit; text-decoration: none }
 .trial-card a::after { content: ""; position: absolute; inset: 0 }
 
-.stages { display: flex; padding: 0.2rem; border-radius: 2rem; background: var(--secondary); list-style: none }
-.stages li { margin: 0; padding: 0.2rem 0.75rem; border-radius: 2rem; color: var(--muted-foreground); font-size: 0.8rem }
-.stages [aria-current] { background: var(--primary); color: var(--primary-foreground); font-weight: 600 }
+.stages { display: flex; align-items: center; padding: 0; list-style: none }
+.stages li { margin: 0; color: var(--muted-foreground); font-size: 0.85rem }
+.stages li + li::before { content: "›" / ""; margin-inline: 0.6rem; color: var(--muted-foreground); font-weight: 400 }
+.stages [aria-current] { color: var(--primary-text); font-size: 1rem; font-weight: 700 }
 
 .controls { padding: 0.75rem 1rem; border-radius: var(--radius); background: var(--selected) }
-.controls p { flex: 1 1 16rem }
+.controls p { flex: 1 1 16rem; max-width: none }
+.roster li { align-items: center }
 
 .invitation { align-items: center; justify-items: center; padding-block: 2.5rem; text-align: center }
 .invitation button { align-self: center }
