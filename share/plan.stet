@@ -27,6 +27,8 @@ pub data Plan {
   varieties: List<Name>,
 } where 2 <= varieties.size <= max_varieties and (grid.rows * grid.columns) % varieties.size == 0
 
+pub fn Plan.each_variety(self) -> List<Variety> { List.filled_by(@varieties.size, variety => variety) }
+
 pub fn Plan.plots_each(self) -> Size { @grid.plot_count() / @varieties.size }
 
 // Tonnes per hectare. These are decimals and not floats, so sums and comparisons are exact.

@@ -4,14 +4,18 @@ import ../../share/stage { Stage }
 import ../../src/trials { Detail }
 import ./controls { Controls }
 import ./editor { Editor }
+import ./gallery { Gallery }
 import ./layout { Shell }
 import ./overview { FieldOverview, Roster }
+import ./soil_map { FiguresOverview }
 import ./words
 
 table Part | label: Str {
   editor | "Your layout"
+  gallery | "Layouts"
   roster | "Trainees"
   field | "The field"
+  figures | "The figures"
 }
 
 // The first is shown until another is chosen.
@@ -20,8 +24,10 @@ fn parts_of(trial: Detail) -> List<Part> {
   is_sowing = stage is :open and trial.summary.standing.takes_part
   Part.all.filter(part => match part {
     :editor => is_sowing
+    :gallery => stage is :locked
     :roster => stage is :open | :locked and trial.summary.standing.may_run
     :field => not is_sowing
+    :figures => trial.figures is not none
   })
 }
 
@@ -71,8 +77,10 @@ view PartBody(trial: Detail, part: Part) {
   <div class="part">
     match part {
       :editor => <Editor id={trial.summary.id} plan={@plan} handed_in={@my_work}/>
+      :gallery => <Gallery trial={trial}/>
       :roster => <Roster trial={trial}/>
       :field => <FieldOverview plan={@plan}/>
+      :figures => if trial.figures is some(figures) { <FiguresOverview plan={@plan} figures={figures}/> }
     }
   </div>
 }

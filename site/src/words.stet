@@ -1,7 +1,7 @@
 // Wording that several screens share.
 import ../../share/plan { Plan }
 import ../../share/stage { Stage }
-import ../../src/trials { Summary }
+import ../../src/trials { Summary, Trainee }
 
 pub table stage_label(stage: Stage) -> Str {
   :draft => "Draft"
@@ -17,4 +17,11 @@ pub fn plan_in_brief(plan: Plan) -> Text {
 pub fn turnout(summary: Summary) -> Text {
   if summary.trainee_count == 0 { return "Nobody has joined" }
   "{summary.layout_count} of {summary.trainee_count} handed in"
+}
+
+pub fn name_of(trainee: Trainee) -> Text { if trainee.is_me { "{trainee.name} (you)" } else { trainee.name } }
+
+pub fn signed<D: Decimal>(amount: D) -> Text {
+  sign = if amount.units > 0 { "+" } else if amount.units < 0 { "−" } else { "" }
+  "{sign}{amount.abs()}"
 }

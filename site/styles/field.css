@@ -104,3 +104,12 @@
 .plot.bare { background: var(--plain-soil) }
 .shade { position: absolute; inset: 0; background: var(--poor-soil) }
 .shade.rich { background: var(--rich-soil) }
+.figure { position: absolute; inset: 0; display: grid; place-items: center; font-size: clamp(0.7rem, 24cqi, 1.5rem) }
+
+.soil-key { display: flex; align-items: center; justify-content: center; gap: 0.6rem; max-width: none; font-size: 0.8rem }
+.soil-key span {
+  width: 8rem;
+  height: 0.6rem;
+  border-radius: 1rem;
+  background: linear-gradient(90deg, var(--poor-soil), var(--plain-soil), var(--rich-soil));
+}

@@ -85,3 +85,28 @@ test "an officer deletes a draft" with test_tabs {
     expect tab.address() == "/" and tab.is_visible("No trials yet")
   })
 }
+
+test "the lock shows a trainee everyone's layouts, and only the reveal shows the figures"
+    with test_tabs {
+  play(() => {
+    course = Course()
+    _ = course.trainee("bo", "AAB BCC")
+    tab = course.trainee("ann", "ABC CBA").open_tab("/trials/{course.id}")
+    tab.type("Why this layout? (optional)", "Each gets both ends.")
+    tab.click("Hand in")
+    course.move_to(:locked)
+    expect becomes_true(5s, () => tab.texts(css("h3")) == ["ann (you)", "bo"])
+    expect tab.texts(css(".plots")) == ["A B C C B A", "A A B B C C"]
+    expect tab.is_visible("Each gets both ends.")
+      and not tab.received_text().contains("true_yields")
+
+    course.move_to(:revealed)
+    wait(3s)
+    tab.click(role(:tab, "The figures"))
+    expect tab.texts(css(".figure")) == ["−1.0", "0.0", "+0.8", "−0.6", "+0.2", "+1.0"]
+    expect tab.texts(css(".plot:has(.rich)")) == ["+0.8", "+0.2", "+1.0"]
+    expect tab.texts(css(".true-yields li"))
+      == ["A Alder 9.0 t/ha", "B Birch 8.5 t/ha", "C Cedar 7.0 t/ha"]
+    expect tab.received_text().contains("true_yields")
+  })
+}
