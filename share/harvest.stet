@@ -127,7 +127,19 @@ pub fn Harvest.distortion(self) -> Tonnes {
   most - least
 }
 
-// Shares a total out among one variety's plots.
+pub fn Harvest.true_gap(self, pair: Pair) -> Tonnes {
+  @figures.true_yields[pair.better] - @figures.true_yields[pair.worse]
+}
+
+// Whether the same pattern gets some pair wrong, for some way of giving the varieties its places.
+pub fn Harvest.could_mislead(self) -> Bool {
+  distortion = @distortion()
+  @pairs().any(pair => @true_gap(pair) * @layout.plots_each() < distortion)
+}
+
+// Shares a total out among one variety's plots. A half goes upward even if it's negative, so that a
+// true yield and its rounded soil still add up to its rounded harvest.
 pub fn Harvest.per_plot(self, total: Tonnes) -> Average {
-  Average.units(total.units * 10).div(@layout.plots_each(), :half_up)
+  Average.units(total.units * 10)
+    .div(@layout.plots_each(), if total < 0 { :half_down } else { :half_up })
 }

@@ -49,6 +49,15 @@ test "an order is decided on exact totals, even if the averages look the same" {
   expect harvest.wrong_pairs() == [Pair { better: 0, worse: 1 }]
 }
 
+test "rounded averages still add up" {
+  layout = Layout { variety_count: 2, plots: [0, 0, 0, 0, 1, 1, 1, 1] }
+  var soil: List<SoilBonus> = List.filled(8, 0.0)
+  soil[0] = -0.5
+  harvest = Harvest { figures: Figures { true_yields: [9.0, 8.0], soil }, layout }
+  expect harvest.per_plot(harvest.soil_total(0)) == -0.12
+    and harvest.per_plot(harvest.total(0)) == 8.88
+}
+
 test "even soil never distorts any layout" (
   variety_count: VarietyCount,
   bonus: SoilBonus,

@@ -2,6 +2,7 @@
 @import "./styles/field.css";
 @import "./styles/design.css";
 @import "./styles/editor.css";
+@import "./styles/report.css";
 @import "./styles/trial.css";
 
 /* The build works out the page's colors from this one. `stet doc PAGE-PARTS.look` has the other settings, and the classes. */

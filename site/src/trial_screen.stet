@@ -7,10 +7,12 @@ import ./editor { Editor }
 import ./gallery { Gallery }
 import ./layout { Shell }
 import ./overview { FieldOverview, Roster }
+import ./results { Results }
 import ./soil_map { FiguresOverview }
 import ./words
 
 table Part | label: Str {
+  results | "Harvest"
   editor | "Your layout"
   gallery | "Layouts"
   roster | "Trainees"
@@ -23,6 +25,7 @@ fn parts_of(trial: Detail) -> List<Part> {
   stage = trial.summary.stage
   is_sowing = stage is :open and trial.summary.standing.takes_part
   Part.all.filter(part => match part {
+    :results => stage is :revealed and trial.summary.layout_count > 0
     :editor => is_sowing
     :gallery => stage is :locked
     :roster => stage is :open | :locked and trial.summary.standing.may_run
@@ -71,11 +74,17 @@ view Parts(trial: Detail) {
 }
 
 view PartBody(trial: Detail, part: Part) {
+  var trainee_id: Text? = none
   live plan = trial.summary.plan
   live my_work = trial.trainees.first_where(it => it.is_me)?.work
+  live outcomes = results.outcomes_of(trial)
+  live outcome = results.chosen_outcome(@outcomes, @trainee_id)
 
   <div class="part">
     match part {
+      :results => if @outcome is some(shown) {
+        <Results plan={@plan} outcomes={@outcomes} shown={shown} on.choose={@trainee_id = value}/>
+      }
       :editor => <Editor id={trial.summary.id} plan={@plan} handed_in={@my_work}/>
       :gallery => <Gallery trial={trial}/>
       :roster => <Roster trial={trial}/>

@@ -1,0 +1,44 @@
+// The harvests of the layouts that trainees handed in, one at a time.
+import ../../share/harvest { Harvest }
+import ../../share/plan { Plan }
+import ../../src/trials { Detail, Trainee }
+import ./field_map { FieldFrame }
+import ./report { HarvestedPlot, Report }
+import ./words
+
+pub data Outcome { trainee: Trainee, harvest: Harvest, reasoning: Text }
+
+pub fn outcomes_of(trial: Detail) -> List<Outcome> {
+  trial.trainees.filter_map(trainee => {
+    work = try trainee.work
+    Outcome { trainee, harvest: Harvest { figures: try trial.figures, layout: work.layout }, reasoning: work.reasoning }
+  })
+}
+
+// Until they choose someone, a trainee is shown their own.
+pub fn chosen_outcome(outcomes: [Outcome], trainee_id: Text?) -> Outcome? {
+  outcomes.min_by(it => (it.trainee.id != trainee_id, not it.trainee.is_me))
+}
+
+pub view Results(plan: Plan, outcomes: [Outcome], shown: Outcome, on.choose: Text) {
+  <div class="row whose">
+    <label>
+      "Layout by"
+      <select value={shown.trainee.id} on.change={on.choose(value)}>
+        for outcome in outcomes key outcome.trainee.id {
+          <option value={outcome.trainee.id}>{words.name_of(outcome.trainee)}</option>
+        }
+      </select>
+    </label>
+    if not shown.reasoning.is_blank() { <blockquote>{shown.reasoning}</blockquote> }
+  </div>
+  <Report plan={plan} harvest={shown.harvest}>
+    <FieldFrame grid={plan.grid} role="group" aria-label="The harvested field">
+      for plot in 0..plan.grid.plot_count() {
+        <div class="plot bare harvesting" style.animation-delay="{(plan.grid.row_of(plot) + plan.grid.column_of(plot)) * 50}ms">
+          <HarvestedPlot harvest={shown.harvest} plot={plot}/>
+        </div>
+      }
+    </FieldFrame>
+  </Report>
+}

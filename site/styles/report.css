@@ -1,0 +1,57 @@
+/* A harvest's report. */
+
+.whose { --gap: 1.25rem }
+.whose label { display: flex; align-items: center; gap: 0.6rem; min-width: 0; white-space: nowrap }
+.whose select { min-width: 0 }
+.whose blockquote { flex: 1 1 18rem }
+
+.verdict {
+  display: flex;
+  align-items: center;
+  gap: 1rem;
+  padding: 1rem 1.25rem;
+  border-radius: 0.75rem;
+  background: var(--warning-soft);
+}
+.verdict > svg { flex: none; width: 2rem; height: 2rem; color: var(--warning) }
+.verdict.right { background: var(--success-soft) }
+.verdict.right > svg { color: var(--success) }
+.verdict h2 { font: 700 1.4rem / 1.25 var(--font-heading) }
+.verdict p { max-width: none; margin: 0.2rem 0 0 }
+
+.plot .stake { position: absolute; top: 0; left: 0; border-radius: 0 0 0.45em; box-shadow: 0 0 0 1px #fff; font-size: clamp(0.55rem, 18cqi, 1rem) }
+.bonus { position: absolute; inset: auto 0 5cqi; color: inherit; font-size: min(15cqi, 0.8rem); text-align: center }
+@media (max-width: 40rem) {
+  .bonus { display: none }
+  .stake + .figure { top: 35% }
+}
+
+@media (prefers-reduced-motion: no-preference) {
+  .harvesting { animation: turn-over 400ms ease-out backwards }
+}
+@keyframes turn-over { from { opacity: 0; rotate: y 90deg } }
+
+.rank-chart { display: grid; grid-template-columns: minmax(0, 1fr) 22% minmax(0, 1fr); direction: ltr }
+.rank-chart h3 { margin: 0 0 0.25rem; color: var(--muted-foreground); font-size: 0.8rem }
+.rank-chart ol { display: grid; margin: 0; padding: 0 }
+.rank-chart li {
+  display: flex;
+  align-items: center;
+  justify-content: space-between;
+  gap: 0.3rem;
+  min-width: 0;
+  height: 2.6rem;
+  margin-block: 0.25rem;
+  padding-inline: 0.5rem;
+  border: 1px solid var(--border);
+  border-radius: 0.5rem;
+  background: var(--card);
+}
+.rank-chart .variety-name { display: block; overflow: hidden; text-overflow: ellipsis; white-space: nowrap }
+.rank-chart svg { width: 100%; height: 0; min-height: 100% }
+.rank-chart path { fill: none; stroke: var(--variety); stroke-width: 5; vector-effect: non-scaling-stroke }
+
+.pairs { display: grid; gap: 0.75rem; padding: 0; list-style: none }
+.pairs li { margin: 0; padding-inline-start: 0.75rem; border-inline-start: 3px solid var(--input) }
+.pairs .wrong { border-color: var(--warning-mark) }
+.pairs p { margin: 0; color: var(--muted-foreground) }

@@ -1,0 +1,79 @@
+// The answers here were worked out by hand, from the figures in share/samples.tests.
+import test_tabs { BrowserTab, css, role }
+import server/scenarios { kill, start }
+import ../main { play }
+import ../taking_part { Course }
+
+with scenarios
+
+// Locks and reveals a trial in which Cy has handed in `letters`, and returns Cy's page.
+pub fn revealed_tab(course: Course, letters: Str) -> BrowserTab {
+  cy = course.trainee("cy", letters)
+  course.move_to(:locked)
+  course.move_to(:revealed)
+  cy.open_tab("/trials/{course.id}")
+}
+
+test "the reveal shows a trainee their harvest, and the pair that it gets wrong" with test_tabs {
+  play(() => {
+    course = Course()
+    _ = course.trainee("ann", "ABC CBA")
+    tab = revealed_tab(course, "ABC ABC")
+    expect tab.texts(css(".verdict h2, .verdict p")) == [
+      "1 of 3 pairs came out in the wrong order",
+      "Soil alone put 1.70 t/ha between the luckiest variety and the unluckiest.",
+    ]
+    expect tab.texts(css(".plot .stake")) == ["A", "B", "C", "A", "B", "C"]
+    expect tab.texts(css(".figure")) == ["8.0", "8.5", "7.8", "8.4", "8.7", "8.0"]
+    expect tab.texts(css(".bonus"))[..3] == ["soil −1.0", "soil 0.0", "soil +0.8"]
+    expect tab.texts(css("tbody tr"))
+      == ["A Alder 9.0 −0.80 8.20", "B Birch 8.5 +0.10 8.60", "C Cedar 7.0 +0.90 7.90"]
+    expect tab.texts(css(".pairs b, .pairs p")) == [
+      "Birch beat Alder by 0.40 t/ha",
+      "Alder is truly 0.5 t/ha better, but Birch's soil was richer by 0.90 t/ha.",
+    ]
+  })
+}
+
+test "the chart joins each variety's true rank to its harvested one" with test_tabs {
+  play(() => {
+    tab = revealed_tab(Course(), "ABC ABC")
+    expect tab.texts(css(".truly li")) == ["A Alder 9.0", "B Birch 8.5", "C Cedar 7.0"]
+    expect tab.texts(css(".harvested li")) == ["B Birch 8.60", "A Alder 8.20", "C Cedar 7.90"]
+    expect tab.attribute(css("path.variety-0"), "d") == "M0 5 C50 5 50 15 100 15"
+    expect tab.attribute(css("path.variety-2"), "d") == "M0 25 C50 25 50 25 100 25"
+  })
+}
+
+test "a fair layout is told apart from a lucky one, and from a dead heat" with test_tabs {
+  play(() => {
+    course = Course()
+    _ = (course.trainee("ann", "CBA CBA"), course.trainee("bo", "CCA ABB"))
+    tab = revealed_tab(course, "ABC CBA")
+    expect tab.is_visible("Every pair came out in the right order")
+    expect tab.has_text(css(".verdict"), "0.10 t/ha")
+      and not tab.has_text(css(".verdict"), "some luck")
+    expect tab.count(css(".pairs li")) == 0
+
+    tab.type("Layout by", "ann")
+    expect tab.is_visible("Every pair came out in the right order")
+    expect tab.has_text(css(".verdict"), "this layout had some luck")
+
+    tab.type("Layout by", "bo")
+    expect tab.is_visible("1 of 3 pairs couldn't be told apart")
+    expect tab.texts(css(".pairs b")) == ["Birch and Alder ran a dead heat"]
+  })
+}
+
+test "a revealed trial is still there after a restart, even if nobody handed in" with test_tabs {
+  play(() => {
+    letters = each("", "ABC ABC")
+    tab = revealed_tab(Course(), letters)
+    kill()
+    start([])
+    tab.reload()
+    expect tab.is_visible(css(".verdict")) == not letters.is_empty()
+    tab.click(role(:tab, "The figures"))
+    expect tab.is_visible("9.0 t/ha")
+  })
+}
