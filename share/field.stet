@@ -13,7 +13,10 @@ pub fn Grid.column_of(self, plot: Size) -> Size { plot % @columns }
 
 // Cuts a list that has an item for each plot into one list for each row.
 pub fn Grid.in_rows<T: Copy + Owned>(self, items: [T]) -> List<List<T>> {
-  List.filled_by(@rows, row => List.filled_by(@columns, column => copy items[row * @columns + column]))
+  List.filled_by(
+    @rows,
+    row => List.filled_by(@columns, column => copy items[row * @columns + column]),
+  )
 }
 
 // `eastward` and `southward` say which way a place lies from the middle of the field.

@@ -27,7 +27,9 @@ pub data Plan {
   varieties: List<Name>,
 } where 2 <= varieties.size <= max_varieties and (grid.rows * grid.columns) % varieties.size == 0
 
-pub fn Plan.each_variety(self) -> List<Variety> { List.filled_by(@varieties.size, variety => variety) }
+pub fn Plan.each_variety(self) -> List<Variety> {
+  List.filled_by(@varieties.size, variety => variety)
+}
 
 pub fn Plan.plots_each(self) -> Size { @grid.plot_count() / @varieties.size }
 

@@ -27,10 +27,16 @@ pub fn figures_stay_hidden(
   trial = db.trials.get(id) else return proof_only(true)
   if trial.officer_id == user.id or trial.stage is :revealed { return proof_only(true) }
 
-  before =
-    (outcome(() => trials.get(user, db, asked_id)), outcome(() => designs.get(user, db, asked_id)), outcome(() => designs.starting_point(user, db, asked_id)))
+  before = (
+    outcome(() => trials.get(user, db, asked_id)),
+    outcome(() => designs.get(user, db, asked_id)),
+    outcome(() => designs.starting_point(user, db, asked_id)),
+  )
   db.figures.put(id, other)
-  after =
-    (outcome(() => trials.get(user, db, asked_id)), outcome(() => designs.get(user, db, asked_id)), outcome(() => designs.starting_point(user, db, asked_id)))
+  after = (
+    outcome(() => trials.get(user, db, asked_id)),
+    outcome(() => designs.get(user, db, asked_id)),
+    outcome(() => designs.starting_point(user, db, asked_id)),
+  )
   proof_only(identical(before, after))
 }

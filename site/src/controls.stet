@@ -19,7 +19,11 @@ pub view Controls(summary: Summary) {
 
   fn delete() {
     seen = Seen.of(@version)
-    if await dialog.confirm("Delete {summary.plan.title}?", accept: "Delete it", is_destructive: true) {
+    if await dialog.confirm(
+      "Delete {summary.plan.title}?",
+      accept: "Delete it",
+      is_destructive: true,
+    ) {
       await Server.running.delete(seen)
       router.replace("/")
     }
@@ -28,7 +32,9 @@ pub view Controls(summary: Summary) {
   <div class="controls row">
     <p>{advice(summary)}</p>
     if summary.standing.is_its_officer {
-      if summary.trainee_count == 0 { <button class="ghost" on.click={await delete()}>"Delete"</button> }
+      if summary.trainee_count == 0 {
+        <button class="ghost" on.click={await delete()}>"Delete"</button>
+      }
       if summary.stage is :draft {
         <a class="button" href="/trials/{summary.id}/edit">"Edit"</a>
       } else {
@@ -36,11 +42,17 @@ pub view Controls(summary: Summary) {
       }
     }
     match summary.stage {
-      :draft => <button class="primary" on.click={await move_to(:open)}><Icon name={icons.door_open}/>"Open to trainees"</button>
-      :open => <button class="primary" on.click={await move_to(:locked)}><Icon name={icons.lock}/>"Lock the layouts"</button>
+      :draft => <button class="primary" on.click={await move_to(:open)}>
+        <Icon name={icons.door_open}/>"Open to trainees"
+      </button>
+      :open => <button class="primary" on.click={await move_to(:locked)}>
+        <Icon name={icons.lock}/>"Lock the layouts"
+      </button>
       :locked => {
         <button on.click={await move_to(:open)}>"Reopen"</button>
-        <button class="primary" on.click={await move_to(:revealed)}><Icon name={icons.wheat}/>"Reveal the harvest"</button>
+        <button class="primary" on.click={await move_to(:revealed)}>
+          <Icon name={icons.wheat}/>"Reveal the harvest"
+        </button>
       }
       :revealed => {}
     }
@@ -59,9 +71,21 @@ fn advice(summary: Summary) -> Text {
 fn is_sure(summary: Summary, next: Stage) -> Bool {
   missing = summary.trainee_count - summary.layout_count
   match (summary.stage, next) {
-    (:draft, _) => await dialog.confirm("Open this trial?", detail: "Its field, varieties and figures can't be changed afterward.", accept: "Open it")
-    (_, :locked) if missing > 0 => await dialog.confirm("Lock the layouts?", detail: "{missing.with_noun("trainee has", "trainees have")} yet to hand one in.", accept: "Lock anyway")
-    (_, :revealed) => await dialog.confirm("Reveal the harvest?", detail: "Everyone will see the figures, so the trial can't be reopened.", accept: "Reveal it")
+    (:draft, _) => await dialog.confirm(
+      "Open this trial?",
+      detail: "Its field, varieties and figures can't be changed afterward.",
+      accept: "Open it",
+    )
+    (_, :locked) if missing > 0 => await dialog.confirm(
+      "Lock the layouts?",
+      detail: "{missing.with_noun("trainee has", "trainees have")} yet to hand one in.",
+      accept: "Lock anyway",
+    )
+    (_, :revealed) => await dialog.confirm(
+      "Reveal the harvest?",
+      detail: "Everyone will see the figures, so the trial can't be reopened.",
+      accept: "Reveal it",
+    )
     else => true
   }
 }

@@ -18,7 +18,9 @@ pub view DesignFields(edit design: Draft<Design>) {
           <Field label="Title" value={edit @design.title} required/>
           <Field label="Crop" value={edit @design.crop} required/>
         </div>
-        <div><label>"Briefing for trainees" <textarea value={edit @design.briefing}></textarea></label></div>
+        <div>
+          <label>"Briefing for trainees" <textarea value={edit @design.briefing}></textarea></label>
+        </div>
       </section>
       <VarietyFields varieties={edit @design.varieties} plot_count={@plot_count}/>
       <ClueFields clues={edit @design.clues}/>
@@ -37,22 +39,47 @@ view VarietyFields(edit varieties: Draft<List<VarietyDesign>>, plot_count: Size)
     for i, _ in @varieties key i {
       <div class="variety-fields">
         <Stake variety={i}/>
-        <div><input aria-label="Name of {letter(i)}" placeholder="Name" value={edit @varieties[i].name} required/></div>
-        <div><label class="input">
-          <input aria-label="True yield of {letter(i)}" placeholder="Yield" inputmode="decimal" value={edit @varieties[i].true_yield} required/>
-          <span>"t/ha"</span>
-        </label></div>
-        <RemoveButton what="variety {letter(i)}" disabled={@varieties.size <= 2} on.remove={_ = @varieties.remove(i)}/>
+        <div>
+          <input
+            aria-label="Name of {letter(i)}"
+            placeholder="Name"
+            value={edit @varieties[i].name}
+            required
+          />
+        </div>
+        <div>
+          <label class="input">
+            <input
+              aria-label="True yield of {letter(i)}"
+              placeholder="Yield"
+              inputmode="decimal"
+              value={edit @varieties[i].true_yield}
+              required
+            />
+            <span>"t/ha"</span>
+          </label>
+        </div>
+        <RemoveButton
+          what="variety {letter(i)}"
+          disabled={@varieties.size <= 2}
+          on.remove={_ = @varieties.remove(i)}
+        />
       </div>
     }
     <div class="row">
-      <button type="button" disabled={@varieties.size >= max_varieties} on.click={_ = @varieties.add()}>
+      <button
+        type="button"
+        disabled={@varieties.size >= max_varieties}
+        on.click={_ = @varieties.add()}
+      >
         <Icon name={icons.plus}/>"Add a variety"
       </button>
       if uneven_share(plot_count, @varieties.size) is some(reason) {
         <output class="warning">{reason}</output>
       } else {
-        <output class="muted">"Each gets {plot_count / @varieties.size} of the {plot_count} plots."</output>
+        <output class="muted">
+          "Each gets {plot_count / @varieties.size} of the {plot_count} plots."
+        </output>
       }
     </div>
   </section>
@@ -60,7 +87,10 @@ view VarietyFields(edit varieties: Draft<List<VarietyDesign>>, plot_count: Size)
 
 view ClueFields(edit clues: Draft<List<Clue>>) {
   <section class="stack">
-    <hgroup><h2>"Clues"</h2><p>"Trainees see these on the field. For a slope, choose where its foot is."</p></hgroup>
+    <hgroup>
+      <h2>"Clues"</h2>
+      <p>"Trainees see these on the field. For a slope, choose where its foot is."</p>
+    </hgroup>
     for i, _ in @clues key i {
       <div class="clue-fields">
         <select aria-label="Clue {i + 1}" value={edit @clues[i].feature}>
@@ -73,7 +103,11 @@ view ClueFields(edit clues: Draft<List<Clue>>) {
       </div>
     }
     <div class="row">
-      <button type="button" disabled={@clues.size >= max_clues} on.click={@clues.push(Draft.of(Clue { feature: :wet, place: :north_west }))}>
+      <button
+        type="button"
+        disabled={@clues.size >= max_clues}
+        on.click={@clues.push(Draft.of(Clue { feature: :wet, place: :north_west }))}
+      >
         <Icon name={icons.plus}/>"Add a clue"
       </button>
     </div>
@@ -82,7 +116,13 @@ view ClueFields(edit clues: Draft<List<Clue>>) {
 
 // The next row moves under the pointer, so the second half of a double click is ignored.
 view RemoveButton(what: Str, on.remove, ...button) {
-  <button type="button" class="ghost icon" aria-label="Remove {what}" on.click={if event.click_count < 2 { on.remove() }} ...>
+  <button
+    type="button"
+    class="ghost icon"
+    aria-label="Remove {what}"
+    on.click={if event.click_count < 2 { on.remove() }}
+    ...
+  >
     <Icon name={icons.x}/>
   </button>
 }

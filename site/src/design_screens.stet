@@ -24,12 +24,24 @@ view NewTrialScreen(like: Text? = none) at "/new" in Shell {
   <main class="flow">
     <header>
       <h1>"New trial"</h1>
-      <button on.click={fill_in_example()}><Icon name={icons.sparkles}/>"Fill in an example"</button>
+      <button on.click={fill_in_example()}>
+        <Icon name={icons.sparkles}/>"Fill in an example"
+      </button>
     </header>
     if @original is not none {
-      <p class="alert warning">"This is a copy. If your trainees have seen the original's figures, change them."</p>
+      <p class="alert warning">
+        "This is a copy. If your trainees have seen the original's figures, change them."
+      </p>
     }
-    <form class="design" edits={edit @draft} key={like} on.submit={id = await Server.designs.create(form); router.push("/trials/{id}")}>
+    <form
+      class="design"
+      edits={edit @draft}
+      key={like}
+      on.submit={
+        id = await Server.designs.create(form)
+        router.push("/trials/{id}")
+      }
+    >
       <DesignFields design={edit @draft}/>
       <footer>
         <button class="primary">"Save draft"</button>
@@ -51,7 +63,15 @@ view EditTrialScreen(id: Text) at "/trials/{id}/edit" in Shell {
   <title>"Edit {@saved.title}"</title>
   <main class="flow">
     <h1>"Edit {@saved.title}"</h1>
-    <form class="design" edits={edit @draft} key={id} on.submit={await Server.designs.update(id, form); router.push("/trials/{id}")}>
+    <form
+      class="design"
+      edits={edit @draft}
+      key={id}
+      on.submit={
+        await Server.designs.update(id, form)
+        router.push("/trials/{id}")
+      }
+    >
       <DesignFields design={edit @draft}/>
       <footer>
         <button class="primary">"Save draft"</button>

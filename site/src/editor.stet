@@ -1,8 +1,8 @@
 // Where a trainee lays out the field, and hands the layout in.
 import calls
-import extra/undo
 import icons { Icon }
 import storage
+import extra/undo
 import widgets/shortcuts { Command }
 import ../../share/plan { Note, Plan, Variety }
 import ../../src/taking_part { Offer }
@@ -26,10 +26,17 @@ pub view Editor(id: Text, plan: Plan, handed_in: Work?) {
 
   // Work that hasn't been handed in stays on the device, so that it outlasts a reload.
   live unsent = storage.slot<Sowing?>("sowing {id}", none, on.outside_change: @history.clear())
-  live saved = handed_in.map(it => Sowing { plots: it.layout.plots.map(sown => some(sown)), reasoning: it.reasoning })
+  live saved = handed_in.map(it => Sowing {
+    plots: it.layout.plots.map(sown => some(sown)),
+    reasoning: it.reasoning,
+  })
+
   live sowing = @unsent.value else @saved else Sowing.bare(plan)
   live is_handed_in = @saved == @sowing
-  live decision = calls.deciding_on(handed_in.map(it => Offer { plots: it.layout.plots, reasoning: it.reasoning }))
+  live decision = calls.deciding_on(handed_in.map(it => Offer {
+    plots: it.layout.plots,
+    reasoning: it.reasoning,
+  }))
 
   fn replace_plots(plots: List<Variety?>, is_new_step: Bool = true) {
     if plots == @sowing.plots { return }
@@ -56,20 +63,36 @@ pub view Editor(id: Text, plan: Plan, handed_in: Work?) {
 
   fn hand_in() {
     sent = copy @sowing
-    reasoning = Note.of(sent.reasoning) else fail calls.invalid("Keep your reasoning to 600 characters.")
-    await Server.taking_part.hand_in(id, @decision.seen, Offer { plots: sent.plots.filter_map(it => it), reasoning })
+    reasoning =
+      Note.of(sent.reasoning) else fail calls.invalid("Keep your reasoning to 600 characters.")
+    await Server.taking_part.hand_in(id, @decision.seen, Offer {
+      plots: sent.plots.filter_map(it => it),
+      reasoning,
+    })
+
     if @sowing == sent { @unsent.set(none) }
   }
 
-  <div class="workbench" on.keydown={if @listener.press(event, commands) is some(step) { retrace(step) }}>
+  <div
+    class="workbench"
+    on.keydown={if @listener.press(event, commands) is some(step) { retrace(step) }}
+  >
     <div class="stack">
       <SeedTray plan={plan} sowing={@sowing} brush={edit @brush}/>
       <SowingField plan={plan} plots={@sowing.plots} brush={@brush} on.sow={sow(value)}/>
       <div class="row tools">
-        <button class="ghost" disabled={not @history.can_undo()} on.click={retrace(:back)}><Icon name={icons.undo_2}/>"Undo"</button>
-        <button class="ghost" disabled={not @history.can_redo()} on.click={retrace(:forward)}><Icon name={icons.redo_2}/>"Redo"</button>
-        <button class="ghost" disabled={not @sowing.plots.has(none)} on.click={draw_lots()}><Icon name={icons.dices}/>"Draw lots for the rest"</button>
-        <button class="ghost" on.click={replace_plots(Sowing.bare(plan).plots)}><Icon name={icons.rotate_ccw}/>"Start again"</button>
+        <button class="ghost" disabled={not @history.can_undo()} on.click={retrace(:back)}>
+          <Icon name={icons.undo_2}/>"Undo"
+        </button>
+        <button class="ghost" disabled={not @history.can_redo()} on.click={retrace(:forward)}>
+          <Icon name={icons.redo_2}/>"Redo"
+        </button>
+        <button class="ghost" disabled={not @sowing.plots.has(none)} on.click={draw_lots()}>
+          <Icon name={icons.dices}/>"Draw lots for the rest"
+        </button>
+        <button class="ghost" on.click={replace_plots(Sowing.bare(plan).plots)}>
+          <Icon name={icons.rotate_ccw}/>"Start again"
+        </button>
       </div>
     </div>
     <div class="part">
@@ -77,15 +100,33 @@ pub view Editor(id: Text, plan: Plan, handed_in: Work?) {
       <section class="card stack">
         <label>
           "Why this layout? (optional)"
-          <textarea maxlength="600" value={@sowing.reasoning} on.input={@unsent.set(Sowing { ..@sowing, reasoning: value })}></textarea>
+          <textarea
+            maxlength="600"
+            value={@sowing.reasoning}
+            on.input={@unsent.set(Sowing { ..@sowing, reasoning: value })}
+          ></textarea>
         </label>
         <p role="status" class="readiness" class.success={@is_handed_in}>
           {@sowing.to_do(plan) else readiness(@is_handed_in, has_earlier: handed_in is not none)}
         </p>
         <div class="row">
-          <button class="primary" disabled={@is_handed_in or @sowing.to_do(plan) is not none} on.click={await hand_in()}>"Hand in"</button>
+          <button
+            class="primary"
+            disabled={@is_handed_in or @sowing.to_do(plan) is not none}
+            on.click={await hand_in()}
+          >
+            "Hand in"
+          </button>
           if @saved is some(earlier) and not @is_handed_in {
-            <button class="ghost" on.click={replace_plots(earlier.plots); @unsent.set(none)}>"Back to what I handed in"</button>
+            <button
+              class="ghost"
+              on.click={
+                replace_plots(earlier.plots)
+                @unsent.set(none)
+              }
+            >
+              "Back to what I handed in"
+            </button>
           }
         </div>
       </section>
@@ -94,8 +135,8 @@ pub view Editor(id: Text, plan: Plan, handed_in: Work?) {
 }
 
 table readiness(is_handed_in: Bool, has_earlier: Bool) -> Text {
-  true | _ => "Handed in. You can change it until the layouts are locked."
-  false | true => "These changes don't count until you hand them in."
+  true  | _     => "Handed in. You can change it until the layouts are locked."
+  false | true  => "These changes don't count until you hand them in."
   false | false => "Every variety has its share. It's ready to hand in."
 }
 
@@ -110,9 +151,13 @@ view SeedTray(plan: Plan, sowing: Sowing, edit brush: Variety?) {
       share = sowing.share_of(variety)
       <button aria-pressed={@brush == variety} on.click={@brush = variety}>
         <Stake variety={variety}/>" {name} "
-        <small class.success={share == plan.plots_each()} class.danger={share > plan.plots_each()}>"{share}/{plan.plots_each()}"</small>
+        <small class.success={share == plan.plots_each()} class.danger={share > plan.plots_each()}>
+          "{share}/{plan.plots_each()}"
+        </small>
       </button>
     }
-    <button aria-pressed={@brush is none} on.click={@brush = none}><Icon name={icons.eraser}/>"Clear"</button>
+    <button aria-pressed={@brush is none} on.click={@brush = none}>
+      <Icon name={icons.eraser}/>"Clear"
+    </button>
   </div>
 }

@@ -6,7 +6,9 @@ import ../../share/plan { Plan, Variety }
 pub fn letter(variety: Variety) -> Str { "ABCDEFGH"[variety..variety + 1] }
 
 // A variety's letter, on its color.
-pub view Stake(variety: Variety) { <span class="stake variety-{variety}">{letter(variety)}</span> }
+pub view Stake(variety: Variety) {
+  <span class="stake variety-{variety}">{letter(variety)}</span>
+}
 
 pub view VarietyName(plan: Plan, variety: Variety) {
   <span class="variety-name"><Stake variety={variety}/>" {plan.varieties[variety]}"</span>
@@ -14,9 +16,14 @@ pub view VarietyName(plan: Plan, variety: Variety) {
 
 // The grass around a field. Its children are the plots, in order.
 pub view FieldFrame(grid: Grid, children: view(), ...div) {
-  <div class="field-frame" style.max-width="{min(grid.columns * 120, grid.columns * 560 / grid.rows)}px">
+  <div
+    class="field-frame"
+    style.max-width="{min(grid.columns * 120, grid.columns * 560 / grid.rows)}px"
+  >
     <span class="north" aria-hidden="true"><Icon name={icons.navigation_2}/>"North"</span>
-    <div class="plots" style.grid-template-columns="repeat({grid.columns}, 1fr)" ...>children()</div>
+    <div class="plots" style.grid-template-columns="repeat({grid.columns}, 1fr)" ...>
+      children()
+    </div>
   </div>
 }
 
@@ -24,7 +31,9 @@ pub view FieldFrame(grid: Grid, children: view(), ...div) {
 pub view FieldMap(grid: Grid, clues: [Clue], label: Str, sown: [Variety] = []) {
   <FieldFrame grid={grid} role="group" aria-label={label}>
     for plot in 0..grid.plot_count() {
-      <div class="plot"><PlotFace grid={grid} clues={clues} plot={plot} sown={sown.get(plot)}/></div>
+      <div class="plot">
+        <PlotFace grid={grid} clues={clues} plot={plot} sown={sown.get(plot)}/>
+      </div>
     }
   </FieldFrame>
 }
@@ -35,7 +44,10 @@ pub view PlotFace(grid: Grid, clues: [Clue], plot: Size, sown: Variety?) {
     <span class="crop variety-{variety}">{letter(variety)}</span>
   } else {
     for i, clue in clues key i {
-      <span class="tint feature-{clue.feature.name}" style.opacity={clue.strength(grid, plot) * 0.6}></span>
+      <span
+        class="tint feature-{clue.feature.name}"
+        style.opacity={clue.strength(grid, plot) * 0.6}
+      ></span>
     }
   }
   <ClueMarks grid={grid} clues={clues} plot={plot}/>
@@ -57,11 +69,11 @@ view ClueIcon(clue: Clue) {
 }
 
 table icon_of(feature: Feature) -> icons.Drawing {
-  :slope => icons.triangle_right
-  :wet => icons.droplet
-  :shade => icons.tree_deciduous
-  :stones => icons.mountain
-  :manure => icons.sprout
+  :slope   => icons.triangle_right
+  :wet     => icons.droplet
+  :shade   => icons.tree_deciduous
+  :stones  => icons.mountain
+  :manure  => icons.sprout
   :traffic => icons.tractor
 }
 
@@ -71,11 +83,16 @@ pub view Briefing(plan: Plan) {
     <h2>"Walking the field"</h2>
     if not plan.briefing.is_blank() { <blockquote>{plan.briefing}</blockquote> }
     if plan.clues.is_empty() {
-      <p class="muted">"There's nothing to see on the surface. That doesn't mean that the soil is even."</p>
+      <p class="muted">
+        "There's nothing to see on the surface. That doesn't mean that the soil is even."
+      </p>
     }
     <ul class="clues">
       for i, clue in plan.clues key i {
-        <li><ClueIcon clue={clue}/><div><b>{clue.description()}</b><small>{clue.feature.lore}</small></div></li>
+        <li>
+          <ClueIcon clue={clue}/>
+          <div><b>{clue.description()}</b><small>{clue.feature.lore}</small></div>
+        </li>
       }
     </ul>
   </section>

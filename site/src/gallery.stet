@@ -7,7 +7,9 @@ pub view Gallery(trial: Detail) {
   live plan = trial.summary.plan
 
   if trial.summary.standing.takes_part and not trial.summary.has_handed_in {
-    <p class="alert warning">"The layouts were locked before you handed one in. Your officer can reopen the trial."</p>
+    <p class="alert warning">
+      "The layouts were locked before you handed one in. Your officer can reopen the trial."
+    </p>
   }
   if trial.summary.layout_count == 0 {
     <p class="empty">"Nobody has handed in a layout."</p>
@@ -22,7 +24,12 @@ pub view Gallery(trial: Detail) {
       work = trainee.work else continue
       <li class="card stack">
         <h3>{words.name_of(trainee)}</h3>
-        <FieldMap grid={@plan.grid} clues={@plan.clues} sown={work.layout.plots} label="{trainee.name}'s layout"/>
+        <FieldMap
+          grid={@plan.grid}
+          clues={@plan.clues}
+          sown={work.layout.plots}
+          label="{trainee.name}'s layout"
+        />
         if not work.reasoning.is_blank() { <blockquote>{work.reasoning}</blockquote> }
       </li>
     }

@@ -17,7 +17,9 @@ view HomeScreen() at "/" in Shell {
     <header>
       <h1>"Your trials"</h1>
       <JoinForm code="" is_main={not @is_officer}/>
-      if @is_officer { <a class="button primary" href="/new"><Icon name={icons.plus}/>"New trial"</a> }
+      if @is_officer {
+        <a class="button primary" href="/new"><Icon name={icons.plus}/>"New trial"</a>
+      }
     </header>
     if @summaries.is_empty() {
       <div class="empty">
@@ -49,8 +51,23 @@ view JoinScreen(code: Text) at "/join/{code}" in Shell {
 }
 
 view JoinForm(code: Str, is_main: Bool) {
-  <form class="join" on.submit={id = await Server.taking_part.join(form); router.push("/trials/{id}")}>
-    <div><input name="code" value={code} aria-label="Trial code" placeholder="Trial code" required autocomplete="off"/></div>
+  <form
+    class="join"
+    on.submit={
+      id = await Server.taking_part.join(form)
+      router.push("/trials/{id}")
+    }
+  >
+    <div>
+      <input
+        name="code"
+        value={code}
+        aria-label="Trial code"
+        placeholder="Trial code"
+        required
+        autocomplete="off"
+      />
+    </div>
     <button class.primary={is_main}>"Join trial"</button>
   </form>
 }
@@ -59,7 +76,9 @@ view TrialCard(summary: Summary) {
   live plan = summary.plan
 
   <li class="card trial-card">
-    <div class="thumbnail" aria-hidden="true"><FieldMap grid={@plan.grid} clues={@plan.clues} label="The field"/></div>
+    <div class="thumbnail" aria-hidden="true">
+      <FieldMap grid={@plan.grid} clues={@plan.clues} label="The field"/>
+    </div>
     <h2><a href="/trials/{summary.id}">{@plan.title}</a></h2>
     <p class="muted">{words.plan_in_brief(@plan)}</p>
     <p class="row">
@@ -70,9 +89,9 @@ view TrialCard(summary: Summary) {
 }
 
 table tone(stage: Stage) -> Literal {
-  :draft => ""
-  :open => "success"
-  :locked => "warning"
+  :draft    => ""
+  :open     => "success"
+  :locked   => "warning"
   :revealed => "hue-1"
 }
 

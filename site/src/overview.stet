@@ -27,7 +27,9 @@ pub view Roster(trial: Detail) {
     if trial.code is some(code) { <Invitation code={code}/> }
     <section class="stack">
       <h2>"Who has joined"</h2>
-      if trial.trainees.is_empty() { <p class="empty">"Nobody yet. Names appear here as they join."</p> }
+      if trial.trainees.is_empty() {
+        <p class="empty">"Nobody yet. Names appear here as they join."</p>
+      }
       <ul class="list roster">
         for trainee in trial.trainees {
           <li>

@@ -19,7 +19,8 @@ pub helper plot_cursor(grid: Grid) {
     move = cells.move_for(key.key, key.ctrl or key.meta, false) else return
     key.prevent_default()
     last = Cell { line: grid.rows - 1, column: grid.columns - 1 }
-    next = Cell { line: grid.row_of(@plot), column: grid.column_of(@plot) }.after(move, last, grid.rows)
+    next =
+      Cell { line: grid.row_of(@plot), column: grid.column_of(@plot) }.after(move, last, grid.rows)
     go_to(next.line * grid.columns + next.column)
   }
 }

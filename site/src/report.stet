@@ -1,7 +1,7 @@
 // What one layout would have harvested, and where that would have misled.
-import extra/data_table
 import fields
 import icons { Icon }
+import extra/data_table
 import ../../share/harvest { Average, Harvest, Pair }
 import ../../share/plan { Plan, Tonnes, Variety }
 import ./field_map { Stake, VarietyName }
@@ -70,7 +70,11 @@ fn headline(harvest: Harvest) -> Text {
   all = harvest.pairs().size.with_noun("pair", "pairs")
   if wrong > 0 { return "{wrong} of {all} came out in the wrong order" }
   if level > 0 { return "{level} of {all} couldn't be told apart" }
-  if harvest.pairs().is_empty() { "These varieties are all truly equal" } else { "Every pair came out in the right order" }
+  if harvest.pairs().is_empty() {
+    "These varieties are all truly equal"
+  } else {
+    "Every pair came out in the right order"
+  }
 }
 
 view MisleadingPair(plan: Plan, harvest: Harvest, pair: Pair) {
@@ -81,7 +85,11 @@ view MisleadingPair(plan: Plan, harvest: Harvest, pair: Pair) {
 
   <li class.wrong={@lead > 0}>
     <b>
-      if @lead > 0 { "{@worse} beat {@better} by {margin(harvest, @lead)}" } else { "{@worse} and {@better} ran a dead heat" }
+      if @lead > 0 {
+        "{@worse} beat {@better} by {margin(harvest, @lead)}"
+      } else {
+        "{@worse} and {@better} ran a dead heat"
+      }
     </b>
     <p>
       "{@better} is truly {harvest.true_gap(pair)} t/ha better, but {@worse}'s soil was richer by {margin(harvest, @head_start)}."
@@ -95,7 +103,13 @@ fn margin(harvest: Harvest, gap: Tonnes) -> Text {
   if average == 0 { "less than 0.01 t/ha" } else { "{average} t/ha" }
 }
 
-data VarietyRow { variety: Variety, name: Text, true_yield: Tonnes, soil: Average, harvested: Average }
+data VarietyRow {
+  variety: Variety,
+  name: Text,
+  true_yield: Tonnes,
+  soil: Average,
+  harvested: Average,
+}
 
 VarietyRow is fields.Fields
 
@@ -107,6 +121,7 @@ view VarietyTable(plan: Plan, harvest: Harvest) {
     soil: harvest.per_plot(harvest.soil_total(variety)),
     harvested: harvest.per_plot(harvest.total(variety)),
   })
+
   live columns = [
     data_table.column("name", "Variety"),
     data_table.column("true_yield", "True yield"),

@@ -11,7 +11,11 @@ pub data Outcome { trainee: Trainee, harvest: Harvest, reasoning: Text }
 pub fn outcomes_of(trial: Detail) -> List<Outcome> {
   trial.trainees.filter_map(trainee => {
     work = try trainee.work
-    Outcome { trainee, harvest: Harvest { figures: try trial.figures, layout: work.layout }, reasoning: work.reasoning }
+    Outcome {
+      trainee,
+      harvest: Harvest { figures: try trial.figures, layout: work.layout },
+      reasoning: work.reasoning,
+    }
   })
 }
 
@@ -35,7 +39,10 @@ pub view Results(plan: Plan, outcomes: [Outcome], shown: Outcome, on.choose: Tex
   <Report plan={plan} harvest={shown.harvest}>
     <FieldFrame grid={plan.grid} role="group" aria-label="The harvested field">
       for plot in 0..plan.grid.plot_count() {
-        <div class="plot bare harvesting" style.animation-delay="{(plan.grid.row_of(plot) + plan.grid.column_of(plot)) * 50}ms">
+        <div
+          class="plot bare harvesting"
+          style.animation-delay="{(plan.grid.row_of(plot) + plan.grid.column_of(plot)) * 50}ms"
+        >
           <HarvestedPlot harvest={shown.harvest} plot={plot}/>
         </div>
       }

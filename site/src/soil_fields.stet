@@ -7,7 +7,11 @@ import ./field_map { ClueMarks, FieldFrame }
 import ./soil_map { SoilShade }
 import ./suggestions { Unevenness }
 
-pub view SoilFields(edit soil: Draft<List<List<SoilBonus>>>, clues: [Clue], typical_yield: TrueYield?) {
+pub view SoilFields(
+  edit soil: Draft<List<List<SoilBonus>>>,
+  clues: [Clue],
+  typical_yield: TrueYield?,
+) {
   live grid = Grid { rows: @soil.size, columns: @soil[0].size }
   live widest = soil_map.widest(@soil.flat_map(row => row.filter_map(bonus => bonus.value())))
   var unevenness = Unevenness.clear
@@ -29,7 +33,9 @@ pub view SoilFields(edit soil: Draft<List<List<SoilBonus>>>, clues: [Clue], typi
   }
 
   <section class="stack">
-    <hgroup><h2>"Hidden soil"</h2><p>"Each plot adds its bonus, in t/ha, to whatever is sown in it."</p></hgroup>
+    <hgroup>
+      <h2>"Hidden soil"</h2><p>"Each plot adds its bonus, in t/ha, to whatever is sown in it."</p>
+    </hgroup>
     <div class="side-fields">
       <SideField label="Rows" side={@grid.rows} on.choose={resize(value, @grid.columns)}/>
       <SideField label="Columns" side={@grid.columns} on.choose={resize(@grid.rows, value)}/>
@@ -38,13 +44,21 @@ pub view SoilFields(edit soil: Draft<List<List<SoilBonus>>>, clues: [Clue], typi
       for plot in 0..@grid.plot_count() {
         (row, column) = (@grid.row_of(plot), @grid.column_of(plot))
         <div class="plot bare">
-          if @soil[row][column].value() is some(bonus) { <SoilShade bonus={bonus} widest={@widest}/> }
+          if @soil[row][column].value() is some(bonus) {
+            <SoilShade bonus={bonus} widest={@widest}/>
+          }
           <ClueMarks grid={@grid} clues={clues} plot={plot}/>
-          <input aria-label="Bonus in row {row + 1}, column {column + 1}" value={edit @soil[row][column]} required/>
+          <input
+            aria-label="Bonus in row {row + 1}, column {column + 1}"
+            value={edit @soil[row][column]}
+            required
+          />
         </div>
       }
     </FieldFrame>
-    <p class="soil-help danger">"Each bonus is a number from -20 to 20, with at most one decimal place."</p>
+    <p class="soil-help danger">
+      "Each bonus is a number from -20 to 20, with at most one decimal place."
+    </p>
     <div class="side-fields">
       <select aria-label="How uneven" value={edit @unevenness}>
         for choice in Unevenness.all { <option value={choice.name}>{choice.label}</option> }

@@ -8,7 +8,11 @@ pub fn widest(soil: [SoilBonus]) -> Tonnes { soil.map(bonus => bonus.abs()).max(
 
 pub view SoilShade(bonus: Tonnes, widest: Tonnes) {
   if bonus != 0 {
-    <span class="shade" class.rich={bonus > 0} style.opacity={F64(bonus.abs()) / F64(widest)}></span>
+    <span
+      class="shade"
+      class.rich={bonus > 0}
+      style.opacity={F64(bonus.abs()) / F64(widest)}
+    ></span>
   }
 }
 
@@ -38,7 +42,10 @@ pub view FiguresOverview(plan: Plan, figures: Figures) {
       <h2>"True yields"</h2>
       <ol class="list true-yields">
         for variety in plan.each_variety().sorted_by(it => -figures.true_yields[it]) key variety {
-          <li><div><VarietyName plan={plan} variety={variety}/></div><b>"{figures.true_yields[variety]} t/ha"</b></li>
+          <li>
+            <div><VarietyName plan={plan} variety={variety}/></div>
+            <b>"{figures.true_yields[variety]} t/ha"</b>
+          </li>
         }
       </ol>
     </section>

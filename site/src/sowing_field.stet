@@ -46,7 +46,12 @@ pub view SowingField(plan: Plan, plots: [Variety?], brush: Variety?, on.sow: Str
         aria-label={plot_label(plan, plot, sown)}
         on.focus={@cursor.follow(plot)}
         on.click={on.sow(Stroke { plot, variety: brush })}
-        on.pointerdown={if event.button == 0 and not event.touch { drag(); drag_over(plot) }}
+        on.pointerdown={
+          if event.button == 0 and not event.touch {
+            drag()
+            drag_over(plot)
+          }
+        }
         on.pointerenter={drag_over(plot)}
       >
         <PlotFace grid={plan.grid} clues={plan.clues} plot={plot} sown={sown}/>

@@ -5,6 +5,7 @@ import ../../src/trials { Detail }
 import ./controls { Controls }
 import ./editor { Editor }
 import ./gallery { Gallery }
+import ./group { Group }
 import ./layout { Shell }
 import ./overview { FieldOverview, Roster }
 import ./results { Results }
@@ -12,12 +13,13 @@ import ./soil_map { FiguresOverview }
 import ./words
 
 table Part | label: Str {
-  results | "Harvest"
-  editor | "Your layout"
-  gallery | "Layouts"
-  roster | "Trainees"
-  field | "The field"
-  figures | "The figures"
+  results  | "Harvest"
+  group    | "The group"
+  editor   | "Your layout"
+  gallery  | "Layouts"
+  roster   | "Trainees"
+  field    | "The field"
+  figures  | "The figures"
 }
 
 // The first is shown until another is chosen.
@@ -25,7 +27,7 @@ fn parts_of(trial: Detail) -> List<Part> {
   stage = trial.summary.stage
   is_sowing = stage is :open and trial.summary.standing.takes_part
   Part.all.filter(part => match part {
-    :results => stage is :revealed and trial.summary.layout_count > 0
+    :results | :group => stage is :revealed and trial.summary.layout_count > 0
     :editor => is_sowing
     :gallery => stage is :locked
     :roster => stage is :open | :locked and trial.summary.standing.may_run
@@ -47,7 +49,9 @@ view TrialScreen(id: Text) at "/trials/{id}" in Shell {
       </hgroup>
       <ol class="stages" aria-label="Stages">
         for stage in Stage.all {
-          <li aria-current={if stage == @summary.stage { "step" }}>{words.stage_label(stage)}</li>
+          <li aria-current={if stage == @summary.stage { "step" }}>
+            {words.stage_label(stage)}
+          </li>
         }
       </ol>
     </header>
@@ -64,16 +68,24 @@ view Parts(trial: Detail) {
   live shown = @parts.first_where(part => part == @chosen) else @parts[0]
 
   if @parts.size == 1 {
-    <PartBody trial={trial} part={@shown}/>
+    <PartBody trial={trial} part={@shown} on.show={@chosen = value}/>
   } else {
-    <tabs.Tabs id="parts" aria-label="Parts of this trial" items={@parts} selected={@shown} on.select={@chosen = value}>
+    <tabs.Tabs
+      id="parts"
+      aria-label="Parts of this trial"
+      items={@parts}
+      selected={@shown}
+      on.select={@chosen = value}
+    >
       view label(part) { {part.label} }
     </tabs.Tabs>
-    <tabs.Panel id="parts"><PartBody trial={trial} part={@shown}/></tabs.Panel>
+    <tabs.Panel id="parts">
+      <PartBody trial={trial} part={@shown} on.show={@chosen = value}/>
+    </tabs.Panel>
   }
 }
 
-view PartBody(trial: Detail, part: Part) {
+view PartBody(trial: Detail, part: Part, on.show: Part) {
   var trainee_id: Text? = none
   live plan = trial.summary.plan
   live my_work = trial.trainees.first_where(it => it.is_me)?.work
@@ -85,11 +97,21 @@ view PartBody(trial: Detail, part: Part) {
       :results => if @outcome is some(shown) {
         <Results plan={@plan} outcomes={@outcomes} shown={shown} on.choose={@trainee_id = value}/>
       }
+      :group => <Group
+        plan={@plan}
+        outcomes={@outcomes}
+        on.choose={
+          @trainee_id = value
+          on.show(:results)
+        }
+      />
       :editor => <Editor id={trial.summary.id} plan={@plan} handed_in={@my_work}/>
       :gallery => <Gallery trial={trial}/>
       :roster => <Roster trial={trial}/>
       :field => <FieldOverview plan={@plan}/>
-      :figures => if trial.figures is some(figures) { <FiguresOverview plan={@plan} figures={figures}/> }
+      :figures => if trial.figures is some(figures) {
+        <FiguresOverview plan={@plan} figures={figures}/>
+      }
     }
   </div>
 }

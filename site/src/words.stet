@@ -4,9 +4,9 @@ import ../../share/stage { Stage }
 import ../../src/trials { Summary, Trainee }
 
 pub table stage_label(stage: Stage) -> Str {
-  :draft => "Draft"
-  :open => "Open"
-  :locked => "Locked"
+  :draft    => "Draft"
+  :open     => "Open"
+  :locked   => "Locked"
   :revealed => "Revealed"
 }
 
@@ -19,7 +19,9 @@ pub fn turnout(summary: Summary) -> Text {
   "{summary.layout_count} of {summary.trainee_count} handed in"
 }
 
-pub fn name_of(trainee: Trainee) -> Text { if trainee.is_me { "{trainee.name} (you)" } else { trainee.name } }
+pub fn name_of(trainee: Trainee) -> Text {
+  if trainee.is_me { "{trainee.name} (you)" } else { trainee.name }
+}
 
 pub fn signed<D: Decimal>(amount: D) -> Text {
   sign = if amount.units > 0 { "+" } else if amount.units < 0 { "−" } else { "" }

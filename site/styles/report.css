@@ -55,3 +55,10 @@
 .pairs li { margin: 0; padding-inline-start: 0.75rem; border-inline-start: 3px solid var(--input) }
 .pairs .wrong { border-color: var(--warning-mark) }
 .pairs p { margin: 0; color: var(--muted-foreground) }
+
+.mini-map { display: block; width: auto; height: 2.75rem; margin-block: 0.25rem }
+.mini-map rect { fill: var(--variety) }
+
+.bar { display: inline-grid; grid-template-columns: clamp(4rem, 11vw, 9rem) minmax(4rem, auto); align-items: center; gap: 0.5rem }
+.bar .track { height: 0.5rem; border-radius: 1rem; background: var(--secondary) }
+.bar .track span { display: block; height: 100%; border-radius: inherit; background: var(--poor-soil) }

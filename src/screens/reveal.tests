@@ -77,3 +77,25 @@ test "a revealed trial is still there after a restart, even if nobody handed in"
     expect tab.is_visible("9.0 t/ha")
   })
 }
+
+test "the group's table has the fairest layout first, and leads to each one's harvest"
+    with test_tabs {
+  play(() => {
+    course = Course()
+    _ = (course.trainee("ann", "ABC ABC"), course.trainee("bo"))
+    tab = revealed_tab(course, "ABC CBA")
+    tab.click(role(:tab, "The group"))
+    expect tab.is_visible("1 of 2 layouts put a pair in the wrong order")
+    expect tab.texts(css("tbody tr"))
+      == ["cy (you) 0.10 t/ha 0", "ann 1.70 t/ha 1 Birch over Alder"]
+    expect tab.count(css("tbody tr:first-child rect.variety-2[x='0'][y='1']")) == 1
+    expect tab.attribute(css("tbody tr:first-child .track span"), "style")?.contains("6%") == true
+
+    tab.click("Download every plot")
+    lines = tab.downloads()[0].text().lines().map(line => Text(line))
+    expect lines.size == 13 and lines[4].replace("\"", "") == "ann,2,1,Alder,9.0,-0.6,8.4"
+
+    tab.click(role(:button, "ann"))
+    expect tab.is_visible("Birch beat Alder by 0.40 t/ha")
+  })
+}

@@ -1,0 +1,126 @@
+// The whole group's results, with the fairest layout first.
+import browser
+import csv
+import fields
+import icons { Icon }
+import extra/data_table
+import ../../share/field { Grid }
+import ../../share/harvest { Average }
+import ../../share/plan { Plan, Variety }
+import ./results { Outcome }
+import ./words
+
+data GroupRow {
+  id: Text,
+  name: Text,
+  plots: List<Variety>,
+  wrong_count: Int,
+  wrong_pairs: Text,
+  distortion: Average,
+}
+
+GroupRow is fields.Fields
+
+fn GroupRow.new(plan: Plan, outcome: Outcome) -> GroupRow {
+  Outcome { trainee, harvest, .. } = outcome
+  wrong = harvest.wrong_pairs()
+    .map(pair => "{plan.varieties[pair.worse]} over {plan.varieties[pair.better]}")
+  GroupRow {
+    id: trainee.id,
+    name: words.name_of(trainee),
+    plots: harvest.layout.plots,
+    wrong_count: wrong.size,
+    wrong_pairs: wrong.join(", "),
+    distortion: harvest.per_plot(harvest.distortion()),
+  }
+}
+
+pub view Group(plan: Plan, outcomes: [Outcome], on.choose: Text) {
+  live rows = outcomes.sorted_by(it => it.harvest.distortion()).map(it => GroupRow(plan, it))
+  live worst = @rows.map(row => F64(row.distortion)).last() else 0.0
+  live columns = [
+    data_table.column("name", "Trainee"),
+    data_table.column("map", "Layout", has_data: false),
+    data_table.column("distortion", "Distortion"),
+    data_table.column("wrong_count", "Wrong pairs"),
+    data_table.column("wrong_pairs", "Which", sortable: false, cell_class: "wrap"),
+  ]
+  live table = data_table.table(@rows, row => row.id, @columns)
+
+  <header class="row">
+    <hgroup>
+      <h2>
+        "{@rows.count(row => row.wrong_count > 0)} of {@rows.size.with_noun("layout", "layouts")} put a pair in the wrong order"
+      </h2>
+      <p>
+        "Distortion is how far soil alone moves the luckiest variety from the unluckiest. Less is fairer."
+      </p>
+    </hgroup>
+    <button
+      class="end"
+      on.click={Files.download(File([plot_sheet(plan, outcomes)], "harvest.csv"))}
+    >
+      <Icon name={icons.download}/>"Download every plot"
+    </button>
+  </header>
+  <data_table.Table table={@table} label="The group's results">
+    view cell(row, field) {
+      match field {
+        "name" => <button class="link" on.click={on.choose(row.id)}>{row.name}</button>
+        "map" => <MiniMap grid={plan.grid} plots={row.plots}/>
+        "distortion" => <Bar amount={F64(row.distortion)} most={@worst}>
+          "{row.distortion} t/ha"
+        </Bar>
+        else => "{@table.cell_text(row, field)}"
+      }
+    }
+  </data_table.Table>
+  <data_table.Footer table={@table}/>
+}
+
+pub view MiniMap(grid: Grid, plots: [Variety]) {
+  <svg class="mini-map" viewBox="0 0 {grid.columns} {grid.rows}" aria-hidden="true">
+    for plot, variety in plots key plot {
+      <rect
+        class="variety-{variety}"
+        x={grid.column_of(plot)}
+        y={grid.row_of(plot)}
+        width="0.9"
+        height="0.9"
+        rx="0.15"
+      />
+    }
+  </svg>
+}
+
+// A bar, followed by the figure that it stands for.
+pub view Bar(amount: F64, most: F64, children: view()) {
+  live percent = if most > 0.0 { amount / most * 100.0 } else { 0.0 }
+
+  <span class="bar">
+    <span class="track"><span style.width="{@percent.round()}%"></span></span>
+    <span>children()</span>
+  </span>
+}
+
+// A spreadsheet with a row for each plot of each layout, for a lesson on analysis.
+fn plot_sheet(plan: Plan, outcomes: [Outcome]) -> Text {
+  var sheet = csv.Writer.for_people(',', [:words, :general, :general, :words])
+  sheet.write_row(["Trainee", "Row", "Column", "Variety", "True yield", "Soil bonus", "Yield"])
+  for outcome in outcomes {
+    harvest = outcome.harvest
+    for plot, variety in harvest.layout.plots {
+      sheet.write_row([
+        outcome.trainee.name,
+        "{plan.grid.row_of(plot) + 1}",
+        "{plan.grid.column_of(plot) + 1}",
+        plan.varieties[variety],
+        "{harvest.figures.true_yields[variety]}",
+        "{harvest.figures.soil[plot]}",
+        "{harvest.plot_yield(plot)}",
+      ])
+    }
+  }
+
+  "\u{feff}{sheet.take_text()}"  // Excel needs this mark to read the file as UTF-8.
+}
