@@ -31,6 +31,12 @@ pub fn Layout.fits(self, plan: Plan) -> Bool {
   @plots.size == plan.grid.plot_count() and @variety_count == plan.varieties.size
 }
 
+pub fn Layout.swapped(self, first: Size, second: Size) -> Layout {
+  var plots = copy @plots
+  plots.swap(first, second)
+  Layout { variety_count: @variety_count, plots }
+}
+
 pub type Flaw = wrong_size | unknown_variety | unequal_share(variety: Variety, plots: Size)
 
 // Returns `plots` as a Layout for this plan, or fails with what's wrong with them.

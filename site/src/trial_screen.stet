@@ -10,6 +10,7 @@ import ./layout { Shell }
 import ./overview { FieldOverview, Roster }
 import ./results { Results }
 import ./soil_map { FiguresOverview }
+import ./what_if { MethodTable, WhatIf }
 import ./words
 
 table Part | label: Str {
@@ -20,6 +21,8 @@ table Part | label: Str {
   roster   | "Trainees"
   field    | "The field"
   figures  | "The figures"
+  what_if  | "What if?"
+  methods  | "Methods"
 }
 
 // The first is shown until another is chosen.
@@ -32,7 +35,7 @@ fn parts_of(trial: Detail) -> List<Part> {
     :gallery => stage is :locked
     :roster => stage is :open | :locked and trial.summary.standing.may_run
     :field => not is_sowing
-    :figures => trial.figures is not none
+    :figures | :what_if | :methods => trial.figures is not none
   })
 }
 
@@ -111,6 +114,12 @@ view PartBody(trial: Detail, part: Part, on.show: Part) {
       :field => <FieldOverview plan={@plan}/>
       :figures => if trial.figures is some(figures) {
         <FiguresOverview plan={@plan} figures={figures}/>
+      }
+      :what_if => if trial.figures is some(figures) {
+        <WhatIf plan={@plan} figures={figures} own={@my_work?.layout}/>
+      }
+      :methods => if trial.figures is some(figures) {
+        <MethodTable plan={@plan} figures={figures}/>
       }
     }
   </div>

@@ -59,6 +59,9 @@
 .mini-map { display: block; width: auto; height: 2.75rem; margin-block: 0.25rem }
 .mini-map rect { fill: var(--variety) }
 
-.bar { display: inline-grid; grid-template-columns: clamp(4rem, 11vw, 9rem) minmax(4rem, auto); align-items: center; gap: 0.5rem }
+.bar { display: inline-grid; grid-template-columns: clamp(4rem, 11vw, 9rem) minmax(5rem, auto); align-items: center; gap: 0.5rem }
 .bar .track { height: 0.5rem; border-radius: 1rem; background: var(--secondary) }
 .bar .track span { display: block; height: 100%; border-radius: inherit; background: var(--poor-soil) }
+
+.method { display: grid; padding-block: 0.35rem }
+button.plot[aria-pressed=true] { outline: 4px solid #201c12; outline-offset: -1px; scale: 0.9 }

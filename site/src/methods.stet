@@ -1,0 +1,67 @@
+// The usual ways to lay out a trial, and how each would fare on a given field.
+import random { Rng }
+import ../../share/harvest { Harvest }
+import ../../share/layout { Layout }
+import ../../share/plan { Figures, Plan, Variety }
+
+pub table Method | label: Str                | how: Str {
+  row_strips     | "Strips along the rows"   | "Each variety's plots lie together, west to east."
+  column_strips  | "Strips down the columns" | "Each variety's plots lie together, north to south."
+  lots           | "Completely random"       | "Lots are drawn for the whole field at once."
+  row_blocks     | "Blocks along the rows"   | "Each run of plots, west to east, has every variety once."
+  column_blocks  | "Blocks down the columns" | "Each run of plots, north to south, has every variety once."
+}
+
+// Returns one of the layouts that this method can give.
+pub fn Method.draw(self, plan: Plan, edit rng: Rng) -> Layout {
+  order = @sowing_order(plan, edit rng)
+  grid = plan.grid
+  plots = List.filled_by(grid.plot_count(), plot => {
+    (row, column) = (grid.row_of(plot), grid.column_of(plot))
+    if self is :column_strips | :column_blocks {
+      order[drill_step(column, row, grid.rows)]
+    } else {
+      order[drill_step(row, column, grid.columns)]
+    }
+  })
+
+  Layout { variety_count: plan.varieties.size, plots }
+}
+
+// A seed drill turns round at the end of each pass, so plots that are sown in turn always touch.
+fn drill_step(pass: Size, position: Size, pass_length: Size) -> Int {
+  pass * pass_length + if pass % 2 == 0 { position } else { pass_length - 1 - position }
+}
+
+fn Method.sowing_order(self, plan: Plan, edit rng: Rng) -> List<Variety> {
+  var varieties = plan.each_variety(), order = List<Variety>()
+  if self is :row_strips | :column_strips {
+    rng.shuffle(edit varieties)
+    return varieties.flat_map(variety => List.filled(plan.plots_each(), variety))
+  }
+
+  for _ in 0..plan.plots_each() {
+    rng.shuffle(edit varieties)
+    order.extend(varieties)
+  }
+
+  if self is :lots { rng.shuffle(edit order) }
+  order
+}
+
+pub const tries = 200
+
+// `misleading` counts the tries that put a pair in the wrong order, and `distortion` is the mean.
+pub data TrackRecord { misleading: Int, distortion: F64 }
+
+pub fn Method.track_record(self, plan: Plan, figures: Figures) -> TrackRecord {
+  // The seed is fixed, so that everyone in the room sees the same numbers.
+  var rng = random.new(1), misleading = 0, distortion = 0.0
+  for _ in 0..tries {
+    harvest = Harvest { figures, layout: @draw(plan, edit rng) }
+    if not harvest.wrong_pairs().is_empty() { misleading += 1 }
+    distortion += F64(harvest.distortion())
+  }
+
+  TrackRecord { misleading, distortion: distortion / F64(tries * plan.plots_each()) }
+}

@@ -1,0 +1,37 @@
+import ../../share/field { Grid }
+import ../../share/samples { sample_figures, sample_plan }
+
+test "every method gives an acceptable layout of every field" {
+  (grid, variety_count) = (Grid { rows: each(2..=8), columns: each(2..=8) }, each(2..=8))
+  if grid.plot_count() % variety_count != 0 { return }
+  trial = Plan { ..sample_plan(), grid, varieties: List.filled(variety_count, "Any") }
+  var rng = random.new(1)
+  for method in Method.all { _ = layout.accept(trial, method.draw(trial, edit rng).plots) }
+}
+
+test "on a square field, a strip has one variety, and a block has them all" (seed: u16) {
+  square = Plan { ..sample_plan(), grid: Grid { rows: 3, columns: 3 } }
+  (middle_row, middle_column) = ([3, 4, 5], [1, 4, 7])
+  var rng = random.new(seed)
+  for (method, line, expected) in [
+    (Method.row_strips, middle_row, 1),
+    (Method.column_strips, middle_column, 1),
+    (Method.row_blocks, middle_row, 3),
+    (Method.column_blocks, middle_column, 3),
+  ] {
+    plots = method.draw(square, edit rng).plots
+    expect Set.of(line.map(plot => plots[plot])).size == expected
+  }
+}
+
+// Four of the six ways to order the strips mislead: ABC, ACB, BAC and CAB.
+test "strips down the sample's columns mislead about two times in three" {
+  record = Method.column_strips.track_record(sample_plan(), sample_figures())
+  expect 118 <= record.misleading <= 148 and record.distortion.to_fixed(2) == "1.70"
+}
+
+test "no method misleads on even soil" (method: Method) {
+  even = Figures { ..sample_figures(), soil: List.filled(6, 0.3) }
+  record = method.track_record(sample_plan(), even)
+  expect record.misleading == 0 and record.distortion == 0.0
+}

@@ -1,0 +1,115 @@
+// A place to try other layouts on a field whose figures are known. Nothing here is saved. It also
+// lets an officer see whether her draft has anything to teach.
+import fields
+import extra/data_table
+import ../../share/harvest { Harvest }
+import ../../share/layout { Layout }
+import ../../share/plan { Figures, Plan }
+import ./field_map { FieldFrame }
+import ./group { Bar }
+import ./methods { Method }
+import ./plot_buttons { plot_cursor, plot_label }
+import ./report { HarvestedPlot, Report }
+import ./suggestions
+
+fn draw(method: Method, plan: Plan) -> Layout {
+  var rng = suggestions.new_rng()
+  method.draw(plan, edit rng)
+}
+
+// It starts from the person's own layout, if they have one.
+pub view WhatIf(plan: Plan, figures: Figures, own: Layout?) {
+  var tried = own else draw(:row_strips, plan)
+  live harvest = Harvest { figures, layout: @tried }
+
+  <div class="stack">
+    <p class="muted">
+      "Choose two plots to swap them, or draw a new layout. Nothing here is saved."
+    </p>
+    <div class="row">
+      for method in Method.all {
+        <button on.click={@tried = draw(method, plan)}>{method.label}</button>
+      }
+      if own is some(mine) {
+        <button class="ghost" disabled={@tried == mine} on.click={@tried = mine}>
+          "Back to mine"
+        </button>
+      }
+    </div>
+  </div>
+  <Report plan={plan} harvest={@harvest}>
+    <SwappingField
+      plan={plan}
+      harvest={@harvest}
+      on.swap={@tried = @tried.swapped(value.0, value.1)}
+    />
+  </Report>
+}
+
+view SwappingField(plan: Plan, harvest: Harvest, on.swap: (Size, Size)) {
+  live cursor = plot_cursor(plan.grid)
+  var held: Size? = none
+
+  fn choose(plot: Size) {
+    if @held.take() is some(first) { on.swap((first, plot)) } else { @held = plot }
+  }
+
+  <FieldFrame
+    grid={plan.grid}
+    role="group"
+    aria-label="Plots to swap"
+    on.keydown={@cursor.press(event)}
+  >
+    for plot, variety in harvest.layout.plots key plot {
+      <button
+        class="plot bare plain"
+        id="plot-{plot}"
+        tabindex={if plot == @cursor.plot { 0 } else { -1 }}
+        aria-label="{plot_label(plan, plot, variety)}, {harvest.plot_yield(plot)} t/ha"
+        aria-pressed={@held == plot}
+        on.focus={@cursor.follow(plot)}
+        on.click={choose(plot)}
+      >
+        <HarvestedPlot harvest={harvest} plot={plot}/>
+      </button>
+    }
+  </FieldFrame>
+}
+
+data MethodRow { method: Method, misleading: Int, distortion: F64 }
+
+MethodRow is fields.Fields
+
+pub view MethodTable(plan: Plan, figures: Figures) {
+  live rows = Method.all.map(method => {
+    record = method.track_record(plan, figures)
+    MethodRow { method, misleading: record.misleading, distortion: record.distortion }
+  })
+
+  live columns = [
+    data_table.column("method", "Method", cell_class: "wrap"),
+    data_table.column("misleading", "Got a pair wrong"),
+    data_table.column("distortion", "Average distortion"),
+  ]
+  live table = data_table.table(@rows, row => row.method.name, @columns)
+
+  <hgroup>
+    <h2>"Which method suits this field?"</h2>
+    <p>
+      "One layout can be lucky, so each method is tried {methods.tries} times on this soil, with lots drawn afresh each time."
+    </p>
+  </hgroup>
+  <data_table.Table table={@table} label="How each method fares">
+    view cell(row, field) {
+      match field {
+        "method" => <div class="method">
+          <b>{row.method.label}</b><small class="muted">{row.method.how}</small>
+        </div>
+        "misleading" => <Bar amount={F64(row.misleading)} most={F64(methods.tries)}>
+          "{row.misleading} of {methods.tries}"
+        </Bar>
+        else => "{row.distortion.to_fixed(2)} t/ha"
+      }
+    }
+  </data_table.Table>
+}

@@ -1,0 +1,42 @@
+import test_tabs { css, role }
+import server/scenarios
+import ../../share/samples { sample_design }
+import ../account { signed_in }
+import ../designs
+import ../main { play }
+import ../taking_part { Course }
+import ./editor { plot }
+import ./reveal { revealed_tab }
+
+with scenarios
+
+test "swapping two plots mends a wrong pair, but not what was handed in" with test_tabs {
+  play(() => {
+    tab = revealed_tab(Course(), "ABC ABC")
+    tab.click(role(:tab, "What if?"))
+    expect tab.is_visible("Birch beat Alder by 0.40 t/ha")
+    for number in [3, 5] { tab.click(plot(number)) }
+    expect tab.is_visible("Every pair came out in the right order")
+    expect tab.texts(css(".figure")) == ["8.0", "8.5", "7.8", "6.4", "8.7", "10.0"]
+
+    tab.click(role(:tab, "Harvest"))
+    expect tab.is_visible("Birch beat Alder by 0.40 t/ha")
+  })
+}
+
+test "an officer tries the usual methods on her draft" with test_tabs {
+  play(() => {
+    officer = signed_in("admin")
+    tab = officer.open_tab("/trials/{officer.send(Server.designs.create(sample_design()))}")
+    tab.click(role(:tab, "What if?"))
+    tab.click("Strips down the columns")
+    expect tab.has_text(css(".verdict"), "Soil alone put 1.70 t/ha")
+
+    tab.click(role(:tab, "Methods"))
+    cells = tab.texts(css("tbody tr:nth-child(2) :is(th, td)"))
+    expect cells[0].starts_with("Strips down the columns") and cells[2] == "1.70 t/ha"
+
+    // Four of the six ways to order those strips mislead.
+    expect cells[1].strip_suffix(" of 200")?.to_int() is some(118..=148)
+  })
+}
