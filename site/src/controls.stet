@@ -1,5 +1,5 @@
 // The buttons with which an officer takes a trial through its stages.
-import calls { Seen }
+import calls
 import icons { Icon }
 import router
 import widgets/dialog
@@ -9,22 +9,19 @@ import ../../src/trials { Summary }
 import ./words
 
 pub view Controls(summary: Summary) {
-  live version = Version { id: summary.id, revision: summary.revision }
+  live decision = calls.deciding_on(Version { id: summary.id, revision: summary.revision })
 
-  // The version is taken before the question, so the server refuses if it changes meanwhile.
   fn move_to(stage: Stage) {
-    seen = Seen.of(@version)
-    if await is_sure(summary, stage) { await Server.running.move_to(seen, stage) }
+    if await is_sure(summary, stage) { await Server.running.move_to(@decision.seen, stage) }
   }
 
   fn delete() {
-    seen = Seen.of(@version)
     if await dialog.confirm(
       "Delete {summary.plan.title}?",
       accept: "Delete it",
       is_destructive: true,
     ) {
-      await Server.running.delete(seen)
+      await Server.running.delete(@decision.seen)
       router.replace("/")
     }
   }

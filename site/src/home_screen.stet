@@ -51,6 +51,7 @@ view JoinScreen(code: Text) at "/join/{code}" in Shell {
 }
 
 view JoinForm(code: Str, is_main: Bool) {
+  // allow(unchecked-edit): the code comes from a link, and replaces nothing.
   <form
     class="join"
     on.submit={

@@ -58,6 +58,7 @@ pub fn Method.track_record(self, plan: Plan, figures: Figures) -> TrackRecord {
   // The seed is fixed, so that everyone in the room sees the same numbers.
   var rng = random.new(1), misleading = 0, distortion = 0.0
   for _ in 0..tries {
+    // allow(repeated-copy): a field has at most 64 plots.
     harvest = Harvest { figures, layout: @draw(plan, edit rng) }
     if not harvest.wrong_pairs().is_empty() { misleading += 1 }
     distortion += F64(harvest.distortion())

@@ -6,7 +6,10 @@ test "every method gives an acceptable layout of every field" {
   if grid.plot_count() % variety_count != 0 { return }
   trial = Plan { ..sample_plan(), grid, varieties: List.filled(variety_count, "Any") }
   var rng = random.new(1)
-  for method in Method.all { _ = layout.accept(trial, method.draw(trial, edit rng).plots) }
+  for method in Method.all {
+    plots = method.draw(trial, edit rng).plots
+    expect layout.accept(trial, plots) succeeds
+  }
 }
 
 test "on a square field, a strip has one variety, and a block has them all" (seed: u16) {
