@@ -10,6 +10,12 @@
 
 :root { --font-heading: "Iowan Old Style", "Palatino Linotype", Charter, Georgia, serif }
 
+.welcome { max-width: 62rem; min-height: 100dvh; margin-inline: auto; padding: 2rem 1rem; align-content: center; align-items: center }
+.welcome h1 { font-size: clamp(2rem, 5vw, 3rem); line-height: 1.1 }
+@media (width < 56rem) {
+  .welcome [aria-hidden]:has(.field-frame) { display: none }
+}
+
 .sign-in { width: 100%; max-width: 24rem; margin-inline: auto }
 .signed-out { visibility: hidden }
 .sign-in-again { width: 26rem; border: 0; background: none; box-shadow: none }
