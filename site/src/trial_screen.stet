@@ -1,4 +1,5 @@
 // One trial. Which parts it has depends on its stage, and on who is looking.
+import icons { Icon }
 import widgets/tabs
 import ../../share/stage { Stage }
 import ../../src/trials { Detail }
@@ -112,15 +113,31 @@ view PartBody(trial: Detail, part: Part, on.show: Part) {
       :gallery => <Gallery trial={trial}/>
       :roster => <Roster trial={trial}/>
       :field => <FieldOverview plan={@plan}/>
-      :figures => if trial.figures is some(figures) {
-        <FiguresOverview plan={@plan} figures={figures}/>
-      }
-      :what_if => if trial.figures is some(figures) {
-        <WhatIf plan={@plan} figures={figures} own={@my_work?.layout}/>
-      }
-      :methods => if trial.figures is some(figures) {
-        <MethodTable plan={@plan} figures={figures}/>
+      :figures | :what_if | :methods => if trial.figures is some(figures) {
+        <Curtain is_needed={trial.summary.stage is :open | :locked}>
+          match part {
+            :what_if => <WhatIf plan={@plan} figures={figures} own={@my_work?.layout}/>
+            :methods => <MethodTable plan={@plan} figures={figures}/>
+            else => <FiguresOverview plan={@plan} figures={figures}/>
+          }
+        </Curtain>
       }
     }
   </div>
+}
+
+// An officer's screen is often on a projector, where one stray click would spoil the exercise.
+view Curtain(is_needed: Bool, children: view()) {
+  var is_lifted = false
+
+  if is_needed and not @is_lifted {
+    <div class="empty">
+      <Icon name={icons.eye_off}/>
+      <h2>"This gives away the hidden figures"</h2>
+      <p>"Make sure that your trainees can't see your screen."</p>
+      <button on.click={@is_lifted = true}>"Show me"</button>
+    </div>
+  } else {
+    children()
+  }
 }

@@ -110,3 +110,18 @@ test "the lock shows a trainee everyone's layouts, and only the reveal shows the
     expect tab.received_text().contains("true_yields")
   })
 }
+
+test "while a trial runs, its officer's screen shows the figures only when she asks twice"
+    with test_tabs {
+  play(() => {
+    course = Course()
+    tab = course.olga.open_tab("/trials/{course.id}")
+    for _ in 0..2 {
+      tab.click(role(:tab, "The figures"))
+      expect not tab.is_visible("9.0 t/ha")
+      tab.click("Show me")
+      expect tab.is_visible("9.0 t/ha")
+      tab.click(role(:tab, "Trainees"))
+    }
+  })
+}
