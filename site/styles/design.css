@@ -27,6 +27,6 @@ form.design { max-width: none }
 
 /* A message wouldn't fit in a plot, so the plot is marked, and one message goes under the map. */
 .plot .field-error { position: absolute; clip-path: inset(50%) }
-.plot:has(input:invalid) { outline: 3px solid #d92d20; outline-offset: -3px }
+.plot:has(.field-error) { outline: 3px solid #d92d20; outline-offset: -3px }
 .soil-help { display: none }
-.field-frame:has(input:invalid) + .soil-help { display: block }
+.field-frame:has(.field-error) + .soil-help { display: block }

@@ -78,6 +78,12 @@ test "a figure that's out of range is explained, and nothing is saved" with test
     tab.type("True yield of B", "0")
     tab.click("Save draft")
     expect tab.is_visible("Enter a yield from 0.1 to 99.9.") and tab.address() == "/new"
+
+    tab.type("True yield of B", "9")
+    expect not tab.is_visible(css(".soil-help"))
+    tab.type("Bonus in row 2, column 2", each("99", "0.25", ""))
+    tab.click("Save draft")
+    expect tab.is_visible(css(".soil-help")) and tab.address() == "/new"
   })
 }
 
