@@ -28,7 +28,7 @@ pub view DesignFields(edit design: Draft<Design>) {
     <SoilFields
       soil={edit @design.soil}
       clues={@design.clues.filter_map(clue => clue.value())}
-      typical_yield={@design.varieties.filter_map(it => it.true_yield.value()).min()}
+      lowest_yield={@design.varieties.filter_map(it => it.true_yield.value()).min()}
     />
   </div>
 }

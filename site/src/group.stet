@@ -75,7 +75,7 @@ pub view Group(plan: Plan, outcomes: [Outcome], on.choose: Text) {
       }
     }
   </data_table.Table>
-  <data_table.Footer table={@table}/>
+  if @rows.size > data_table.Query {}.page_size { <data_table.Footer table={@table}/> }
 }
 
 pub view MiniMap(grid: Grid, plots: [Variety]) {

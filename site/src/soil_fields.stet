@@ -10,7 +10,7 @@ import ./suggestions { Unevenness }
 pub view SoilFields(
   edit soil: Draft<List<List<SoilBonus>>>,
   clues: [Clue],
-  typical_yield: TrueYield?,
+  lowest_yield: TrueYield?,
 ) {
   live grid = Grid { rows: @soil.size, columns: @soil[0].size }
   live widest = soil_map.widest(@soil.flat_map(row => row.filter_map(bonus => bonus.value())))
@@ -27,9 +27,9 @@ pub view SoilFields(
   }
 
   fn follow_clues() {
-    typical = typical_yield else return
+    lowest = lowest_yield else return
     var rng = suggestions.new_rng()
-    @soil.set(suggestions.soil(@grid, clues, @unevenness, typical, edit rng))
+    @soil.set(suggestions.soil(@grid, clues, @unevenness, lowest, edit rng))
   }
 
   <section class="stack">
@@ -63,12 +63,12 @@ pub view SoilFields(
       <select aria-label="How uneven" value={edit @unevenness}>
         for choice in Unevenness.all { <option value={choice.name}>{choice.label}</option> }
       </select>
-      <button type="button" disabled={typical_yield is none} on.click={follow_clues()}>
+      <button type="button" disabled={lowest_yield is none} on.click={follow_clues()}>
         <Icon name={icons.wand_sparkles}/>"Fill from the clues"
       </button>
     </div>
     <small class="muted">
-      if typical_yield is none { "Enter a true yield first, to set the scale. " }
+      if lowest_yield is none { "Enter a true yield first, to set the scale. " }
       "Filling replaces every bonus, and adds a little scatter. You can then type over any of them."
     </small>
   </section>

@@ -4,7 +4,7 @@ import ../../share/design { Design, VarietyDesign }
 import ../../share/field { Clue, Grid }
 import ../../share/plan { Name, SoilBonus, Tonnes }
 
-// `share` is roughly how much of a typical yield each clue adds or takes away.
+// `share` is roughly how much of the lowest true yield each clue adds or takes away.
 pub table Unevenness | label: Str        | share: F64 {
   mild               | "Slightly uneven" | 0.06
   clear              | "Clearly uneven"  | 0.15
@@ -16,7 +16,7 @@ pub fn soil(
   grid: Grid,
   clues: [Clue],
   unevenness: Unevenness,
-  typical_yield: Tonnes,
+  lowest_yield: Tonnes,
   edit rng: Rng,
 ) -> List<List<SoilBonus>> {
   var effects = List.filled_by(grid.plot_count(), _ => (rng.float() - 0.5) * 0.3)
@@ -26,7 +26,7 @@ pub fn soil(
   }
 
   mean = effects.sum() / F64(effects.size)
-  scale = unevenness.share * F64(typical_yield.units)
+  scale = unevenness.share * F64(lowest_yield.units)
   grid.in_rows(effects.map(effect => nearest_bonus((effect - mean) * scale)))
 }
 
@@ -34,11 +34,12 @@ fn nearest_bonus(tenths: F64) -> SoilBonus {
   Tonnes.units(tenths.round().to_int_clamped(-200, 200))
 }
 
-// Four wheats whose true yields are close, on a slope with a wet corner.
+// Four wheats whose true yields are close, on a slope with a wet corner and a line of trees.
 pub fn example(edit rng: Rng) -> Design {
   clues: List<Clue> = [
-    Clue { feature: :slope, place: :south },
-    Clue { feature: :wet, place: :north_east },
+    Clue { feature: :slope, place: :east },
+    Clue { feature: :wet, place: :north_west },
+    Clue { feature: :shade, place: :south },
   ]
   names: List<Name> = ["Avocet", "Bunting", "Curlew", "Dunlin"]
   var tenths = List.filled_by(names.size, i => 84 + 3 * i + rng.below(2))

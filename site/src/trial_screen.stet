@@ -16,12 +16,12 @@ import ./words
 
 table Part | label: Str {
   results  | "Harvest"
-  group    | "The group"
+  group    | "Group"
   editor   | "Your layout"
   gallery  | "Layouts"
   roster   | "Trainees"
-  field    | "The field"
-  figures  | "The figures"
+  field    | "Field"
+  figures  | "Figures"
   what_if  | "What if?"
   methods  | "Methods"
 }

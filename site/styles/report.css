@@ -1,6 +1,6 @@
 /* A harvest's report. */
 
-.whose { --gap: 1.25rem }
+.whose { align-items: center; --gap: 1.25rem }
 .whose label { display: flex; align-items: center; gap: 0.6rem; min-width: 0; white-space: nowrap }
 .whose select { min-width: 0 }
 .whose blockquote { flex: 1 1 18rem }

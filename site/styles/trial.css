@@ -31,7 +31,7 @@ blockquote { margin: 0; padding-inline-start: 0.75rem; border-inline-start: 3px 
 
 .stages { display: flex; align-items: center; padding: 0; list-style: none }
 .stages li { margin: 0; color: var(--muted-foreground); font-size: 0.85rem }
-.stages li + li::before { content: "›" / ""; margin-inline: 0.6rem; color: var(--muted-foreground); font-weight: 400 }
+.stages li + li::before { content: "›" / ""; margin-inline: 0.6rem; color: var(--muted-foreground); font-size: 0.85rem; font-weight: 400 }
 .stages [aria-current] { color: var(--primary-text); font-size: 1rem; font-weight: 700 }
 
 .controls { padding: 0.75rem 1rem; border-radius: var(--radius); background: var(--selected) }

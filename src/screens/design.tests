@@ -67,7 +67,7 @@ test "an officer saves the example, and then widens its field and refills the so
     tab.click("Fill from the clues")
     tab.click("Save draft")
     soil = newest_design(officer).soil
-    expect soil[0][7] < 0 and soil[3][7] > 0
+    expect soil[0][0] < 0 and soil[0][7] > 0
   })
 }
 

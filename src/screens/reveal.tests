@@ -73,7 +73,7 @@ test "a revealed trial is still there after a restart, even if nobody handed in"
     start([])
     tab.reload()
     expect tab.is_visible(css(".verdict")) == not letters.is_empty()
-    tab.click(role(:tab, "The figures"))
+    tab.click(role(:tab, "Figures"))
     expect tab.is_visible("9.0 t/ha")
   })
 }
@@ -84,7 +84,7 @@ test "the group's table has the fairest layout first, and leads to each one's ha
     course = Course()
     _ = (course.trainee("ann", "ABC ABC"), course.trainee("bo"))
     tab = revealed_tab(course, "ABC CBA")
-    tab.click(role(:tab, "The group"))
+    tab.click(role(:tab, "Group"))
     expect tab.is_visible("1 of 2 layouts put a pair in the wrong order")
     expect tab.texts(css("tbody tr"))
       == ["cy (you) 0.10 t/ha 0", "ann 1.70 t/ha 1 Birch over Alder"]

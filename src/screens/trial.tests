@@ -50,7 +50,7 @@ test "the field shows each clue where it lies" with test_tabs {
   play(() => {
     course = Course()
     tab = course.olga.open_tab("/trials/{course.id}")
-    tab.click(role(:tab, "The field"))
+    tab.click(role(:tab, "Field"))
     expect tab.texts(css(".clues b")) == ["Slope down to the east edge"]
     marks = List.filled_by(6, i => tab.count(css(".plot:nth-child({i + 1}) .clue-icon")))
     expect marks == [0, 0, 1, 0, 0, 1]
@@ -102,7 +102,7 @@ test "the lock shows a trainee everyone's layouts, and only the reveal shows the
 
     course.move_to(:revealed)
     wait(3s)
-    tab.click(role(:tab, "The figures"))
+    tab.click(role(:tab, "Figures"))
     expect tab.texts(css(".figure")) == ["−1.0", "0.0", "+0.8", "−0.6", "+0.2", "+1.0"]
     expect tab.texts(css(".plot:has(.rich)")) == ["+0.8", "+0.2", "+1.0"]
     expect tab.texts(css(".true-yields li"))
@@ -117,7 +117,7 @@ test "while a trial runs, its officer's screen shows the figures only when she a
     course = Course()
     tab = course.olga.open_tab("/trials/{course.id}")
     for _ in 0..2 {
-      tab.click(role(:tab, "The figures"))
+      tab.click(role(:tab, "Figures"))
       expect not tab.is_visible("9.0 t/ha")
       tab.click("Show me")
       expect tab.is_visible("9.0 t/ha")
