@@ -46,7 +46,7 @@ pub view PlotFace(grid: Grid, clues: [Clue], plot: Size, sown: Variety?) {
     for i, clue in clues key i {
       <span
         class="tint feature-{clue.feature.name}"
-        style.opacity={clue.strength(grid, plot) * 0.6}
+        style.opacity={clue.strength(grid, plot) * 0.45}
       ></span>
     }
   }

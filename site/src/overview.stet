@@ -14,7 +14,7 @@ pub view FieldOverview(plan: Plan) {
       <Briefing plan={plan}/>
       <section class="stack">
         <h2>"Varieties, with {plan.plots_each().with_noun("plot", "plots")} each"</h2>
-        <p class="row">
+        <p class="row variety-key">
           for variety in 0..plan.varieties.size { <VarietyName plan={plan} variety={variety}/> }
         </p>
       </section>

@@ -1,7 +1,7 @@
 // A place to try other layouts on a field whose figures are known. Nothing here is saved. It also
 // lets an officer see whether her draft has anything to teach.
 import fields
-import random { Rng }
+import random
 import extra/data_table
 import ../../share/harvest { Harvest }
 import ../../share/layout { Layout }
@@ -11,13 +11,15 @@ import ./group { Bar }
 import ./methods { Method }
 import ./plot_buttons { plot_cursor, plot_label }
 import ./report { HarvestedPlot, Report }
-import ./suggestions
 
-fn draw(method: Method, plan: Plan, take rng: Rng) -> Layout { method.draw(plan, edit rng) }
+fn draw(method: Method, plan: Plan, seed: Int) -> Layout {
+  var rng = random.new(seed)
+  method.draw(plan, edit rng)
+}
 
 // It starts from the person's own layout, if they have one.
 pub view WhatIf(plan: Plan, figures: Figures, own: Layout?) {
-  var tried = own else draw(:row_strips, plan, random.new(1))
+  var tried = own else draw(:row_strips, plan, seed: 1)
   live harvest = Harvest { figures, layout: @tried }
 
   <div class="stack">
@@ -26,7 +28,7 @@ pub view WhatIf(plan: Plan, figures: Figures, own: Layout?) {
     </p>
     <div class="row">
       for method in Method.all {
-        <button on.click={@tried = draw(method, plan, suggestions.new_rng())}>
+        <button on.click={@tried = draw(method, plan, seed: Random.below(1 << 50))}>
           {method.label}
         </button>
       }

@@ -11,7 +11,7 @@
 
 .feature-slope { --feature: #6b4626 }
 .feature-wet { --feature: #226fb0 }
-.feature-shade { --feature: #27563a }
+.feature-shade { --feature: #2b4a4f }
 .feature-stones { --feature: #666d78 }
 .feature-manure { --feature: #5c7d12 }
 .feature-traffic { --feature: #a1441f }
@@ -29,6 +29,7 @@
   line-height: 1;
 }
 .variety-name { display: inline-flex; align-items: center; gap: 0.4rem }
+.variety-key { --gap: 1rem }
 
 .field-frame {
   width: 100%;

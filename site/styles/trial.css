@@ -41,3 +41,7 @@ blockquote { margin: 0; padding-inline-start: 0.75rem; border-inline-start: 3px 
 .invitation { align-items: center; justify-items: center; padding-block: 2.5rem; text-align: center }
 .invitation button { align-self: center }
 .code { font: 700 clamp(2rem, 5.5vw, 4rem) / 1.2 ui-monospace, monospace; letter-spacing: 0.06em; color: var(--primary-text) }
+
+@media (max-width: 40rem) {
+  [role=tablist] { gap: 0.75rem }
+}
