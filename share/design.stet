@@ -28,13 +28,26 @@ pub fn Design.new(plan: Plan, figures: Figures) -> Design {
 
 // Separates what trainees see from what they don't, or tells the officer what to put right.
 pub fn Design.split(self) -> (Plan, Figures) {
+  // Every plot gets a bonus, and every variety a true yield.
+  claim if succeeds {
+    result.1.soil.size == result.0.grid.rows * result.0.grid.columns
+      and result.1.true_yields.size == result.0.varieties.size
+  }
+
+  // No layout can make a plot yield less than nothing.
+  claim if succeeds {
+    every true_yield in result.1.true_yields {
+      every bonus in result.1.soil { true_yield + bonus >= 0 }
+    }
+  }
+
   grid = @grid() else fail calls.invalid("A field needs 2 to 8 rows, each with 2 to 8 plots.")
   if @clues.size > max_clues { fail calls.invalid("Give at most {max_clues} clues.") }
   @check_varieties(grid)
 
   figures = Figures {
     true_yields: @varieties.map(it => it.true_yield),
-    soil: @soil.flat_map(row => row),
+    soil: List.filled_by(grid.plot_count(), plot => @soil[grid.row_of(plot)][grid.column_of(plot)]),
   }
 
   check_nothing_is_negative(figures)
@@ -69,7 +82,6 @@ pub fn uneven_share(plot_count: Size, variety_count: Size) -> Text? {
 }
 
 fn check_nothing_is_negative(figures: Figures) {
-  // No layout can make a plot yield less than nothing.
   claim succeeds == every true_yield in figures.true_yields {
     every bonus in figures.soil { true_yield + bonus >= 0 }
   }

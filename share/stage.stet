@@ -12,3 +12,6 @@ pub table Stage.leads_to(self, next: Stage) -> Bool {
 // Once the figures are out, nobody gets another go. And they only come out after a lock.
 claim every stage: Stage { not Stage.revealed.leads_to(stage) }
 claim every stage: Stage { stage.leads_to(:revealed) == (stage is :locked) }
+
+// Only a draft can be edited, so nothing that trainees have seen may become one.
+claim every stage: Stage { not stage.leads_to(:draft) }
