@@ -84,3 +84,14 @@ test "an officer deletes a trial that nobody has joined" {
     expect olga.send(Server.trials.list()).is_empty()
   })
 }
+
+test "an officer who is demoted loses her trials" {
+  play(() => {
+    (olga, olga_id) = invited("olga", :officer)
+    id = opened_trial(olga)
+    locking = Server.running.move_to(as_seen_by(olga, id), :locked)
+    signed_in("admin").send(Server.people.set_role(olga_id, :trainee))
+    expect olga.send(Server.trials.get(id)) fails e and e.kind is :not_found
+    expect olga.send(locking) fails e and e.kind is :not_found
+  })
+}

@@ -110,3 +110,32 @@ test "a trainee whose layout is overtaken by the lock is told so" with test_tabs
     expect course.layouts_seen_by(ann) == [sown("ABC ABC")]
   })
 }
+
+test "a layout from a second device isn't replaced without a second press" with test_tabs {
+  play(() => {
+    course = Course()
+    ann = course.trainee("ann")
+    laptop = ann.open_tab("/trials/{course.id}")
+    type_layout(laptop, "aabbcc")
+    ann.send(course.handing_in("ABC CBA"))
+    wait(3s)
+    laptop.click("Hand in")
+    expect laptop.has_text(css("body"), "has changed since") and field_of(laptop) == "AABBCC"
+    expect course.layouts_seen_by(ann) == [sown("ABC CBA")]
+    laptop.click("Hand in")
+    expect course.layouts_seen_by(ann) == [sown("AAB BCC")]
+  })
+}
+
+test "a trainee who is locked out half way gets their work back when the trial reopens"
+    with test_tabs {
+  play(() => {
+    course = Course()
+    tab = course.trainee("ann").open_tab("/trials/{course.id}")
+    type_layout(tab, "abc")
+    course.move_to(:locked)
+    expect becomes_true(5s, () => tab.has_text(css("main"), "locked before you handed one in"))
+    course.olga.open_tab("/trials/{course.id}").click("Reopen")
+    expect becomes_true(5s, () => field_of(tab) == "ABC...")
+  })
+}

@@ -1,7 +1,12 @@
 // The answers here were worked out by hand, from the figures in share/samples.tests.
 import test_tabs { BrowserTab, css, role }
 import server/scenarios { kill, start }
+import ../../share/design { Design, VarietyDesign }
+import ../../share/plan { Tonnes }
+import ../../share/samples { sample_design }
+import ../account { signed_in }
 import ../main { play }
+import ../running { opened_trial }
 import ../taking_part { Course }
 
 with scenarios
@@ -97,5 +102,35 @@ test "the group's table has the fairest layout first, and leads to each one's ha
 
     tab.click(role(:button, "ann"))
     expect tab.is_visible("Birch beat Alder by 0.40 t/ha")
+  })
+}
+
+// Each variety is truly 0.1 worse than the last, and each row's soil is 1.0 richer.
+fn largest_design() -> Design {
+  Design {
+    ..sample_design(),
+    varieties: List.filled_by(8, i => VarietyDesign {
+      name: "Line {i}",
+      true_yield: Tonnes.units(90 - i),
+    }),
+    soil: List.filled_by(8, row => List.filled(8, Tonnes(row))),
+  }
+}
+
+test "a large group on the largest field can get every pair wrong" with test_tabs {
+  set_time_limit(120s)
+  play(() => {
+    officer = signed_in("admin")
+    course = Course { id: opened_trial(officer, largest_design()), olga: officer }
+    strips = "AAAAAAAA BBBBBBBB CCCCCCCC DDDDDDDD EEEEEEEE FFFFFFFF GGGGGGGG HHHHHHHH"
+    for number in 1..30 { _ = course.trainee("trainee{number}", strips) }
+    tab = revealed_tab(course, strips)
+    expect tab.is_visible("28 of 28 pairs came out in the wrong order")
+    expect tab.count(css(".pairs li")) == 28 and tab.is_visible("Line 7 beat Line 0 by 6.30 t/ha")
+    tab.click(role(:tab, "Group"))
+    expect tab.is_visible("30 of 30 layouts put a pair in the wrong order")
+      and tab.is_visible("1–25 of 30")
+    tab.click(role(:tab, "Methods"))
+    expect tab.has_text(css("tbody tr:first-child"), "200 of 200")
   })
 }
