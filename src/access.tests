@@ -9,7 +9,7 @@ import ./account { joined, signed_in }
 import ./designs
 import ./main { play }
 import ./people { invited }
-import ./running { as_seen_by, move_on, opened_trial }
+import ./running { as_seen_by, opened_trial }
 import ./taking_part { Course }
 
 // This fails if a user can see or change what's another's, or use what's only for staff. It finds

@@ -105,6 +105,26 @@ test "the group's table has the fairest layout first, and leads to each one's ha
   })
 }
 
+test "a wrong pair is shown even if it's too close for two decimal places" with test_tabs {
+  play(() => {
+    var design = Design {
+      ..sample_design(),
+      varieties: [
+        VarietyDesign { name: "Alder", true_yield: 8.0 },
+        VarietyDesign { name: "Birch", true_yield: 8.1 },
+      ],
+      soil: List.filled(8, List.filled(8, 0.0)),
+    }
+
+    design.soil[0][0] = 3.3
+    officer = signed_in("admin")
+    tab = revealed_tab(Course { id: opened_trial(officer, design), olga: officer }, "AB".repeat(32))
+    expect tab.is_visible("Alder beat Birch by less than 0.01 t/ha")
+    tab.click(role(:tab, "Figures"))
+    expect tab.texts(css(".true-yields li")) == ["B Birch 8.1 t/ha", "A Alder 8.0 t/ha"]
+  })
+}
+
 // Each variety is truly 0.1 worse than the last, and each row's soil is 1.0 richer.
 fn largest_design() -> Design {
   Design {

@@ -23,7 +23,8 @@ test "a trainee joins by the code on the officer's screen, and she sees who has 
     expect bo.is_visible("Winter wheat · 3 varieties · 2 × 3 plots · set by olga")
     expect not bo.is_visible("Lock the layouts")
 
-    _ = course.trainee("ann", "ABC CBA")
+    ann = course.trainee("ann", "ABC CBA").open_tab("/")
+    expect ann.texts(css(".progress-note")) == ["Your layout is in"]
     expect becomes_true(5s, () => olga.has_text(css(".controls"), "1 of 2 handed in."))
     expect olga.texts(css(".roster div, .roster .status"))
       == ["ann", "Handed in", "bo", "No layout yet"]
@@ -54,6 +55,7 @@ test "the field shows each clue where it lies" with test_tabs {
     expect tab.texts(css(".clues b")) == ["Slope down to the east edge"]
     marks = List.filled_by(6, i => tab.count(css(".plot:nth-child({i + 1}) .clue-icon")))
     expect marks == [0, 0, 1, 0, 0, 1]
+    expect tab.attribute(css(".plot:nth-child(3) .tint"), "style")?.contains("0.45") == true
     expect tab.is_visible("Varieties, with 2 plots each")
     expect tab.texts(css(".variety-name")) == ["A Alder", "B Birch", "C Cedar"]
   })
