@@ -4,6 +4,7 @@
 The brief doesn't settle these. Each says what the app does today.
 
 - **Are the lock and the reveal one moment?** Here they're two, so that a group can discuss the locked layouts before it knows the answer. The figures stay hidden until the reveal.
+- **May a lock be undone?** Yes, until the reveal, as for a latecomer. By then the trainees have seen each other's layouts, so that's the officer's call.
 - **Is a tie a wrong order?** No. A pair is in the wrong order only if the truly better variety harvests less. If the two harvest exactly the same, that's shown as a dead heat. Two varieties with the same true yield have no order to get wrong.
 - **What if poor soil would take a plot below zero?** A plot yields exactly its two figures added up, so such a field is refused when the officer saves it.
 - **Which trainees take part?** Those who have the trial's code. Anyone may make an account, but it shows them nothing until they enter one.
@@ -12,7 +13,7 @@ The brief doesn't settle these. Each says what the app does today.
 ### Who may see and do what
 - A **visitor** can only sign in, or make an account.
 - A **trainee** joins a trial with its code. They then see its field, clues and varieties, and hand in a layout. They see no trial that they haven't joined.
-- An **officer** designs trials. She opens, locks, reopens and reveals her own, and sees who has joined them. In another officer's trial she's a trainee like any other.
+- An **officer** designs trials. She opens, locks, reopens and reveals her own, and sees who has joined them. In another officer's trial she's a trainee like any other. She can also see everyone's email address, and invite or disable a trainee.
 - An **admin** is an officer who also gives out roles. So that no group is left waiting, an admin can lock, reopen and reveal any trial that has been opened, but doesn't see its figures early.
 
 ### The rules
@@ -33,3 +34,9 @@ The brief doesn't settle these. Each says what the app does today.
 - Figures are in tonnes per hectare, to one decimal place. A true yield is from 0.1 to 99.9, and a soil bonus from −20 to +20.
 - Averages are shown to two decimal places, but orders are decided on exact totals.
 - A clue is only a hint. The officer may set the soil to agree with it or not.
+- Everyone in a trial can learn who else has joined it, and who has handed in. A trainee's reasoning is shown with their layout.
+- A code goes on working after the lock and the reveal, so a latecomer can look at the results.
+- Work that hasn't been handed in stays on that device until the trainee signs out. It doesn't count at the lock.
+- A layout with every pair right is called lucky if its distortion is more than the smallest gap between two different true yields.
+- While a trial is open or locked, its tabs show the officer its figures only after she confirms, in case her screen is on a projector.
+- An officer can start a new draft from a copy of any of her trials. If she's demoted, she no longer sees them.
