@@ -17,6 +17,9 @@ pub data Design {
 }
 
 pub fn Design.new(plan: Plan, figures: Figures) -> Design {
+  require figures.fit(plan)
+  claim never panics
+
   Plan { title, crop, briefing, grid, clues, varieties: names } = plan
   varieties = List.filled_by(names.size, i => VarietyDesign {
     name: names[i],
@@ -28,10 +31,38 @@ pub fn Design.new(plan: Plan, figures: Figures) -> Design {
 
 // Separates what trainees see from what they don't, or tells the officer what to put right.
 pub fn Design.split(self) -> (Plan, Figures) {
+  claim never panics
+  claim succeeds == @is_workable()
+
   // Every plot gets a bonus, and every variety a true yield.
   claim if succeeds {
     result.1.soil.size == result.0.grid.rows * result.0.grid.columns
       and result.1.true_yields.size == result.0.varieties.size
+  }
+
+  // The field has the shape that she drew, and each plot has the bonus in its row and column.
+  claim if succeeds {
+    result.0.grid.rows == @soil.size and every row in 0..@soil.size {
+      @soil[row].size == result.0.grid.columns and every column in 0..@soil[row].size {
+        result.1.soil[row * result.0.grid.columns + column] == @soil[row][column]
+      }
+    }
+  }
+
+  // Each variety keeps its place in her list, with its own name and its own true yield.
+  claim if succeeds {
+    result.0.varieties.size == @varieties.size and every i in 0..@varieties.size {
+      result.0.varieties[i] == @varieties[i].name
+        and result.1.true_yields[i] == @varieties[i].true_yield
+    }
+  }
+
+  // Trainees get her own words and clues.
+  claim if succeeds {
+    result.0.title == @title
+      and result.0.crop == @crop
+      and result.0.briefing == @briefing
+      and result.0.clues == @clues
   }
 
   // No layout can make a plot yield less than nothing.
@@ -50,12 +81,39 @@ pub fn Design.split(self) -> (Plan, Figures) {
     soil: List.filled_by(grid.plot_count(), plot => @soil[grid.row_of(plot)][grid.column_of(plot)]),
   }
 
+  prove every row in 0..grid.rows {
+    every column in 0..grid.columns {
+      figures.soil[row * grid.columns + column] == @soil[row][column]
+    }
+  }
+
   check_nothing_is_negative(figures)
   varieties = @varieties.map(it => it.name)
   (
     Plan { title: @title, crop: @crop, briefing: @briefing, grid, clues: @clues, varieties },
     figures,
   )
+}
+
+// An officer who edits or copies a trial starts from just the design that she saved.
+pub proof fn a_design_reads_back(design: Design) {
+  claim if design.split() returns (plan, figures) { Design(plan, figures) == design }
+}
+
+// The limits in NOTES.md, which are written out again so that a slip in the checks would show.
+spec fn Design.is_workable(self) -> Bool {
+  2 <= @soil.size <= 8
+    and 2 <= @soil[0].size <= 8
+    and every row in @soil { row.size == @soil[0].size }
+    and @clues.size <= 6
+    and 2 <= @varieties.size <= 8
+    and (@soil.size * @soil[0].size) % @varieties.size == 0
+    and @varieties.all_distinct(it => unicode.name_key(it.name))
+    and every variety in @varieties {
+      every row in @soil {
+        every bonus in row { variety.true_yield + bonus >= 0 }
+      }
+    }
 }
 
 fn Design.grid(self) -> Grid? {

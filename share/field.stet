@@ -11,6 +11,14 @@ pub fn Grid.plot_count(self) -> Size { @rows * @columns }
 pub fn Grid.row_of(self, plot: Size) -> Size { plot / @columns }
 pub fn Grid.column_of(self, plot: Size) -> Size { plot % @columns }
 
+// Maps and the spreadsheet place a plot by these two, so they have to undo its numbering.
+pub proof fn a_plot_keeps_its_place(grid: Grid, row: Size, column: Size) {
+  require row < grid.rows and column < grid.columns
+  claim row * grid.columns + column < grid.plot_count()
+  claim grid.row_of(row * grid.columns + column) == row
+  claim grid.column_of(row * grid.columns + column) == column
+}
+
 // Cuts a list that has an item for each plot into one list for each row.
 pub fn Grid.in_rows<T: Copy + Owned>(self, items: [T]) -> List<List<T>> {
   List.filled_by(

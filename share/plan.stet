@@ -42,5 +42,9 @@ pub type SoilBonus = Tonnes where -20.0 <= it <= 20.0, "Enter a bonus from -20 t
 // There's a true yield for each variety, and a soil bonus for each plot.
 pub data Figures { true_yields: List<TrueYield>, soil: List<SoilBonus> }
 
+pub fn Figures.fit(self, plan: Plan) -> Bool {
+  @soil.size == plan.grid.rows * plan.grid.columns and @true_yields.size == plan.varieties.size
+}
+
 // Whoever may see a trial's figures is sent all of them.
 pub Figures is Json
