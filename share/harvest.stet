@@ -64,6 +64,7 @@ pub fn Harvest.soil_total(self, variety: Variety) -> Tonnes {
 // Every pair whose true yields differ, and so have an order to get right.
 pub fn Harvest.pairs(self) -> List<Pair> {
   claim every pair: Pair { result.has(pair) == @is_truly_ordered(pair) }
+  claim has_no_repeats(result)
 
   var pairs = List<Pair>()
   for better in 0..@layout.variety_count {
@@ -91,11 +92,18 @@ spec fn Harvest.is_truly_ordered(self, pair: Pair) -> Bool {
     and @figures.true_yields[pair.better] > @figures.true_yields[pair.worse]
 }
 
+// No two varieties are listed together twice, either way round, so the list's size counts pairs.
+spec fn has_no_repeats(pairs: [Pair]) -> Bool {
+  pairs.all_distinct(pair => (min(pair.better, pair.worse), max(pair.better, pair.worse)))
+}
+
 // The pairs in which the worse variety harvests more.
 pub fn Harvest.wrong_pairs(self) -> List<Pair> {
   claim every pair: Pair {
     result.has(pair) == (@is_truly_ordered(pair) and @weighed(pair.better) < @weighed(pair.worse))
   }
+
+  claim has_no_repeats(result)
 
   @pairs().filter(pair => @total(pair.better) < @total(pair.worse))
 }
@@ -106,7 +114,15 @@ pub fn Harvest.dead_heats(self) -> List<Pair> {
     result.has(pair) == (@is_truly_ordered(pair) and @weighed(pair.better) == @weighed(pair.worse))
   }
 
+  claim has_no_repeats(result)
+
   @pairs().filter(pair => @total(pair.better) == @total(pair.worse))
+}
+
+// The headline can't say "4 of 3 pairs", and the list below it has each pair just once.
+pub proof fn no_pair_is_counted_twice(harvest: Harvest) {
+  claim has_no_repeats(harvest.wrong_pairs() + harvest.dead_heats())
+  claim harvest.wrong_pairs().size + harvest.dead_heats().size <= harvest.pairs().size
 }
 
 // A trainee is never blamed for a pair unless they gave the worse variety the better soil.

@@ -2,7 +2,7 @@
 import test_tabs { BrowserTab, css, role }
 import server/scenarios { kill, start }
 import ../../share/design { Design, VarietyDesign }
-import ../../share/plan { Tonnes }
+import ../../share/plan { Tonnes, TrueYield }
 import ../../share/samples { sample_design }
 import ../account { signed_in }
 import ../main { play }
@@ -67,6 +67,36 @@ test "a fair layout is told apart from a lucky one, and from a dead heat" with t
     tab.type("Layout by", "bo")
     expect tab.is_visible("1 of 3 pairs couldn't be told apart")
     expect tab.texts(css(".pairs b")) == ["Birch and Alder ran a dead heat"]
+  })
+}
+
+// An open trial on the sample's field, with other true yields.
+fn course_with(true_yields: [TrueYield]) -> Course {
+  var design = sample_design()
+  for i, true_yield in true_yields { design.varieties[i].true_yield = true_yield }
+  officer = signed_in("admin")
+  Course { id: opened_trial(officer, design), olga: officer }
+}
+
+test "the headline counts neither a dead heat as wrong, nor equal varieties as a pair"
+    with test_tabs {
+  play(() => {
+    tab = revealed_tab(course_with([9.4, 8.5, 8.5]), "ABC ABC")
+    expect tab.is_visible("1 of 2 pairs came out in the wrong order")
+    expect tab.texts(css(".pairs b"))
+      == ["Cedar beat Alder by 0.80 t/ha", "Birch and Alder ran a dead heat"]
+    tab.click(role(:tab, "Group"))
+    expect tab.texts(css("tbody tr")) == ["cy (you) 1.70 t/ha 1 Cedar over Alder"]
+  })
+}
+
+test "varieties that are all equal are called neither right nor lucky" with test_tabs {
+  play(() => {
+    tab = revealed_tab(course_with([8.0, 8.0, 8.0]), "ABC ABC")
+    expect tab.texts(css(".verdict h2, .verdict p")) == [
+      "These varieties are all truly equal",
+      "Soil alone put 1.70 t/ha between the luckiest variety and the unluckiest.",
+    ]
   })
 }
 
