@@ -156,6 +156,24 @@ pub fn Harvest.could_mislead(self) -> Bool {
 // Shares a total out among one variety's plots. A half goes upward even if it's negative, so that a
 // true yield and its rounded soil still add up to its rounded harvest.
 pub fn Harvest.per_plot(self, total: Tonnes) -> Average {
+  // It's the nearest hundredth, or the higher of two that are as near.
+  spec share = @layout.plots.size / @layout.variety_count
+  claim -share < 2 * (result.units * share - total.units * 10) <= share
+
   Average.units(total.units * 10)
     .div(@layout.plots_each(), if total < 0 { :half_down } else { :half_up })
+}
+
+// Someone who adds up a row of the varieties' table gets the harvest that it shows.
+pub proof fn averages_add_up(harvest: Harvest, variety: Variety) {
+  require variety < harvest.layout.variety_count
+  claim harvest.per_plot(harvest.total(variety)).units
+    == harvest.figures.true_yields[variety].units * 10
+      + harvest.per_plot(harvest.soil_total(variety)).units
+}
+
+// Two totals may look the same once they're rounded, but the smaller never looks the larger.
+pub proof fn rounding_reverses_no_order(harvest: Harvest, smaller: Tonnes, larger: Tonnes) {
+  require smaller <= larger
+  claim harvest.per_plot(smaller) <= harvest.per_plot(larger)
 }

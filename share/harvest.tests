@@ -58,6 +58,22 @@ test "rounded averages still add up" {
     and harvest.per_plot(harvest.total(0)) == 8.88
 }
 
+test "an average goes to the nearest hundredth, and a half goes upward" {
+  (plots_each, total, average): (Int, Tonnes, Average) = each(
+    (3, 0.1, 0.03),
+    (3, 0.2, 0.07),
+    (3, -0.1, -0.03),
+    (3, -0.2, -0.07),
+    (4, 0.1, 0.03),
+    (4, -0.1, -0.02),
+    (20, 0.1, 0.01),
+    (20, -0.1, 0.00),
+  )
+  layout = Layout { variety_count: 2, plots: List.filled_by(2 * plots_each, plot => plot % 2) }
+  figures = Figures { true_yields: [9.0, 8.0], soil: List.filled(2 * plots_each, 0.0) }
+  expect Harvest { figures, layout }.per_plot(total) == average
+}
+
 test "even soil never distorts any layout" (
   variety_count: VarietyCount,
   bonus: SoilBonus,
