@@ -42,9 +42,19 @@ pub fn Harvest.total(self, variety: Variety) -> Tonnes {
   total
 }
 
+// The soil bonuses under a variety's plots, in tenths of a tonne.
+pub spec fn Harvest.soil_under(self, variety: Int) -> Int {
+  range_list(0, @layout.plots.size).sum(plot => @soil_from(plot, variety))
+}
+
+spec fn Harvest.soil_from(self, plot: Int, variety: Int) -> Int {
+  if @layout.plots[plot] == variety { @figures.soil[plot].units } else { 0 }
+}
+
 // The bonuses under a variety's plots, which are all that its total owes to the soil.
 pub fn Harvest.soil_total(self, variety: Variety) -> Tonnes {
   require variety < @layout.variety_count
+  claim result.units == @soil_under(variety)
   claim result.units
     == @weighed(variety) - @figures.true_yields[variety].units * @layout.plots_each()
 
@@ -134,6 +144,16 @@ pub proof fn only_soil_makes_a_pair_wrong(harvest: Harvest, pair: Pair) {
 
 // How much more the soil gave the luckiest variety than the unluckiest, over all their plots.
 pub fn Harvest.distortion(self) -> Tonnes {
+  // No two varieties' soils differ by more, and some two differ by just that.
+  spec count = @layout.variety_count
+  claim every a in 0..count {
+    every b in 0..count { @soil_under(a) - @soil_under(b) <= result.units }
+  }
+
+  claim any a in 0..count {
+    any b in 0..count { @soil_under(a) - @soil_under(b) == result.units }
+  }
+
   var least = @soil_total(0), most = @soil_total(0)
   for variety in 1..@layout.variety_count {
     least = min(least, @soil_total(variety))
@@ -147,10 +167,57 @@ pub fn Harvest.true_gap(self, pair: Pair) -> Tonnes {
   @figures.true_yields[pair.better] - @figures.true_yields[pair.worse]
 }
 
-// Whether the same pattern gets some pair wrong, for some way of giving the varieties its places.
-pub fn Harvest.could_mislead(self) -> Bool {
+pub fn Harvest.has_every_pair_right(self) -> Bool {
+  claim result == every pair: Pair {
+    if @is_truly_ordered(pair) { @weighed(pair.better) > @weighed(pair.worse) }
+  }
+
+  @wrong_pairs().is_empty() and @dead_heats().is_empty()
+}
+
+// Whether every pair is right, though the same pattern gets one wrong for some other way of giving
+// the varieties its places.
+pub fn Harvest.is_lucky(self) -> Bool {
+  claim result
+    == (@has_every_pair_right() and any pair: Pair {
+      @is_truly_ordered(pair) and @true_lead(pair) < @distortion().units
+    })
+
   distortion = @distortion()
-  @pairs().any(pair => @true_gap(pair) * @layout.plots_each() < distortion)
+  @has_every_pair_right()
+    and @pairs().any(pair => @true_gap(pair) * @layout.plots_each() < distortion)
+}
+
+// How far ahead the better variety's total would be on even soil, in tenths of a tonne.
+spec fn Harvest.true_lead(self, pair: Pair) -> Int {
+  (@figures.true_yields[pair.better].units - @figures.true_yields[pair.worse].units)
+    * (@layout.plots.size / @layout.variety_count)
+}
+
+// A layout that's said to share out the soil evenly is never blamed for a pair, or called lucky.
+pub proof fn even_shares_need_no_luck(harvest: Harvest) {
+  claim if harvest.distortion() == 0 { harvest.has_every_pair_right() and not harvest.is_lucky() }
+
+  prove every pair: Pair {
+    if harvest.is_truly_ordered(pair) {
+      harvest.true_lead(pair) > 0
+        and harvest.weighed(pair.better) - harvest.weighed(pair.worse)
+          == harvest.true_lead(pair)
+            + harvest.soil_total(pair.better).units
+            - harvest.soil_total(pair.worse).units
+    }
+  }
+}
+
+// If a layout is praised with no word of luck, then no pair would have come out wrong on any other
+// two varieties' plots either.
+pub proof fn luck_never_passes_for_fairness(harvest: Harvest, pair: Pair, a: Variety, b: Variety) {
+  require a < harvest.layout.variety_count and b < harvest.layout.variety_count
+  claim if harvest.has_every_pair_right()
+      and not harvest.is_lucky()
+      and harvest.is_truly_ordered(pair) {
+    harvest.true_lead(pair) + harvest.soil_under(a) >= harvest.soil_under(b)
+  }
 }
 
 // Shares a total out among one variety's plots. A half goes upward even if it's negative, so that a

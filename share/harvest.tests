@@ -1,6 +1,6 @@
 import random
 import ./plan { SoilBonus, TrueYield, VarietyCount }
-import ./samples { sample_figures, sample_layout }
+import ./samples { sample_figures, sample_layout, sown }
 
 fn grown(letters: Str, figures: Figures = sample_figures()) -> Harvest {
   Harvest { figures, layout: sample_layout(letters) }
@@ -27,6 +27,37 @@ test "a layout that shares out the slope gets every pair right" {
 test "a lucky layout gets the order right, however much the soil distorts it" {
   harvest = grown("CBA CBA")
   expect harvest.wrong_pairs().is_empty() and harvest.per_plot(harvest.distortion()) == 1.70
+}
+
+// The strips' soils differ by 1.7 for each plot, and they favor the better varieties.
+test "a layout is lucky only if its distortion is more than the closest pair's gap" {
+  (best, is_lucky): (TrueYield, Bool) = each((9.6, true), (9.7, false), (8.0, false))
+  harvest = grown("CBA CBA", Figures { ..sample_figures(), true_yields: [best, 8.0, 5.0] })
+  expect harvest.has_every_pair_right() and harvest.is_lucky() == is_lucky
+}
+
+// With so few values, ties are common.
+type Tenths = Int where 1 <= it <= 4
+
+test "a layout is lucky just if it's right, and would be wrong with its varieties' places exchanged" (
+  true_yields: [Tenths; 3],
+  soil: [Tenths; 6],
+  seed: u16,
+) {
+  figures = Figures {
+    true_yields: true_yields.map(it => Tonnes.units(it)),
+    soil: soil.map(it => Tonnes.units(it)),
+  }
+
+  var rng = random.new(seed), plots = sown("ABC ABC")
+  rng.shuffle(edit plots)
+  harvests = ["ABC", "ACB", "BAC", "BCA", "CAB", "CBA"].map(order => Harvest {
+    figures,
+    layout: Layout { variety_count: 3, plots: plots.map(variety => sown(order)[variety]) },
+  })
+
+  could_be_wrong = harvests.any(it => not it.wrong_pairs().is_empty())
+  expect harvests[0].is_lucky() == (harvests[0].has_every_pair_right() and could_be_wrong)
 }
 
 test "equal harvests are a dead heat, and not a wrong order" {

@@ -35,8 +35,17 @@ fn GroupRow.new(plan: Plan, outcome: Outcome) -> GroupRow {
   }
 }
 
+fn fairest_first(outcomes: [Outcome]) -> List<Outcome> {
+  claim is_permutation(result, outcomes)
+  claim every i in 1..result.size {
+    result[i - 1].harvest.distortion() <= result[i].harvest.distortion()
+  }
+
+  outcomes.sorted_by(it => it.harvest.distortion())
+}
+
 pub view Group(plan: Plan, outcomes: [Outcome], on.choose: Text) {
-  live rows = outcomes.sorted_by(it => it.harvest.distortion()).map(it => GroupRow(plan, it))
+  live rows = fairest_first(outcomes).map(it => GroupRow(plan, it))
   live worst = @rows.map(row => F64(row.distortion)).last() else 0.0
   live columns = [
     data_table.column("name", "Trainee"),

@@ -44,7 +44,7 @@ pub view HarvestedPlot(harvest: Harvest, plot: Size) {
 }
 
 view Verdict(harvest: Harvest) {
-  live is_right = harvest.wrong_pairs().is_empty() and harvest.dead_heats().is_empty()
+  live is_right = harvest.has_every_pair_right()
   live distortion = harvest.distortion()
 
   <div class="verdict" class.right={@is_right} role="status">
@@ -57,7 +57,7 @@ view Verdict(harvest: Harvest) {
         } else {
           "Soil alone put {margin(harvest, @distortion)} between the luckiest variety and the unluckiest."
         }
-        if @is_right and harvest.could_mislead() {
+        if harvest.is_lucky() {
           " That's enough to upset the closest pair, so this layout had some luck."
         }
       </p>

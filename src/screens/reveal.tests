@@ -135,6 +135,17 @@ test "the group's table has the fairest layout first, and leads to each one's ha
   })
 }
 
+test "a lucky layout comes after a fairer one that got a pair wrong" with test_tabs {
+  play(() => {
+    course = Course()
+    _ = (course.trainee("ann", "CBA CBA"), course.trainee("bo", "ABC CBA"))
+    tab = revealed_tab(course, "ABC CAB")
+    tab.click(role(:tab, "Group"))
+    expect tab.texts(css("tbody tr"))
+      == ["bo 0.10 t/ha 0", "cy (you) 0.90 t/ha 1 Birch over Alder", "ann 1.70 t/ha 0"]
+  })
+}
+
 test "a wrong pair is shown even if it's too close for two decimal places" with test_tabs {
   play(() => {
     var design = Design {
