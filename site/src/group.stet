@@ -6,7 +6,7 @@ import icons { Icon }
 import extra/data_table
 import ../../share/field { Grid }
 import ../../share/harvest { Average }
-import ../../share/plan { Plan, Variety }
+import ../../share/plan { Plan, Tonnes, Variety }
 import ./results { Outcome }
 import ./words
 
@@ -16,7 +16,8 @@ data GroupRow {
   plots: List<Variety>,
   wrong_count: Int,
   wrong_pairs: Text,
-  distortion: Average,
+  distortion: Tonnes,  // The table sorts by this, and shows the next.
+  distortion_per_plot: Average,
 }
 
 GroupRow is fields.Fields
@@ -31,7 +32,8 @@ fn GroupRow.new(plan: Plan, outcome: Outcome) -> GroupRow {
     plots: harvest.layout.plots,
     wrong_count: wrong.size,
     wrong_pairs: wrong.join(", "),
-    distortion: harvest.per_plot(harvest.distortion()),
+    distortion: harvest.distortion(),
+    distortion_per_plot: harvest.per_plot(harvest.distortion()),
   }
 }
 
@@ -78,7 +80,7 @@ pub view Group(plan: Plan, outcomes: [Outcome], on.choose: Text) {
         "name" => <button class="link" on.click={on.choose(row.id)}>{row.name}</button>
         "map" => <MiniMap grid={plan.grid} plots={row.plots}/>
         "distortion" => <Bar amount={F64(row.distortion)} most={@worst}>
-          "{row.distortion} t/ha"
+          "{row.distortion_per_plot} t/ha"
         </Bar>
         else => "{@table.cell_text(row, field)}"
       }

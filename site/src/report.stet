@@ -2,7 +2,7 @@
 import fields
 import icons { Icon }
 import extra/data_table
-import ../../share/harvest { Average, Harvest, Pair }
+import ../../share/harvest { Harvest, Pair }
 import ../../share/plan { Plan, Tonnes, Variety }
 import ./field_map { Stake, VarietyName }
 import ./rank_chart { RankChart }
@@ -103,12 +103,13 @@ fn margin(harvest: Harvest, gap: Tonnes) -> Text {
   if average == 0 { "less than 0.01 t/ha" } else { "{average} t/ha" }
 }
 
+// The table sorts by these, so `soil` and `harvested` are exact totals, which the cells round.
 data VarietyRow {
   variety: Variety,
   name: Text,
   true_yield: Tonnes,
-  soil: Average,
-  harvested: Average,
+  soil: Tonnes,
+  harvested: Tonnes,
 }
 
 VarietyRow is fields.Fields
@@ -118,8 +119,8 @@ view VarietyTable(plan: Plan, harvest: Harvest) {
     variety,
     name: plan.varieties[variety],
     true_yield: harvest.figures.true_yields[variety],
-    soil: harvest.per_plot(harvest.soil_total(variety)),
-    harvested: harvest.per_plot(harvest.total(variety)),
+    soil: harvest.soil_total(variety),
+    harvested: harvest.total(variety),
   })
 
   live columns = [
@@ -135,8 +136,8 @@ view VarietyTable(plan: Plan, harvest: Harvest) {
       match field {
         "name" => <VarietyName plan={plan} variety={row.variety}/>
         "true_yield" => "{row.true_yield}"
-        "soil" => "{words.signed(row.soil)}"
-        else => <b>"{row.harvested}"</b>
+        "soil" => "{words.signed(harvest.per_plot(row.soil))}"
+        else => <b>"{harvest.per_plot(row.harvested)}"</b>
       }
     }
   </data_table.Table>

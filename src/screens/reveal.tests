@@ -2,7 +2,7 @@
 import test_tabs { BrowserTab, css, role }
 import server/scenarios { kill, start }
 import ../../share/design { Design, VarietyDesign }
-import ../../share/plan { Tonnes, TrueYield }
+import ../../share/plan { SoilBonus, Tonnes, TrueYield }
 import ../../share/samples { sample_design }
 import ../account { signed_in }
 import ../main { play }
@@ -146,20 +146,41 @@ test "a lucky layout comes after a fairer one that got a pair wrong" with test_t
   })
 }
 
+// Birch is truly ahead by 3.2 over its 32 plots. The soil is level, apart from the first plots.
+fn close_course(first_bonuses: [SoilBonus]) -> Course {
+  var design = Design {
+    ..sample_design(),
+    varieties: [
+      VarietyDesign { name: "Alder", true_yield: 8.0 },
+      VarietyDesign { name: "Birch", true_yield: 8.1 },
+    ],
+    soil: List.filled(8, List.filled(8, 0.0)),
+  }
+
+  for column, bonus in first_bonuses { design.soil[0][column] = bonus }
+  officer = signed_in("admin")
+  Course { id: opened_trial(officer, design), olga: officer }
+}
+
+test "a column is sorted on exact totals, even if its averages look the same" with test_tabs {
+  play(() => {
+    course = close_course([3.2, 0.1])
+    _ = course.trainee("ann", "AB".repeat(32))
+    tab = revealed_tab(course, "AABB".repeat(16))
+    tab.click(css("th button", text: "Harvest"))
+    expect tab.texts(css("tbody tr")) == ["B Birch 8.1 0.00 8.10", "A Alder 8.0 +0.10 8.10"]
+
+    // The second press puts the largest first.
+    tab.click(role(:tab, "Group"))
+    for _ in 0..2 { tab.click(css("th button", text: "Distortion")) }
+    expect tab.texts(css("tbody tr"))
+      == ["cy (you) 0.10 t/ha 1 Alder over Birch", "ann 0.10 t/ha 0"]
+  })
+}
+
 test "a wrong pair is shown even if it's too close for two decimal places" with test_tabs {
   play(() => {
-    var design = Design {
-      ..sample_design(),
-      varieties: [
-        VarietyDesign { name: "Alder", true_yield: 8.0 },
-        VarietyDesign { name: "Birch", true_yield: 8.1 },
-      ],
-      soil: List.filled(8, List.filled(8, 0.0)),
-    }
-
-    design.soil[0][0] = 3.3
-    officer = signed_in("admin")
-    tab = revealed_tab(Course { id: opened_trial(officer, design), olga: officer }, "AB".repeat(32))
+    tab = revealed_tab(close_course([3.3]), "AB".repeat(32))
     expect tab.is_visible("Alder beat Birch by less than 0.01 t/ha")
     tab.click(role(:tab, "Figures"))
     expect tab.texts(css(".true-yields li")) == ["B Birch 8.1 t/ha", "A Alder 8.0 t/ha"]
