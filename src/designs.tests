@@ -57,3 +57,19 @@ test "an edit from an old screen doesn't undo a newer one" {
     expect olga.send(Server.designs.get(id)).title == "Top Field"
   })
 }
+
+test "a draft's new field and varieties are saved with their figures, or not at all" {
+  play(() => {
+    officer = signed_in("admin")
+    id = officer.send(Server.designs.create(sample_design()))
+    var resized = sample_design()
+    resized.varieties.truncate(2)
+    resized.soil = [[0.1, 0.2], [0.3, 0.4], [0.5, 0.6], [0.7, 0.8]]
+    updating = Server.designs.update(id, Edit.of(sample_design(), resized))
+    same_call = officer.with_header("idempotency-key", "resize")
+    reply = simulate(() => same_call.post_call(updating))
+    saved = officer.send(Server.designs.get(id))
+    expect saved == resized or (reply.end is not :status(200) and saved == sample_design())
+    expect same_call.send(updating) == resized and officer.send(Server.designs.get(id)) == resized
+  })
+}

@@ -19,7 +19,12 @@ import ./secrecy  // so that a release proves it
 import ./state { database }
 
 // Only these can look inside a trial's saved figures or a saved layout. This doesn't cover a copy.
-claim never uses private_rows.read_as except [access.entry, access.figures, state.State.rules]
+claim never uses private_rows.read_as except [
+  access.entry,
+  access.figures,
+  state.State.rules,
+  state.State.invariants,
+]
 
 fn main() {
   system.private_file_modes()  // so that this machine's other users can't read what it saves

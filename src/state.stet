@@ -132,6 +132,16 @@ pub State is saved_state.Stored {
     )
     proved require kept_entries
 
+    // No mutation parts a trial from its figures. package.stet lets only tests skip this proof.
+    if not tx.skips_proof {
+      proved require if before.is_valid() { after.is_valid() }
+    }
+  }
+
+  // These run after every change too, and on all the rows when another release may have saved them.
+  fn invariants(before: State, after: State, edit checks: saved_state.Checks) {
+    State { names: _, trials, figures, roster: _, entries } = after
+
     // Layout's own `where` sees to it that the varieties have equal shares.
     layouts_fit = entries.all_changes(before.entries, ((trial_id, _), _, now) => {
       stored = now else return true
@@ -141,10 +151,64 @@ pub State is saved_state.Stored {
     })
 
     kept_fit =
-      tx.keeps_rule("a layout fills its trial's field with its trial's varieties", layouts_fit)
+      checks.keeps_rule("a layout fills its trial's field with its trial's varieties", layouts_fit)
     proved require kept_fit
+
+    // A change to either table could part a trial from its figures.
+    trials_are_complete =
+      trials.all_changes(before.trials, (id, _, now) => go_together(now, figures.get(id)))
+    checks.guard_rule("a trial is saved and deleted with figures that fit it", trials_are_complete)
+
+    figures_belong =
+      figures.all_changes(before.figures, (id, _, now) => go_together(trials.get(id), now))
+    checks.guard_rule("figures are saved and deleted with a trial that they fit", figures_belong)
+
+    // At a start every row is new, so these two say that each has its partner.
+    prove if checks.have_passed() {
+      every id: Text {
+        if trials.row(id) is not none and before.trials.row(id) is none {
+          figures.row(id) is not none
+        }
+      }
+    }
+
+    prove if checks.have_passed() {
+      every id: Text {
+        if figures.row(id) is not none and before.figures.row(id) is none {
+          trials.row(id) is not none
+        }
+      }
+    }
+
+    // Those guards are enough, so the server never starts on rows that aren't valid.
+    proved require if before.is_valid() and checks.have_passed() { after.is_valid() }
   }
 }
+
+// Whether these are a trial and its officer's figures for it, or else are both missing.
+fn go_together(trial: Trial?, stored: Private<Figures>?) -> Bool {
+  Trial { officer_id, plan, .. } = trial else return stored is none
+  stored is some(row)
+    and row.read(private_rows.read_as(officer_id)) is some(figures)
+    and figures.fit(plan)
+}
+
+// Every trial has a bonus for each of its plots, and a true yield for each of its varieties. Those
+// belong to its officer, and don't outlive it.
+pub spec fn State.is_valid(self) -> Bool {
+  every id: Text {
+    if @trials.row(id) is some(trial) {
+      @figures.row(id) is some(stored)
+        and stored.read(private_rows.read_as(trial.officer_id)) is some(figures)
+        and figures.soil.size == trial.plan.grid.rows * trial.plan.grid.columns
+        and figures.true_yields.size == trial.plan.varieties.size
+    } else {
+      @figures.row(id) is none
+    }
+  }
+}
+
+pub proof fn new_state_is_valid() { claim State {}.is_valid() }
 
 // In these two, `was` is none for a trial that's being created, and `now` for one being deleted.
 fn may_change(user_id: Str, rank: Int, was: Trial?, now: Trial?) -> Bool {

@@ -1,5 +1,6 @@
-// These tests break each rule in `State.rules` on purpose. The mutations never do, so nothing else
+// These tests break each rule and invariant on purpose. The mutations never do, so nothing else
 // would notice if a rule were weakened or removed.
+import ../share/field { Grid }
 import ../share/samples { sample_figures, sample_layout, sample_plan, sown }
 
 // Olga runs the trial "t". Ann and Bo have joined it, unless it's a draft, and Ann has handed in.
@@ -44,6 +45,7 @@ fn hand_in(edit db: State, id: Str, layout: Layout = sample_layout("ABC CBA")) {
 
 fn create(edit db: State, officer_id: Str, stage: Stage = :draft) {
   db.trials.insert("u", Trial { officer_id, code: "U", plan: sample_plan(), stage })
+  db.figures.insert("u", Private(officer_id, sample_figures()))
 }
 
 fn delete(edit db: State) {
@@ -119,4 +121,50 @@ test "a layout fills its trial's field with its trial's varieties" {
   without_cedar = Layout { variety_count: 2, plots: sown("ABA BAB") }
   expect not is_allowed("bo", :open, db => hand_in(edit db, "bo", too_small))
   expect not is_allowed("bo", :open, db => hand_in(edit db, "bo", without_cedar))
+}
+
+test "a trial and its figures are saved and deleted together" {
+  expect not is_allowed("olga", :draft, db => db.figures.remove("t"))
+  expect not is_allowed("olga", :draft, db => db.trials.remove("t"))
+  expect not is_allowed("omar", :draft, db => {
+    create(edit db, "omar")
+    db.figures.remove("u")
+  })
+}
+
+test "a trial's figures belong to its officer" {
+  expect not is_allowed(
+    "olga",
+    :draft,
+    db => db.figures.put("t", Private("omar", sample_figures())),
+  )
+}
+
+fn resize_plan(edit db: State, rows: Int, variety_count: Int) {
+  _ = db.trials.update("t", it => {
+    it.plan = Plan {
+      ..it.plan,
+      grid: Grid { rows, columns: 3 },
+      varieties: List.filled(variety_count, "Any"),
+    }
+  })
+}
+
+fn resize_figures(edit db: State, rows: Int, variety_count: Int) {
+  figures = Figures {
+    true_yields: List.filled(variety_count, 5.0),
+    soil: List.filled(rows * 3, 0.0),
+  }
+
+  db.figures.put("t", Private("olga", figures))
+}
+
+test "a draft's field or varieties only change size along with its figures" {
+  (rows, variety_count) = each((3, 3), (2, 2), (2, 6))
+  expect not is_allowed("olga", :draft, db => resize_plan(edit db, rows, variety_count))
+  expect not is_allowed("olga", :draft, db => resize_figures(edit db, rows, variety_count))
+  expect is_allowed("olga", :draft, db => {
+    resize_plan(edit db, rows, variety_count)
+    resize_figures(edit db, rows, variety_count)
+  })
 }

@@ -49,6 +49,11 @@ pub data Trainee { key id: Text, name: Text, is_me: Bool, has_handed_in: Bool, w
 pub data Detail { summary: Summary, code: Text?, figures: Figures?, trainees: List<Trainee> }
 
 export query get(user: User, db: State, id: Text) -> Detail {
+  // The page can't work out a harvest without figures that fit the plan.
+  claim if succeeds and db.is_valid() and result.summary.stage is :revealed {
+    result.figures is some(figures) and figures.fit(result.summary.plan)
+  }
+
   trial = access.trial(db, user, id, :see)
   Detail {
     summary: summarize(db, user, id, trial),
