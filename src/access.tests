@@ -84,6 +84,25 @@ test "nobody else can tell what a layout is while the trial is open" with scenar
   })
 }
 
+test "nobody else, not even an admin, can tell what's handed in after a reopening" with scenarios {
+  set_time_limit(5m)
+  two_worlds.run(play, worlds => {
+    course = Course()
+    (ann, bo) = (course.trainee("ann"), course.trainee("bo"))
+    course.move_to(:locked)
+    course.move_to(:open)
+    _ = worlds.secretly_either(
+      owner: ann,
+      outsiders: [bo, course.olga, signed_in("admin")],
+      () => ann.post_call(course.handing_in("ABC CBA", reasoning: "It shares out the slope.")),
+      () => ann.post_call(course.handing_in("ABC ABC", reasoning: "Strips are easy.")),
+    )
+
+    // In one world, this guess is right.
+    _ = bo.post_call(course.handing_in("ABC CBA"))
+  })
+}
+
 // List what a lower role may use after `except`, so that a route that's added later is refused too.
 const only_for_admins = """
   /_calls/people/* except /_calls/people/list /_calls/people/invite /_calls/people/withdraw

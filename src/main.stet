@@ -13,10 +13,13 @@ import server/http
 import server/private_rows
 import server/saved_state
 import ./access
+import ./designs
 import ./people
 import ./routes
 import ./secrecy  // so that a release proves it
 import ./state { database }
+import ./taking_part
+import ./trials
 
 // Only these can look inside a trial's saved figures or a saved layout. This doesn't cover a copy.
 claim never uses private_rows.read_as except [
@@ -25,6 +28,16 @@ claim never uses private_rows.read_as except [
   state.State.rules,
   state.State.invariants,
 ]
+
+// secrecy.stet has a proof for each of these. Don't list another export until it has one too.
+claim never uses access.figures except [
+  trials.get,
+  designs.get,
+  designs.starting_point,
+  designs.update,
+]
+
+claim never uses access.entry except [trials.get, taking_part.hand_in]
 
 fn main() {
   system.private_file_modes()  // so that this machine's other users can't read what it saves

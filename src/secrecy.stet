@@ -1,17 +1,46 @@
-// A proof that hidden figures make no difference to a reply. It asks the three queries that read
-// figures, changes some, and asks again. Nothing calls it.
+// Proofs that hidden figures and layouts make no difference to a reply. Each makes some calls,
+// changes a secret, and makes them again. Nothing runs them.
+//
+// They don't ask access.stet what's hidden, or a slip there would change the rule along with the
+// code. main.stet claims that no other export looks inside a secret.
+import calls { CallError, Edit, Seen }
+import error
 import server/backend { User }
 import server/private_rows { Private }
+import ../share/design { Design }
 import ../share/plan { Figures }
 import ./designs
-import ./state { State }
-import ./trials
+import ./state { Entry, State }
+import ./taking_part { Offer }
+import ./trials { Detail, Summary }
 
 // A refusal could give a secret away too.
-type Outcome<T, E> = replied(T) | refused(E)
+type Outcome<T> = replied(T) | refused(CallError) | failed(error.Error)
 
-fn outcome<T, E>(ask: fn() -> T fails E) -> Outcome<T, E> {
-  :replied(ask() catch refusal { return :refused(refusal) })
+fn outcome<T>(ask: fn() -> T fails CallError | error.Error) -> Outcome<T> {
+  :replied(ask() catch failure {
+    return match failure {
+      CallError(refusal) => :refused(refusal)
+      error.Error(cause) => :failed(cause)
+    }
+  })
+}
+
+data Replies {
+  list: Outcome<List<Summary>>,
+  trial: Outcome<Detail>,
+  design: Outcome<Design>,
+  starting_point: Outcome<Design?>,
+}
+
+// What `user` gets from every query about trials.
+fn replies(db: State, user: User, asked_id: Text) -> Replies {
+  Replies {
+    list: outcome(() => trials.list(user, db)),
+    trial: outcome(() => trials.get(user, db, asked_id)),
+    design: outcome(() => designs.get(user, db, asked_id)),
+    starting_point: outcome(() => designs.starting_point(user, db, asked_id)),
+  }
 }
 
 // Until a trial is revealed, nobody but its officer can tell its figures from any others.
@@ -27,16 +56,97 @@ pub fn figures_stay_hidden(
   trial = db.trials.get(id) else return proof_only(true)
   if trial.officer_id == user.id or trial.stage is :revealed { return proof_only(true) }
 
-  before = (
-    outcome(() => trials.get(user, db, asked_id)),
-    outcome(() => designs.get(user, db, asked_id)),
-    outcome(() => designs.starting_point(user, db, asked_id)),
-  )
+  before = replies(db, user, asked_id)
   db.figures.put(id, other)
-  after = (
-    outcome(() => trials.get(user, db, asked_id)),
-    outcome(() => designs.get(user, db, asked_id)),
-    outcome(() => designs.starting_point(user, db, asked_id)),
-  )
+  after = replies(db, user, asked_id)
   proof_only(identical(before, after))
+}
+
+// Nor can they tell by saving a design, though a refusal may quote the one that it would replace.
+pub fn saving_shows_no_figures(
+  edit db: State,
+  user: User,
+  asked_id: Text,
+  change: Edit<Design>,
+  id: Text,
+  other: Private<Figures>,
+) -> ProofOnly<Bool> fails nothing {
+  claim result
+
+  trial = db.trials.get(id) else return proof_only(true)
+  if trial.officer_id == user.id { return proof_only(true) }
+
+  before = outcome(() => try_saving(copy db, user, asked_id, change))
+  db.figures.put(id, other)
+  after = outcome(() => try_saving(copy db, user, asked_id, change))
+  proof_only(identical(before, after))
+}
+
+// Gives the reply, and the figures that would be saved.
+fn try_saving(
+  take db: State,
+  user: User,
+  id: Text,
+  change: Edit<Design>,
+) -> (Design, Private<Figures>?) {
+  // allow(lost-edit): this is a dry run.
+  reply = designs.update(user, edit db, id, change)
+  (reply, db.figures.get(id))
+}
+
+// While a trial is open, nobody but its author can tell a layout, or the reasoning that came with
+// it, from any other. They're meant to know that one was handed in.
+pub fn layouts_stay_hidden(
+  edit db: State,
+  user: User,
+  asked_id: Text,
+  id: Text,
+  author_id: Text,
+  other: Private<Entry>,
+) -> ProofOnly<Bool> fails nothing {
+  claim result
+
+  if author_id == user.id or not db.entries.has((id, author_id)) { return proof_only(true) }
+  if db.trials.get(id) is some(trial) and trial.stage is :locked | :revealed {
+    return proof_only(true)
+  }
+
+  before = replies(db, user, asked_id)
+  db.entries.put((id, author_id), other)
+  after = replies(db, user, asked_id)
+  proof_only(identical(before, after))
+}
+
+// Nor can they tell by handing in a guess, as they could if a repeated layout were refused.
+pub fn handing_in_shows_no_layout(
+  edit db: State,
+  user: User,
+  asked_id: Text,
+  replacing: Seen<Offer?>,
+  offer: Offer,
+  id: Text,
+  author_id: Text,
+  other: Private<Entry>,
+) -> ProofOnly<Bool> fails nothing {
+  claim result
+
+  if author_id == user.id or not db.entries.has((id, author_id)) { return proof_only(true) }
+
+  before = outcome(() => try_handing_in(copy db, user, asked_id, replacing, offer))
+  db.entries.put((id, author_id), other)
+  after = outcome(() => try_handing_in(copy db, user, asked_id, replacing, offer))
+  proof_only(identical(before, after))
+}
+
+// Gives the entry that would be saved as theirs.
+fn try_handing_in(
+  take db: State,
+  user: User,
+  id: Text,
+  replacing: Seen<Offer?>,
+  offer: Offer,
+) -> Private<Entry>? {
+  // allow(lost-edit): this is a dry run.
+  taking_part.hand_in(user, edit db, id, replacing, offer)
+  db.entries.get((id, user.id))
 }

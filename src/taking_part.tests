@@ -34,8 +34,14 @@ pub fn Course.trainee(self, name: Str, letters: Str = "") -> TestClient {
   trainee
 }
 
-pub fn Course.handing_in(self, letters: Str, replacing: Str? = none) -> ExportCall<()> {
-  Server.taking_part.hand_in(@id, Seen.of(replacing.map(it => offer_of(it))), offer_of(letters))
+pub fn Course.handing_in(
+  self,
+  letters: Str,
+  replacing: Str? = none,
+  reasoning: Str = "",
+) -> ExportCall<()> {
+  offer = Offer { plots: sown(letters), reasoning }
+  Server.taking_part.hand_in(@id, Seen.of(replacing.map(it => offer_of(it))), offer)
 }
 
 fn offer_of(letters: Str) -> Offer { Offer { plots: sown(letters), reasoning: "" } }

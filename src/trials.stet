@@ -37,7 +37,10 @@ fn summarize(db: State, user: User, id: Str, trial: Trial) -> Summary {
 // Gives the newest first.
 export query list(user: User, db: State) -> List<Summary> {
   ids = db.trials.all().reversed().keys()
-  ids.filter_map(id => summarize(db, user, id, try access.visible_trial(db, user, id)))
+
+  // The proofs in secrecy.stet can follow a `map` that reads the tables, but not a `filter_map`.
+  summaries = ids.map(id => some(summarize(db, user, id, try access.visible_trial(db, user, id))))
+  summaries.filter_map(summary => summary)
 }
 
 pub data Work { layout: Layout, reasoning: Note }
