@@ -30,6 +30,8 @@ data NewTrial { design: Design, code: Text }
 
 NewTrial is backend.Change {
   fn save(self, user: User, edit db: State, edit tx: Tx) -> Text {
+    claim if succeeds { is_saved(db, result, @design) }
+
     access.check_may_design(user)
     (plan, figures) = @design.split()
     id = tx.new_id()
@@ -40,6 +42,12 @@ NewTrial is backend.Change {
 }
 
 export mutation update(user: User, edit db: State, id: Text, change: Edit<Design>) -> Design {
+  claim if succeeds { is_saved(db, id, result) }
+
+  // The proof in `State.rules` needs this, since the plan and its figures are replaced in two
+  // steps.
+  claim if succeeds and (old db).is_valid() { db.is_valid() }
+
   trial = access.trial(db, user, id, :design)
   if trial.stage is not :draft {
     fail calls.invalid("This trial has been opened, so its design can't change.")
@@ -50,4 +58,12 @@ export mutation update(user: User, edit db: State, id: Text, change: Edit<Design
   db.trials.put(id, Trial { ..trial, plan, revision: trial.revision + 1 })
   db.figures.put(id, Private(user.id, figures))
   design
+}
+
+// The trial's plan and figures are the two halves of this design.
+spec fn is_saved(db: State, id: Text, design: Design) -> Bool {
+  design.split() returns (plan, figures)
+    and db.trials.row(id) is some(trial)
+    and trial.plan == plan
+    and db.figures.row(id) == Private(trial.officer_id, figures)
 }

@@ -26,6 +26,14 @@ export mutation hand_in(
   replacing: Seen<Offer?>,
   offer: Offer,
 ) {
+  // It's saved just as it was offered.
+  claim if succeeds {
+    db.entries.row((id, user.id)) is some(stored)
+      and stored.read(private_rows.read_as(user.id)) is some(entry)
+      and entry.layout.plots == offer.plots
+      and entry.reasoning == offer.reasoning
+  }
+
   trial = access.trial(db, user, id, :hand_in)
   if trial.stage is not :open {
     fail calls.invalid("The layouts have been locked, so this one came too late.")

@@ -1,11 +1,13 @@
 // What someone sees of their trials.
 import unicode
 import server/backend { User }
+import server/private_rows { Private }
 import ../share/layout { Layout }
 import ../share/plan { Figures, Note, Plan }
 import ../share/stage { Stage }
 import ./access { Standing }
 import ./account
+import ./roles { Role }
 import ./state { State, Trial }
 
 pub data Summary {
@@ -36,6 +38,10 @@ fn summarize(db: State, user: User, id: Str, trial: Trial) -> Summary {
 
 // Gives the newest first.
 export query list(user: User, db: State) -> List<Summary> {
+  claim if succeeds {
+    every summary in result { may_see(db, user, summary.id) }
+  }
+
   ids = db.trials.all().reversed().keys()
 
   // The proofs in secrecy.stet can follow a `map` that reads the tables, but not a `filter_map`.
@@ -52,9 +58,26 @@ pub data Trainee { key id: Text, name: Text, is_me: Bool, has_handed_in: Bool, w
 pub data Detail { summary: Summary, code: Text?, figures: Figures?, trainees: List<Trainee> }
 
 export query get(user: User, db: State, id: Text) -> Detail {
+  claim succeeds == may_see(db, user, id)
+  claim if succeeds { (result.code is not none) == is_in_charge(db, user, id) }
+
+  // The plan and figures are this trial's, as they were saved.
+  claim if succeeds {
+    db.trials.row(id) is some(saved)
+      and result.summary.plan == saved.plan
+      and result.summary.stage == saved.stage
+      and if result.figures is some(figures) {
+        db.figures.row(id) is some(stored) and stored == Private(stored.owner, figures)
+      }
+  }
+
   // The page can't work out a harvest without figures that fit the plan.
   claim if succeeds and db.is_valid() and result.summary.stage is :revealed {
     result.figures is some(figures) and figures.fit(result.summary.plan)
+  }
+
+  claim if succeeds {
+    every trainee in result.trainees { has_own_work(db, id, trainee) }
   }
 
   trial = access.trial(db, user, id, :see)
@@ -64,6 +87,27 @@ export query get(user: User, db: State, id: Text) -> Detail {
     figures: access.figures(db, user, id),
     trainees: trainees_in(db, user, id),
   }
+}
+
+// These two follow NOTES.md, and don't ask access.stet, so that a slip there would show.
+spec fn is_in_charge(db: State, user: User, id: Text) -> Bool {
+  trial = db.trials.row(id) else return false
+  (trial.officer_id == user.id and user.role >= Role.officer.rank())
+    or (user.role >= Role.admin.rank() and trial.stage is not :draft)
+}
+
+spec fn may_see(db: State, user: User, id: Text) -> Bool {
+  is_in_charge(db, user, id)
+    or (db.trials.row(id) is not none and db.roster.row((id, user.id)) is not none)
+}
+
+// Nobody is credited with a layout or a reason that they didn't hand in.
+spec fn has_own_work(db: State, id: Str, trainee: Trainee) -> Bool {
+  work = trainee.work else return true
+  db.entries.row((id, trainee.id)) is some(stored)
+    and stored.read(private_rows.read_as(trainee.id)) is some(entry)
+    and work.layout == entry.layout
+    and work.reasoning == entry.reasoning
 }
 
 fn trainees_in(db: State, user: User, id: Str) -> List<Trainee> {
