@@ -3,8 +3,10 @@ import server/access_test { Customer }
 import server/scenarios { anonymous }
 import server/two_worlds
 import ../share/design { Design }
+import ../share/field { Clue, Feature, Place }
 import ../share/plan { Tonnes }
 import ../share/samples { sample_design }
+import ../share/stage { Stage }
 import ./account { joined, signed_in }
 import ./designs
 import ./main { play }
@@ -35,6 +37,10 @@ test "only staff can tell what a member's email address is" with scenarios {
       () => admin.post_call(Server.people.invite("Ann", "ann@example.com", :trainee)),
       () => admin.post_call(Server.people.invite("Ann", "amy@example.com", :trainee)),
     )
+
+    course = Course { olga: admin, id: opened_trial(admin) }
+    _ = bo.send(Server.taking_part.join(course.code()))
+    bo.send(course.handing_in("ABC CBA"))
   })
 }
 
@@ -125,6 +131,15 @@ fn set_up_users(name: Str) -> Customer {
   for trainee in [copy user, copy leaver] {
     _ = trainee.send(Server.taking_part.join(course.code()))
     trainee.send(course.handing_in("ABC CBA"))
+  }
+
+  // The test can't work out the later stages by itself, or what to copy, or the other clues.
+  finished = Course { olga: clerk, id: opened_trial(clerk) }
+  for stage in [Stage.locked, :revealed] { finished.move_to(stage) }
+  _ = clerk.send(Server.designs.starting_point(finished.id))
+  for place in Place.all {
+    clues = Feature.all.map(feature => Clue { feature, place })
+    _ = clerk.send(Server.designs.create(Design { ..sample_design(), clues }))
   }
 
   clerk.send(Server.running.delete(as_seen_by(clerk, opened_trial(clerk))))
