@@ -19,7 +19,7 @@ The brief doesn't settle these. Each says what the app does today.
 ### The rules
 1. A layout is accepted only if it fills the field, and every variety has the same number of plots.
 2. Each plot yields exactly its variety's true yield plus its soil bonus.
-3. The reveal shows every pair of varieties that a layout puts in the wrong order, and no other pair as wrong.
+3. The reveal shows every pair of varieties that a layout puts in the wrong order, once, and no other pair as wrong.
 4. Nobody but a trial's own officer sees a soil bonus or a true yield until the layouts are locked and the harvest is revealed.
 5. Nobody sees someone else's layout while the trial is open.
 6. Only I can hand in or replace my layout, only in a trial that I've joined, and only while it's open. Nobody can remove it.
@@ -28,11 +28,13 @@ The brief doesn't settle these. Each says what the app does today.
 9. A trial goes from draft to open to locked to revealed. A locked trial can be reopened, but a revealed one never can.
 10. Only an officer creates a trial, and only she edits or deletes it. Only she or an admin moves it to another stage.
 11. Nobody is put in a trial by someone else, and a trial that someone has joined is never deleted.
+12. Every trial has figures: for each plot, the bonus that its officer put in that row and column, and for each variety, the true yield that she gave it.
 
 ## Other things that a user would notice
 - A field has 2 to 8 rows and 2 to 8 columns, with north at the top. It has up to 6 clues, and 2 to 8 differently named varieties, among which its plots must divide evenly.
 - Figures are in tonnes per hectare, to one decimal place. A true yield is from 0.1 to 99.9, and a soil bonus from −20 to +20.
-- Averages are shown to two decimal places, but orders are decided on exact totals.
+- Averages are shown to two decimal places, and a half goes upward, so −0.125 is shown as −0.12. Orders are decided on exact totals, even when a table is sorted by a column.
+- A layout's distortion is how much more soil bonus its luckiest variety got than its unluckiest, for each plot. The group's table starts with the least.
 - A clue is only a hint. The officer may set the soil to agree with it or not.
 - Everyone in a trial can learn who else has joined it, and who has handed in. A trainee's reasoning is shown with their layout.
 - A code goes on working after the lock and the reveal, so a latecomer can look at the results.

@@ -23,23 +23,45 @@ Of every mutation, in src/state.stet:
 - People only add themselves to a trial, and never to their own. A trial that someone has joined isn't deleted.
 - A trial's plan and figures change only while it's a draft, and only by its officer. Only she or an admin changes its stage.
 - A reveal comes only after a lock, and is final. No trial goes back to being a draft.
+- Every trial has figures, with a bonus for each of its plots and a true yield for each of its varieties. They belong to its officer, and go when it does.
 
-Of what's hidden, in src/secrecy.stet and src/access.stet:
-- Until the reveal, a trial's figures make no difference to what anyone but its officer gets from the three queries that read figures.
-- The one function that gives out saved layouts gives someone else's only if the trial is locked or revealed.
+Of what's saved and sent, in src/designs.stet, src/taking_part.stet and src/trials.stet:
+- A design or a layout that's accepted is saved unaltered. For an edited design, that's the one in the reply.
+- A trial is sent to just its officer, those who have joined it, and admins once it's been opened. Nobody else has it in their list, and only its officer and admins get its code with it.
+- It comes with the plan that was saved, and once it's revealed, with its own figures, which fit that plan. Any layout in it was handed in by the trainee that it's listed under.
+
+Of what's hidden, in src/secrecy.stet. These cover the four queries about trials, and their refusals:
+- Until the reveal, a trial's figures make no difference to what anyone but its officer gets from those queries, or from editing a design.
+- While a trial is open, what's in a layout or its reasoning makes no difference to what anyone but its author gets from them, or from handing in. Others can tell that one was handed in.
+- The compiler checks that no other call looks inside saved figures or layouts.
+
+Of a design, in share/design.stet:
+- Its check accepts just those that are within the limits in NOTES.md.
+- Each plot keeps the bonus that the officer put in its row and column, and each variety keeps its name and its true yield. Putting the plan and the figures back together gives her design again.
 
 Of the sums, in share/:
 - The check on a layout accepts just those that fill the field with equal shares of the trial's varieties.
 - A plot yields its variety's true yield plus its soil bonus. In a design that passes its check, that's never below zero.
-- The list of wrong pairs has just those in which the truly better variety harvests less. In each of them, the worse variety had the better soil.
+- The list of wrong pairs has just those in which the truly better variety harvests less. In each of them, the worse variety had the better soil. The dead heats are just those that truly differ and harvest the same.
+- No pair is in a list twice, or in both of those, so together they never outnumber the pairs that have an order.
+- Distortion is the widest gap between the soils that two varieties got. A layout with none gets every pair right.
+- A layout is lucky just if it has every pair right, and its distortion is more than some pair's true gap.
+- A layout's averages are rounded to the nearest hundredth, with a half going upward. That never reverses an order, and a true yield and its rounded soil add up to its rounded harvest.
+- The function that orders the group's table, in site/src/group.stet, keeps every layout and puts the least distortion first.
 
-The proofs take Stet's store and sign-in on trust.
+The proofs take Stet's store and sign-in on trust. They say nothing of how long a reply takes, or of a call that panics.
+
+## What's checked as it runs
+- Only staff can set someone else's name. That's checked after each change, and isn't proved.
+- The limits on one value, such as a yield's range, a title's length or a layout's equal shares, are checked whenever one is received.
+- If another release saved the data, the server checks at its start that every trial has figures, and that they and its layouts fit it. If not, it doesn't start. The other rules are about changes, and say nothing of older rows.
 
 ## What's only tested
-- All that the screens show. The page works out each harvest with the proved code, and tests compare what it draws with answers that were worked out by hand.
-- Averages, distortion, the note that a layout was lucky, the comparison of methods, and the spreadsheet.
-- That no other call gives away a figure or a layout, and that a stranger can't find a trial.
-- That a valid request is saved as it was sent, and what happens with old screens, races, lost replies and restarts.
+- All that the screens show, and that the forms send what was typed. The page works out each harvest with the proved code, and tests compare what it draws with answers that were worked out by hand. That includes the headline, the note on luck, and sorting a table by a column.
+- The rank chart, the comparison of methods with its averages, and the spreadsheet.
+- That the server accepts a valid change, that a person's list has all their trials, and that everyone's layout comes out at the lock.
+- That no mutation copies a secret to where others can see it, and that no other call gives one away by comparing rows, or tells a stranger that a trial exists.
+- What happens with old screens, races, lost replies and restarts.
 
 ## Finding your way
 - share/ has what the server and the page both use: the field, the design, the layout and the harvest.
