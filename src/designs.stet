@@ -32,6 +32,9 @@ NewTrial is backend.Change {
   fn save(self, user: User, edit db: State, edit tx: Tx) -> Text {
     claim if succeeds { is_saved(db, result, @design) }
 
+    // The proof in `State.rules` needs this, here and in `update`.
+    claim if succeeds and (old db).is_valid() { db.is_valid() }
+
     access.check_may_design(user)
     (plan, figures) = @design.split()
     id = tx.new_id()
@@ -43,9 +46,6 @@ NewTrial is backend.Change {
 
 export mutation update(user: User, edit db: State, id: Text, change: Edit<Design>) -> Design {
   claim if succeeds { is_saved(db, id, result) }
-
-  // The proof in `State.rules` needs this, since the plan and its figures are replaced in two
-  // steps.
   claim if succeeds and (old db).is_valid() { db.is_valid() }
 
   trial = access.trial(db, user, id, :design)
