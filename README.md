@@ -27,7 +27,7 @@ Of every mutation, in src/state.stet:
 
 Of what's saved and sent, in src/designs.stet, src/taking_part.stet and src/trials.stet:
 - A design or a layout that's accepted is saved unaltered. For an edited design, that's the one in the reply.
-- A trial is sent to just its officer, those who have joined it, and admins once it's been opened. Nobody else has it in their list, and only its officer and admins get its code with it.
+- A trial is sent to just its officer, those who have joined it, and admins once it's been opened. Just those people have it in their list, and only its officer and admins get its code with it.
 - It comes with the plan that was saved, and once it's revealed, with its own figures, which fit that plan. Any layout in it was handed in by the trainee that it's listed under.
 
 Of what's hidden, in src/secrecy.stet. These cover the four queries about trials, and their refusals:
@@ -59,7 +59,7 @@ The proofs take Stet's store and sign-in on trust. They say nothing of how long 
 ## What's only tested
 - All that the screens show, and that the forms send what was typed. The page works out each harvest with the proved code, and tests compare what it draws with answers that were worked out by hand. That includes the headline, the note on luck, and sorting a table by a column.
 - The rank chart, the comparison of methods with its averages, and the spreadsheet.
-- That the server accepts a valid change, that a person's list has all their trials, and that everyone's layout comes out at the lock.
+- That the server accepts a valid change, and that everyone's layout comes out at the lock.
 - That no mutation copies a secret to where others can see it, and that no other call gives one away by comparing rows, or tells a stranger that a trial exists.
 - What happens with old screens, races, lost replies and restarts.
 

@@ -39,7 +39,9 @@ fn summarize(db: State, user: User, id: Str, trial: Trial) -> Summary {
 // Gives the newest first.
 export query list(user: User, db: State) -> List<Summary> {
   claim if succeeds {
-    every summary in result { may_see(db, user, summary.id) }
+    every id: Text {
+      may_see(db, user, id) == any summary in result { summary.id == id }
+    }
   }
 
   ids = db.trials.all().reversed().keys()
