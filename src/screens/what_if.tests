@@ -1,5 +1,6 @@
+import calls { Edit }
 import test_tabs { css, role }
-import server/scenarios
+import server/scenarios { wait }
 import ../../share/samples { sample_design }
 import ../account { signed_in }
 import ../designs
@@ -38,5 +39,20 @@ test "an officer tries the usual methods on her draft" with test_tabs {
 
     // Four of the six ways to order those strips mislead.
     expect cells[1].strip_suffix(" of 200")?.to_int() is some(118..=148)
+  })
+}
+
+test "the what-if field follows a draft that's widened in another tab" with test_tabs {
+  play(() => {
+    officer = signed_in("admin")
+    id = officer.send(Server.designs.create(sample_design()))
+    tab = officer.open_tab("/trials/{id}")
+    tab.click(role(:tab, "What if?"))
+
+    var wider = sample_design()
+    for edit row in wider.soil { row.grow_by(3, 0.0) }
+    _ = officer.send(Server.designs.update(id, Edit.of(sample_design(), wider)))
+    wait(3s)
+    expect tab.count(css("button.plot")) == 12
   })
 }
