@@ -1,7 +1,10 @@
+import calls { Edit }
 import test_tabs { css, role }
 import server/scenarios { becomes_true, wait }
+import ../../share/design { Design, VarietyDesign }
+import ../../share/plan { Tonnes }
 import ../../share/samples { sample_design }
-import ../account { joined }
+import ../account { joined, signed_in }
 import ../designs
 import ../main { play }
 import ../people { invited }
@@ -124,6 +127,39 @@ test "while a trial runs, its officer's screen shows the figures only when she a
       tab.click("Show me")
       expect tab.is_visible("9.0 t/ha")
       tab.click(role(:tab, "Trainees"))
+    }
+  })
+}
+
+fn design_of_size(rows: Size, columns: Size, variety_count: Size) -> Design {
+  Design {
+    ..sample_design(),
+    varieties: List.filled_by(variety_count, i => VarietyDesign {
+      name: "Line {i}",
+      true_yield: Tonnes.units(90 - i),
+    }),
+    soil: List.filled_by(rows, row => List.filled_by(columns, it => Tonnes.units(3 * row + it))),
+  }
+}
+
+// The sample is 2 by 3, with 3 varieties.
+test "every tab of a draft that's edited elsewhere shows just what a new screen would"
+    with test_tabs {
+  (rows, columns, variety_count) = each((2, 3, 3), (3, 2, 3), (3, 3, 3), (2, 3, 2), (2, 2, 4))
+  play(() => {
+    officer = signed_in("admin")
+    id = officer.send(Server.designs.create(sample_design()))
+    parts = officer.open_tab("/trials/{id}").texts(role(:tab))
+    tabs = parts.map(_ => officer.open_tab("/trials/{id}"))
+    for i, part in parts { tabs[i].click(role(:tab, part)) }
+
+    edited = design_of_size(rows, columns, variety_count)
+    _ = officer.send(Server.designs.update(id, Edit.of(sample_design(), edited)))
+    wait(5s)
+    fresh = officer.open_tab("/trials/{id}")
+    for i, part in parts {
+      fresh.click(role(:tab, part))
+      expect tabs[i].screen() == fresh.screen()
     }
   })
 }
