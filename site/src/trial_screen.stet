@@ -116,7 +116,13 @@ view PartBody(trial: Detail, part: Part, on.show: Part) {
       :figures | :what_if | :methods => if trial.figures is some(figures) {
         <Curtain is_needed={trial.summary.stage is :open | :locked}>
           match part {
-            :what_if => <WhatIf plan={@plan} figures={figures} own={@my_work?.layout}/>
+            // A draft can be edited meanwhile, and a layout only fits a field of one shape.
+            :what_if => <WhatIf
+              plan={@plan}
+              figures={figures}
+              own={@my_work?.layout}
+              key={(@plan.grid.rows, @plan.grid.columns, @plan.varieties.size)}
+            />
             :methods => <MethodTable plan={@plan} figures={figures}/>
             else => <FiguresOverview plan={@plan} figures={figures}/>
           }
