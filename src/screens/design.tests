@@ -111,3 +111,25 @@ test "a trainee isn't offered the form, and can't get the figures by copying a t
       and e.kind is :forbidden
   })
 }
+
+test "a stray click on Make a copy doesn't show a running trial's figures" with test_tabs {
+  play(() => {
+    course = Course()
+    tab = course.olga.open_tab("/trials/{course.id}")
+    tab.click("Make a copy")
+    expect not tab.is_visible("True yield of A")
+    tab.click("Show me")
+    expect tab.value("True yield of A") == "9.0"
+  })
+}
+
+test "going back from a trial that has just been opened doesn't show its figures" with test_tabs {
+  play(() => {
+    officer = signed_in("admin")
+    tab = officer.open_tab("/trials/{officer.send(Server.designs.create(sample_design()))}")
+    for label in ["Edit", "Save draft", "Open to trainees", "Open it"] { tab.click(label) }
+    tab.back()
+    expect not tab.is_visible("True yield of A")
+    expect tab.is_visible("This trial has been opened, so its design can't change.")
+  })
+}
