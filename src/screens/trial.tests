@@ -1,5 +1,5 @@
 import calls { Edit }
-import test_tabs { css, role }
+import test_tabs { BrowserTab, css, role }
 import server/scenarios { becomes_true, wait }
 import ../../share/design { Design, VarietyDesign }
 import ../../share/plan { Tonnes }
@@ -8,6 +8,7 @@ import ../account { joined, signed_in }
 import ../designs
 import ../main { play }
 import ../people { invited }
+import ../running { opened_trial }
 import ../taking_part { Course }
 
 with scenarios
@@ -128,6 +129,44 @@ test "while a trial runs, its officer's screen shows the figures only when she a
       expect tab.is_visible("9.0 t/ha")
       tab.click(role(:tab, "Trainees"))
     }
+  })
+}
+
+// Any plot's bonus, true yield or harvest is one of these, and no other number on a screen is.
+fn shows_a_figure(tab: BrowserTab) -> Bool {
+  ["13.3", "42.4", "55.7"].any(figure => tab.screen().contains(figure))
+}
+
+test "no one click or address shows a running trial's figures on its officer's screen"
+    with test_tabs {
+  set_time_limit(120s)
+  is_locked = each(false, true)
+  play(() => {
+    var design = sample_design()
+    design.soil = List.filled(2, List.filled(3, 13.3))
+    for edit variety in design.varieties { variety.true_yield = 42.4 }
+    officer = signed_in("admin")
+    course = Course { id: opened_trial(officer, design), olga: officer }
+    _ = course.trainee("ann")
+    if is_locked { course.move_to(:locked) }
+
+    path: Text = "/trials/{course.id}"
+    for label in officer.open_tab(path).texts(css("main a, main button")) {
+      tab = officer.open_tab(path)
+      tab.click(css("main a, main button", text: label))
+      expect not shows_a_figure(tab)
+      tab.close()
+      if is_locked and label == "Reopen" { course.move_to(:locked) }
+    }
+
+    for address in ["/", path, "{path}/edit", "/new", "/new?like={course.id}"] {
+      expect not shows_a_figure(officer.open_tab(address))
+    }
+
+    asking = officer.open_tab(path)
+    asking.click(role(:tab, "Figures"))
+    asking.click("Show me")
+    expect shows_a_figure(asking)
   })
 }
 
