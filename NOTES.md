@@ -40,5 +40,5 @@ The brief doesn't settle these. Each says what the app does today.
 - A code goes on working after the lock and the reveal, so a latecomer can look at the results.
 - Work that hasn't been handed in stays on that device until the trainee signs out. It doesn't count at the lock.
 - A layout with every pair right is called lucky if its distortion is more than the smallest gap between two different true yields.
-- While a trial is open or locked, its tabs show the officer its figures only after she confirms, in case her screen is on a projector.
+- While a trial is open or locked, the officer is shown its figures only after she confirms, in case her screen is on a projector. That includes the form for a copy of it.
 - An officer can start a new draft from a copy of any of her trials. If she's demoted, she no longer sees them.

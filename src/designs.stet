@@ -3,16 +3,31 @@ import calls { Edit }
 import server/backend { After, Tx, User }
 import server/private_rows { Private }
 import ../share/design { Design }
+import ../share/stage { Stage }
 import ./access
 import ./codes
 import ./state { State, Trial }
 
-export query get(user: User, db: State, id: Text) -> Design { saved_design(db, user, id) }
+// What the form for editing a draft starts from.
+export query get(user: User, db: State, id: Text) -> Design {
+  check_is_draft(access.trial(db, user, id, :design))
+  saved_design(db, user, id)
+}
+
+fn check_is_draft(trial: Trial) {
+  if trial.stage is not :draft {
+    fail calls.invalid("This trial has been opened, so its design can't change.")
+  }
+}
+
+// A trial to copy. Its stage tells the page whether a group is still working on these figures.
+pub data Original { design: Design, stage: Stage }
 
 // What the form for a new trial starts from, which is none unless it's to be like an earlier one.
-export query starting_point(user: User, db: State, like: Text?) -> Design? {
+export query starting_point(user: User, db: State, like: Text?) -> Original? {
   access.check_may_design(user)
-  saved_design(db, user, try like)
+  id = try like
+  Original { design: saved_design(db, user, id), stage: access.trial(db, user, id, :design).stage }
 }
 
 fn saved_design(db: State, user: User, id: Str) -> Design {
@@ -49,10 +64,7 @@ export mutation update(user: User, edit db: State, id: Text, change: Edit<Design
   claim if succeeds and (old db).is_valid() { db.is_valid() }
 
   trial = access.trial(db, user, id, :design)
-  if trial.stage is not :draft {
-    fail calls.invalid("This trial has been opened, so its design can't change.")
-  }
-
+  check_is_draft(trial)
   design = change.over(saved_design(db, user, id))
   (plan, figures) = design.split()
   db.trials.put(id, Trial { ..trial, plan, revision: trial.revision + 1 })

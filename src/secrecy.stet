@@ -9,7 +9,7 @@ import server/backend { User }
 import server/private_rows { Private }
 import ../share/design { Design }
 import ../share/plan { Figures }
-import ./designs
+import ./designs { Original }
 import ./state { Entry, State }
 import ./taking_part { Offer }
 import ./trials { Detail, Summary }
@@ -30,7 +30,7 @@ data Replies {
   list: Outcome<List<Summary>>,
   trial: Outcome<Detail>,
   design: Outcome<Design>,
-  starting_point: Outcome<Design?>,
+  starting_point: Outcome<Original?>,
 }
 
 // What `user` gets from every query about trials.

@@ -4,6 +4,7 @@ import icons { Icon }
 import router
 import ../../share/design { Design, VarietyDesign }
 import ../../src/designs
+import ./curtain { Curtain }
 import ./design_fields { DesignFields }
 import ./layout { Shell }
 import ./suggestions
@@ -11,8 +12,18 @@ import ./suggestions
 // `like` is the id of one of her trials to start from.
 view NewTrialScreen(like: Text? = none) at "/new" in Shell {
   live original = await Server.designs.starting_point(like)
+
+  <title>"New trial"</title>
+  <main class="flow">
+    <Curtain stage={@original?.stage else :draft} key={like}>
+      <NewTrialForm like={like} original={@original?.design}/>
+    </Curtain>
+  </main>
+}
+
+view NewTrialForm(like: Text?, original: Design?) {
   var draft = Draft<Design>.blank().preset((edit new) => {
-    if @original is some(design) { new.set(design) } else { start_level(edit new) }
+    if original is some(design) { new.set(design) } else { start_level(edit new) }
   })
 
   fn fill_in_example() {
@@ -20,35 +31,32 @@ view NewTrialScreen(like: Text? = none) at "/new" in Shell {
     @draft.set(suggestions.example(edit rng))
   }
 
-  <title>"New trial"</title>
-  <main class="flow">
-    <header>
-      <h1>"New trial"</h1>
-      <button on.click={fill_in_example()}>
-        <Icon name={icons.sparkles}/>"Fill in an example"
-      </button>
-    </header>
-    if @original is not none {
-      <p class="alert warning">
-        "This is a copy. If your trainees have seen the original's figures, change them."
-      </p>
+  <header>
+    <h1>"New trial"</h1>
+    <button on.click={fill_in_example()}>
+      <Icon name={icons.sparkles}/>"Fill in an example"
+    </button>
+  </header>
+  if original is not none {
+    <p class="alert warning">
+      "This is a copy. If your trainees have seen the original's figures, change them."
+    </p>
+  }
+  <form
+    class="design"
+    edits={edit @draft}
+    key={like}
+    on.submit={
+      id = await Server.designs.create(form)
+      router.push("/trials/{id}")
     }
-    <form
-      class="design"
-      edits={edit @draft}
-      key={like}
-      on.submit={
-        id = await Server.designs.create(form)
-        router.push("/trials/{id}")
-      }
-    >
-      <DesignFields design={edit @draft}/>
-      <footer>
-        <button class="primary">"Save draft"</button>
-        <button type="button" on.click={router.push("/")}>"Cancel"</button>
-      </footer>
-    </form>
-  </main>
+  >
+    <DesignFields design={edit @draft}/>
+    <footer>
+      <button class="primary">"Save draft"</button>
+      <button type="button" on.click={router.push("/")}>"Cancel"</button>
+    </footer>
+  </form>
 }
 
 fn start_level(edit design: Draft<Design>) {

@@ -1,9 +1,9 @@
 // One trial. Which parts it has depends on its stage, and on who is looking.
-import icons { Icon }
 import widgets/tabs
 import ../../share/stage { Stage }
 import ../../src/trials { Detail }
 import ./controls { Controls }
+import ./curtain { Curtain }
 import ./editor { Editor }
 import ./gallery { Gallery }
 import ./group { Group }
@@ -114,7 +114,7 @@ view PartBody(trial: Detail, part: Part, on.show: Part) {
       :roster => <Roster trial={trial}/>
       :field => <FieldOverview plan={@plan}/>
       :figures | :what_if | :methods => if trial.figures is some(figures) {
-        <Curtain is_needed={trial.summary.stage is :open | :locked}>
+        <Curtain stage={trial.summary.stage}>
           match part {
             // A draft can be edited meanwhile, and a layout only fits a field of one shape.
             :what_if => <WhatIf
@@ -130,20 +130,4 @@ view PartBody(trial: Detail, part: Part, on.show: Part) {
       }
     }
   </div>
-}
-
-// An officer's screen is often on a projector, where one stray click would spoil the exercise.
-view Curtain(is_needed: Bool, children: view()) {
-  var is_lifted = false
-
-  if is_needed and not @is_lifted {
-    <div class="empty">
-      <Icon name={icons.eye_off}/>
-      <h2>"This gives away the hidden figures"</h2>
-      <p>"Make sure that your trainees can't see your screen."</p>
-      <button on.click={@is_lifted = true}>"Show me"</button>
-    </div>
-  } else {
-    children()
-  }
 }

@@ -92,10 +92,11 @@ test "an officer copies a trial for another group" with test_tabs {
     course = Course()
     tab = course.olga.open_tab("/trials/{course.id}")
     tab.click("Make a copy")
+    tab.click("Show me")
     tab.type("Title", "Spring group")
     tab.click("Save draft")
     expect newest_design(course.olga) == Design { ..sample_design(), title: "Spring group" }
-    expect course.olga.send(Server.designs.get(course.id)) == sample_design()
+    expect course.olga.send(Server.designs.starting_point(course.id))?.design == sample_design()
   })
 }
 
