@@ -134,3 +134,16 @@ test "going back from a trial that has just been opened doesn't show its figures
     expect tab.is_visible("This trial has been opened, so its design can't change.")
   })
 }
+
+test "a design that hasn't been saved outlasts a reload" with test_tabs {
+  play(() => {
+    officer = signed_in("admin")
+    tab = officer.open_tab("/new")
+    type_sample_design(tab)
+    tab.click("Remove variety D")
+    tab.reload()
+    expect tab.value("Title") == "Long Acre"
+    tab.click("Save draft")
+    expect newest_design(officer) == sample_design()
+  })
+}
