@@ -1,5 +1,5 @@
 import test_tabs { BrowserTab, css }
-import server/scenarios { TestClient }
+import server/scenarios { TestClient, wait }
 import ../../share/design { Design }
 import ../../share/samples { sample_design }
 import ../account { joined, signed_in }
@@ -145,5 +145,55 @@ test "a design that hasn't been saved outlasts a reload" with test_tabs {
     expect tab.value("Title") == "Long Acre"
     tab.click("Save draft")
     expect newest_design(officer) == sample_design()
+  })
+}
+
+// Each way to come by the form: for a new trial, for a copy, and for editing a draft.
+fn each_form(officer: TestClient) -> Text {
+  id = officer.send(Server.designs.create(sample_design()))
+  each("/new", "/new?like={id}", "/trials/{id}/edit")
+}
+
+// What the form's fields hold, without any message about them.
+fn fields_of(tab: BrowserTab) -> List<Text> {
+  tab.screen().lines().filter(line => line.contains("<")).map(line => Text(line))
+}
+
+// Uses each kind of control that the form has.
+fn work_on(tab: BrowserTab) {
+  tab.type("Title", "Top Field")
+  tab.type("True yield of A", "9.9")
+  for label in ["Remove variety B", "Add a variety", "Add a clue"] { tab.click(label) }
+  tab.type("Place of clue 1", "south edge")
+  tab.type("Rows", "5")
+  tab.click("Fill from the clues")
+  tab.type("Bonus in row 5, column 1", "not yet")
+}
+
+type Interruption = reload | back | closed_tab
+
+test "every design form comes back just as it was left" with test_tabs {
+  set_time_limit(120s)
+  interruption = each(Interruption.all)
+  play(() => {
+    officer = signed_in("admin")
+    address = each_form(officer)
+    var tab = officer.open_tab(address)
+    work_on(tab)
+    left = fields_of(tab)
+    match interruption {
+      :reload => tab.reload()
+      :back => {
+        tab.click("People")
+        tab.back()
+      }
+      :closed_tab => {
+        tab.close()
+        tab = officer.open_tab(address)
+      }
+    }
+
+    wait(2s)
+    expect fields_of(tab) == left
   })
 }
