@@ -38,7 +38,8 @@ The brief doesn't settle these. Each says what the app does today.
 - A clue is only a hint. The officer may set the soil to agree with it or not.
 - Everyone in a trial can learn who else has joined it, and who has handed in. A trainee's reasoning is shown with their layout.
 - A code goes on working after the lock and the reveal, so a latecomer can look at the results.
-- Work that hasn't been handed in stays on that device until the trainee signs out. It doesn't count at the lock.
+- Work that hasn't been handed in stays on that device until the trainee signs out, and may go if their session ends or someone else signs in there. It doesn't count at the lock.
+- A design that hasn't been saved stays on that device in the same way, unless its officer cancels it. Making its field smaller drops the bonuses that are cut off.
 - A layout with every pair right is called lucky if its distortion is more than the smallest gap between two different true yields.
 - While a trial is open or locked, the officer is shown its figures only after she confirms, in case her screen is on a projector. That includes the form for a copy of it.
 - An officer can start a new draft from a copy of any of her trials. If she's demoted, she no longer sees them.

@@ -11,8 +11,8 @@ import ./reset_screens
 import ./trial_screen
 import ./welcome { Welcome }
 
-// The page's settings, which an ordinary app leaves as they are.
-const config = site.Config {}
+// An unsaved design has hidden figures in it, and a trainee may use the computer next.
+const config = site.Config { erase_unsent_at_sign_out: true }
 
 // This takes a screen's place if there's no such address, or if a query that the screen awaits is
 // refused.

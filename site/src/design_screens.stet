@@ -1,4 +1,5 @@
 // The form in which an officer designs a trial.
+import drafts
 import editing { Draft }
 import icons { Icon }
 import router
@@ -51,10 +52,11 @@ view NewTrialForm(like: Text?, original: Design?) {
       router.push("/trials/{id}")
     }
   >
+    <drafts.Autosave name="like {like else "none"}"/>
     <DesignFields design={edit @draft}/>
     <footer>
       <button class="primary">"Save draft"</button>
-      <button type="button" on.click={router.push("/")}>"Cancel"</button>
+      <button type="button" on.click={form.reset(); router.push("/")}>"Cancel"</button>
     </footer>
   </form>
 }
@@ -80,10 +82,11 @@ view EditTrialScreen(id: Text) at "/trials/{id}/edit" in Shell {
         router.push("/trials/{id}")
       }
     >
+      <drafts.Autosave name="design"/>
       <DesignFields design={edit @draft}/>
       <footer>
         <button class="primary">"Save draft"</button>
-        <button type="button" on.click={router.push("/trials/{id}")}>"Cancel"</button>
+        <button type="button" on.click={form.reset(); router.push("/trials/{id}")}>"Cancel"</button>
       </footer>
     </form>
   </main>

@@ -2,9 +2,10 @@ import test_tabs { BrowserTab, css }
 import server/scenarios { TestClient, wait }
 import ../../share/design { Design }
 import ../../share/samples { sample_design }
-import ../account { joined, signed_in }
+import ../account { joined, sign_in_by_form, signed_in }
 import ../designs
 import ../main { play }
+import ../running { move_on }
 import ../taking_part { Course }
 import ../trials
 
@@ -195,5 +196,43 @@ test "every design form comes back just as it was left" with test_tabs {
 
     wait(2s)
     expect fields_of(tab) == left
+  })
+}
+
+test "a design doesn't come back after Cancel or a sign-out" with test_tabs {
+  set_time_limit(120s)
+  label = each("Cancel", "Sign out")
+  play(() => {
+    officer = signed_in("admin")
+    address = each_form(officer)
+    tab = officer.open_tab(address)
+    untouched = fields_of(tab)
+    work_on(tab)
+    tab.set_allowed(:dialogs, true)
+    tab.click(label)
+    tab.visit(address)
+    if label == "Sign out" { sign_in_by_form(tab, "admin", "a-password") }
+    expect fields_of(tab) == untouched and not tab.screen().contains("Top Field")
+  })
+}
+
+test "a design that has been saved isn't offered again as a new one" with test_tabs {
+  play(() => {
+    tab = signed_in("admin").open_tab("/new")
+    untouched = tab.screen()
+    for label in ["Fill in an example", "Save draft", "Trials", "New trial"] { tab.click(label) }
+    expect tab.screen() == untouched
+  })
+}
+
+test "an edit that's overtaken by the trial's opening can still be read" with test_tabs {
+  play(() => {
+    officer = signed_in("admin")
+    id = officer.send(Server.designs.create(sample_design()))
+    tab = officer.open_tab("/trials/{id}/edit")
+    tab.type("Briefing for trainees", "Mind the gate.")
+    move_on(officer, id, :open)
+    wait(5s)
+    expect tab.screen().contains("has been opened") and tab.screen().contains("Mind the gate.")
   })
 }
