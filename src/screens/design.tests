@@ -236,3 +236,14 @@ test "an edit that's overtaken by the trial's opening can still be read" with te
     expect tab.screen().contains("has been opened") and tab.screen().contains("Mind the gate.")
   })
 }
+
+test "the example asks before it replaces an officer's own design" with test_tabs {
+  play(() => {
+    tab = signed_in("admin").open_tab("/new")
+    tab.type("Title", "Top Field")
+    tab.click("Fill in an example")
+    expect tab.value("Title") == "Top Field"
+    tab.click("Replace it")
+    expect tab.value("Title") == "Long Acre"
+  })
+}

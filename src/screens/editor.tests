@@ -139,3 +139,16 @@ test "a trainee who is locked out half way gets their work back when the trial r
     expect becomes_true(5s, () => field_of(tab) == "ABC...")
   })
 }
+
+test "going back to what was handed in asks before it drops new reasoning" with test_tabs {
+  play(() => {
+    course = Course()
+    tab = course.trainee("ann", "ABC ABC").open_tab("/trials/{course.id}")
+    tab.type("Why this layout? (optional)", "Strips are easy.")
+    tab.click("Back to what I handed in")
+    expect tab.value("Why this layout? (optional)") == "Strips are easy."
+    tab.click("Drop it")
+    expect tab.value("Why this layout? (optional)") == ""
+      and tab.has_text(css(".readiness"), "Handed in.")
+  })
+}
