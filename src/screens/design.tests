@@ -1,4 +1,4 @@
-import test_tabs { BrowserTab, css }
+import test_tabs { BrowserTab, css, role }
 import server/scenarios { TestClient, wait }
 import ../../share/design { Design }
 import ../../share/samples { sample_design }
@@ -245,5 +245,24 @@ test "the example asks before it replaces an officer's own design" with test_tab
     expect tab.value("Title") == "Top Field"
     tab.click("Replace it")
     expect tab.value("Title") == "Long Acre"
+  })
+}
+
+test "no button loses an officer's work unless it asks first, or says what it drops"
+    with test_tabs {
+  set_time_limit(120s)
+  play(() => {
+    officer = signed_in("admin")
+    tab = officer.open_tab(each_form(officer))
+    work_on(tab)
+    typed = fields_of(tab)
+    says_what_it_drops: List<Text> = ["Cancel", "Fill from the clues"]
+    buttons = "main button:not(.primary, [aria-label^=Remove])"
+    for label in tab.texts(css(buttons)).filter(it => not says_what_it_drops.has(it)) {
+      tab.click(css(buttons, text: label))
+      if tab.is_visible(role(:dialog)) { tab.press("escape") }
+      now = fields_of(tab)
+      expect typed.all(line => now.has(line))
+    }
   })
 }

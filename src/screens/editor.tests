@@ -1,4 +1,4 @@
-import test_tabs { BrowserTab, css }
+import test_tabs { BrowserTab, css, role }
 import server/scenarios { becomes_true, wait }
 import ../../share/samples { sown }
 import ../main { play }
@@ -150,5 +150,26 @@ test "going back to what was handed in asks before it drops new reasoning" with 
     tab.click("Drop it")
     expect tab.value("Why this layout? (optional)") == ""
       and tab.has_text(css(".readiness"), "Handed in.")
+  })
+}
+
+test "no button loses a trainee's work unless it asks first, or Undo brings it back"
+    with test_tabs {
+  set_time_limit(120s)
+  play(() => {
+    course = Course()
+    tab = course.trainee("ann", "ABC ABC").open_tab("/trials/{course.id}")
+    type_layout(tab, "cba")
+    tab.press("delete")
+    tab.type("Why this layout? (optional)", "Both ends.")
+    buttons = "main button:enabled:not(.plot)"
+    label = each(tab.texts(css(buttons)))
+    tab.click(css(buttons, text: label))
+    if tab.is_visible(role(:dialog)) { tab.press("escape") }
+    if field_of(tab) != "CBA.BC" {
+      tab.click(if label == "Undo" { "Redo" } else { "Undo" })
+    }
+
+    expect field_of(tab) == "CBA.BC" and tab.value("Why this layout? (optional)") == "Both ends."
   })
 }
