@@ -1,8 +1,10 @@
 // The form in which an officer designs a trial.
 import drafts
 import editing { Draft }
+import form_state
 import icons { Icon }
 import router
+import widgets/dialog
 import ../../share/design { Design, VarietyDesign }
 import ../../src/designs
 import ./curtain { Curtain }
@@ -28,13 +30,18 @@ view NewTrialForm(like: Text?, original: Design?) {
   })
 
   fn fill_in_example() {
+    if form_state.is_dirty("new-design") {
+      is_sure = await dialog.confirm("Replace your design with an example?", accept: "Replace it")
+      if not is_sure { return }
+    }
+
     var rng = suggestions.new_rng()
     @draft.set(suggestions.example(edit rng))
   }
 
   <header>
     <h1>"New trial"</h1>
-    <button on.click={fill_in_example()}>
+    <button on.click={await fill_in_example()}>
       <Icon name={icons.sparkles}/>"Fill in an example"
     </button>
   </header>
@@ -44,6 +51,7 @@ view NewTrialForm(like: Text?, original: Design?) {
     </p>
   }
   <form
+    id="new-design"
     class="design"
     edits={edit @draft}
     key={like}

@@ -3,6 +3,7 @@ import calls
 import icons { Icon }
 import storage
 import extra/undo
+import widgets/dialog
 import widgets/shortcuts { Command }
 import ../../share/plan { Note, Plan, Variety }
 import ../../src/taking_part { Offer }
@@ -59,6 +60,17 @@ pub view Editor(id: Text, plan: Plan, handed_in: Work?) {
     var plots = copy @sowing.plots
     has_moved = if step is :back { @history.undo(edit plots) } else { @history.redo(edit plots) }
     if has_moved { replace_plots(plots, is_new_step: false) }
+  }
+
+  // Undo brings the plots back, but not the reasoning.
+  fn go_back_to(earlier: Sowing) {
+    if @sowing.reasoning != earlier.reasoning {
+      is_sure = await dialog.confirm("Drop your new reasoning?", accept: "Drop it")
+      if not is_sure { return }
+    }
+
+    replace_plots(earlier.plots)
+    @unsent.set(none)
   }
 
   fn hand_in() {
@@ -118,13 +130,7 @@ pub view Editor(id: Text, plan: Plan, handed_in: Work?) {
             "Hand in"
           </button>
           if @saved is some(earlier) and not @is_handed_in {
-            <button
-              class="ghost"
-              on.click={
-                replace_plots(earlier.plots)
-                @unsent.set(none)
-              }
-            >
+            <button class="ghost" on.click={await go_back_to(earlier)}>
               "Back to what I handed in"
             </button>
           }

@@ -241,6 +241,7 @@ test "the example asks before it replaces an officer's own design" with test_tab
   play(() => {
     tab = signed_in("admin").open_tab("/new")
     tab.type("Title", "Top Field")
+    if each(false, true) { tab.reload() }
     tab.click("Fill in an example")
     expect tab.value("Title") == "Top Field"
     tab.click("Replace it")
