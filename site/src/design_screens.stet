@@ -64,7 +64,15 @@ view NewTrialForm(like: Text?, original: Design?) {
     <DesignFields design={edit @draft}/>
     <footer>
       <button class="primary">"Save draft"</button>
-      <button type="button" on.click={form.reset(); router.push("/")}>"Cancel"</button>
+      <button
+        type="button"
+        on.click={
+          form.reset()
+          router.push("/")
+        }
+      >
+        "Cancel"
+      </button>
     </footer>
   </form>
 }
@@ -94,7 +102,15 @@ view EditTrialScreen(id: Text) at "/trials/{id}/edit" in Shell {
       <DesignFields design={edit @draft}/>
       <footer>
         <button class="primary">"Save draft"</button>
-        <button type="button" on.click={form.reset(); router.push("/trials/{id}")}>"Cancel"</button>
+        <button
+          type="button"
+          on.click={
+            form.reset()
+            router.push("/trials/{id}")
+          }
+        >
+          "Cancel"
+        </button>
       </footer>
     </form>
   </main>
