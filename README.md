@@ -25,7 +25,9 @@ Of every mutation, in src/state.stet:
 - A reveal comes only after a lock, and is final. No trial goes back to being a draft.
 - Every trial has figures, with a bonus for each of its plots and a true yield for each of its varieties. They belong to its officer, and go when it does.
 
-Of what's saved and sent, in src/designs.stet, src/taking_part.stet and src/trials.stet:
+Of what's saved and sent, in src/designs.stet, src/running.stet, src/taking_part.stet and src/trials.stet:
+- Joining puts someone in just the trial whose code they typed. Tidying its spaces, hyphens and case is only tested.
+- A trial that's moved on goes to the stage that was asked for. Moving or deleting one changes no other.
 - A design or a layout that's accepted is saved unaltered. For an edited design, that's the one in the reply.
 - A trial is sent to just its officer, those who have joined it, and admins once it's been opened. Just those people have it in their list, and only its officer and admins get its code with it.
 - It comes with the plan that was saved, and once it's revealed, with its own figures, which fit that plan. Any layout in it was handed in by the trainee that it's listed under.

@@ -11,6 +11,12 @@ pub data Version { id: Text, revision: Int }
 const changed = "This trial has changed since you saw it. Take another look first."
 
 export mutation move_to(user: User, edit db: State, seen: Seen<Version>, stage: Stage) {
+  // The rules would let Reopen reveal a trial, or reveal a different one.
+  claim if succeeds {
+    db.trials.row(seen.value.id)?.stage == stage
+      and db.trials.differs_only_at((old db).trials, seen.value.id)
+  }
+
   id = seen.value.id
   trial = access.trial(db, user, id, :run)
   seen.check_unchanged(Version { id, revision: trial.revision }, message: changed)
@@ -27,6 +33,11 @@ table why_not(from: Stage, to: Stage) -> Str {
 }
 
 export mutation delete(user: User, edit db: State, seen: Seen<Version>) {
+  claim if succeeds {
+    db.trials.row(seen.value.id) is none
+      and db.trials.differs_only_at((old db).trials, seen.value.id)
+  }
+
   id = seen.value.id
   trial = access.trial(db, user, id, :design)
   seen.check_unchanged(Version { id, revision: trial.revision }, message: changed)

@@ -10,6 +10,13 @@ import ./state { Entry, State }
 
 // Returns the trial's id. Joining twice does no harm.
 export mutation join(user: User, edit db: State, edit tx: Tx, code: Text) -> Text {
+  // Nobody gets into a trial without its code.
+  claim if succeeds {
+    db.trials.row(result)?.code == codes.tidy(code)
+      and db.roster.row((result, user.id)) is not none
+      and db.roster.differs_only_at((old db).roster, (result, user.id))
+  }
+
   id = access.trial_to_join(db, user, codes.tidy(code))
   if not db.roster.has((id, user.id)) { db.roster.insert((id, user.id), tx.now) }
   id
