@@ -6,10 +6,13 @@ import ../share/design { Design }
 import ../share/stage { Stage }
 import ./access
 import ./codes
+import ./roles { Role }
 import ./state { State, Trial }
 
 // What the form for editing a draft starts from.
 export query get(user: User, db: State, id: Text) -> Design {
+  claim if succeeds { is_its_officer(db, user, id) }
+
   check_is_draft(access.trial(db, user, id, :design))
   saved_design(db, user, id)
 }
@@ -25,9 +28,18 @@ pub data Original { design: Design, stage: Stage }
 
 // What the form for a new trial starts from, which is none unless it's to be like an earlier one.
 export query starting_point(user: User, db: State, like: Text?) -> Original? {
+  claim if succeeds and result is some(original) {
+    like is some(id) and is_its_officer(db, user, id) and db.trials.row(id)?.stage == original.stage
+  }
+
   access.check_may_design(user)
   id = try like
   Original { design: saved_design(db, user, id), stage: access.trial(db, user, id, :design).stage }
+}
+
+// This doesn't ask access.stet, so that a slip there would show.
+spec fn is_its_officer(db: State, user: User, id: Text) -> Bool {
+  db.trials.row(id)?.officer_id == user.id and user.role >= Role.officer.rank()
 }
 
 fn saved_design(db: State, user: User, id: Str) -> Design {

@@ -31,6 +31,7 @@ data Replies {
   trial: Outcome<Detail>,
   design: Outcome<Design>,
   starting_point: Outcome<Original?>,
+  blank_starting_point: Outcome<Original?>,
 }
 
 // What `user` gets from every query about trials.
@@ -40,6 +41,7 @@ fn replies(db: State, user: User, asked_id: Text) -> Replies {
     trial: outcome(() => trials.get(user, db, asked_id)),
     design: outcome(() => designs.get(user, db, asked_id)),
     starting_point: outcome(() => designs.starting_point(user, db, asked_id)),
+    blank_starting_point: outcome(() => designs.starting_point(user, db, none)),
   }
 }
 

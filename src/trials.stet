@@ -44,6 +44,14 @@ export query list(user: User, db: State) -> List<Summary> {
     }
   }
 
+  claim if succeeds {
+    every summary in result {
+      db.trials.row(summary.id) is some(saved)
+        and summary.plan == saved.plan
+        and summary.stage == saved.stage
+    }
+  }
+
   ids = db.trials.all().reversed().keys()
 
   // The proofs in secrecy.stet can follow a `map` that reads the tables, but not a `filter_map`.
