@@ -28,9 +28,11 @@ Of every mutation, in src/state.stet:
 Of what's saved and sent, in src/designs.stet, src/running.stet, src/taking_part.stet and src/trials.stet:
 - Joining puts someone in just the trial whose code they typed. Tidying its spaces, hyphens and case is only tested.
 - A trial that's moved on goes to the stage that was asked for. Moving or deleting one changes no other.
+- A layout with equal shares is accepted from anyone who has joined, while the trial is open, unless their screen showed something other than what they last handed in.
 - A design or a layout that's accepted is saved unaltered. For an edited design, that's the one in the reply.
 - A trial is sent to just its officer, those who have joined it, and admins once it's been opened. Just those people have it in their list, and only its officer and admins get its code with it. Only its officer is sent its design, to edit or to copy.
 - In the list and on its own screen, it comes with the plan and the stage that were saved. Once it's revealed, that screen gets its own figures, which fit that plan. Any layout in it was handed in by the trainee that it's listed under.
+- That screen's list of trainees has everyone who has joined, and nobody else. From the lock onward, it has the layout of each who handed one in.
 
 Of what's hidden, in src/secrecy.stet. These cover the four queries about trials, and their refusals:
 - Until the reveal, a trial's figures make no difference to what anyone but its officer gets from those queries, or from editing a design.
@@ -61,7 +63,7 @@ The proofs take Stet's store and sign-in on trust. They say nothing of how long 
 ## What's only tested
 - All that the screens show, and that the forms send what was typed. The page works out each harvest with the proved code, and tests compare what it draws with answers that were worked out by hand. That includes the design that a form for editing or copying starts from, the headline, the note on luck, and sorting a table by a column.
 - The rank chart, the comparison of methods with its averages, and the spreadsheet.
-- That the server accepts a valid change, and that everyone's layout comes out at the lock.
+- That the server accepts a valid design, code, change of stage or deletion.
 - That no mutation copies a secret to where others can see it, and that no other call gives one away by comparing rows, or tells a stranger that a trial exists.
 - What happens with old screens, races, lost replies and restarts.
 

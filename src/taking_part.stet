@@ -41,6 +41,11 @@ export mutation hand_in(
       and entry.reasoning == offer.reasoning
   }
 
+  // An acceptable layout that's in time is only refused if their screen was out of date.
+  claim if is_acceptable(old db, user, id, offer) and is_up_to_date(old db, user, id, replacing) {
+    succeeds
+  }
+
   trial = access.trial(db, user, id, :hand_in)
   if trial.stage is not :open {
     fail calls.invalid("The layouts have been locked, so this one came too late.")
@@ -60,6 +65,19 @@ export mutation hand_in(
     layout: accepted,
     reasoning: offer.reasoning,
   }))
+}
+
+spec fn is_acceptable(db: State, user: User, id: Text, offer: Offer) -> Bool {
+  db.trials.row(id) is some(trial)
+    and trial.stage is :open
+    and db.roster.row((id, user.id)) is not none
+    and layout.accept(trial.plan, offer.plots) returns _
+}
+
+spec fn is_up_to_date(db: State, user: User, id: Text, replacing: Seen<Offer?>) -> Bool {
+  stored = db.entries.row((id, user.id)) else return replacing.value is none
+  stored.read(private_rows.read_as(user.id)) is some(entry)
+    and replacing.value == Offer { plots: entry.layout.plots, reasoning: entry.reasoning }
 }
 
 fn explain(flaw: Flaw, plan: Plan) -> Text {

@@ -2,6 +2,7 @@
 import unicode
 import server/backend { User }
 import server/private_rows { Private }
+import server/store
 import ../share/layout { Layout }
 import ../share/plan { Figures, Note, Plan }
 import ../share/stage { Stage }
@@ -90,6 +91,14 @@ export query get(user: User, db: State, id: Text) -> Detail {
     every trainee in result.trainees { has_own_work(db, id, trainee) }
   }
 
+  // Everyone who has joined is listed, and from the lock onward, so is whatever they handed in.
+  claim if succeeds { lists_the_roster(db, id, result.trainees) }
+  claim if succeeds and result.summary.stage is :locked | :revealed {
+    every trainee in result.trainees {
+      if db.entries.row((id, trainee.id))?.owner == trainee.id { trainee.work is not none }
+    }
+  }
+
   trial = access.trial(db, user, id, :see)
   Detail {
     summary: summarize(db, user, id, trial),
@@ -111,6 +120,12 @@ spec fn may_see(db: State, user: User, id: Text) -> Bool {
     or (db.trials.row(id) is not none and db.roster.row((id, user.id)) is not none)
 }
 
+spec fn lists_the_roster(db: State, id: Str, trainees: [Trainee]) -> Bool {
+  every trainee_id: Text {
+    (db.roster.row((id, trainee_id)) is not none) == trainees.any(it => it.id == trainee_id)
+  }
+}
+
 // Nobody is credited with a layout or a reason that they didn't hand in.
 spec fn has_own_work(db: State, id: Str, trainee: Trainee) -> Bool {
   work = trainee.work else return true
@@ -121,7 +136,7 @@ spec fn has_own_work(db: State, id: Str, trainee: Trainee) -> Bool {
 }
 
 fn trainees_in(db: State, user: User, id: Str) -> List<Trainee> {
-  trainees = db.roster.all().under(id).keys().map(((_, trainee_id)) => Trainee {
+  trainees = joined_ids(db.roster, id).map(trainee_id => Trainee {
     id: trainee_id,
     name: account.name_of(db, trainee_id),
     is_me: trainee_id == user.id,
@@ -131,4 +146,13 @@ fn trainees_in(db: State, user: User, id: Str) -> List<Trainee> {
   })
 
   trainees.sorted_by(it => unicode.name_key(it.name))
+}
+
+// This takes just the roster, so that the proofs in secrecy.stet needn't look inside it.
+fn joined_ids(roster: store.Table<(Text, Text), Moment>, id: Text) -> List<Text> {
+  claim every trainee_id: Text {
+    result.has(trainee_id) == (roster.row((id, trainee_id)) is not none)
+  }
+
+  roster.all().under(id).keys().map(key => key.1)
 }
