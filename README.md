@@ -62,6 +62,7 @@ The proofs take Stet's store and sign-in on trust. They say nothing of how long 
 
 ## What's only tested
 - All that the screens show, and that the forms send what was typed. The page works out each harvest with the proved code, and tests compare what it draws with answers that were worked out by hand. That includes the design that a form for editing or copying starts from, the headline, the note on luck, and sorting a table by a column.
+- That an officer's screen asks before it shows a running trial's figures, and that unsaved work isn't lost.
 - The rank chart, the comparison of methods with its averages, and the spreadsheet.
 - That the server accepts a valid design, code, change of stage or deletion.
 - That no mutation copies a secret to where others can see it, and that no other call gives one away by comparing rows, or tells a stranger that a trial exists.
