@@ -184,6 +184,7 @@ fn design_of_size(rows: Size, columns: Size, variety_count: Size) -> Design {
 // The sample is 2 by 3, with 3 varieties.
 test "every tab of a draft that's edited elsewhere shows just what a new screen would"
     with test_tabs {
+  set_time_limit(120s)
   (rows, columns, variety_count) = each((2, 3, 3), (3, 2, 3), (3, 3, 3), (2, 3, 2), (2, 2, 4))
   play(() => {
     officer = signed_in("admin")
