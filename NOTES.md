@@ -45,5 +45,5 @@ The brief doesn't settle these. Each says what the app does today.
 - Work that hasn't been handed in stays on that device until the trainee signs out, and may go if their session ends or someone else signs in there. It doesn't count at the lock.
 - A design that hasn't been saved stays on that device in the same way, unless its officer cancels it. Making its field smaller drops the bonuses that are cut off.
 - A layout with every pair right is called lucky if its distortion is more than the smallest gap between two different true yields.
-- While a trial is open or locked, the officer is shown its figures only after she confirms, in case her screen is on a projector. That includes the form for a copy of it.
+- While a trial is open or locked, the officer is shown its figures only after she confirms, in case her screen is on a projector. That includes the form for a copy of it, but not a form for editing that she left open in another tab.
 - An officer can start a new draft from a copy of any of her trials. If she's demoted, she no longer sees them.

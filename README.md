@@ -27,8 +27,8 @@ Of every mutation, in src/state.stet:
 
 Of what's saved and sent, in src/designs.stet, src/running.stet, src/taking_part.stet and src/trials.stet:
 - Joining puts someone in just the trial whose code they typed. Tidying its spaces, hyphens and case is only tested.
-- A trial that's moved on goes to the stage that was asked for. Moving or deleting one changes no other.
-- A layout with equal shares is accepted from anyone who has joined, while the trial is open, unless their screen showed something other than what they last handed in.
+- A trial that's moved on goes to the stage that was asked for. Moving or deleting one changes no other's stage or plan.
+- A layout that fills the field with equal shares is accepted from anyone who has joined, while the trial is open, unless their screen showed something other than what they last handed in.
 - A design or a layout that's accepted is saved unaltered. For an edited design, that's the one in the reply.
 - A trial is sent to just its officer, those who have joined it, and admins once it's been opened. Just those people have it in their list, and only its officer and admins get its code with it. Only its officer is sent its design, to edit or to copy.
 - In the list and on its own screen, it comes with the plan and the stage that were saved. Once it's revealed, that screen gets its own figures, which fit that plan. Any layout in it was handed in by the trainee that it's listed under.
@@ -61,8 +61,9 @@ The proofs take Stet's store and sign-in on trust. They say nothing of how long 
 - If another release saved the data, the server checks at its start that every trial has figures, and that they and its layouts fit it. If not, it doesn't start. The other rules are about changes, and say nothing of older rows.
 
 ## What's only tested
-- All that the screens show, and that the forms send what was typed. The page works out each harvest with the proved code, and tests compare what it draws with answers that were worked out by hand. That includes the design that a form for editing or copying starts from, the headline, the note on luck, and sorting a table by a column.
-- That an officer's screen asks before it shows a running trial's figures, and that unsaved work isn't lost.
+- All that the screens show, and that the forms send what was typed. The page works out each harvest with the proved code, and tests compare what it draws with answers that were worked out by hand. That includes the headline, the note on luck, and sorting a table by a column.
+- That an officer's screen asks before it shows a running trial's figures, and that unsaved work outlasts a reload or a stray click.
+- That a form for editing or copying starts from the saved design, and that an edit isn't ignored.
 - The rank chart, the comparison of methods with its averages, and the spreadsheet.
 - That the server accepts a valid design, code, change of stage or deletion.
 - That no mutation copies a secret to where others can see it, and that no other call gives one away by comparing rows, or tells a stranger that a trial exists.
