@@ -16,6 +16,14 @@ Open http://127.0.0.1:8081, sign in, and press **New trial** and then **Fill in 
     stet test --scripts     # runs the tests, which need Node 22.15 or later, and Chromium
     stet accept             # records the saved types, after they change
 
+## Before you run a trial
+- **Reopening lets trainees copy.** The lock shows everyone all the layouts. If you then reopen the trial, anyone can hand in a layout that they saw.
+- **An admin who takes part can look first.** They can lock the trial, read everyone's layouts, reopen it and change their own. They can also reveal it, though they never see the figures before the others do.
+- **A copy has its original's figures until you change them.** The form only warns you. If you keep them, revealing either trial gives away the other.
+- **A code works for ever.** It can't be changed, and anyone may make an account. Whoever gets the code can join at any stage, and sees the trainees' names, their layouts and reasoning from the lock, and the figures from the reveal. So give it only to your group.
+- **Wrong codes aren't limited.** There are about 850 billion, but a program that keeps guessing could hit one in time. Look over who has joined before you lock.
+- **Nobody can be taken out of a trial,** even if they joined by mistake, and a trial that someone has joined can't be deleted. You can disable a trainee's account, but they still count as having joined, and their name, layout and reasoning are still shown.
+
 ## What's proved
 Of every mutation, in src/state.stet:
 - A saved layout fills its trial's field, and gives every variety the same number of plots.
