@@ -9,13 +9,13 @@ with scenarios
 pub fn plot(number: Int) -> Text { css("#plot-{number}") }
 
 // Types a layout, starting at the first plot.
-fn type_layout(tab: BrowserTab, letters: Str) {
+pub fn type_layout(tab: BrowserTab, letters: Str) {
   tab.focus(plot(0))
   for letter in letters.chars { tab.press("{letter}") }
 }
 
 // The letters on the field, with a dot for each bare plot.
-fn field_of(tab: BrowserTab) -> Text {
+pub fn field_of(tab: BrowserTab) -> Text {
   tab.texts(css("button.plot")).map(text => if text.is_empty() { "." } else { text }).join("")
 }
 
