@@ -156,12 +156,12 @@ fn each_form(officer: TestClient) -> Text {
 }
 
 // What the form's fields hold, without any message about them.
-fn fields_of(tab: BrowserTab) -> List<Text> {
+pub fn fields_of(tab: BrowserTab) -> List<Text> {
   tab.screen().lines().filter(line => line.contains("<")).map(line => Text(line))
 }
 
 // Uses each kind of control that the form has.
-fn work_on(tab: BrowserTab) {
+pub fn work_on(tab: BrowserTab) {
   tab.type("Title", "Top Field")
   tab.type("True yield of A", "9.9")
   for label in ["Remove variety B", "Add a variety", "Add a clue"] { tab.click(label) }

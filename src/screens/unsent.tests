@@ -1,9 +1,12 @@
 // What becomes of work that's only on the device, when people come and go there.
-import test_tabs { BrowserTab }
+import test_tabs { BrowserTab, css, open_tab }
 import server/scenarios { day, wait }
+import ../../share/samples { sample_design }
 import ../account { sign_in_by_form }
+import ../designs
 import ../main { play }
 import ../taking_part { Course }
+import ./design { fields_of, work_on }
 import ./editor { field_of, type_layout }
 
 with scenarios
@@ -35,4 +38,68 @@ test "a trainee's unsent work is back when she signs in after her session has en
     tab.click("Trials")
     expect tab.is_visible("Waiting for your layout")
   })
+}
+
+type Unsent = layout | new_design | edited_design
+
+// `author` has a tab open with that work in it. `other` is someone who might use it next.
+data Desk { tab: BrowserTab, author: Text, other: Text, untouched: List<Text> }
+
+fn work_shown(tab: BrowserTab) -> List<Text> { fields_of(tab) + [field_of(tab)] }
+
+fn desk_with(unsent: Unsent) -> Desk {
+  course = Course()
+  if unsent is :layout {
+    _ = course.trainee("bo")
+    tab = course.trainee("ann").open_tab("/trials/{course.id}")
+    untouched = work_shown(tab)
+    sow_and_explain(tab)
+    return Desk { tab, author: "ann", other: "bo", untouched }
+  }
+
+  draft_id = course.olga.send(Server.designs.create(sample_design()))
+  tab = course.olga.open_tab(if unsent is :new_design { "/new" } else { "/trials/{draft_id}/edit" })
+  untouched = work_shown(tab)
+  work_on(tab)
+  Desk { tab, author: "olga", other: "admin", untouched }
+}
+
+type Leaving = session_ends | session_ends_and_reload | sign_out | sign_out_in_another_tab
+
+test "unsent work comes back to its author unless she signed out, and never to anyone else"
+    with test_tabs {
+  set_time_limit(5m)
+  (unsent, leaving, is_author_next) = (each(Unsent.all), each(Leaving.all), each(true, false))
+  play(() => {
+    Desk { tab, author, other, untouched } = desk_with(unsent)
+    (address, left) = (tab.address(), work_shown(tab))
+    tab.set_allowed(:dialogs, true)
+    match leaving {
+      :session_ends => outlast_the_session()
+      :session_ends_and_reload => {
+        outlast_the_session()
+        tab.reload()
+      }
+      :sign_out => tab.click("Sign out")
+      :sign_out_in_another_tab => open_tab("/", browser: author).click("Sign out")
+    }
+
+    wait(1m)
+    expect not shows_the_words(tab)
+    sign_in_by_form(tab, if is_author_next { author } else { other }, "a-password")
+    if tab.address() != address { tab.visit(address) }
+    wait(2s)
+    if is_author_next and leaving is :session_ends | :session_ends_and_reload {
+      expect work_shown(tab) == left
+    } else if is_author_next or unsent is not :edited_design {
+      expect work_shown(tab) == untouched and not shows_the_words(tab)
+    } else {
+      expect tab.has_text(css("h1"), "you haven't joined it") and not shows_the_words(tab)
+    }
+  })
+}
+
+// A notice could quote them, even if no field has them.
+fn shows_the_words(tab: BrowserTab) -> Bool {
+  ["Across the slope", "Top Field"].any(words => tab.screen().contains(words))
 }
