@@ -23,6 +23,7 @@
 10. Only an officer creates a trial, and only she edits or deletes it. Only she or an admin moves it to another stage.
 11. Nobody is put in a trial by someone else, and a trial that someone has joined is never deleted.
 12. Every trial has figures: for each plot, the bonus that its officer put in that row and column, and for each variety, the true yield that she gave it.
+13. Work that hasn't been handed in or saved is never shown to another account.
 
 ## Other things that a user would notice
 - A field has 2 to 8 rows and 2 to 8 columns, with north at the top. It has up to 6 clues, and 2 to 8 differently named varieties, among which its plots must divide evenly.
@@ -34,8 +35,8 @@
 - A clue is only a hint. The officer may set the soil to agree with it or not.
 - Everyone in a trial can learn who else has joined it, and who has handed in. A trainee's reasoning is shown with their layout.
 - Anyone may make an account, but it shows them nothing until they enter a code. That goes on working after the lock and the reveal, so a latecomer can look at the results.
-- Work that hasn't been handed in stays on that device until the trainee signs out, and may go if their session ends or someone else signs in there. It doesn't count at the lock.
-- A design that hasn't been saved stays on that device in the same way, unless its officer cancels it. Making its field smaller drops the bonuses that are cut off.
+- Work that hasn't been handed in stays on that device until the trainee signs out, even if their session ends. It may go if someone else signs in there. It doesn't count at the lock.
+- A design that hasn't been saved stays on that device until its officer cancels it or signs out, even if her session ends. Making its field smaller drops the bonuses that are cut off.
 - A layout with every pair right is called lucky if its distortion is more than the smallest gap between two different true yields.
 - While a trial is open or locked, the officer is shown its figures only after she confirms, in case her screen is on a projector. That includes the form for a copy of it, but not a form for editing that she left open in another tab.
 - An officer can start a new draft from a copy of any of her trials. If she's demoted, she no longer sees them.

@@ -23,6 +23,7 @@ Open http://127.0.0.1:8081, sign in, and press **New trial** and then **Fill in 
 - **A code works for ever.** It can't be changed, and anyone may make an account. Whoever gets the code can join at any stage, and sees the trainees' names, their layouts and reasoning from the lock, and the figures from the reveal. So give it only to your group.
 - **Wrong codes aren't limited.** There are about 850 billion, but a program that keeps guessing could hit one in time. Look over who has joined before you lock.
 - **Nobody can be taken out of a trial,** even if they joined by mistake, and a trial that someone has joined can't be deleted. You can disable a trainee's account, but they still count as having joined, and their name, layout and reasoning are still shown.
+- **On a shared computer, sign out.** That erases an unsaved design. If your session just ends, the design waits in the browser's storage for your next sign-in. No other account is shown it, but someone who dug into that storage could read it.
 
 ## What's proved
 Of every mutation, in src/state.stet:
@@ -70,7 +71,8 @@ The proofs take Stet's store and sign-in on trust. They say nothing of how long 
 
 ## What's only tested
 - All that the screens show, and that the forms send what was typed. The page works out each harvest with the proved code, and tests compare what it draws with answers that were worked out by hand. That includes the headline, the note on luck, and sorting a table by a column.
-- That an officer's screen asks before it shows a running trial's figures, and that unsaved work outlasts a reload or a stray click.
+- That an officer's screen asks before it shows a running trial's figures, and that unsaved work outlasts a reload, a stray click or the end of a session.
+- That a sign-out erases unsaved work, and that no other account is shown it.
 - That a form for editing or copying starts from the saved design, and that an edit isn't ignored.
 - The rank chart, the comparison of methods with its averages, and the spreadsheet.
 - That the server accepts a valid design, code, change of stage or deletion.

@@ -11,8 +11,17 @@ import ./reset_screens
 import ./trial_screen
 import ./welcome { Welcome }
 
-// An unsaved design has hidden figures in it, and a trainee may use the computer next.
-const config = site.Config { erase_unsent_at_sign_out: true }
+// Leave `erase_unsent_at_sign_out` off, since it also erases work when a session merely ends.
+const config = site.Config {}
+
+// A sign-out erases a trainee's unsent layout by itself, but would keep an unsaved design. That has
+// hidden figures in it, and a trainee may use the computer next. `drafts.discard` won't do, since
+// it spares a design whose save hasn't been answered.
+task erase_designs_at_sign_out {
+  await calls.at_sign_out(() => {
+    for key in Storage.keys(:unsent) { _ = Storage.set(:unsent, key, none) }
+  })
+}
 
 // This takes a screen's place if there's no such address, or if a query that the screen awaits is
 // refused.

@@ -2,7 +2,7 @@
 import test_tabs { BrowserTab, css, open_tab }
 import server/scenarios { day, wait }
 import ../../share/samples { sample_design }
-import ../account { sign_in_by_form }
+import ../account { sign_in_by_form, signed_in }
 import ../designs
 import ../main { play }
 import ../taking_part { Course }
@@ -102,4 +102,21 @@ test "unsent work comes back to its author unless she signed out, and never to a
 // A notice could quote them, even if no field has them.
 fn shows_the_words(tab: BrowserTab) -> Bool {
   ["Across the slope", "Top Field"].any(words => tab.screen().contains(words))
+}
+
+test "a sign-out also erases a design whose save never got through" with test_tabs {
+  set_time_limit(120s)
+  play(() => {
+    tab = signed_in("admin").open_tab("/new")
+    tab.click("Fill in an example")
+    tab.type("Title", "Top Field")
+    tab.set_allowed(:dialogs, true)
+    tab.set_network(:offline)
+    for label in ["Save draft", "Sign out"] { tab.click(label) }
+    wait(1m)
+    tab.set_network(:ok)
+    tab.visit("/new")
+    sign_in_by_form(tab, "admin", "a-password")
+    expect not shows_the_words(tab) and tab.stored_keys(:unsent).is_empty()
+  })
 }
