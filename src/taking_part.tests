@@ -27,8 +27,8 @@ pub fn Course.code(self) -> Text {
 pub fn Course.move_to(self, stage: Stage) { move_on(@olga, @id, stage) }
 
 // Returns a new trainee who has joined, and has handed in `letters` if there are any.
-pub fn Course.trainee(self, name: Str, letters: Str = "") -> TestClient {
-  trainee = joined(name)
+pub fn Course.trainee(self, name: Str, letters: Str = "", called: Str? = none) -> TestClient {
+  trainee = joined(name, called: called)
   _ = trainee.send(Server.taking_part.join(@code()))
   if not letters.is_empty() { trainee.send(@handing_in(letters)) }
   trainee

@@ -1,0 +1,60 @@
+import test_tabs { css, role }
+import server/scenarios { TestClient, wait }
+import ../account
+import ../main { play }
+import ../running { opened_trial }
+import ../taking_part { Course }
+
+with scenarios
+
+fn roster_of(course: Course) -> List<Text> {
+  course.olga.open_tab("/trials/{course.id}").texts(css(".roster div"))
+}
+
+// They join in this order.
+fn trainees_called(course: Course, names: [Str]) -> List<TestClient> {
+  List.filled_by(names.size, i => course.trainee("trainee{i}", called: names[i]))
+}
+
+test "namesakes have the same numbers on every screen, and in the spreadsheet" with test_tabs {
+  set_time_limit(120s)
+  play(() => {
+    course = Course()
+    last = copy trainees_called(course, ["Ann Hale", "Bo Singh", "ann hale", "Ann Hale"])[3]
+    expect roster_of(course) == ["Ann Hale", "ann hale (2)", "Ann Hale (3)", "Bo Singh"]
+
+    last.send(course.handing_in("ABC CBA"))
+    course.move_to(:locked)
+    viewers = [
+      (course.olga.open_tab("/trials/{course.id}"), "Ann Hale (3)"),
+      (last.open_tab("/trials/{course.id}"), "Ann Hale (3) (you)"),
+    ]
+    for (tab, name) in viewers {
+      expect tab.texts(css("h3")) == [name]
+        and tab.is_visible(role(:group, "Ann Hale (3)'s layout"))
+    }
+
+    course.move_to(:revealed)
+    wait(3s)
+    for (tab, name) in viewers {
+      expect tab.has_text(css(".whose"), name)
+      tab.click(role(:tab, "Group"))
+      expect tab.texts(css("tbody button")) == [name]
+      tab.click("Download every plot")
+      expect tab.downloads()[0].text().lines()[1].replace("\"", "")
+        == "Ann Hale (3),1,1,Alder,9.0,-1.0,8.0"
+    }
+
+    alone = Course { ..course, id: opened_trial(course.olga) }
+    _ = last.send(Server.taking_part.join(alone.code()))
+    expect roster_of(alone) == ["Ann Hale"] and last.send(Server.account.my_name()) == "Ann Hale"
+  })
+}
+
+test "a name that has been given out with its number is numbered in turn" with test_tabs {
+  play(() => {
+    course = Course()
+    _ = trainees_called(course, ["Ann Hale", "Ann Hale", "Ann Hale (2)"])
+    expect roster_of(course) == ["Ann Hale", "Ann Hale (2)", "Ann Hale (2) (2)"]
+  })
+}
