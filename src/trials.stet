@@ -99,6 +99,9 @@ export query get(user: User, db: State, id: Text) -> Detail {
     }
   }
 
+  // No two trainees are sent under one name. The screens and the spreadsheet have no other.
+  claim if succeeds { result.trainees.all_distinct(it => unicode.name_key(it.name)) }
+
   trial = access.trial(db, user, id, :see)
   Detail {
     summary: summarize(db, user, id, trial),
