@@ -1,7 +1,7 @@
 # Notes
 
 ## Open questions
-- **What if two trainees have the same name?** They look alike on every screen, and in the spreadsheet, where an analysis by trainee would merge them. The alternative is to number them, or to refuse a name that's taken.
+- **What if someone's own name is "Ann Hale (you)"?** Ann Hale would see two of those, which rule 14 forbids. So the two names count as a match, and whichever of them joined later is numbered. Names that differ only in characters that don't show, such as a zero-width space, match too.
 
 ## Rules that always hold
 ### Who may see and do what
@@ -24,6 +24,7 @@
 11. Nobody is put in a trial by someone else, and a trial that someone has joined is never deleted.
 12. Every trial has figures: for each plot, the bonus that its officer put in that row and column, and for each variety, the true yield that she gave it.
 13. Work that hasn't been handed in or saved is never shown to another account.
+14. No two trainees in a trial are shown under the same name.
 
 ## Other things that a user would notice
 - A field has 2 to 8 rows and 2 to 8 columns, with north at the top. It has up to 6 clues, and 2 to 8 differently named varieties, among which its plots must divide evenly.
@@ -34,6 +35,7 @@
 - A design is refused if any variety would yield less than nothing on any of its plots.
 - A clue is only a hint. The officer may set the soil to agree with it or not.
 - Everyone in a trial can learn who else has joined it, and who has handed in. A trainee's reasoning is shown with their layout.
+- A trial names its trainees in the order that they joined. If a name matches one that has been given out, ignoring case and extra spaces, it gets the lowest number from 2 that makes it new, as in "Ann Hale (2)". Everyone sees the same numbers, and the spreadsheet has them. A later joiner never changes them, though a change of name may. Accounts keep their own names.
 - Anyone may make an account, but it shows them nothing until they enter a code. That goes on working after the lock and the reveal, so a latecomer can look at the results.
 - Work that hasn't been handed in stays on that device until the trainee signs out, even if their session ends. It may go if someone else signs in there. It doesn't count at the lock.
 - A design that hasn't been saved stays on that device until its officer cancels it or signs out, even if her session ends. Making its field smaller drops the bonuses that are cut off.

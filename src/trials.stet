@@ -4,12 +4,13 @@ import server/backend { User }
 import server/private_rows { Private }
 import server/store
 import ../share/layout { Layout }
+import ../share/namesakes
 import ../share/plan { Figures, Note, Plan }
 import ../share/stage { Stage }
 import ./access { Standing }
 import ./account
 import ./roles { Role }
-import ./state { State, Trial }
+import ./state { State, Trial, UserName }
 
 pub data Summary {
   key id: Text,
@@ -62,7 +63,8 @@ export query list(user: User, db: State) -> List<Summary> {
 
 pub data Work { layout: Layout, reasoning: Note }
 
-// `work` is none if they haven't handed in a layout, or it's still hidden.
+// `name` has their number, if they need one in this trial. `work` is none if they haven't handed in
+// a layout, or it's still hidden.
 pub data Trainee { key id: Text, name: Text, is_me: Bool, has_handed_in: Bool, work: Work? }
 
 // All that someone may see of one trial. It's one query, so a screen's parts always agree.
@@ -100,7 +102,9 @@ export query get(user: User, db: State, id: Text) -> Detail {
   }
 
   // No two trainees are sent under one name. The screens and the spreadsheet have no other.
-  claim if succeeds { result.trainees.all_distinct(it => unicode.name_key(it.name)) }
+  claim if succeeds {
+    result.trainees.all_distinct(it => namesakes.match_key(it.name))
+  }
 
   trial = access.trial(db, user, id, :see)
   Detail {
@@ -139,23 +143,41 @@ spec fn has_own_work(db: State, id: Str, trainee: Trainee) -> Bool {
 }
 
 fn trainees_in(db: State, user: User, id: Str) -> List<Trainee> {
-  trainees = joined_ids(db.roster, id).map(trainee_id => Trainee {
+  roll_call(db.roster, db.names, id).map(((trainee_id, name)) => Trainee {
     id: trainee_id,
-    name: account.name_of(db, trainee_id),
+    name,
     is_me: trainee_id == user.id,
     has_handed_in: db.entries.has((id, trainee_id)),
     work: access.entry(db, user, id, trainee_id)
       .map(it => Work { layout: it.layout, reasoning: it.reasoning }),
   })
-
-  trainees.sorted_by(it => unicode.name_key(it.name))
 }
 
-// This takes just the roster, so that the proofs in secrecy.stet needn't look inside it.
-fn joined_ids(roster: store.Table<(Text, Text), Moment>, id: Text) -> List<Text> {
+// Gives each trainee's id, and what this trial calls them. It takes just these two tables, so that
+// the proofs in secrecy.stet needn't look inside it.
+fn roll_call(
+  roster: store.Table<(Text, Text), Moment>,
+  names: store.Table<Text, UserName>,
+  id: Text,
+) -> List<(Text, Text)> {
+  claim every trainee_id: Text {
+    result.any(it => it.0 == trainee_id) == (roster.row((id, trainee_id)) is not none)
+  }
+
+  claim result.all_distinct(it => namesakes.match_key(it.1))
+
+  ids = in_joining_order(roster, id)
+  shown = namesakes.numbered(ids.map(it => names.get(it) else ""))
+  called = List.filled_by(ids.size, i => (copy ids[i], copy shown[i]))
+
+  // This goes by their own names, so that (9) comes before (10).
+  called.sorted_by(it => unicode.name_key(names.get(it.0) else ""))
+}
+
+fn in_joining_order(roster: store.Table<(Text, Text), Moment>, id: Text) -> List<Text> {
   claim every trainee_id: Text {
     result.has(trainee_id) == (roster.row((id, trainee_id)) is not none)
   }
 
-  roster.all().under(id).keys().map(key => key.1)
+  roster.all().under(id).to_list().sorted_by(((_, joined_at)) => joined_at).map(((key, _)) => key.1)
 }

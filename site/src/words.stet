@@ -1,4 +1,5 @@
 // Wording that several screens share.
+import ../../share/namesakes
 import ../../share/plan { Plan }
 import ../../share/stage { Stage }
 import ../../src/trials { Summary, Trainee }
@@ -20,7 +21,7 @@ pub fn turnout(summary: Summary) -> Text {
 }
 
 pub fn name_of(trainee: Trainee) -> Text {
-  if trainee.is_me { "{trainee.name} (you)" } else { trainee.name }
+  if trainee.is_me { namesakes.marked_as_you(trainee.name) } else { trainee.name }
 }
 
 pub fn signed<D: Decimal>(amount: D) -> Text {
