@@ -42,7 +42,7 @@ Of what's saved and sent, in src/designs.stet, src/running.stet, src/taking_part
 - A trial is sent to just its officer, those who have joined it, and admins once it's been opened. Just those people have it in their list, and only its officer and admins get its code with it. Only its officer is sent its design, to edit or to copy.
 - In the list and on its own screen, it comes with the plan and the stage that were saved. Once it's revealed, that screen gets its own figures, which fit that plan. Any layout in it was handed in by the trainee that it's listed under.
 - That screen's list of trainees has everyone who has joined, and nobody else. From the lock onward, it has the layout of each who handed one in.
-- No two trainees in that list have the same name, even ignoring case. Ignoring extra spaces too, and which number a namesake gets, are only tested.
+- No two trainees in that list have the same name, even ignoring case. Ignoring extra spaces too, which number a namesake gets, and that a later joiner never changes it, are only tested.
 
 Of what's hidden, in src/secrecy.stet. These cover the four queries about trials, and their refusals:
 - Until the reveal, a trial's figures make no difference to what anyone but its officer gets from those queries, or from editing a design.

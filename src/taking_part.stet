@@ -18,8 +18,18 @@ export mutation join(user: User, edit db: State, edit tx: Tx, code: Text) -> Tex
   }
 
   id = access.trial_to_join(db, user, codes.tidy(code))
-  if not db.roster.has((id, user.id)) { db.roster.insert((id, user.id), tx.now) }
+  if not db.roster.has((id, user.id)) {
+    db.roster.insert((id, user.id), joining_time(db, id, tx.now))
+  }
+
   id
+}
+
+// Namesakes are numbered in the order of these times. So each has to be later than the last, even
+// if two join within a millisecond, or the clock has been set back.
+fn joining_time(db: State, id: Text, now: Moment) -> Moment {
+  latest = db.roster.all().under(id).values().max() else return now
+  max(now, latest + 1ms)
 }
 
 // A layout as a trainee offers it, which may not be acceptable.

@@ -1,9 +1,11 @@
+import tasks
 import test_tabs { css, role }
 import server/scenarios { TestClient, wait }
-import ../account
+import ../account { joined }
 import ../main { play }
 import ../running { opened_trial }
 import ../taking_part { Course }
+import ../trials
 
 with scenarios
 
@@ -56,5 +58,40 @@ test "a name that has been given out with its number is numbered in turn" with t
     course = Course()
     _ = trainees_called(course, ["Ann Hale", "Ann Hale", "Ann Hale (2)"])
     expect roster_of(course) == ["Ann Hale", "Ann Hale (2)", "Ann Hale (2) (2)"]
+  })
+}
+
+fn name_given_to(trainee: TestClient, course: Course) -> Text {
+  trainees = trainee.send(Server.trials.get(course.id)).trainees
+  copy (trainees.first_where(it => it.is_me) else panic("they've joined")).name
+}
+
+test "a later joiner changes nobody's number, even if the server's clock is set back" {
+  play(() => {
+    course = Course()
+    (older_account, first) = (joined("one", called: "Ann"), joined("two", called: "Ann"))
+    _ = first.send(Server.taking_part.join(course.code()))
+    scenarios.move_clock(each(0s, -30s, -2h))
+    _ = older_account.send(Server.taking_part.join(course.code()))
+    _ = first.send(Server.taking_part.join(course.code()))
+    expect name_given_to(first, course) == "Ann"
+      and name_given_to(older_account, course) == "Ann (2)"
+  })
+}
+
+test "namesakes who join at the same time each keep the name that they first saw" {
+  play(() => {
+    course = Course()
+    trainees = ["one", "two", "three"].map(name => joined(name, called: "Ann"))
+    joining = Server.taking_part.join(course.code())
+    simulate(only: [], () => {
+      first_seen = tasks.map(trainees, trainee => {
+        _ = trainee.send(joining)
+        name_given_to(trainee, course)
+      })
+
+      expect first_seen.sorted() == ["Ann", "Ann (2)", "Ann (3)"]
+      expect trainees.map(it => name_given_to(it, course)) == first_seen
+    })
   })
 }
