@@ -11,7 +11,7 @@ import ../trials
 
 with scenarios
 
-fn newest_design(officer: TestClient) -> Design {
+pub fn newest_design(officer: TestClient) -> Design {
   officer.send(Server.designs.get(officer.send(Server.trials.list())[0].id))
 }
 
