@@ -38,7 +38,8 @@
 - A trial names its trainees in the order that they joined. If a name matches one that has been given out, ignoring case and extra spaces, it gets the lowest number from 2 that makes it new, as in "Ann Hale (2)". Everyone sees the same numbers, and the spreadsheet has them. A later joiner never changes them, though a change of name may. Accounts keep their own names.
 - Anyone may make an account, but it shows them nothing until they enter a code. That goes on working after the lock and the reveal, so a latecomer can look at the results.
 - Work that hasn't been handed in stays on that device until the trainee signs out, even if their session ends. It may go if someone else signs in there. It doesn't count at the lock.
-- A design that hasn't been saved stays on that device until its officer cancels it or signs out, even if her session ends. Making its field smaller drops the bonuses that are cut off.
+- A design that hasn't been saved stays on that device until its officer cancels it or signs out, even if her session ends.
+- While a design's form stays open, a plot that's cut off comes back with whatever it last held, and one that never had a bonus starts at 0.0. Filling from the clues or with an example forgets those plots, and so does a reload. Only the plots that are shown are checked and saved.
 - A layout with every pair right is called lucky if its distortion is more than the smallest gap between two different true yields.
 - While a trial is open or locked, the officer is shown its figures only after she confirms, in case her screen is on a projector. That includes the form for a copy of it, but not a form for editing that she left open in another tab.
 - An officer can start a new draft from a copy of any of her trials. If she's demoted, she no longer sees them.

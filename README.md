@@ -74,7 +74,7 @@ The proofs take Stet's store and sign-in on trust. They say nothing of how long 
 - All that the screens show, and that the forms send what was typed. The page works out each harvest with the proved code, and tests compare what it draws with answers that were worked out by hand. That includes the headline, the note on luck, and sorting a table by a column.
 - That an officer's screen asks before it shows a running trial's figures, and that unsaved work outlasts a reload, a stray click or the end of a session.
 - That a sign-out erases unsaved work, and that no other account is shown it.
-- That a form for editing or copying starts from the saved design, and that an edit isn't ignored.
+- That a form for editing or copying starts from the saved design, that an edit isn't ignored, and that resizing a field loses no bonus.
 - The rank chart, the comparison of methods with its averages, and the spreadsheet.
 - That the server accepts a valid design, code, change of stage or deletion.
 - That no mutation copies a secret to where others can see it, and that no other call gives one away by comparing rows, or tells a stranger that a trial exists.

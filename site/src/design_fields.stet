@@ -6,9 +6,9 @@ import ../../share/field { Clue, Feature, Place }
 import ../../share/plan { max_clues, max_varieties }
 import ./field_map { letter, Stake }
 import ./layout { Field }
-import ./soil_fields { SoilFields }
+import ./soil_fields { CutOffPlots, SoilFields }
 
-pub view DesignFields(edit design: Draft<Design>) {
+pub view DesignFields(edit design: Draft<Design>, edit cut_off: CutOffPlots) {
   live plot_count = @design.soil.sum(row => row.size)
 
   <div class="halves">
@@ -27,6 +27,7 @@ pub view DesignFields(edit design: Draft<Design>) {
     </div>
     <SoilFields
       soil={edit @design.soil}
+      cut_off={edit @cut_off}
       clues={@design.clues.filter_map(clue => clue.value())}
       lowest_yield={@design.varieties.filter_map(it => it.true_yield.value()).min()}
     />

@@ -10,6 +10,7 @@ import ../../src/designs
 import ./curtain { Curtain }
 import ./design_fields { DesignFields }
 import ./layout { Shell }
+import ./soil_fields { CutOffPlots }
 import ./suggestions
 
 // `like` is the id of one of her trials to start from.
@@ -29,6 +30,8 @@ view NewTrialForm(like: Text?, original: Design?) {
     if original is some(design) { new.set(design) } else { start_level(edit new) }
   })
 
+  var cut_off: CutOffPlots = Map()
+
   fn fill_in_example() {
     if form_state.is_dirty("new-design") {
       is_sure = await dialog.confirm("Replace your design with an example?", accept: "Replace it")
@@ -37,6 +40,7 @@ view NewTrialForm(like: Text?, original: Design?) {
 
     var rng = suggestions.new_rng()
     @draft.set(suggestions.example(edit rng))
+    @cut_off.clear()
   }
 
   <header>
@@ -61,7 +65,7 @@ view NewTrialForm(like: Text?, original: Design?) {
     }
   >
     <drafts.Autosave name="like {like else "none"}"/>
-    <DesignFields design={edit @draft}/>
+    <DesignFields design={edit @draft} cut_off={edit @cut_off}/>
     <footer>
       <button class="primary">"Save draft"</button>
       <button
@@ -85,6 +89,7 @@ fn start_level(edit design: Draft<Design>) {
 view EditTrialScreen(id: Text) at "/trials/{id}/edit" in Shell {
   live saved = await Server.designs.get(id)
   var draft = Draft.of(@saved)
+  var cut_off: CutOffPlots = Map()
 
   <title>"Edit {@saved.title}"</title>
   <main class="flow">
@@ -99,7 +104,7 @@ view EditTrialScreen(id: Text) at "/trials/{id}/edit" in Shell {
       }
     >
       <drafts.Autosave name="design"/>
-      <DesignFields design={edit @draft}/>
+      <DesignFields design={edit @draft} cut_off={edit @cut_off}/>
       <footer>
         <button class="primary">"Save draft"</button>
         <button

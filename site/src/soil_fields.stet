@@ -7,8 +7,13 @@ import ./field_map { ClueMarks, FieldFrame }
 import ./soil_map { SoilShade }
 import ./suggestions { Unevenness }
 
+// What was typed in the plots that a smaller field has left out, by row and column. It's kept apart
+// from the design, so that it's neither checked nor saved.
+pub type CutOffPlots = Map<(Size, Size), Draft<SoilBonus>>
+
 pub view SoilFields(
   edit soil: Draft<List<List<SoilBonus>>>,
+  edit cut_off: CutOffPlots,
   clues: [Clue],
   lowest_yield: TrueYield?,
 ) {
@@ -16,20 +21,31 @@ pub view SoilFields(
   live widest = soil_map.widest(@soil.flat_map(row => row.filter_map(bonus => bonus.value())))
   var unevenness = Unevenness.clear
 
-  // The plots that remain keep their bonuses.
   fn resize(rows: Side, columns: Side) {
+    var cut = copy @cut_off
+    for row, bonuses in @soil {
+      for column, bonus in bonuses {
+        if row >= rows or column >= columns { cut[(row, column)] = bonus }
+      }
+    }
+
     @soil.truncate(rows)
     while @soil.size < rows { _ = @soil.add() }
-    for edit row in @soil {
-      row.truncate(columns)
-      while row.size < columns { row.add().set(0.0) }
+    for row, edit bonuses in @soil {
+      bonuses.truncate(columns)
+      for column in bonuses.size..columns {
+        bonuses.push(cut.swap_remove((row, column)) else Draft<SoilBonus>.of(0.0))
+      }
     }
+
+    @cut_off = cut
   }
 
   fn follow_clues() {
     lowest = lowest_yield else return
     var rng = suggestions.new_rng()
     @soil.set(suggestions.soil(@grid, clues, @unevenness, lowest, edit rng))
+    @cut_off.clear()
   }
 
   <section class="stack">

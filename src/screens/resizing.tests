@@ -122,3 +122,15 @@ test "a plot that doesn't fit only stops the form while it's shown" with test_ta
     expect newest_design(officer).soil == [[0.1, 0.2], [0.3, 0.4]]
   })
 }
+
+test "a plot that has come back outlasts a reload, and is saved" with test_tabs {
+  play(() => {
+    officer = signed_in("admin")
+    tab = officer.open_tab("/trials/{officer.send(Server.designs.create(three_rows()))}/edit")
+    tab.type(bonus_at(2, 0), "1.5")
+    for rows in ["2", "3"] { tab.type("Rows", rows) }
+    tab.reload()
+    tab.click("Save draft")
+    expect newest_design(officer).soil == [[0.1, 0.2], [0.3, 0.4], [1.5, -0.6]]
+  })
+}
