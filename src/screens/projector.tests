@@ -1,5 +1,5 @@
 // A tab that an officer has left open may be on the projector when she opens the trial elsewhere.
-import test_tabs { BrowserTab, css, role }
+import test_tabs { BrowserTab, role }
 import server/scenarios { wait }
 import ../../share/design { Design }
 import ../../share/samples { sample_design }
@@ -38,5 +38,63 @@ test "an edit form stops showing the figures when its trial is opened in another
 
     tab.click("Go to the trial")
     expect tab.address() == "/trials/{id}" and not shows_a_figure(tab)
+  })
+}
+
+type Typing = nothing | a_bonus | new_rows | a_bonus_and_reload | a_bonus_in_another_tab
+
+fn type_in(tab: BrowserTab, typing: Typing, other: BrowserTab) {
+  match typing {
+    :nothing => {}
+    :a_bonus => tab.type("Bonus in row 1, column 1", "17.7")
+    :new_rows => {
+      tab.type("True yield of A", "17.7")
+      tab.click("Add a variety")
+      tab.type("Rows", "3")
+    }
+    :a_bonus_and_reload => {
+      tab.type("Bonus in row 1, column 1", "17.7")
+      tab.reload()
+    }
+    :a_bonus_in_another_tab => other.type("Bonus in row 1, column 1", "17.7")
+  }
+}
+
+test "no form that's left open shows a figure once the trial is opened, even in a notice"
+    with test_tabs {
+  set_time_limit(120s)
+  (is_copy, typing) = (each(false, true), each(Typing.all))
+  play(() => {
+    officer = signed_in("admin")
+    id = officer.send(Server.designs.create(telltale_design()))
+    address: Text = if is_copy { "/new?like={id}" } else { "/trials/{id}/edit" }
+    (tab, other) = (officer.open_tab(address), officer.open_tab(address))
+    type_in(tab, typing, other)
+    expect shows_a_figure(tab)
+    move_on(officer, id, :open)
+    wait(5s)
+    expect not shows_a_figure(tab) and not shows_a_figure(other)
+
+    tab.click("People")
+    expect not shows_a_figure(tab)
+    tab.back()
+    expect not shows_a_figure(tab)
+    tab.reload()
+    expect not shows_a_figure(tab)
+  })
+}
+
+test "no part of a draft's own screen shows a figure once the trial is opened" with test_tabs {
+  set_time_limit(120s)
+  play(() => {
+    officer = signed_in("admin")
+    id = officer.send(Server.designs.create(telltale_design()))
+    parts = officer.open_tab("/trials/{id}").texts(role(:tab))
+    tabs = parts.map(_ => officer.open_tab("/trials/{id}"))
+    for i, part in parts { tabs[i].click(role(:tab, part)) }
+    expect tabs.any(tab => shows_a_figure(tab))
+    move_on(officer, id, :open)
+    wait(5s)
+    expect not tabs.any(tab => shows_a_figure(tab))
   })
 }
