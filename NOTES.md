@@ -41,5 +41,6 @@
 - A design that hasn't been saved stays on that device until its officer cancels it or signs out, even if her session ends.
 - While a design's form stays open, a plot that's cut off comes back with whatever it last held, and one that never had a bonus starts at 0.0. Filling from the clues or with an example forgets those plots, and so does a reload. Only the plots that are shown are checked and saved.
 - A layout with every pair right is called lucky if its distortion is more than the smallest gap between two different true yields.
-- While a trial is open or locked, the officer is shown its figures only after she confirms, in case her screen is on a projector. That includes the form for a copy of it, but not a form for editing that she left open in another tab.
+- While a trial is open or locked, the officer is shown its figures only after she confirms, in case her screen is on a projector. That includes the form for a copy of it.
+- If a trial is opened while its edit form is open in another tab, that tab says so and links to the trial. It shows any title, crop or briefing that she hadn't saved, but no figure.
 - An officer can start a new draft from a copy of any of her trials. If she's demoted, she no longer sees them.

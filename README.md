@@ -39,7 +39,7 @@ Of what's saved and sent, in src/designs.stet, src/running.stet, src/taking_part
 - A trial that's moved on goes to the stage that was asked for. Moving or deleting one changes no other's stage or plan.
 - A layout that fills the field with equal shares is accepted from anyone who has joined, while the trial is open, unless their screen showed something other than what they last handed in.
 - A design or a layout that's accepted is saved unaltered. For an edited design, that's the one in the reply.
-- A trial is sent to just its officer, those who have joined it, and admins once it's been opened. Just those people have it in their list, and only its officer and admins get its code with it. Only its officer is sent its design, to edit or to copy.
+- A trial is sent to just its officer, those who have joined it, and admins once it's been opened. Just those people have it in their list, and only its officer and admins get its code with it. Only its officer is sent its design, to edit or to copy. The edit form gets it only while it's a draft.
 - In the list and on its own screen, it comes with the plan and the stage that were saved. Once it's revealed, that screen gets its own figures, which fit that plan. Any layout in it was handed in by the trainee that it's listed under.
 - That screen's list of trainees has everyone who has joined, and nobody else. From the lock onward, it has the layout of each who handed one in.
 - No two trainees in that list have the same name, even ignoring case. Ignoring extra spaces too, which number a namesake gets, and that a later joiner never changes it, are only tested.
@@ -72,7 +72,7 @@ The proofs take Stet's store and sign-in on trust. They say nothing of how long 
 
 ## What's only tested
 - All that the screens show, and that the forms send what was typed. The page works out each harvest with the proved code, and tests compare what it draws with answers that were worked out by hand. That includes the headline, the note on luck, and sorting a table by a column.
-- That an officer's screen asks before it shows a running trial's figures, and that unsaved work outlasts a reload, a stray click or the end of a session.
+- That an officer's screen asks before it shows a running trial's figures, that a tab that she left open stops showing them, and that unsaved work outlasts a reload, a stray click or the end of a session.
 - That a sign-out erases unsaved work, and that no other account is shown it.
 - That a form for editing or copying starts from the saved design, that an edit isn't ignored, and that resizing a field loses no bonus.
 - The rank chart, the comparison of methods with its averages, and the spreadsheet.
@@ -85,7 +85,7 @@ The proofs take Stet's store and sign-in on trust. They say nothing of how long 
 - src/ is the server. Start at state.stet for the data and its rules, and access.stet for who may see what. The tests in src/screens/ drive the page against it.
 - site/ is the page, which starts in site/src/app.stet.
 
-The page uses Stet's look, data tables, tabs, dialogs, toasts, shortcuts, undo, drafts and icons. It leaves out the list of drafts whose form has gone, which would show figures with no warning. The field is drawn by hand, though its arrow keys use extra/data_table/cells. That package's grid edits records in columns and isn't a map, and extra/sortable shifts every item along, where a swap has to move just two plots.
+The page uses Stet's look, data tables, tabs, dialogs, toasts, shortcuts, undo, drafts and icons. It hides the list of drafts whose form has gone, which would show figures with no warning. The field is drawn by hand, though its arrow keys use extra/data_table/cells. That package's grid edits records in columns and isn't a map, and extra/sortable shifts every item along, where a swap has to move just two plots.
 
 ## Putting it online
 Stet's pages are experimental.

@@ -9,18 +9,14 @@ import ./codes
 import ./roles { Role }
 import ./state { State, Trial }
 
-// What the form for editing a draft starts from.
-export query get(user: User, db: State, id: Text) -> Design {
+// What the form for editing a draft starts from, or none once the trial has been opened. That isn't
+// a refusal, since a page goes on showing the last result of a query that's refused.
+export query get(user: User, db: State, id: Text) -> Design? {
   claim if succeeds { is_its_officer(db, user, id) }
+  claim if succeeds { (result is not none) == (db.trials.row(id)?.stage == :draft) }
 
-  check_is_draft(access.trial(db, user, id, :design))
+  if access.trial(db, user, id, :design).stage is not :draft { return none }
   saved_design(db, user, id)
-}
-
-fn check_is_draft(trial: Trial) {
-  if trial.stage is not :draft {
-    fail calls.invalid("This trial has been opened, so its design can't change.")
-  }
 }
 
 // A trial to copy. Its stage tells the page whether a group is still working on these figures.
@@ -76,7 +72,10 @@ export mutation update(user: User, edit db: State, id: Text, change: Edit<Design
   claim if succeeds and (old db).is_valid() { db.is_valid() }
 
   trial = access.trial(db, user, id, :design)
-  check_is_draft(trial)
+  if trial.stage is not :draft {
+    fail calls.invalid("This trial has been opened, so its design can't change.")
+  }
+
   design = change.over(saved_design(db, user, id))
   (plan, figures) = design.split()
   db.trials.put(id, Trial { ..trial, plan, revision: trial.revision + 1 })

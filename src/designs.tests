@@ -54,7 +54,7 @@ test "an edit from an old screen doesn't undo a newer one" {
     _ = olga.send(Server.designs.update(id, retitled("Top Field")))
     expect olga.send(Server.designs.update(id, retitled("Low Field"))) fails e
       and e.code == "changed_elsewhere"
-    expect olga.send(Server.designs.get(id)).title == "Top Field"
+    expect olga.send(Server.designs.get(id))?.title == "Top Field"
   })
 }
 

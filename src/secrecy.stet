@@ -29,7 +29,7 @@ fn outcome<T>(ask: fn() -> T fails CallError | error.Error) -> Outcome<T> {
 data Replies {
   list: Outcome<List<Summary>>,
   trial: Outcome<Detail>,
-  design: Outcome<Design>,
+  design: Outcome<Design?>,
   starting_point: Outcome<Original?>,
   blank_starting_point: Outcome<Original?>,
 }

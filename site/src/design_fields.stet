@@ -34,6 +34,9 @@ pub view DesignFields(edit design: Draft<Design>, edit cut_off: CutOffPlots) {
   </div>
 }
 
+// Whether the field that has this label is free text, which trainees would see anyway.
+pub fn is_wording(label: Str) -> Bool { label is "Title" | "Crop" | "Briefing for trainees" }
+
 view VarietyFields(edit varieties: Draft<List<VarietyDesign>>, plot_count: Size) {
   <section class="stack">
     <hgroup><h2>"Varieties"</h2><p>"Trainees see the names, but not the true yields."</p></hgroup>

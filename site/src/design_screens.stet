@@ -8,7 +8,7 @@ import widgets/dialog
 import ../../share/design { Design, VarietyDesign }
 import ../../src/designs
 import ./curtain { Curtain }
-import ./design_fields { DesignFields }
+import ./design_fields { DesignFields, is_wording }
 import ./layout { Shell }
 import ./soil_fields { CutOffPlots }
 import ./suggestions
@@ -23,6 +23,7 @@ view NewTrialScreen(like: Text? = none) at "/new" in Shell {
       <NewTrialForm like={like} original={@original?.design}/>
     </Curtain>
   </main>
+  <NoQuoting/>
 }
 
 view NewTrialForm(like: Text?, original: Design?) {
@@ -88,35 +89,61 @@ fn start_level(edit design: Draft<Design>) {
 
 view EditTrialScreen(id: Text) at "/trials/{id}/edit" in Shell {
   live saved = await Server.designs.get(id)
-  var draft = Draft.of(@saved)
+
+  <main class="flow">
+    if @saved is some(design) { <EditTrialForm id={id} saved={design}/> } else { <Opened id={id}/> }
+  </main>
+  <NoQuoting/>
+}
+
+view EditTrialForm(id: Text, saved: Design) {
+  var draft = Draft.of(saved)
   var cut_off: CutOffPlots = Map()
 
-  <title>"Edit {@saved.title}"</title>
-  <main class="flow">
-    <h1>"Edit {@saved.title}"</h1>
-    <form
-      class="design"
-      edits={edit @draft}
-      key={id}
-      on.submit={
-        await Server.designs.update(id, form)
-        router.push("/trials/{id}")
-      }
-    >
-      <drafts.Autosave name="design"/>
-      <DesignFields design={edit @draft} cut_off={edit @cut_off}/>
-      <footer>
-        <button class="primary">"Save draft"</button>
-        <button
-          type="button"
-          on.click={
-            form.reset()
-            router.push("/trials/{id}")
-          }
-        >
-          "Cancel"
-        </button>
-      </footer>
-    </form>
-  </main>
+  <title>"Edit {saved.title}"</title>
+  <h1>"Edit {saved.title}"</h1>
+  <form
+    class="design"
+    edits={edit @draft}
+    key={id}
+    on.submit={
+      await Server.designs.update(id, form)
+      router.push("/trials/{id}")
+    }
+  >
+    <drafts.Autosave name="design"/>
+    <DesignFields design={edit @draft} cut_off={edit @cut_off}/>
+    <footer>
+      <button class="primary">"Save draft"</button>
+      <button
+        type="button"
+        on.click={
+          form.reset()
+          router.push("/trials/{id}")
+        }
+      >
+        "Cancel"
+      </button>
+    </footer>
+  </form>
 }
+
+// Takes the edit form's place. She can still read any wording that she hadn't saved.
+view Opened(id: Text) {
+  live unsaved = drafts.all.filter(draft => draft.path == "/trials/{id}/edit")
+  live wording = @unsaved.flat_map(draft => draft.unshown).filter(it => is_wording(it.label))
+
+  <title>"This trial has been opened"</title>
+  <h1>"This trial has been opened, so its design can't change."</h1>
+  <p><a class="button primary" href="/trials/{id}">"Go to the trial"</a></p>
+  if not @unsaved.is_empty() {
+    <section class="stack">
+      <h2>"Your last changes weren't saved"</h2>
+      for i, field in @wording key i { <blockquote>"{field.label}: {field.text}"</blockquote> }
+    </section>
+  }
+}
+
+// When new data takes a form away, Stet quotes its unsaved text in a notice, figures and all. It
+// doesn't if the page has this list to put that text in.
+view NoQuoting() {<div hidden><drafts.UnsavedDrafts/></div>}

@@ -13,6 +13,7 @@ with scenarios
 
 pub fn newest_design(officer: TestClient) -> Design {
   officer.send(Server.designs.get(officer.send(Server.trials.list())[0].id))
+    else panic("it's a draft")
 }
 
 fn type_sample_design(tab: BrowserTab) {

@@ -1,5 +1,5 @@
 // A tab that an officer has left open may be on the projector when she opens the trial elsewhere.
-import test_tabs { BrowserTab, role }
+import test_tabs { BrowserTab, css, role }
 import server/scenarios { wait }
 import ../../share/design { Design }
 import ../../share/samples { sample_design }
@@ -38,6 +38,32 @@ test "an edit form stops showing the figures when its trial is opened in another
 
     tab.click("Go to the trial")
     expect tab.address() == "/trials/{id}" and not shows_a_figure(tab)
+  })
+}
+
+test "the wording that wasn't saved can still be read there, and only that" with test_tabs {
+  play(() => {
+    officer = signed_in("admin")
+    id = officer.send(Server.designs.create(telltale_design()))
+    tab = officer.open_tab("/trials/{id}/edit")
+    labels = ["Title", "Crop", "Briefing for trainees"]
+    for label in labels { tab.type(label, "New words") }
+    tab.type("True yield of B", "17.7")
+    move_on(officer, id, :open)
+    wait(5s)
+    expect tab.is_visible("Your last changes weren't saved")
+    expect tab.texts(css("blockquote")) == labels.map(it => "{it}: New words")
+  })
+}
+
+test "an edit that was saved before the opening isn't said to be lost" with test_tabs {
+  play(() => {
+    officer = signed_in("admin")
+    tab = officer.open_tab("/trials/{officer.send(Server.designs.create(sample_design()))}/edit")
+    tab.type("Title", "Top Field")
+    for label in ["Save draft", "Open to trainees", "Open it"] { tab.click(label) }
+    tab.back()
+    expect tab.is_visible("Go to the trial") and not tab.screen().contains("weren't saved")
   })
 }
 
