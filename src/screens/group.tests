@@ -41,3 +41,28 @@ test "the group's table tells a fair layout from a dead heat, and from a lucky o
     ]
   })
 }
+
+test "each row of the group's table has every fault that its own harvest shows" with test_tabs {
+  set_time_limit(120s)
+
+  // Each variety is truly 0.5 better than the next, and each column is 0.5 richer than the last. So
+  // these layouts have from no dead heats to three, with and without a wrong pair or luck.
+  var design = Design { ..sample_design(), soil: List.filled(2, [0.0, 0.5, 1.0]) }
+  design.varieties[2].true_yield = 8.0
+  layouts = ["ABCABC", "ABCCBA", "CBACBA", "ABCACB", "ABCBAC", "ACBACB", "BACBAC", "CABCAB"]
+  play(() => {
+    tab = revealed_with(design, layouts)
+    for letters in layouts {
+      tab.click(role(:tab, "Group"))
+      row = tab.texts(css("tbody tr", showing: letters)).join("")
+      tab.click(role(:button, letters))
+      expect row.contains("Lucky") == tab.has_text(css(".verdict"), "had some luck")
+      for (better, worse) in [("Alder", "Birch"), ("Alder", "Cedar"), ("Birch", "Cedar")] {
+        expect row.contains("{worse} over {better}")
+          == tab.has_text(css(".pairs"), "{worse} beat {better}")
+        expect row.contains("Dead heat between {better} and {worse}")
+          == tab.has_text(css(".pairs"), "{worse} and {better} ran a dead heat")
+      }
+    }
+  })
+}
