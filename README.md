@@ -71,7 +71,7 @@ The proofs take Stet's store and sign-in on trust. They say nothing of how long 
 - If another release saved the data, the server checks at its start that every trial has figures, and that they and its layouts fit it. If not, it doesn't start. The other rules are about changes, and say nothing of older rows.
 
 ## What's only tested
-- All that the screens show, and that the forms send what was typed. The page works out each harvest with the proved code, and tests compare what it draws with answers that were worked out by hand. That includes the headline, the note on luck, and sorting a table by a column.
+- All that the screens show, and that the forms send what was typed. The page works out each harvest with the proved code, and tests compare what it draws with answers that were worked out by hand. That includes the headline, the notes on luck and dead heats, and sorting a table by a column.
 - That an officer's screen asks before it shows a running trial's figures, that a tab that she left open stops showing them, and that unsaved work outlasts a reload, a stray click or the end of a session.
 - That a sign-out erases unsaved work, and that no other account is shown it.
 - That a form for editing or copying starts from the saved design, that an edit isn't ignored, and that resizing a field loses no bonus.

@@ -5,7 +5,7 @@ import fields
 import icons { Icon }
 import extra/data_table
 import ../../share/field { Grid }
-import ../../share/harvest { Average }
+import ../../share/harvest { Average, Harvest }
 import ../../share/plan { Plan, Tonnes, Variety }
 import ./results { Outcome }
 import ./words
@@ -16,6 +16,7 @@ data GroupRow {
   plots: List<Variety>,
   wrong_count: Int,
   wrong_pairs: Text,
+  remarks: Text,
   distortion: Tonnes,  // The table sorts by this, and shows the next.
   distortion_per_plot: Average,
 }
@@ -32,9 +33,18 @@ fn GroupRow.new(plan: Plan, outcome: Outcome) -> GroupRow {
     plots: harvest.layout.plots,
     wrong_count: wrong.size,
     wrong_pairs: wrong.join(", "),
+    remarks: remarks_on(plan, harvest),
     distortion: harvest.distortion(),
     distortion_per_plot: harvest.per_plot(harvest.distortion()),
   }
+}
+
+// What the count of wrong pairs doesn't say. A lucky layout has no dead heat.
+fn remarks_on(plan: Plan, harvest: Harvest) -> Text {
+  if harvest.is_lucky() { return "Lucky" }
+  harvest.dead_heats()
+    .map(pair => "Dead heat between {plan.varieties[pair.better]} and {plan.varieties[pair.worse]}")
+    .join("; ")
 }
 
 fn fairest_first(outcomes: [Outcome]) -> List<Outcome> {
@@ -55,6 +65,7 @@ pub view Group(plan: Plan, outcomes: [Outcome], on.choose: Text) {
     data_table.column("distortion", "Distortion"),
     data_table.column("wrong_count", "Wrong pairs"),
     data_table.column("wrong_pairs", "Which", sortable: false, cell_class: "wrap"),
+    data_table.column("remarks", "Remarks", sortable: false, cell_class: "wrap"),
   ]
   live table = data_table.table(@rows, row => row.id, @columns)
 

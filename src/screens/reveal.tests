@@ -86,7 +86,8 @@ test "the headline counts neither a dead heat as wrong, nor equal varieties as a
     expect tab.texts(css(".pairs b"))
       == ["Cedar beat Alder by 0.80 t/ha", "Birch and Alder ran a dead heat"]
     tab.click(role(:tab, "Group"))
-    expect tab.texts(css("tbody tr")) == ["cy (you) 1.70 t/ha 1 Cedar over Alder"]
+    expect tab.texts(css("tbody tr"))
+      == ["cy (you) 1.70 t/ha 1 Cedar over Alder Dead heat between Alder and Birch"]
   })
 }
 
@@ -142,7 +143,7 @@ test "a lucky layout comes after a fairer one that got a pair wrong" with test_t
     tab = revealed_tab(course, "ABC CAB")
     tab.click(role(:tab, "Group"))
     expect tab.texts(css("tbody tr"))
-      == ["bo 0.10 t/ha 0", "cy (you) 0.90 t/ha 1 Birch over Alder", "ann 1.70 t/ha 0"]
+      == ["bo 0.10 t/ha 0", "cy (you) 0.90 t/ha 1 Birch over Alder", "ann 1.70 t/ha 0 Lucky"]
   })
 }
 
