@@ -1,9 +1,10 @@
-import test_tabs { BoundingBox, BrowserTab, css }
+import test_tabs { BoundingBox, BrowserTab, css, role }
 import server/scenarios
 import ../../share/design { Design }
 import ../../share/field { Clue, Feature, Place }
 import ../../share/samples { sample_design }
 import ../account { signed_in }
+import ../designs
 import ../main { play }
 import ../running { opened_trial }
 import ../taking_part { Course }
@@ -69,4 +70,71 @@ test "the harvested field marks each clue where the sown field did" with test_ta
     expect marks_of(tab) == sown
     expect tab.texts(css(".figure")) == ["8.0", "8.5", "7.8", "8.4", "8.7", "8.0"]
   })
+}
+
+test "every slope's mark points from the field's middle to its foot, or is a dip there"
+    with test_tabs {
+  set_time_limit(120s)
+  play(() => {
+    officer = signed_in("admin")
+    tab = officer.open_tab("/")
+    for place in Place.all {
+      design = Design {
+        ..sample_design(),
+        clues: [Clue { feature: :slope, place }],
+        soil: List.filled(3, List.filled(3, 0.0)),
+      }
+
+      tab.visit("/trials/{officer.send(Server.designs.create(design))}")
+      feet = tab.bounding_boxes(css(".plot:has(.clue-icon)"))
+      downhill = bearing(tab.bounding_box(css(".plots")), feet[feet.size / 2])
+      if downhill == (0, 0) {
+        expect tab.count(css(".clue-icon .dip")) == 2 and tab.count(css(".arrowhead")) == 0
+      } else {
+        expect pointing(tab, "main") == List.filled(feet.size + 1, downhill)
+      }
+    }
+  })
+}
+
+fn is_inside(inner: BoundingBox, outer: BoundingBox) -> Bool {
+  outer.x - 0.5 <= inner.x
+    and outer.y - 0.5 <= inner.y
+    and inner.x + inner.width <= outer.x + outer.width + 0.5
+    and inner.y + inner.height <= outer.y + outer.height + 0.5
+}
+
+// This has the smallest plots, the widest figures, and every clue on the first plot.
+test "every map that has figures marks all the clues, and no mark covers anything" with test_tabs {
+  set_time_limit(120s)
+  var design = Design {
+    ..sample_design(),
+    clues: Feature.all.map(feature => Clue { feature, place: :north_west }),
+    soil: List.filled_by(8, row => List.filled(8, if row == 1 { -20.0 } else { 20.0 })),
+  }
+
+  design.varieties.truncate(2)
+  for edit variety in design.varieties { variety.true_yield = 99.9 }
+  play(() => {
+    tab = revealed_tab(course_on(design), "AB".repeat(32))
+    tab.set_reduced_motion(true)
+    for width in [390, 900, 1280] {
+      tab.resize(width, 800)
+      for part in ["Harvest", "What if?", "Figures"] {
+        tab.click(role(:tab, part))
+        expect tab.count(css(".plot .clue-icon")) == 6 + 5 + 5
+        for number in [1, 2, 9] { check_nothing_is_covered(tab, ".plot:nth-child({number})") }
+      }
+    }
+  })
+}
+
+fn check_nothing_is_covered(tab: BrowserTab, plot: Str) {
+  outline = tab.bounding_box(css(plot))
+  boxes = tab.bounding_boxes(css("{plot} :is(.clue-icon, .stake, .figure, .bonus)"))
+  for i, box in boxes {
+    expect is_inside(box, outline) and not boxes[..i].any(other => other.overlaps(box))
+  }
+
+  expect not tab.overflows_horizontally(css(plot))
 }
