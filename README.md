@@ -85,7 +85,7 @@ The proofs take Stet's store and sign-in on trust. They say nothing of how long 
 - src/ is the server. Start at state.stet for the data and its rules, and access.stet for who may see what. The tests in src/screens/ drive the page against it.
 - site/ is the page, which starts in site/src/app.stet.
 
-The page uses Stet's look, data tables, tabs, dialogs, toasts, shortcuts, undo, drafts and icons. It hides the list of drafts whose form has gone, which would show figures with no warning. The field is drawn by hand, though its arrow keys use extra/data_table/cells. That package's grid edits records in columns and isn't a map, and extra/sortable shifts every item along, where a swap has to move just two plots.
+The page uses Stet's look, data tables, tabs, dialogs, toasts, shortcuts, undo, drafts and icons. It hides the list of drafts whose form has gone, which would show figures with no warning. The field is drawn by hand, though its arrow keys use extra/data_table/cells. That package's grid edits records in columns and isn't a map, and extra/sortable shifts every item along, where a swap has to move just two plots. A slope's mark is drawn by hand too, since the icons have no dip.
 
 ## Putting it online
 Stet's pages are experimental.

@@ -1,6 +1,6 @@
 // Drawings of a field, and the parts that they share.
 import icons { Icon }
-import ../../share/field { Clue, Feature, Grid }
+import ../../share/field { Clue, Grid, Place }
 import ../../share/plan { Plan, Variety }
 
 pub fn letter(variety: Variety) -> Str { "ABCDEFGH"[variety..variety + 1] }
@@ -65,16 +65,30 @@ pub fn clues_at(grid: Grid, clues: [Clue], plot: Size) -> List<Clue> {
 }
 
 view ClueIcon(clue: Clue) {
-  <span class="clue-icon feature-{clue.feature.name}"><Icon name={icon_of(clue.feature)}/></span>
+  <span class="clue-icon feature-{clue.feature.name}">
+    match clue.feature {
+      :slope => <SlopeMark foot={clue.place}/>
+      :wet => <Icon name={icons.droplet}/>
+      :shade => <Icon name={icons.tree_deciduous}/>
+      :stones => <Icon name={icons.mountain}/>
+      :manure => <Icon name={icons.sprout}/>
+      :traffic => <Icon name={icons.tractor}/>
+    }
+  </span>
 }
 
-table icon_of(feature: Feature) -> icons.Drawing {
-  :slope   => icons.triangle_right
-  :wet     => icons.droplet
-  :shade   => icons.tree_deciduous
-  :stones  => icons.mountain
-  :manure  => icons.sprout
-  :traffic => icons.tractor
+// An arrow that points downhill, or a dip if the ground falls to the middle from every side.
+view SlopeMark(foot: Place) {
+  <svg class="slope-mark" viewBox="-12 -12 24 24" aria-hidden="true">
+    if foot is :middle {
+      <path class="dip" d="M-11 -5 C-4 -5 -6 7 0 7 S4 -5 11 -5"/>
+    } else {
+      <g transform="rotate({F64(foot.southward).atan2(F64(foot.eastward)).to_degrees()})">
+        <path d="M-9 0 H9"/>
+        <path class="arrowhead" d="M2 -7 L9 0 L2 7"/>
+      </g>
+    }
+  </svg>
 }
 
 // The officer's briefing, and a key to the clues on the map.

@@ -84,6 +84,7 @@
   color: #fff;
 }
 .clue-icon svg { width: 62%; height: auto }
+.slope-mark { fill: none; stroke: currentColor; stroke-width: 2.5; stroke-linecap: round; stroke-linejoin: round }
 .marks { position: absolute; inset: auto 4cqi 4cqi; display: flex; flex-wrap: wrap-reverse; gap: 2cqi }
 .marks .clue-icon { width: min(28cqi, 1.5rem) }
 
