@@ -33,7 +33,7 @@
 - A layout's distortion is how much more soil bonus its luckiest variety got than its unluckiest, for each plot. The group's table starts with the least. It names each dead heat and marks a lucky layout, but counts neither as wrong.
 - A pair is in the wrong order only if the truly better variety harvests less. If the two harvest exactly the same, that's a dead heat. Two varieties with the same true yield have no order to get wrong.
 - A design is refused if any variety would yield less than nothing on any of its plots.
-- A clue is only a hint. The officer may set the soil to agree with it or not. A slope is marked at its foot, by an arrow that points downhill, or by a dip if that's the middle.
+- A clue is only a hint. The officer may set the soil to agree with it or not. A slope is marked at its foot, by an arrow that points downhill, or by a dip if that's the middle. A harvested field has the same marks, and none covers a figure.
 - Everyone in a trial can learn who else has joined it, and who has handed in. A trainee's reasoning is shown with their layout.
 - A trial names its trainees in the order that they joined. If a name matches one that has been given out, ignoring case and extra spaces, it gets the lowest number from 2 that makes it new, as in "Ann Hale (2)". Everyone sees the same numbers, and the spreadsheet has them. A later joiner never changes them, though a change of name may. Accounts keep their own names.
 - Anyone may make an account, but it shows them nothing until they enter a code. That goes on working after the lock and the reveal, so a latecomer can look at the results.

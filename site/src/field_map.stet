@@ -91,6 +91,15 @@ view SlopeMark(foot: Place) {
   </svg>
 }
 
+// A short key to the marks, for a map that has no briefing beside it.
+pub view ClueKey(clues: [Clue]) {
+  if not clues.is_empty() {
+    <ul class="clue-key muted">
+      for i, clue in clues key i { <li><ClueIcon clue={clue}/>{clue.description()}</li> }
+    </ul>
+  }
+}
+
 // The officer's briefing, and a key to the clues on the map.
 pub view Briefing(plan: Plan) {
   <section class="stack">

@@ -4,7 +4,7 @@ import icons { Icon }
 import extra/data_table
 import ../../share/harvest { Harvest, Pair }
 import ../../share/plan { Plan, Tonnes, Variety }
-import ./field_map { Stake, VarietyName }
+import ./field_map { ClueKey, ClueMarks, Stake, VarietyName }
 import ./rank_chart { RankChart }
 import ./soil_map { SoilKey, SoilShade }
 import ./words
@@ -18,6 +18,7 @@ pub view Report(plan: Plan, harvest: Harvest, children: view()) {
         <h2>"What each plot yields, in t/ha"</h2>
         children()
         <SoilKey/>
+        <ClueKey clues={plan.clues}/>
       </section>
       <VarietyTable plan={plan} harvest={harvest}/>
     </div>
@@ -34,11 +35,12 @@ pub view Report(plan: Plan, harvest: Harvest, children: view()) {
 }
 
 // What's drawn in one plot of a harvested field.
-pub view HarvestedPlot(harvest: Harvest, plot: Size) {
+pub view HarvestedPlot(plan: Plan, harvest: Harvest, plot: Size) {
   live bonus = harvest.figures.soil[plot]
 
   <SoilShade bonus={@bonus} widest={soil_map.widest(harvest.figures.soil)}/>
   <Stake variety={harvest.layout.plots[plot]}/>
+  <ClueMarks grid={plan.grid} clues={plan.clues} plot={plot}/>
   <b class="figure">"{harvest.plot_yield(plot)}"</b>
   <small class="bonus">"soil {words.signed(@bonus)}"</small>
 }

@@ -43,7 +43,7 @@ pub view Results(plan: Plan, outcomes: [Outcome], shown: Outcome, on.choose: Tex
           class="plot bare harvesting"
           style.animation-delay="{(plan.grid.row_of(plot) + plan.grid.column_of(plot)) * 50}ms"
         >
-          <HarvestedPlot harvest={shown.harvest} plot={plot}/>
+          <HarvestedPlot plan={plan} harvest={shown.harvest} plot={plot}/>
         </div>
       }
     </FieldFrame>

@@ -72,7 +72,7 @@ view SwappingField(plan: Plan, harvest: Harvest, on.swap: (Size, Size)) {
         on.focus={@cursor.follow(plot)}
         on.click={choose(plot)}
       >
-        <HarvestedPlot harvest={harvest} plot={plot}/>
+        <HarvestedPlot plan={plan} harvest={harvest} plot={plot}/>
       </button>
     }
   </FieldFrame>

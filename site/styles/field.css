@@ -92,6 +92,9 @@
 .clues li { display: flex; align-items: center; gap: 0.75rem }
 .clues b { font-weight: 550 }
 .clues small { display: block; color: var(--muted-foreground) }
+.clue-key { display: flex; flex-wrap: wrap; justify-content: center; gap: 0.4rem 1rem; padding: 0; font-size: 0.8rem }
+.clue-key li { display: flex; align-items: center; gap: 0.4rem; margin: 0 }
+.clue-key .clue-icon { width: 1.25rem }
 
 /* A field of any shape fills the same box on a card. */
 .thumbnail .field-frame { max-width: none !important; padding: 0.5rem; border-radius: 0.6rem }
@@ -106,7 +109,21 @@
 .plot.bare { background: var(--plain-soil) }
 .shade { position: absolute; inset: 0; background: var(--poor-soil) }
 .shade.rich { background: var(--rich-soil) }
-.figure { position: absolute; inset: 0; display: grid; place-items: center; font-size: clamp(0.7rem, 24cqi, 1.5rem) }
+
+/* Each part of a plot with a figure has a cell of its own, so the plot grows if many clues share it. */
+.plot:has(> .figure) {
+  display: grid;
+  grid-template: "stake marks" 1fr "figure figure" auto "bonus bonus" 1fr / auto minmax(0, 1fr);
+  gap: 0;
+  align-items: start;
+  justify-content: stretch;
+  width: 100%;
+  min-height: auto;
+  align-self: stretch;
+  overflow: clip;
+}
+.plot:has(> .figure) > .marks { position: relative; grid-area: marks; inset: auto; flex-wrap: wrap; justify-content: end; padding: 3cqi 3cqi 0 0 }
+.figure { position: relative; grid-area: figure; font-size: clamp(0.7rem, 24cqi, 1.5rem); line-height: 1.2; text-align: center }
 
 .soil-key { display: flex; align-items: center; justify-content: center; gap: 0.6rem; max-width: none; font-size: 0.8rem }
 .soil-key span {

@@ -19,11 +19,10 @@
 .verdict h2 { font: 700 1.4rem / 1.25 var(--font-heading) }
 .verdict p { max-width: none; margin: 0.2rem 0 0 }
 
-.plot .stake { position: absolute; top: 0; left: 0; border-radius: 0 0 0.45em; box-shadow: 0 0 0 1px #fff; font-size: clamp(0.55rem, 18cqi, 1rem) }
-.bonus { position: absolute; inset: auto 0 5cqi; color: inherit; font-size: min(15cqi, 0.8rem); text-align: center }
+.plot .stake { position: relative; grid-area: stake; border-radius: 0 0 0.45em; box-shadow: 0 0 0 1px #fff; font-size: clamp(0.55rem, 18cqi, 1rem) }
+.bonus { position: relative; grid-area: bonus; align-self: end; padding-bottom: 5cqi; color: inherit; font-size: min(15cqi, 0.8rem); text-align: center }
 @media (max-width: 40rem) {
   .bonus { display: none }
-  .stake + .figure { top: 35% }
 }
 
 @media (prefers-reduced-motion: no-preference) {

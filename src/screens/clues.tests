@@ -68,6 +68,8 @@ test "the harvested field marks each clue where the sown field did" with test_ta
     expect sown == [[:wet], [:wet], [:slope], [:wet], [], [:slope]]
     tab = revealed_tab(course, "ABC ABC")
     expect marks_of(tab) == sown
+    expect tab.texts(css(".clue-key li"))
+      == ["Slope down to the east edge", "Wet ground in the north-west corner"]
     expect tab.texts(css(".figure")) == ["8.0", "8.5", "7.8", "8.4", "8.7", "8.0"]
   })
 }
