@@ -1,13 +1,17 @@
 // These use the widest words that are accepted, which have no space to break at.
-import test_tabs { BrowserTab, css }
-import server/scenarios
+import test_tabs { BrowserTab, css, role }
+import server/scenarios { TestClient }
 import ../../share/design { Design, VarietyDesign }
 import ../../share/plan { Tonnes }
 import ../../share/samples { sample_design }
+import ../../share/stage { Stage }
 import ../account { signed_in }
+import ../designs
 import ../main { play }
+import ../people { invited }
 import ../running { opened_trial }
 import ../taking_part { Course }
+import ./editor { type_layout }
 import ./reveal { revealed_tab }
 
 with scenarios
@@ -54,5 +58,72 @@ test "long names neither make a phone scroll sideways, nor hide the Harvest colu
     expect has_every_harvest_in_view(tab)
     tab.click("Trials")
     expect not scrolls_sideways(tab)
+  })
+}
+
+fn check_every_part(tab: BrowserTab) {
+  expect not scrolls_sideways(tab)
+  for part in tab.texts(role(:tab)) {
+    tab.click(role(:tab, part))
+    if tab.is_visible("Show me") { tab.click("Show me") }
+    expect not scrolls_sideways(tab)
+    if part is "Harvest" | "What if?" { expect has_every_harvest_in_view(tab) }
+
+    // A table scrolls in a box of its own, which the page's width says nothing of.
+    if tab.is_visible(css("table")) { expect not tab.overflows_horizontally(css(":has(> table)")) }
+  }
+}
+
+fn phone_at(person: TestClient, address: Str) -> BrowserTab {
+  tab = person.open_tab(address)
+  tab.resize(phone_width, 800)
+  tab
+}
+
+test "no screen scrolls sideways on a phone, with every text as wide as it may be" with test_tabs {
+  set_time_limit(120s)
+  stage = each(Stage.all)
+  (name, note) = ("W".repeat(100), "W".repeat(600))
+  design = Design { ..long_named_design(), title: "W".repeat(80), briefing: note }
+  play(() => {
+    (olga, _) = invited("olga", :officer, called: name)
+    course = Course { id: olga.send(Server.designs.create(design)), olga }
+    var viewers: List<TestClient> = [copy olga]
+    if stage is not :draft {
+      course.move_to(:open)
+      _ = course.trainee("namesake", strips, called: name)
+      viewers.push(course.trainee("ann", called: name))
+      viewers[1].send(course.handing_in(strips, reasoning: note))
+    }
+
+    if stage is :locked | :revealed { course.move_to(:locked) }
+    if stage is :revealed { course.move_to(:revealed) }
+    for person in viewers {
+      tab = phone_at(person, "/")
+      expect not scrolls_sideways(tab)
+      tab.visit("/trials/{course.id}")
+      check_every_part(tab)
+    }
+
+    for address in ["/trials/{course.id}/edit", "/new?like={course.id}", "/people", "/account"] {
+      expect not scrolls_sideways(phone_at(olga, address))
+    }
+  })
+}
+
+test "a message that names a variety or a trial fits on a phone" with test_tabs {
+  set_time_limit(120s)
+  play(() => {
+    officer = signed_in("admin")
+    design = Design { ..long_named_design(), title: "W".repeat(80) }
+    course = Course { id: opened_trial(officer, design), olga: officer }
+    asking = phone_at(officer, "/trials/{course.id}")
+    asking.click("Delete")
+    expect not asking.overflows_horizontally(css("html, dialog[open]"))
+
+    sowing = phone_at(course.trainee("ann"), "/trials/{course.id}")
+    type_layout(sowing, "a".repeat(9))
+    expect sowing.has_text(css(".readiness"), "1 plot too many") and not scrolls_sideways(sowing)
+    expect not sowing.overflows_horizontally(css(".readiness, .seed-tray button"))
   })
 }
