@@ -43,4 +43,5 @@
 - A layout with every pair right is called lucky if its distortion is more than the smallest gap between two different true yields.
 - While a trial is open or locked, the officer is shown its figures only after she confirms, in case her screen is on a projector. That includes the form for a copy of it.
 - If a trial is opened while its edit form is open in another tab, that tab says so and links to the trial. It shows any title, crop or briefing that she hadn't saved, but no figure.
+- At 390 pixels wide, no name or title that's accepted makes a screen scroll sideways, or pushes the Harvest column out of view.
 - An officer can start a new draft from a copy of any of her trials. If she's demoted, she no longer sees them.

@@ -75,6 +75,7 @@ The proofs take Stet's store and sign-in on trust. They say nothing of how long 
 - That an officer's screen asks before it shows a running trial's figures, that a tab that she left open stops showing them, and that unsaved work outlasts a reload, a stray click or the end of a session.
 - That a sign-out erases unsaved work, and that no other account is shown it.
 - That a form for editing or copying starts from the saved design, that an edit isn't ignored, and that resizing a field loses no bonus.
+- Where things are drawn: that long names fit a phone, that a slope's mark points downhill, and that no mark covers a figure. These are measured in Chromium.
 - The rank chart, the comparison of methods with its averages, and the spreadsheet.
 - That the server accepts a valid design, code, change of stage or deletion.
 - That no mutation copies a secret to where others can see it, and that no other call gives one away by comparing rows, or tells a stranger that a trial exists.

@@ -16,6 +16,8 @@
   .welcome [aria-hidden]:has(.field-frame) { display: none }
 }
 
+.own-name { max-width: 12rem; overflow: hidden; text-overflow: ellipsis }
+
 .sign-in { width: 100%; max-width: 24rem; margin-inline: auto }
 .signed-out { visibility: hidden }
 .sign-in-again { width: 26rem; border: 0; background: none; box-shadow: none }

@@ -60,7 +60,7 @@ pub view Group(plan: Plan, outcomes: [Outcome], on.choose: Text) {
   live rows = fairest_first(outcomes).map(it => GroupRow(plan, it))
   live worst = @rows.map(row => F64(row.distortion)).last() else 0.0
   live columns = [
-    data_table.column("name", "Trainee"),
+    data_table.column("name", "Trainee", cell_class: "wrap"),
     data_table.column("map", "Layout", has_data: false),
     data_table.column("distortion", "Distortion"),
     data_table.column("wrong_count", "Wrong pairs"),

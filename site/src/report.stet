@@ -126,14 +126,14 @@ view VarietyTable(plan: Plan, harvest: Harvest) {
   })
 
   live columns = [
-    data_table.column("name", "Variety"),
+    data_table.column("name", "Variety", cell_class: "wrap"),
     data_table.column("true_yield", "True yield"),
     data_table.column("soil", "Its soil"),
     data_table.column("harvested", "Harvest"),
   ]
   live table = data_table.table(@rows, row => row.name, @columns)
 
-  <data_table.Table table={@table} label="Each variety's averages, in t/ha" cards={false}>
+  <data_table.Table table={@table} label="Each variety's averages, in t/ha" cards={false} class="averages">
     view cell(row, field) {
       match field {
         "name" => <VarietyName plan={plan} variety={row.variety}/>

@@ -1,8 +1,8 @@
 /* Laying out a field. */
 
 .seed-tray { display: flex; flex-wrap: wrap; gap: 0.4rem }
-.seed-tray button { height: auto; padding: 0.4rem 0.55rem }
-.seed-tray small { font-variant-numeric: tabular-nums }
+.seed-tray button { height: auto; padding: 0.4rem 0.55rem; max-width: 100%; white-space: normal; text-align: start }
+.seed-tray small { flex: none; font-variant-numeric: tabular-nums }
 .seed-tray [aria-pressed=true] { outline: 2px solid var(--primary); outline-offset: -1px }
 .tools { justify-content: center; --gap: 0.25rem }
 

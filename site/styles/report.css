@@ -55,6 +55,13 @@
 .pairs .wrong { border-color: var(--warning-mark) }
 .pairs p { margin: 0; color: var(--muted-foreground) }
 
+/* In a table, names take only the room that the figures leave. */
+table .wrap { min-width: 5rem }
+@media (max-width: 40rem) {
+  .averages :is(th, td) { padding-inline: 0 }
+  .averages .variety-name { max-width: 40vw; overflow: hidden }
+}
+
 .mini-map { display: block; width: auto; height: 2.75rem; margin-block: 0.25rem }
 .mini-map rect { fill: var(--variety) }
 

@@ -1,6 +1,9 @@
 /* The list of trials, and the frame of a trial's screen. */
 
-h1, h2, h3, blockquote { overflow-wrap: anywhere }
+/* A name may be wider than a phone, with no space to break at. On the whole page, this would break figures too. */
+h1, h2, h3, p, blockquote, .variety-name, .pairs b, .seed-tray button, .wrap { overflow-wrap: anywhere }
+/* A few can't be broken at all, such as a chain of joined emoji, and are cut off instead. */
+main { overflow-x: clip }
 blockquote { margin: 0; padding-inline-start: 0.75rem; border-inline-start: 3px solid var(--border); white-space: pre-line }
 
 .part { display: grid; grid-template-columns: minmax(0, 1fr); gap: 1.75rem; align-content: start }

@@ -37,12 +37,14 @@ fn long_named_design() -> Design {
 
 const strips = "AAAAAAAA BBBBBBBB CCCCCCCC DDDDDDDD EEEEEEEE FFFFFFFF GGGGGGGG HHHHHHHH"
 
-fn scrolls_sideways(tab: BrowserTab) -> Bool { tab.overflows_horizontally(css("html")) }
+// What's too wide for `main` is cut off, which counts too.
+fn scrolls_sideways(tab: BrowserTab) -> Bool { tab.overflows_horizontally(css("html, main")) }
 
 fn has_every_harvest_in_view(tab: BrowserTab) -> Bool {
-  table = tab.bounding_box(css(".halves"))
+  room = tab.bounding_box(css(".halves"))
   harvests = tab.bounding_boxes(css("tbody td:last-child b"))
-  harvests.size == 8 and harvests.all(it => it.x + it.width <= table.x + table.width + 0.5)
+  harvests.size == 8
+    and harvests.all(it => it.x + it.width <= min(room.x + room.width + 0.5, F64(phone_width)))
 }
 
 test "long names neither make a phone scroll sideways, nor hide the Harvest column" with test_tabs {
@@ -61,6 +63,9 @@ test "long names neither make a phone scroll sideways, nor hide the Harvest colu
   })
 }
 
+// A name has to make room for these, each of which stays on one line.
+const figures = ".rank-chart b, .true-yields b, .averages b, .seed-tray small"
+
 fn check_every_part(tab: BrowserTab) {
   expect not scrolls_sideways(tab)
   for part in tab.texts(role(:tab)) {
@@ -68,6 +73,9 @@ fn check_every_part(tab: BrowserTab) {
     if tab.is_visible("Show me") { tab.click("Show me") }
     expect not scrolls_sideways(tab)
     if part is "Harvest" | "What if?" { expect has_every_harvest_in_view(tab) }
+    if tab.is_visible(css(figures)) {
+      expect tab.bounding_boxes(css(figures)).all(it => it.height < 30.0)
+    }
 
     // A table scrolls in a box of its own, which the page's width says nothing of.
     if tab.is_visible(css("table")) { expect not tab.overflows_horizontally(css(":has(> table)")) }
@@ -125,5 +133,20 @@ test "a message that names a variety or a trial fits on a phone" with test_tabs 
     type_layout(sowing, "a".repeat(9))
     expect sowing.has_text(css(".readiness"), "1 plot too many") and not scrolls_sideways(sowing)
     expect not sowing.overflows_horizontally(css(".readiness, .seed-tray button"))
+  })
+}
+
+test "a name that can't be broken at all is cut off, and the figures stay in view" with test_tabs {
+  set_time_limit(120s)
+  joined_emoji = "\u{1f600}\u{200d}"
+  var design = Design { ..long_named_design(), title: joined_emoji.repeat(40) }
+  design.varieties[0].name = joined_emoji.repeat(15)
+  play(() => {
+    officer = signed_in("admin")
+    tab = revealed_tab(Course { id: opened_trial(officer, design), olga: officer }, strips)
+    tab.resize(phone_width, 800)
+    expect has_every_harvest_in_view(tab) and not tab.overflows_horizontally(css("html"))
+    tab.click("Trials")
+    expect not tab.overflows_horizontally(css("html"))
   })
 }
