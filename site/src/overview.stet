@@ -33,7 +33,8 @@ pub view Roster(trial: Detail) {
       <ul class="list roster">
         for trainee in trial.trainees {
           <li>
-            <Avatar name={trainee.name}/>
+            // A namesake's initials would otherwise end in a bracket.
+            <Avatar name={trainee.name.replace("(", "")}/>
             <div>{trainee.name}</div>
             <span class="status" class.success={trainee.has_handed_in}>
               if trainee.has_handed_in { "Handed in" } else { "No layout yet" }

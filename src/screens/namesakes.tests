@@ -58,6 +58,8 @@ test "a name that has been given out with its number is numbered in turn" with t
     course = Course()
     _ = trainees_called(course, ["Ann Hale", "Ann Hale", "Ann Hale (2)"])
     expect roster_of(course) == ["Ann Hale", "Ann Hale (2)", "Ann Hale (2) (2)"]
+    expect course.olga.open_tab("/trials/{course.id}").texts(css(".roster .avatar"))
+      == ["AH", "A2", "A2"]
   })
 }
 
