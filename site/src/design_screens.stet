@@ -146,4 +146,4 @@ view Opened(id: Text) {
 
 // When new data takes a form away, Stet quotes its unsaved text in a notice, figures and all. It
 // doesn't if the page has this list to put that text in.
-view NoQuoting() {<div hidden><drafts.UnsavedDrafts/></div>}
+view NoQuoting() { <div hidden><drafts.UnsavedDrafts/></div> }

@@ -133,7 +133,12 @@ view VarietyTable(plan: Plan, harvest: Harvest) {
   ]
   live table = data_table.table(@rows, row => row.name, @columns)
 
-  <data_table.Table table={@table} label="Each variety's averages, in t/ha" cards={false} class="averages">
+  <data_table.Table
+    table={@table}
+    label="Each variety's averages, in t/ha"
+    cards={false}
+    class="averages"
+  >
     view cell(row, field) {
       match field {
         "name" => <VarietyName plan={plan} variety={row.variety}/>
