@@ -42,7 +42,7 @@ Of what's saved and sent, in src/designs.stet, src/running.stet, src/taking_part
 - A trial is sent to just its officer, those who have joined it, and admins once it's been opened. Just those people have it in their list, and only its officer and admins get its code with it. Only its officer is sent its design, to edit or to copy. The edit form gets it only while it's a draft.
 - In the list and on its own screen, it comes with the plan and the stage that were saved. Once it's revealed, that screen gets its own figures, which fit that plan. Any layout in it was handed in by the trainee that it's listed under.
 - That screen's list of trainees has everyone who has joined, and nobody else. From the lock onward, it has the layout of each who handed one in.
-- No two trainees in that list have the same name, even ignoring case. Ignoring extra spaces too, which number a namesake gets, and that a later joiner never changes it, are only tested.
+- No two trainees in that list have the same name. It's only tested that case and extra spaces are ignored, that each gets their own name with the right number, and that a later joiner never changes it.
 
 Of what's hidden, in src/secrecy.stet. These cover the four queries about trials, and their refusals:
 - Until the reveal, a trial's figures make no difference to what anyone but its officer gets from those queries, or from editing a design.
@@ -82,7 +82,7 @@ The proofs take Stet's store and sign-in on trust. They say nothing of how long 
 - What happens with old screens, races, lost replies and restarts.
 
 ## Finding your way
-- share/ has what the server and the page both use: the field, the design, the layout and the harvest.
+- share/ has what the server and the page both use: the field, the design, the layout, the harvest and the numbering of namesakes.
 - src/ is the server. Start at state.stet for the data and its rules, and access.stet for who may see what. The tests in src/screens/ drive the page against it.
 - site/ is the page, which starts in site/src/app.stet.
 

@@ -40,7 +40,7 @@ pub type State {
   pub trials: store.Table<Text, Trial, store.InMemory, TrialIndexes> = store.Table(),
   pub figures: store.Table<Text, Private<Figures>> = store.Table(),
 
-  // These two are by trial id and user id. The roster has when each trainee joined.
+  // These two are by trial id and user id. The roster's times give the order of joining.
   pub roster: store.Table<(Text, Text), Moment> = store.Table(),
   pub entries: store.Table<(Text, Text), Private<Entry>> = store.Table(),
 }

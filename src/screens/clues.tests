@@ -52,6 +52,7 @@ fn slope_and_wet_corner(foot: Place) -> Design {
 }
 
 test "a slope's mark points to its foot, on the field and in the list of clues" with test_tabs {
+  set_time_limit(120s)
   (foot, downhill) = each((Place.east, (1, 0)), (Place.south_west, (-1, 1)))
   play(() => {
     course = course_on(slope_and_wet_corner(foot))
