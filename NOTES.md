@@ -1,7 +1,7 @@
 # Notes
 
 ## Open questions
-- **What if someone's own name is "Ann Hale (you)"?** Ann Hale would see two of those, which rule 14 forbids. So the two names count as a match, and whichever of them joined later is numbered. Names that differ only in characters that don't show, such as a zero-width space, match too.
+None.
 
 ## Rules that always hold
 ### Who may see and do what
@@ -15,16 +15,20 @@
 2. Each plot yields exactly its variety's true yield plus its soil bonus.
 3. The reveal shows every pair of varieties that a layout puts in the wrong order, once, and no other pair as wrong.
 4. Nobody but a trial's own officer sees a soil bonus or a true yield until the layouts are locked and the harvest is revealed.
-5. Nobody sees someone else's layout while the trial is open.
+5. Nobody sees someone else's layout while the trial is open, or can tell whether it has blocks.
 6. Only I can hand in or replace my layout, only in a trial that I've joined, and only while it's open. Nobody can remove it.
 7. Whoever set a trial's figures can't take part in it.
-8. Once a trial is open, its field, clues, varieties and figures never change.
+8. Once a trial is open, its field, clues, varieties and figures never change, and nor does whether it requires blocks.
 9. A trial goes from draft to open to locked to revealed. A locked trial can be reopened, but a revealed one never can.
 10. Only an officer creates a trial, and only she edits or deletes it. Only she or an admin moves it to another stage.
 11. Nobody is put in a trial by someone else, and a trial that someone has joined is never deleted.
 12. Every trial has figures: for each plot, the bonus that its officer put in that row and column, and for each variety, the true yield that she gave it.
 13. Work that hasn't been handed in or saved is never shown to another account.
 14. No two trainees in a trial are shown under the same name.
+15. In an accepted layout with blocks, they're numbered from 1 with no gaps, and every plot is in just one. Each block is in one piece, joined by sides, and has every variety exactly once.
+16. A trial that requires blocks accepts no layout without them.
+17. No layout in a set of blocks has more distortion than their worst case, and some layout has just that much.
+18. Blocks never change a layout's harvest, wrong pairs, distortion or luck.
 
 ## Other things that a user would notice
 - A field has 2 to 8 rows and 2 to 8 columns, with north at the top. It has up to 6 clues, and 2 to 8 differently named varieties, among which its plots must divide evenly.
@@ -35,13 +39,26 @@
 - A design is refused if any variety would yield less than nothing on any of its plots.
 - A clue is only a hint. The officer may set the soil to agree with it or not. A slope is marked at its foot, by an arrow that points downhill, or by a dip if that's the middle. A harvested field has the same marks, and none covers a figure.
 - Everyone in a trial can learn who else has joined it, and who has handed in. A trainee's reasoning is shown with their layout.
-- A trial names its trainees in the order that they joined. If a name matches one that has been given out, ignoring case and extra spaces, it gets the lowest number from 2 that makes it new, as in "Ann Hale (2)". Everyone sees the same numbers, and the spreadsheet has them. A later joiner never changes them, though a change of name may. Accounts keep their own names.
+- A trial names its trainees in the order that they joined. If a name matches one that has been given out, ignoring case, extra spaces and characters that don't show, it gets the lowest number from 2 that makes it new, as in "Ann Hale (2)". "Ann Hale (you)" matches "Ann Hale" too. Everyone sees the same numbers, and the spreadsheet has them. A later joiner never changes them, though a change of name may. Accounts keep their own names.
 - Anyone may make an account, but it shows them nothing until they enter a code. That goes on working after the lock and the reveal, so a latecomer can look at the results.
 - Work that hasn't been handed in stays on that device until the trainee signs out, even if their session ends. It may go if someone else signs in there. It doesn't count at the lock.
-- A design that hasn't been saved stays on that device until its officer cancels it or signs out, even if her session ends.
+- A design that hasn't been saved stays on that device until its officer cancels it or signs out, or another account signs in there. If her session just ends and she's the next to sign in, it comes back.
 - While a design's form stays open, a plot that's cut off comes back with whatever it last held, and one that never had a bonus starts at 0.0. Filling from the clues or with an example forgets those plots, and so does a reload. Only the plots that are shown are checked and saved.
 - A layout with every pair right is called lucky if its distortion is more than the smallest gap between two different true yields.
 - While a trial is open or locked, the officer is shown its figures only after she confirms, in case her screen is on a projector. That includes the form for a copy of it.
 - If a trial is opened while its edit form is open in another tab, that tab says so and links to the trial. It shows any title, crop or briefing that she hadn't saved, but no figure.
 - At 390 pixels wide, no name or title that's accepted makes a screen scroll sideways, or pushes the Harvest column out of view.
 - An officer can start a new draft from a copy of any of her trials. If she's demoted, she no longer sees them.
+
+### Blocks
+- A refusal names the first thing that's wrong with the blocks, and the block or the plots that it's in. A layout in which no plot is marked has no blocks.
+- "Blocks required" starts unticked, and is copied with a design. Trainees are told of it. Trials and layouts from before there were blocks neither require nor have any.
+- A trainee marks blocks by pointer, touch or keyboard, starts from those of either block method, or removes them all. None of that changes what's sown, and "Start again" keeps her blocks.
+- Blocks are undone, kept unsent, handed in, replaced and hidden along with the rest of a layout.
+- Once any plot is marked, "Draw lots for the rest" works within the blocks. Sown plots stay, and every way of completing the blocks is equally likely. If they aren't properly marked, or one has a variety twice, it sows nothing and says why.
+- The editor, the locked layouts and the harvested field outline and number the blocks, and cover no letter, clue or figure, even on a phone. The spreadsheet's last column is Block, which is empty for a layout without them.
+- After the reveal, the harvest of a layout with blocks gives their worst case, beside the worst case with no blocks. Both are exact, and are rounded like any distortion.
+- It also gives their record, beside that of "Completely random". That's how many of 200 fresh draws within them got a pair wrong, and the average distortion. A dead heat isn't wrong there either.
+- The same blocks always have the same record, for every viewer, however they're numbered or sown. That includes the two block methods.
+- The group's table can be sorted by how many of those 200 got a pair wrong. A layout without blocks says "No blocks", and sorts last either way. With 40 trainees on the largest field, the table appears within two seconds.
+- If a trainee handed in blocks, her Methods has a row for them. What if? lets her draw again within them, and shows them only while the layout being tried fits them.
