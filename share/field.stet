@@ -11,6 +11,14 @@ pub fn Grid.plot_count(self) -> Size { @rows * @columns }
 pub fn Grid.row_of(self, plot: Size) -> Size { plot / @columns }
 pub fn Grid.column_of(self, plot: Size) -> Size { plot % @columns }
 
+pub fn Grid.place_of(self, plot: Size) -> Text {
+  "row {@row_of(plot) + 1}, column {@column_of(plot) + 1}"
+}
+
+pub fn Grid.share_a_side(self, a: Size, b: Size) -> Bool {
+  (@row_of(a) - @row_of(b)).abs() + (@column_of(a) - @column_of(b)).abs() == 1
+}
+
 // Maps and the spreadsheet place a plot by these two, so they have to undo its numbering.
 pub proof fn a_plot_keeps_its_place(grid: Grid, row: Size, column: Size) {
   require row < grid.rows and column < grid.columns

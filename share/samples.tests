@@ -1,4 +1,5 @@
 // A trial that's small enough to work out by hand, which many tests share.
+import ./blocks { Block }
 import ./design { Design }
 import ./field { Clue, Grid }
 import ./layout { Layout }
@@ -31,3 +32,10 @@ pub fn sown(letters: Str) -> List<Variety> {
 }
 
 pub fn sample_layout(letters: Str) -> Layout { Layout { variety_count: 3, plots: sown(letters) } }
+
+// Reads blocks that are written a row at a time, as in "111 22.", where a dot is an unmarked plot.
+pub fn marked(digits: Str) -> List<Block?> {
+  digits.replace(" ", "").bytes.map(digit => Block.of(Int(digit) - 48))
+}
+
+pub fn in_blocks(digits: Str) -> List<Block> { marked(digits).filter_map(it => it) }
