@@ -3,6 +3,7 @@
 // A layout's blocks are a list with a number for each plot, or an empty list if it has none.
 // They're kept beside its Layout and not inside it, so that no Harvest can depend on them.
 import ./field { Grid }
+import ./layout { Layout }
 import ./plan { Plan, Variety }
 
 // The largest field has room for 32 blocks of two varieties.
@@ -39,6 +40,13 @@ pub fn accept(plan: Plan, sown: [Variety?], marks: [Block?]) -> List<Block> {
   blocks = properly_marked(plan, marks)
   if first_repeat(blocks, sown) is some(flaw) { fail flaw }
   blocks
+}
+
+// Whether this layout could have been handed in with these blocks.
+pub fn fit(plan: Plan, layout: Layout, blocks: [Block]) -> Bool {
+  if not layout.fits(plan) { return false }
+  _ = accept(plan, layout.as_sown(), as_marks(blocks)) catch _ { return false }
+  true
 }
 
 fn properly_marked(plan: Plan, marks: [Block?]) -> List<Block> {

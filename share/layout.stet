@@ -31,6 +31,9 @@ pub fn Layout.fits(self, plan: Plan) -> Bool {
   @plots.size == plan.grid.plot_count() and @variety_count == plan.varieties.size
 }
 
+// Its plots, in the form that suits a layout with some bare ones.
+pub fn Layout.as_sown(self) -> List<Variety?> { @plots.map(variety => some(variety)) }
+
 pub fn Layout.swapped(self, first: Size, second: Size) -> Layout {
   var plots = copy @plots
   plots.swap(first, second)

@@ -90,6 +90,20 @@ test "nobody else can tell what a layout is while the trial is open" with scenar
   })
 }
 
+test "nobody else can tell whether a layout has blocks while the trial is open" with scenarios {
+  set_time_limit(5m)
+  two_worlds.run(play, worlds => {
+    course = Course()
+    (ann, bo) = (course.trainee("ann"), course.trainee("bo", "ABC CBA in 122 112"))
+    _ = worlds.secretly_either(
+      owner: ann,
+      outsiders: [bo, course.olga],
+      () => ann.post_call(course.handing_in("ABC CBA in 111 222")),
+      () => ann.post_call(course.handing_in("ABC CBA")),
+    )
+  })
+}
+
 test "nobody else, not even an admin, can tell what's handed in after a reopening" with scenarios {
   set_time_limit(5m)
   two_worlds.run(play, worlds => {

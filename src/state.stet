@@ -4,6 +4,7 @@ import server/members
 import server/private_rows { Private }
 import server/saved_state
 import server/store
+import ../share/blocks { Block }
 import ../share/layout { Layout }
 import ../share/plan { Figures, Note, Plan }
 import ../share/stage { Stage }
@@ -29,8 +30,8 @@ pub TrialIndexes is store.Indexes<Text, Trial> {
   fn add_keys(edit self, _id: Text, trial: Trial) { @code.add_unique(trial.code) }
 }
 
-// What a trainee has handed in.
-pub data Entry { layout: Layout, reasoning: Note }
+// What a trainee has handed in. `blocks` is empty if their layout has none.
+pub data Entry { layout: Layout, reasoning: Note, blocks: List<Block> = [] }
 
 pub type State {
   // By user id. Show these to others, and not email addresses.
@@ -153,6 +154,16 @@ pub State is saved_state.Stored {
     kept_fit =
       checks.keeps_rule("a layout fills its trial's field with its trial's varieties", layouts_fit)
     proved require kept_fit
+
+    blocks_fit = entries.all_changes(before.entries, ((trial_id, _), _, now) => {
+      stored = now else return true
+      stored.read(private_rows.read_as(stored.owner)) is some(entry)
+        and trials.get(trial_id) is some(trial)
+        and blocks.fit(trial.plan, entry.layout, entry.blocks)
+    })
+
+    kept_blocks = checks.keeps_rule("a layout's blocks keep the rules for blocks", blocks_fit)
+    proved require kept_blocks
 
     // A change to either table could part a trial from its figures.
     trials_are_complete =

@@ -1,7 +1,7 @@
 // These tests break each rule and invariant on purpose. The mutations never do, so nothing else
 // would notice if a rule were weakened or removed.
 import ../share/field { Grid }
-import ../share/samples { sample_figures, sample_layout, sample_plan, sown }
+import ../share/samples { in_blocks, sample_figures, sample_layout, sample_plan, sown }
 
 // Olga runs the trial "t". Ann and Bo have joined it, unless it's a draft, and Ann has handed in.
 fn sample_state(stage: Stage) -> State {
@@ -39,8 +39,8 @@ fn retitle(edit db: State) {
   _ = db.trials.update("t", it => { it.plan.title = "Short Acre" })
 }
 
-fn hand_in(edit db: State, id: Str, layout: Layout = sample_layout("ABC CBA")) {
-  db.entries.put(("t", id), Private(id, Entry { layout, reasoning: "" }))
+fn hand_in(edit db: State, id: Str, layout: Layout = sample_layout("ABC CBA"), blocks: Str = "") {
+  db.entries.put(("t", id), Private(id, Entry { layout, blocks: in_blocks(blocks), reasoning: "" }))
 }
 
 fn create(edit db: State, officer_id: Str, stage: Stage = :draft) {
@@ -121,6 +121,16 @@ test "a layout fills its trial's field with its trial's varieties" {
   without_cedar = Layout { variety_count: 2, plots: sown("ABA BAB") }
   expect not is_allowed("bo", :open, db => hand_in(edit db, "bo", too_small))
   expect not is_allowed("bo", :open, db => hand_in(edit db, "bo", without_cedar))
+}
+
+test "a layout's blocks keep the rules for blocks" {
+  expect is_allowed("bo", :open, db => hand_in(edit db, "bo", blocks: "122 112"))
+  for digits in ["111", "111 333", "111 122", "121 212"] {
+    expect not is_allowed("bo", :open, db => hand_in(edit db, "bo", blocks: digits))
+  }
+
+  with_a_repeat = sample_layout("AAB BCC")
+  expect not is_allowed("bo", :open, db => hand_in(edit db, "bo", with_a_repeat, "111 222"))
 }
 
 test "a trial and its figures are saved and deleted together" {

@@ -2,6 +2,7 @@
 import calls { Seen }
 import server/backend { Tx, User }
 import server/private_rows { Private }
+import ../share/blocks { as_marks, Block }
 import ../share/layout { Flaw }
 import ../share/plan { Note, Plan, Variety }
 import ./access
@@ -32,8 +33,8 @@ fn joining_time(db: State, id: Text, now: Moment) -> Moment {
   max(now, latest + 1ms)
 }
 
-// A layout as a trainee offers it, which may not be acceptable.
-pub data Offer { plots: List<Variety>, reasoning: Note }
+// A layout as a trainee offers it, which may not be acceptable. `marks` has each plot's block.
+pub data Offer { plots: List<Variety>, reasoning: Note, marks: List<Block?> = [] }
 
 // `replacing` is what their screen showed as handed in, so that an old tab can't undo newer work.
 export mutation hand_in(
@@ -49,6 +50,11 @@ export mutation hand_in(
       and stored.read(private_rows.read_as(user.id)) is some(entry)
       and entry.layout.plots == offer.plots
       and entry.reasoning == offer.reasoning
+      and if blocks.has_any(offer.marks) {
+        as_marks(entry.blocks) == offer.marks
+      } else {
+        entry.blocks.is_empty()
+      }
   }
 
   // An acceptable layout that's in time is only refused if their screen was out of date.
@@ -61,8 +67,12 @@ export mutation hand_in(
     fail calls.invalid("The layouts have been locked, so this one came too late.")
   }
 
-  saved = access.entry(db, user, id, user.id)
-    .map(it => Offer { plots: it.layout.plots, reasoning: it.reasoning })
+  saved = access.entry(db, user, id, user.id).map(it => Offer {
+    plots: it.layout.plots,
+    reasoning: it.reasoning,
+    marks: as_marks(it.blocks),
+  })
+
   replacing.check_unchanged(
     saved,
     message: "You've just handed in another layout from somewhere else. Press again to replace it.",
@@ -71,8 +81,13 @@ export mutation hand_in(
     fail calls.invalid(explain(flaw, trial.plan))
   }
 
+  its_blocks = blocks.accept(trial.plan, accepted.as_sown(), offer.marks) catch flaw {
+    fail calls.invalid(flaw.explained(trial.plan))
+  }
+
   db.entries.put((id, user.id), Private(user.id, Entry {
     layout: accepted,
+    blocks: its_blocks,
     reasoning: offer.reasoning,
   }))
 }
@@ -81,13 +96,18 @@ spec fn is_acceptable(db: State, user: User, id: Text, offer: Offer) -> Bool {
   db.trials.row(id) is some(trial)
     and trial.stage is :open
     and db.roster.row((id, user.id)) is not none
-    and layout.accept(trial.plan, offer.plots) returns _
+    and layout.accept(trial.plan, offer.plots) returns accepted
+    and blocks.accept(trial.plan, accepted.as_sown(), offer.marks) returns _
 }
 
 spec fn is_up_to_date(db: State, user: User, id: Text, replacing: Seen<Offer?>) -> Bool {
   stored = db.entries.row((id, user.id)) else return replacing.value is none
   stored.read(private_rows.read_as(user.id)) is some(entry)
-    and replacing.value == Offer { plots: entry.layout.plots, reasoning: entry.reasoning }
+    and replacing.value == Offer {
+      plots: entry.layout.plots,
+      reasoning: entry.reasoning,
+      marks: as_marks(entry.blocks),
+    }
 }
 
 fn explain(flaw: Flaw, plan: Plan) -> Text {

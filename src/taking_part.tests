@@ -1,7 +1,7 @@
 import calls { ExportCall }
 import tasks
 import server/scenarios { TestClient }
-import ../share/samples { sample_design, sample_figures, sown }
+import ../share/samples { in_blocks, marked, sample_design, sample_figures, sown }
 import ../share/stage { Stage }
 import ./account { joined }
 import ./designs
@@ -34,21 +34,29 @@ pub fn Course.trainee(self, name: Str, letters: Str = "", called: Str? = none) -
   trainee
 }
 
+// Any blocks follow the letters, as in "ABC CBA in 111 222".
 pub fn Course.handing_in(
   self,
   letters: Str,
   replacing: Str? = none,
   reasoning: Str = "",
 ) -> ExportCall<()> {
-  offer = Offer { plots: sown(letters), reasoning }
+  offer = Offer { ..offer_of(letters), reasoning }
   Server.taking_part.hand_in(@id, Seen.of(replacing.map(it => offer_of(it))), offer)
 }
 
-fn offer_of(letters: Str) -> Offer { Offer { plots: sown(letters), reasoning: "" } }
+fn offer_of(written: Str) -> Offer {
+  (letters, digits) = written.cut_text(" in ")
+  Offer { plots: sown(letters), marks: marked(digits else ""), reasoning: "" }
+}
 
 // The layouts that `person` is sent, in the order of their authors' names.
 pub fn Course.layouts_seen_by(self, person: TestClient) -> List<List<Variety>> {
   person.send(Server.trials.get(@id)).trainees.filter_map(it => it.work?.layout.plots)
+}
+
+pub fn Course.blocks_seen_by(self, person: TestClient) -> List<List<Block>> {
+  person.send(Server.trials.get(@id)).trainees.filter_map(it => it.work?.blocks)
 }
 
 test "a code lets a trainee in once, however it's typed" {
@@ -91,6 +99,43 @@ test "a layout that isn't acceptable is refused with the reason, and the last on
 
     expect course.layouts_seen_by(ann) == [sown("ABC CBA")]
     expect joined("mal").send(course.handing_in("ABC CBA")) fails e and e.kind is :not_found
+  })
+}
+
+test "a layout is handed in with its blocks, which the next one replaces or removes" {
+  play(() => {
+    course = Course()
+    ann = course.trainee("ann", "ABC CBA in 111 222")
+    expect course.blocks_seen_by(ann) == [in_blocks("111 222")]
+    ann.send(course.handing_in("ABC CBA in 122 112", replacing: "ABC CBA in 111 222"))
+    expect course.blocks_seen_by(ann) == [in_blocks("122 112")]
+
+    // A screen is out of date even if only the blocks have changed.
+    expect ann.send(course.handing_in("ABC CBA", replacing: "ABC CBA in 111 222")) fails e
+      and e.code == "changed_elsewhere"
+    ann.send(course.handing_in("AAB BCC", replacing: "ABC CBA in 122 112"))
+    expect course.blocks_seen_by(ann) == [in_blocks("")]
+  })
+}
+
+test "blocks that aren't acceptable are refused with the reason, and the last layout stands" {
+  play(() => {
+    course = Course()
+    ann = course.trainee("ann", "CBA ABC in 122 112")
+    for (offer, reason) in [
+      ("AAB BCC in 111 222", "Block 1 has Alder twice"),
+      ("ABC ABC in 112 221", "Block 1 isn't in one piece"),
+      ("ABC CBA in 111 122", "block 1 has 4"),
+      ("ABC CBA in 111 333", "There's no block 2"),
+      ("ABC CBA in 111 ...", "row 2, column 1 has none"),
+      ("ABC CBA in 111", "row 2, column 1 has none"),
+    ] {
+      expect ann.send(course.handing_in(offer, replacing: "CBA ABC in 122 112")) fails e
+        and e.message.contains(reason)
+    }
+
+    expect course.layouts_seen_by(ann) == [sown("CBA ABC")]
+    expect course.blocks_seen_by(ann) == [in_blocks("122 112")]
   })
 }
 

@@ -3,6 +3,7 @@ import unicode
 import server/backend { User }
 import server/private_rows { Private }
 import server/store
+import ../share/blocks { Block }
 import ../share/layout { Layout }
 import ../share/namesakes
 import ../share/plan { Figures, Note, Plan }
@@ -61,7 +62,7 @@ export query list(user: User, db: State) -> List<Summary> {
   summaries.filter_map(summary => summary)
 }
 
-pub data Work { layout: Layout, reasoning: Note }
+pub data Work { layout: Layout, blocks: List<Block>, reasoning: Note }
 
 // `name` has their number, if they need one in this trial. `work` is none if they haven't handed in
 // a layout, or it's still hidden.
@@ -139,6 +140,7 @@ spec fn has_own_work(db: State, id: Str, trainee: Trainee) -> Bool {
   db.entries.row((id, trainee.id)) is some(stored)
     and stored.read(private_rows.read_as(trainee.id)) is some(entry)
     and work.layout == entry.layout
+    and work.blocks == entry.blocks
     and work.reasoning == entry.reasoning
 }
 
@@ -149,7 +151,7 @@ fn trainees_in(db: State, user: User, id: Str) -> List<Trainee> {
     is_me: trainee_id == user.id,
     has_handed_in: db.entries.has((id, trainee_id)),
     work: access.entry(db, user, id, trainee_id)
-      .map(it => Work { layout: it.layout, reasoning: it.reasoning }),
+      .map(it => Work { layout: it.layout, blocks: it.blocks, reasoning: it.reasoning }),
   })
 }
 

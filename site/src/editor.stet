@@ -5,6 +5,7 @@ import storage
 import extra/undo
 import widgets/dialog
 import widgets/shortcuts { Command }
+import ../../share/blocks { as_marks }
 import ../../share/plan { Note, Plan, Variety }
 import ../../src/taking_part { Offer }
 import ../../src/trials { Work }
@@ -36,6 +37,7 @@ pub view Editor(id: Text, plan: Plan, handed_in: Work?) {
   live is_handed_in = @saved == @sowing
   live decision = calls.deciding_on(handed_in.map(it => Offer {
     plots: it.layout.plots,
+    marks: as_marks(it.blocks),
     reasoning: it.reasoning,
   }))
 
