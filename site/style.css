@@ -1,5 +1,6 @@
 @import "stet/look";
 @import "./styles/field.css";
+@import "./styles/blocks.css";
 @import "./styles/design.css";
 @import "./styles/editor.css";
 @import "./styles/report.css";

@@ -1,7 +1,9 @@
 // Drawings of a field, and the parts that they share.
 import icons { Icon }
+import ../../share/blocks { Block }
 import ../../share/field { Clue, Grid, Place }
 import ../../share/plan { Plan, Variety }
+import ./block_map { BlockNumber, BlockOutlines, mark_at }
 
 pub fn letter(variety: Variety) -> Str { "ABCDEFGH"[variety..variety + 1] }
 
@@ -14,8 +16,8 @@ pub view VarietyName(plan: Plan, variety: Variety) {
   <span class="variety-name"><Stake variety={variety}/>" {plan.varieties[variety]}"</span>
 }
 
-// The grass around a field. Its children are the plots, in order.
-pub view FieldFrame(grid: Grid, children: view(), ...div) {
+// The grass around a field. Its children are the plots, in order. It outlines the blocks in `marks`.
+pub view FieldFrame(grid: Grid, marks: [Block?] = [], children: view(), ...div) {
   <div
     class="field-frame"
     style.max-width="{min(grid.columns * 120, grid.columns * 560 / grid.rows)}px"
@@ -23,25 +25,26 @@ pub view FieldFrame(grid: Grid, children: view(), ...div) {
     <span class="north" aria-hidden="true"><Icon name={icons.navigation_2}/>"North"</span>
     <div class="plots" style.grid-template-columns="repeat({grid.columns}, 1fr)" ...>
       children()
+      <BlockOutlines grid={grid} marks={marks}/>
     </div>
   </div>
 }
 
 // A field as it looks to someone walking it, with a stake in each plot that's `sown`.
-pub view FieldMap(grid: Grid, clues: [Clue], label: Str, sown: [Variety] = []) {
-  <FieldFrame grid={grid} role="group" aria-label={label}>
+pub view FieldMap(grid: Grid, clues: [Clue], label: Str, sown: [Variety] = [], marks: [Block?] = []) {
+  <FieldFrame grid={grid} marks={marks} role="group" aria-label={label}>
     for plot in 0..grid.plot_count() {
       <div class="plot">
-        <PlotFace grid={grid} clues={clues} plot={plot} sown={sown.get(plot)}/>
+        <PlotFace grid={grid} clues={clues} plot={plot} sown={sown.get(plot)} block={mark_at(marks, plot)}/>
       </div>
     }
   </FieldFrame>
 }
 
 // The clues' icons stay in sight once a plot is sown, since that's when they matter.
-pub view PlotFace(grid: Grid, clues: [Clue], plot: Size, sown: Variety?) {
+pub view PlotFace(grid: Grid, clues: [Clue], plot: Size, sown: Variety?, block: Block? = none) {
   if sown is some(variety) {
-    <span class="crop variety-{variety}">{letter(variety)}</span>
+    <span class="crop variety-{variety}"></span>
   } else {
     for i, clue in clues key i {
       <span
@@ -50,6 +53,8 @@ pub view PlotFace(grid: Grid, clues: [Clue], plot: Size, sown: Variety?) {
       ></span>
     }
   }
+  <BlockNumber block={block}/>
+  if sown is some(variety) { <span class="letter">{letter(variety)}</span> }
   <ClueMarks grid={grid} clues={clues} plot={plot}/>
 }
 

@@ -1,4 +1,5 @@
 // Everyone's locked layouts, side by side, for the group to argue over before the reveal.
+import ../../share/blocks { as_marks }
 import ../../src/trials { Detail }
 import ./field_map { FieldMap }
 import ./words
@@ -28,6 +29,7 @@ pub view Gallery(trial: Detail) {
           grid={@plan.grid}
           clues={@plan.clues}
           sown={work.layout.plots}
+          marks={as_marks(work.blocks)}
           label="{trainee.name}'s layout"
         />
         if not work.reasoning.is_blank() { <blockquote>{work.reasoning}</blockquote> }

@@ -128,7 +128,7 @@ pub view Bar(amount: F64, most: F64, children: view()) {
 // A spreadsheet with a row for each plot of each layout, for a lesson on analysis.
 fn plot_sheet(plan: Plan, outcomes: [Outcome]) -> Text {
   var sheet = csv.Writer.for_people(',', [:words, :general, :general, :words])
-  sheet.write_row(["Trainee", "Row", "Column", "Variety", "True yield", "Soil bonus", "Yield"])
+  sheet.write_row(["Trainee", "Row", "Column", "Variety", "True yield", "Soil bonus", "Yield", "Block"])
   for outcome in outcomes {
     harvest = outcome.harvest
     for plot, variety in harvest.layout.plots {
@@ -140,6 +140,7 @@ fn plot_sheet(plan: Plan, outcomes: [Outcome]) -> Text {
         "{harvest.figures.true_yields[variety]}",
         "{harvest.figures.soil[plot]}",
         "{harvest.plot_yield(plot)}",
+        outcome.blocks.get(plot).map(block => "{block}") else "",
       ])
     }
   }

@@ -2,8 +2,10 @@
 import fields
 import icons { Icon }
 import extra/data_table
+import ../../share/blocks { Block }
 import ../../share/harvest { Harvest, Pair }
 import ../../share/plan { Plan, Tonnes, Variety }
+import ./block_map { BlockNumber }
 import ./field_map { ClueKey, ClueMarks, Stake, VarietyName }
 import ./rank_chart { RankChart }
 import ./soil_map { SoilKey, SoilShade }
@@ -35,7 +37,7 @@ pub view Report(plan: Plan, harvest: Harvest, children: view()) {
 }
 
 // What's drawn in one plot of a harvested field.
-pub view HarvestedPlot(plan: Plan, harvest: Harvest, plot: Size) {
+pub view HarvestedPlot(plan: Plan, harvest: Harvest, plot: Size, block: Block? = none) {
   live bonus = harvest.figures.soil[plot]
 
   <SoilShade bonus={@bonus} widest={soil_map.widest(harvest.figures.soil)}/>
@@ -43,6 +45,7 @@ pub view HarvestedPlot(plan: Plan, harvest: Harvest, plot: Size) {
   <ClueMarks grid={plan.grid} clues={plan.clues} plot={plot}/>
   <b class="figure">"{harvest.plot_yield(plot)}"</b>
   <small class="bonus">"soil {words.signed(@bonus)}"</small>
+  <BlockNumber block={block}/>
 }
 
 view Verdict(harvest: Harvest) {

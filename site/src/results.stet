@@ -1,4 +1,5 @@
 // The harvests of the layouts that trainees handed in, one at a time.
+import ../../share/blocks { as_marks, Block }
 import ../../share/harvest { Harvest }
 import ../../share/plan { Plan }
 import ../../src/trials { Detail, Trainee }
@@ -6,7 +7,7 @@ import ./field_map { FieldFrame }
 import ./report { HarvestedPlot, Report }
 import ./words
 
-pub data Outcome { trainee: Trainee, harvest: Harvest, reasoning: Text }
+pub data Outcome { trainee: Trainee, harvest: Harvest, blocks: List<Block>, reasoning: Text }
 
 pub fn outcomes_of(trial: Detail) -> List<Outcome> {
   trial.trainees.filter_map(trainee => {
@@ -14,6 +15,7 @@ pub fn outcomes_of(trial: Detail) -> List<Outcome> {
     Outcome {
       trainee,
       harvest: Harvest { figures: try trial.figures, layout: work.layout },
+      blocks: work.blocks,
       reasoning: work.reasoning,
     }
   })
@@ -37,13 +39,13 @@ pub view Results(plan: Plan, outcomes: [Outcome], shown: Outcome, on.choose: Tex
     if not shown.reasoning.is_blank() { <blockquote>{shown.reasoning}</blockquote> }
   </div>
   <Report plan={plan} harvest={shown.harvest}>
-    <FieldFrame grid={plan.grid} role="group" aria-label="The harvested field">
+    <FieldFrame grid={plan.grid} marks={as_marks(shown.blocks)} role="group" aria-label="The harvested field">
       for plot in 0..plan.grid.plot_count() {
         <div
           class="plot bare harvesting"
           style.animation-delay="{(plan.grid.row_of(plot) + plan.grid.column_of(plot)) * 50}ms"
         >
-          <HarvestedPlot plan={plan} harvest={shown.harvest} plot={plot}/>
+          <HarvestedPlot plan={plan} harvest={shown.harvest} plot={plot} block={shown.blocks.get(plot)}/>
         </div>
       }
     </FieldFrame>

@@ -11,6 +11,6 @@ button.plot:hover { filter: brightness(1.08) }
 button.plot:focus-visible { outline: 3px solid #fff; outline-offset: 0 }
 
 @media (prefers-reduced-motion: no-preference) {
-  button.plot .crop { animation: sprout 160ms ease-out }
+  button.plot :is(.crop, .letter) { animation: sprout 160ms ease-out }
 }
 @keyframes sprout { from { opacity: 0; scale: 0.6 } }

@@ -63,15 +63,10 @@
   background: repeating-linear-gradient(90deg, #dcc59c 0 11%, #d1b88b 11% 14.3%);
   color: #201c12;
 }
-.tint, .crop { position: absolute; inset: 0 }
+.tint, .crop, .letter { position: absolute; inset: 0 }
 .tint { background: var(--feature) }
-.crop {
-  display: grid;
-  place-items: center;
-  background: repeating-linear-gradient(90deg, #0000 0 11%, #0000000d 11% 14.3%) var(--variety);
-  font-size: max(34cqi, 0.7rem);
-  font-weight: 700;
-}
+.crop { background: repeating-linear-gradient(90deg, #0000 0 11%, #0000000d 11% 14.3%) var(--variety) }
+.letter { display: grid; place-items: center; font-size: max(34cqi, 0.7rem); font-weight: 700 }
 
 .clue-icon {
   display: inline-grid;
@@ -113,7 +108,7 @@
 /* Each part of a plot with a figure has a cell of its own, so the plot grows if many clues share it. */
 .plot:has(> .figure) {
   display: grid;
-  grid-template: "stake marks" 1fr "figure figure" auto "bonus bonus" 1fr / auto minmax(0, 1fr);
+  grid-template: "stake marks" 1fr "figure figure" auto "bonus bonus" 1fr "block block" auto / auto minmax(0, 1fr);
   gap: 0;
   align-items: start;
   justify-content: stretch;

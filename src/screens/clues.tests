@@ -12,7 +12,7 @@ import ./reveal { revealed_tab }
 
 with scenarios
 
-fn course_on(design: Design) -> Course {
+pub fn course_on(design: Design) -> Course {
   officer = signed_in("admin")
   Course { id: opened_trial(officer, design), olga: officer }
 }
@@ -108,8 +108,7 @@ fn is_inside(inner: BoundingBox, outer: BoundingBox) -> Bool {
 }
 
 // This has the smallest plots, the widest figures, and every clue on the first plot.
-test "every map that has figures marks all the clues, and no mark covers anything" with test_tabs {
-  set_time_limit(120s)
+pub fn crowded_design() -> Design {
   var design = Design {
     ..sample_design(),
     clues: Feature.all.map(feature => Clue { feature, place: :north_west }),
@@ -118,8 +117,13 @@ test "every map that has figures marks all the clues, and no mark covers anythin
 
   design.varieties.truncate(2)
   for edit variety in design.varieties { variety.true_yield = 99.9 }
+  design
+}
+
+test "every map that has figures marks all the clues, and no mark covers anything" with test_tabs {
+  set_time_limit(120s)
   play(() => {
-    tab = revealed_tab(course_on(design), "AB".repeat(32))
+    tab = revealed_tab(course_on(crowded_design()), "AB".repeat(32))
     tab.set_reduced_motion(true)
     for width in [390, 900, 1280] {
       tab.resize(width, 800)
@@ -132,9 +136,10 @@ test "every map that has figures marks all the clues, and no mark covers anythin
   })
 }
 
-fn check_nothing_is_covered(tab: BrowserTab, plot: Str) {
+pub fn check_nothing_is_covered(tab: BrowserTab, plot: Str) {
   outline = tab.bounding_box(css(plot))
-  boxes = tab.bounding_boxes(css("{plot} :is(.clue-icon, .stake, .figure, .bonus)"))
+  parts = ".clue-icon, .stake, .figure, .bonus, .block-number, .letter"
+  boxes = tab.bounding_boxes(css("{plot} :is({parts})"))
   for i, box in boxes {
     expect is_inside(box, outline) and not boxes[..i].any(other => other.overlaps(box))
   }

@@ -129,7 +129,7 @@ test "the group's table has the fairest layout first, and leads to each one's ha
 
     tab.click("Download every plot")
     lines = tab.downloads()[0].text().lines().map(line => Text(line))
-    expect lines.size == 13 and lines[4].replace("\"", "") == "ann,2,1,Alder,9.0,-0.6,8.4"
+    expect lines.size == 13 and lines[4].replace("\"", "") == "ann,2,1,Alder,9.0,-0.6,8.4,"
 
     tab.click(role(:button, "ann"))
     expect tab.is_visible("Birch beat Alder by 0.40 t/ha")
