@@ -1,5 +1,6 @@
 // The usual ways to lay out a trial, and how each would fare on a given field.
 import random { Rng }
+import ../../share/blocks { Block }
 import ../../share/harvest { Harvest }
 import ../../share/layout { Layout }
 import ../../share/plan { Figures, Plan, Variety }
@@ -15,17 +16,26 @@ pub table Method | label: Str                | how: Str {
 // Returns one of the layouts that this method can give.
 pub fn Method.draw(self, plan: Plan, edit rng: Rng) -> Layout {
   order = @sowing_order(plan, edit rng)
+  Layout { variety_count: plan.varieties.size, plots: @steps(plan).map(step => order[step]) }
+}
+
+// The blocks that this method sows within, which are empty if it has none.
+pub fn Method.blocks(self, plan: Plan) -> List<Block> {
+  if self is not :row_blocks | :column_blocks { return [] }
+  @steps(plan).map(step => step / plan.varieties.size + 1)
+}
+
+// For each plot, how many are sown before it.
+fn Method.steps(self, plan: Plan) -> List<Int> {
   grid = plan.grid
-  plots = List.filled_by(grid.plot_count(), plot => {
+  List.filled_by(grid.plot_count(), plot => {
     (row, column) = (grid.row_of(plot), grid.column_of(plot))
     if self is :column_strips | :column_blocks {
-      order[drill_step(column, row, grid.rows)]
+      drill_step(column, row, grid.rows)
     } else {
-      order[drill_step(row, column, grid.columns)]
+      drill_step(row, column, grid.columns)
     }
   })
-
-  Layout { variety_count: plan.varieties.size, plots }
 }
 
 // A seed drill turns round at the end of each pass, so plots that are sown in turn always touch.

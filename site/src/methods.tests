@@ -1,15 +1,20 @@
 import ../../share/field { Grid }
 import ../../share/samples { sample_figures, sample_plan }
 
-test "every method gives an acceptable layout of every field" {
+test "every method gives an acceptable layout of every field, which fits its blocks" {
   (grid, variety_count) = (Grid { rows: each(2..=8), columns: each(2..=8) }, each(2..=8))
   if grid.plot_count() % variety_count != 0 { return }
   trial = Plan { ..sample_plan(), grid, varieties: List.filled(variety_count, "Any") }
   var rng = random.new(1)
   for method in Method.all {
     plots = method.draw(trial, edit rng).plots
-    expect layout.accept(trial, plots) succeeds
+    expect blocks.fit(trial, layout.accept(trial, plots), method.blocks(trial))
   }
+}
+
+test "the block methods' blocks follow a drill that turns at the end of each pass" {
+  expect Method.all.map(it => it.blocks(sample_plan()).map(block => "{block}").join(""))
+    == ["", "", "", "111222", "122112"]
 }
 
 test "on a square field, a strip has one variety, and a block has them all" (seed: u16) {
