@@ -1,6 +1,7 @@
 // What the fields whose plots are buttons have in common. Such a field is one stop for the Tab key,
 // and the arrows move within it.
 import extra/data_table/cells { Cell }
+import ../../share/blocks { Block }
 import ../../share/field { Grid }
 import ../../share/plan { Plan, Variety }
 import ./field_map { clues_at }
@@ -26,8 +27,9 @@ pub helper plot_cursor(grid: Grid) {
 }
 
 // All that the map shows of a plot, for a screen reader.
-pub fn plot_label(plan: Plan, plot: Size, sown: Variety?) -> Text {
+pub fn plot_label(plan: Plan, plot: Size, sown: Variety?, block: Block? = none) -> Text {
   crop: Text = if sown is some(variety) { plan.varieties[variety] } else { "bare" }
   signs = clues_at(plan.grid, plan.clues, plot).map(clue => " ({clue.feature.label})").join("")
-  "Row {plan.grid.row_of(plot) + 1}, column {plan.grid.column_of(plot) + 1}{signs}: {crop}"
+  in_block = block.map(number => ", block {number}") else ""
+  "Row {plan.grid.row_of(plot) + 1}, column {plan.grid.column_of(plot) + 1}{in_block}{signs}: {crop}"
 }

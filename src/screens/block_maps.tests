@@ -61,7 +61,7 @@ test "the spreadsheet's last column has each plot's block, if there is one" with
 const dominoes = "wwvvuutt ssrrqqpp oonnmmll kkjjiihh ggffeedd ccbbaa99 88776655 44332211"
 
 fn check_every_block_can_be_read(tab: BrowserTab) {
-  numbers = tab.bounding_boxes(css(".block-number"))
+  numbers = tab.bounding_boxes(css(".plot .block-number"))
   expect numbers.size == 64 and numbers.all(it => it.height >= 11.0)
   for number in [1, 2, 3, 9, 64] { check_nothing_is_covered(tab, ".plot:nth-child({number})") }
   expect not tab.overflows_horizontally(css("html, main, .field-frame"))
@@ -80,9 +80,13 @@ test "32 blocks can be read on every map, even on a phone, and cover nothing" wi
     course = course_on(crowded_design())
     tab = course.trainee("ann", "{"AB".repeat(32)} in {dominoes}").open_tab("/trials/{course.id}")
     tab.set_reduced_motion(true)
-    for stage in [Stage.locked, :revealed] {
-      course.move_to(stage)
-      tab.reload()
+    tab.click("Mark blocks")
+    for stage in [Stage.open, :locked, :revealed] {
+      if stage is not :open {
+        course.move_to(stage)
+        tab.reload()
+      }
+
       for width in [390, 900, 1280] {
         tab.resize(width, 800)
         check_every_block_can_be_read(tab)

@@ -16,7 +16,9 @@ pub fn type_layout(tab: BrowserTab, letters: Str) {
 
 // The letters on the field, with a dot for each bare plot.
 pub fn field_of(tab: BrowserTab) -> Text {
-  tab.texts(css("button.plot")).map(text => if text.is_empty() { "." } else { text }).join("")
+  tab.texts(css("button.plot"))
+    .map(text => if text.bytes.last() is some('A'..='H') { text[text.size - 1..] } else { "." })
+    .join("")
 }
 
 test "a trainee sows the field, is told what's uneven, and hands it in" with test_tabs {
