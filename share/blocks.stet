@@ -10,6 +10,7 @@ import ./plan { Plan, Variety }
 pub type Block = Int where 1 <= it <= 32, "Number the blocks from 1 to 32."
 
 pub type BlockFlaw =
+  | required
   | wrong_size
   | unmarked(plot: Size)
   | skipped(block: Int)
@@ -36,7 +37,11 @@ pub fn plots_in(blocks: [Block], block: Int) -> List<Size> {
 pub fn accept(plan: Plan, sown: [Variety?], marks: [Block?]) -> List<Block> {
   require sown.size == plan.grid.plot_count()
 
-  if not has_any(marks) { return [] }
+  if not has_any(marks) {
+    if plan.requires_blocks { fail BlockFlaw.required }
+    return []
+  }
+
   blocks = properly_marked(plan, marks)
   if first_repeat(blocks, sown) is some(flaw) { fail flaw }
   blocks
@@ -100,6 +105,7 @@ fn first_repeat(blocks: [Block], sown: [Variety?]) -> BlockFlaw? {
 pub fn BlockFlaw.explained(self, plan: Plan) -> Text {
   grid = plan.grid
   match self {
+    :required => "This trial requires blocks, so put every plot in one."
     :wrong_size => "Mark only the field's {grid.plot_count()} plots."
     :unmarked(plot) => "Every plot needs a block, but {grid.place_of(plot)} has none."
     :skipped(block) => "Number the blocks from 1 with no gaps. There's no block {block}."

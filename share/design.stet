@@ -14,19 +14,28 @@ pub data Design {
   clues: List<Clue>,
   varieties: List<VarietyDesign>,
   soil: List<List<SoilBonus>>,
+  requires_blocks: Bool = false,
 }
 
 pub fn Design.new(plan: Plan, figures: Figures) -> Design {
   require figures.fit(plan)
   claim never panics
 
-  Plan { title, crop, briefing, grid, clues, varieties: names } = plan
+  Plan { title, crop, briefing, grid, clues, varieties: names, requires_blocks } = plan
   varieties = List.filled_by(names.size, i => VarietyDesign {
     name: names[i],
     true_yield: figures.true_yields[i],
   })
 
-  Design { title, crop, briefing, clues, varieties, soil: grid.in_rows(figures.soil) }
+  Design {
+    title,
+    crop,
+    briefing,
+    clues,
+    varieties,
+    soil: grid.in_rows(figures.soil),
+    requires_blocks,
+  }
 }
 
 // Separates what trainees see from what they don't, or tells the officer what to put right.
@@ -57,12 +66,13 @@ pub fn Design.split(self) -> (Plan, Figures) {
     }
   }
 
-  // Trainees get her own words and clues.
+  // Trainees get her own words and clues, and her choice about blocks.
   claim if succeeds {
     result.0.title == @title
       and result.0.crop == @crop
       and result.0.briefing == @briefing
       and result.0.clues == @clues
+      and result.0.requires_blocks == @requires_blocks
   }
 
   // No layout can make a plot yield less than nothing.
@@ -90,7 +100,15 @@ pub fn Design.split(self) -> (Plan, Figures) {
   check_nothing_is_negative(figures)
   varieties = @varieties.map(it => it.name)
   (
-    Plan { title: @title, crop: @crop, briefing: @briefing, grid, clues: @clues, varieties },
+    Plan {
+      title: @title,
+      crop: @crop,
+      briefing: @briefing,
+      grid,
+      clues: @clues,
+      varieties,
+      requires_blocks: @requires_blocks,
+    },
     figures,
   )
 }

@@ -25,6 +25,7 @@ pub data Plan {
   grid: Grid,
   clues: List<Clue>,
   varieties: List<Name>,
+  requires_blocks: Bool = false,
 } where 2 <= varieties.size <= max_varieties and (grid.rows * grid.columns) % varieties.size == 0
 
 pub fn Plan.each_variety(self) -> List<Variety> {

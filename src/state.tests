@@ -97,6 +97,14 @@ test "only a draft's plan and figures change, and only by its officer" (stage: S
   expect not is_allowed("admin", stage, retitle) and not is_allowed("admin", stage, change_figures)
 }
 
+test "whether blocks are required is fixed once the trial opens" (stage: Stage) {
+  is_changed = is_allowed("olga", stage, db => {
+    _ = db.trials.update("t", it => { it.plan.requires_blocks = true })
+  })
+
+  expect is_changed == (stage is :draft)
+}
+
 test "people only add themselves, to someone else's opened trial" (stage: Stage) {
   expect is_allowed("cy", stage, db => enroll(edit db, "cy")) == (stage is not :draft)
   expect not is_allowed("olga", stage, db => enroll(edit db, "cy"))

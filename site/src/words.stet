@@ -12,7 +12,8 @@ pub table stage_label(stage: Stage) -> Str {
 }
 
 pub fn plan_in_brief(plan: Plan) -> Text {
-  "{plan.crop} · {plan.varieties.size} varieties · {plan.grid.rows} × {plan.grid.columns} plots"
+  rule = if plan.requires_blocks { " · blocks required" } else { "" }
+  "{plan.crop} · {plan.varieties.size} varieties · {plan.grid.rows} × {plan.grid.columns} plots{rule}"
 }
 
 pub fn turnout(summary: Summary) -> Text {

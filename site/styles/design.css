@@ -7,7 +7,7 @@ form.design { max-width: none }
 .variety-fields .stake { margin-top: 0.35rem }
 .clue-fields { grid-template-columns: repeat(2, minmax(0, 1fr)) auto }
 .side-fields { grid-template-columns: repeat(2, minmax(0, 1fr)) }
-.design :is(input, select) { width: 100%; min-width: 0 }
+.design :is(input:not([type=checkbox]), select) { width: 100%; min-width: 0 }
 
 .plot input {
   position: absolute;
