@@ -1,9 +1,9 @@
 // The usual ways to lay out a trial, and how each would fare on a given field.
 import random { Rng }
 import ../../share/blocks { Block }
-import ../../share/harvest { Harvest }
+import ../../share/harvest { Average, Harvest }
 import ../../share/layout { Layout }
-import ../../share/plan { Figures, Plan, Variety }
+import ../../share/plan { Figures, Plan, Tonnes, Variety }
 
 pub table Method | label: Str                | how: Str {
   row_strips     | "Strips along the rows"   | "Each variety's plots lie together, west to east."
@@ -59,12 +59,34 @@ fn Method.sowing_order(self, plan: Plan, edit rng: Rng) -> List<Variety> {
   order
 }
 
+// Returns one of the layouts in these blocks, each of which is equally likely.
+pub fn draw_within(plan: Plan, blocks: [Block], edit rng: Rng) -> Layout {
+  order = Method.row_blocks.sowing_order(plan, edit rng)
+  Layout {
+    variety_count: plan.varieties.size,
+    plots: steps_within(blocks).map(step => order[step]),
+  }
+}
+
+// For each plot, how many are sown before it, if the blocks are sown one after another. They go in
+// the order of their first plots, so it makes no difference how they're numbered.
+fn steps_within(blocks: [Block]) -> List<Int> {
+  in_turn = List
+    .filled_by(blocks.size, plot => plot)
+    .sorted_by(plot => blocks.find(blocks[plot]) else panic("a plot is in its own block"))
+  var steps = List.filled(blocks.size, 0)
+  for step, plot in in_turn { steps[plot] = step }
+  steps
+}
+
 pub const tries = 200
 
 // `misleading` counts the tries that put a pair in the wrong order, and `distortion` is the mean.
 pub data TrackRecord { misleading: Int, distortion: F64 }
 
 pub fn Method.track_record(self, plan: Plan, figures: Figures) -> TrackRecord {
+  if self is :row_blocks | :column_blocks { return record_within(plan, figures, @blocks(plan)) }
+
   // The seed is fixed, so that everyone in the room sees the same numbers.
   var rng = random.new(1), misleading = 0, distortion = 0.0
   for _ in 0..tries {
@@ -75,4 +97,18 @@ pub fn Method.track_record(self, plan: Plan, figures: Figures) -> TrackRecord {
   }
 
   TrackRecord { misleading, distortion: distortion / F64(tries * plan.plots_each()) }
+}
+
+// It depends only on which plots share a block, and its mean is rounded like any distortion.
+pub fn record_within(plan: Plan, figures: Figures, blocks: [Block]) -> TrackRecord {
+  var rng = random.new(1), misleading = 0, total: Tonnes = 0
+  for _ in 0..tries {
+    // allow(repeated-copy): a field has at most 64 plots.
+    harvest = Harvest { figures, layout: draw_within(plan, blocks, edit rng) }
+    if not harvest.wrong_pairs().is_empty() { misleading += 1 }
+    total += harvest.distortion()
+  }
+
+  mean = Average.units(total.units * 10).div(tries * plan.plots_each(), :half_up)
+  TrackRecord { misleading, distortion: F64(mean) }
 }

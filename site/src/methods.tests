@@ -1,5 +1,5 @@
 import ../../share/field { Grid }
-import ../../share/samples { sample_figures, sample_plan }
+import ../../share/samples { in_blocks, sample_figures, sample_plan, terraced_figures }
 
 test "every method gives an acceptable layout of every field, which fits its blocks" {
   (grid, variety_count) = (Grid { rows: each(2..=8), columns: each(2..=8) }, each(2..=8))
@@ -42,4 +42,49 @@ test "no method misleads on even soil" (method: Method) {
   even = Figures { ..sample_figures(), soil: List.filled(6, 0.3) }
   record = method.track_record(sample_plan(), even)
   expect record.misleading == 0 and record.distortion == 0.0
+}
+
+// Each should come up 500 times, give or take 22.
+test "a draw within blocks gives each of their layouts about equally often" {
+  (plan, its_blocks) = (sample_plan(), in_blocks("211 221"))
+  var rng = random.new(1), counts = Map<List<Variety>, Int>()
+  for _ in 0..18_000 {
+    drawn = draw_within(plan, its_blocks, edit rng)
+    expect blocks.fit(plan, drawn, its_blocks)
+    counts.get_or_insert(drawn.plots, 0) += 1
+  }
+
+  expect counts.size == 36 and counts.all((_, count) => 420 <= count <= 580)
+}
+
+test "the same blocks have the same record, however they're numbered" (seed: u16) {
+  plan = Plan { ..sample_plan(), grid: Grid { rows: 4, columns: 3 } }
+  var rng = random.new(seed), numbers: List<Block> = [1, 2, 3, 4]
+  rng.shuffle(edit numbers)
+  figures = Figures {
+    ..sample_figures(),
+    soil: List.filled_by(12, _ => Tonnes.units(rng.below(30))),
+  }
+
+  for method in [Method.row_blocks, :column_blocks] {
+    renumbered = method.blocks(plan).map(block => numbers[block - 1])
+    expect record_within(plan, figures, renumbered) == method.track_record(plan, figures)
+  }
+}
+
+// Over all of their 36 layouts, the rows average 0.117, and the columns 0.717, with 20 misleading.
+test "the terraced field's blocks have about the records that all of their layouts do" {
+  rows = record_within(sample_plan(), terraced_figures(), in_blocks("111 222"))
+  expect rows.misleading == 0 and 0.10 <= rows.distortion <= 0.13
+  columns = record_within(sample_plan(), terraced_figures(), in_blocks("122 112"))
+  expect 85 <= columns.misleading <= 137 and 0.62 <= columns.distortion <= 0.82
+}
+
+// With one plot 0.5 richer, every layout's distortion is 0.125. With 0.4, half make a dead heat.
+test "a record's average rounds a half upward, and a dead heat isn't wrong" {
+  plan = Plan { ..sample_plan(), grid: Grid { rows: 2, columns: 4 }, varieties: ["Alder", "Birch"] }
+  figures = Figures { true_yields: [8.1, 8.0], soil: [0.5, 0.0, 0.0, 0.0, 0.0, 0.0, 0.0, 0.0] }
+  expect record_within(plan, figures, in_blocks("1122 3344")).distortion.to_fixed(2) == "0.13"
+  level = Figures { ..figures, soil: [0.4, 0.0, 0.0, 0.0, 0.0, 0.0, 0.0, 0.0] }
+  expect record_within(plan, level, in_blocks("1122 3344")).misleading == 0
 }

@@ -6,13 +6,14 @@ import ../../share/blocks { Block }
 import ../../share/harvest { Harvest, Pair }
 import ../../share/plan { Plan, Tonnes, Variety }
 import ./block_map { BlockNumber }
+import ./block_report { BlockReport }
 import ./field_map { ClueKey, ClueMarks, Stake, VarietyName }
 import ./rank_chart { RankChart }
 import ./soil_map { SoilKey, SoilShade }
 import ./words
 
-// Its children are the map of the field.
-pub view Report(plan: Plan, harvest: Harvest, children: view()) {
+// Its children are the map of the field. Any `blocks` are judged too.
+pub view Report(plan: Plan, harvest: Harvest, blocks: [Block] = [], children: view()) {
   <Verdict harvest={harvest}/>
   <div class="halves">
     <div class="part">
@@ -24,15 +25,18 @@ pub view Report(plan: Plan, harvest: Harvest, children: view()) {
       </section>
       <VarietyTable plan={plan} harvest={harvest}/>
     </div>
-    <section class="stack">
-      <h2>"How the varieties rank"</h2>
-      <RankChart plan={plan} harvest={harvest}/>
-      <ul class="pairs">
-        for pair in harvest.wrong_pairs() + harvest.dead_heats() key (pair.better, pair.worse) {
-          <MisleadingPair plan={plan} harvest={harvest} pair={pair}/>
-        }
-      </ul>
-    </section>
+    <div class="part">
+      if not blocks.is_empty() { <BlockReport plan={plan} harvest={harvest} blocks={blocks}/> }
+      <section class="stack">
+        <h2>"How the varieties rank"</h2>
+        <RankChart plan={plan} harvest={harvest}/>
+        <ul class="pairs">
+          for pair in harvest.wrong_pairs() + harvest.dead_heats() key (pair.better, pair.worse) {
+            <MisleadingPair plan={plan} harvest={harvest} pair={pair}/>
+          }
+        </ul>
+      </section>
+    </div>
   </div>
 }
 

@@ -38,7 +38,7 @@ pub view Results(plan: Plan, outcomes: [Outcome], shown: Outcome, on.choose: Tex
     </label>
     if not shown.reasoning.is_blank() { <blockquote>{shown.reasoning}</blockquote> }
   </div>
-  <Report plan={plan} harvest={shown.harvest}>
+  <Report plan={plan} harvest={shown.harvest} blocks={shown.blocks}>
     <FieldFrame grid={plan.grid} marks={as_marks(shown.blocks)} role="group" aria-label="The harvested field">
       for plot in 0..plan.grid.plot_count() {
         <div
