@@ -17,7 +17,11 @@ fn comparisons(plan: Plan, harvest: Harvest, blocks: [Block]) -> List<Comparison
   worst_of_all = harvest.per_plot(worst_case.with_no_blocks(figures.soil, plan.plots_each()))
   (record, random) = (record_within(plan, figures, blocks), Method.lots.track_record(plan, figures))
   [
-    Comparison { measure: "Worst case", with_blocks: "{worst} t/ha", without: "{worst_of_all} t/ha" },
+    Comparison {
+      measure: "Worst case",
+      with_blocks: "{worst} t/ha",
+      without: "{worst_of_all} t/ha",
+    },
     Comparison {
       measure: "Got a pair wrong",
       with_blocks: "{record.misleading} of {tries}",
@@ -47,6 +51,11 @@ pub view BlockReport(plan: Plan, harvest: Harvest, blocks: [Block]) {
         "The worst case is the most distortion that any layout in them could have. The rest comes from {tries} fresh draws within them. With no blocks, the draws are those of “{Method.lots.label}”."
       </p>
     </hgroup>
-    <data_table.Table table={@table} label="These blocks, beside no blocks" cards={false} class="averages"/>
+    <data_table.Table
+      table={@table}
+      label="These blocks, beside no blocks"
+      cards={false}
+      class="averages"
+    />
   </section>
 }

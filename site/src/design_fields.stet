@@ -21,7 +21,9 @@ pub view DesignFields(edit design: Draft<Design>, edit cut_off: CutOffPlots) {
         <div>
           <label>"Briefing for trainees" <textarea value={edit @design.briefing}></textarea></label>
         </div>
-        <label><input type="checkbox" checked={edit @design.requires_blocks}/>"Blocks required"</label>
+        <label>
+          <input type="checkbox" checked={edit @design.requires_blocks}/>"Blocks required"
+        </label>
       </section>
       <VarietyFields varieties={edit @design.varieties} plot_count={@plot_count}/>
       <ClueFields clues={edit @design.clues}/>

@@ -119,7 +119,13 @@ pub view Editor(id: Text, plan: Plan, handed_in: Work?) {
           on.replace={lay_out(Ground { ..@ground, marks: value })}
         />
       }
-      <SowingField plan={plan} plots={@sowing.plots} marks={@sowing.marks} brush={@brush} on.paint={paint(value)}/>
+      <SowingField
+        plan={plan}
+        plots={@sowing.plots}
+        marks={@sowing.marks}
+        brush={@brush}
+        on.paint={paint(value)}
+      />
       <div class="row tools">
         <button class="ghost" disabled={not @history.can_undo()} on.click={retrace(:back)}>
           <Icon name={icons.undo_2}/>"Undo"
@@ -130,7 +136,10 @@ pub view Editor(id: Text, plan: Plan, handed_in: Work?) {
         <button class="ghost" disabled={not @sowing.plots.has(none)} on.click={draw_lots()}>
           <Icon name={icons.dices}/>"Draw lots for the rest"
         </button>
-        <button class="ghost" on.click={lay_out(Ground { ..@ground, plots: Sowing.bare(plan).plots })}>
+        <button
+          class="ghost"
+          on.click={lay_out(Ground { ..@ground, plots: Sowing.bare(plan).plots })}
+        >
           <Icon name={icons.rotate_ccw}/>"Start again"
         </button>
       </div>
@@ -209,7 +218,8 @@ view SeedTray(plan: Plan, sowing: Sowing, edit brush: Brush) {
   </div>
 }
 
-// The blocks to choose from, each with how many plots it has, and the ways to mark them all at once.
+// The blocks to choose from, each with how many plots it has, and the ways to mark them all at
+// once.
 view BlockTray(plan: Plan, marks: [Block?], edit brush: Brush, on.replace: List<Block?>) {
   live size = plan.varieties.size
 
@@ -225,9 +235,13 @@ view BlockTray(plan: Plan, marks: [Block?], edit brush: Brush, on.replace: List<
   </p>
   <div class="row presets">
     for method in [Method.row_blocks, :column_blocks] {
-      <button class="small" on.click={on.replace(as_marks(method.blocks(plan)))}>{method.label}</button>
+      <button class="small" on.click={on.replace(as_marks(method.blocks(plan)))}>
+        {method.label}
+      </button>
     }
-    <button class="small" disabled={marks.is_empty()} on.click={on.replace([])}>"Remove all blocks"</button>
+    <button class="small" disabled={marks.is_empty()} on.click={on.replace([])}>
+      "Remove all blocks"
+    </button>
   </div>
   <div class="seed-tray block-tray" role="group" aria-label="Which block to mark">
     for block in 1..=plan.plots_each() {

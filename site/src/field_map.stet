@@ -16,7 +16,8 @@ pub view VarietyName(plan: Plan, variety: Variety) {
   <span class="variety-name"><Stake variety={variety}/>" {plan.varieties[variety]}"</span>
 }
 
-// The grass around a field. Its children are the plots, in order. It outlines the blocks in `marks`.
+// The grass around a field. Its children are the plots, in order. It outlines the blocks in
+// `marks`.
 pub view FieldFrame(grid: Grid, marks: [Block?] = [], children: view(), ...div) {
   <div
     class="field-frame"
@@ -31,18 +32,30 @@ pub view FieldFrame(grid: Grid, marks: [Block?] = [], children: view(), ...div) 
 }
 
 // A field as it looks to someone walking it, with a stake in each plot that's `sown`.
-pub view FieldMap(grid: Grid, clues: [Clue], label: Str, sown: [Variety] = [], marks: [Block?] = []) {
+pub view FieldMap(
+  grid: Grid,
+  clues: [Clue],
+  label: Str,
+  sown: [Variety] = [],
+  marks: [Block?] = [],
+) {
   <FieldFrame grid={grid} marks={marks} role="group" aria-label={label}>
     for plot in 0..grid.plot_count() {
       <div class="plot">
-        <PlotFace grid={grid} clues={clues} plot={plot} sown={sown.get(plot)} block={mark_at(marks, plot)}/>
+        <PlotFace
+          grid={grid}
+          clues={clues}
+          plot={plot}
+          sown={sown.get(plot)}
+          block={mark_at(marks, plot)}
+        />
       </div>
     }
   </FieldFrame>
 }
 
 // The clues' icons stay in sight once a plot is sown, since that's when they matter.
-pub view PlotFace(grid: Grid, clues: [Clue], plot: Size, sown: Variety?, block: Block? = none) {
+pub view PlotFace(grid: Grid, clues: [Clue], plot: Size, sown: Variety?, block: Block?) {
   if sown is some(variety) {
     <span class="crop variety-{variety}"></span>
   } else {

@@ -7,6 +7,7 @@ import extra/data_table
 import ../../share/field { Grid }
 import ../../share/harvest { Average, Harvest }
 import ../../share/plan { Plan, Tonnes, Variety }
+import ./methods { record_within, tries }
 import ./results { Outcome }
 import ./words
 
@@ -19,12 +20,14 @@ data GroupRow {
   remarks: Text,
   distortion: Tonnes,  // The table sorts by this, and shows the next.
   distortion_per_plot: Average,
+  // It's none if there are no blocks, which the table sorts last either way.
+  misleading_draws: Int?,
 }
 
 GroupRow is fields.Fields
 
 fn GroupRow.new(plan: Plan, outcome: Outcome) -> GroupRow {
-  Outcome { trainee, harvest, .. } = outcome
+  Outcome { trainee, harvest, blocks, .. } = outcome
   wrong = harvest.wrong_pairs()
     .map(pair => "{plan.varieties[pair.worse]} over {plan.varieties[pair.better]}")
   GroupRow {
@@ -36,6 +39,11 @@ fn GroupRow.new(plan: Plan, outcome: Outcome) -> GroupRow {
     remarks: remarks_on(plan, harvest),
     distortion: harvest.distortion(),
     distortion_per_plot: harvest.per_plot(harvest.distortion()),
+    misleading_draws: if blocks.is_empty() {
+      none
+    } else {
+      record_within(plan, harvest.figures, blocks).misleading
+    },
   }
 }
 
@@ -66,6 +74,7 @@ pub view Group(plan: Plan, outcomes: [Outcome], on.choose: Text) {
     data_table.column("wrong_count", "Wrong pairs"),
     data_table.column("wrong_pairs", "Which", sortable: false, cell_class: "wrap"),
     data_table.column("remarks", "Remarks", sortable: false, cell_class: "wrap"),
+    data_table.column("misleading_draws", "Wrong draws"),
   ]
   live table = data_table.table(@rows, row => row.id, @columns)
 
@@ -75,7 +84,7 @@ pub view Group(plan: Plan, outcomes: [Outcome], on.choose: Text) {
         "{@rows.count(row => row.wrong_count > 0)} of {@rows.size.with_noun("layout", "layouts")} put a pair in the wrong order"
       </h2>
       <p>
-        "Distortion is how far soil alone moves the luckiest variety from the unluckiest. Less is fairer."
+        "Distortion is how far soil alone moves the luckiest variety from the unluckiest. Less is fairer. Wrong draws counts how many of {tries} fresh draws within a layout's blocks got a pair wrong."
       </p>
     </hgroup>
     <button
@@ -85,7 +94,7 @@ pub view Group(plan: Plan, outcomes: [Outcome], on.choose: Text) {
       <Icon name={icons.download}/>"Download every plot"
     </button>
   </header>
-  <data_table.Table table={@table} label="The group's results">
+  <data_table.Table table={@table} label="The group's results" class="group">
     view cell(row, field) {
       match field {
         "name" => <button class="link" on.click={on.choose(row.id)}>{row.name}</button>
@@ -93,6 +102,11 @@ pub view Group(plan: Plan, outcomes: [Outcome], on.choose: Text) {
         "distortion" => <Bar amount={F64(row.distortion)} most={@worst}>
           "{row.distortion_per_plot} t/ha"
         </Bar>
+        "misleading_draws" => if row.misleading_draws is some(count) {
+          "{count} of {tries}"
+        } else {
+          <span class="muted">"No blocks"</span>
+        }
         else => "{@table.cell_text(row, field)}"
       }
     }
@@ -128,7 +142,9 @@ pub view Bar(amount: F64, most: F64, children: view()) {
 // A spreadsheet with a row for each plot of each layout, for a lesson on analysis.
 fn plot_sheet(plan: Plan, outcomes: [Outcome]) -> Text {
   var sheet = csv.Writer.for_people(',', [:words, :general, :general, :words])
-  sheet.write_row(["Trainee", "Row", "Column", "Variety", "True yield", "Soil bonus", "Yield", "Block"])
+  sheet.write_row([
+    "Trainee", "Row", "Column", "Variety", "True yield", "Soil bonus", "Yield", "Block",
+  ])
   for outcome in outcomes {
     harvest = outcome.harvest
     for plot, variety in harvest.layout.plots {

@@ -27,7 +27,7 @@ pub helper plot_cursor(grid: Grid) {
 }
 
 // All that the map shows of a plot, for a screen reader.
-pub fn plot_label(plan: Plan, plot: Size, sown: Variety?, block: Block? = none) -> Text {
+pub fn plot_label(plan: Plan, plot: Size, sown: Variety?, block: Block?) -> Text {
   crop: Text = if sown is some(variety) { plan.varieties[variety] } else { "bare" }
   signs = clues_at(plan.grid, plan.clues, plot).map(clue => " ({clue.feature.label})").join("")
   in_block = block.map(number => ", block {number}") else ""

@@ -26,7 +26,9 @@ pub view Report(plan: Plan, harvest: Harvest, blocks: [Block] = [], children: vi
       <VarietyTable plan={plan} harvest={harvest}/>
     </div>
     <div class="part">
-      if not blocks.is_empty() { <BlockReport plan={plan} harvest={harvest} blocks={blocks}/> }
+      if not blocks.is_empty() {
+        <BlockReport plan={plan} harvest={harvest} blocks={blocks}/>
+      }
       <section class="stack">
         <h2>"How the varieties rank"</h2>
         <RankChart plan={plan} harvest={harvest}/>
@@ -41,7 +43,7 @@ pub view Report(plan: Plan, harvest: Harvest, blocks: [Block] = [], children: vi
 }
 
 // What's drawn in one plot of a harvested field.
-pub view HarvestedPlot(plan: Plan, harvest: Harvest, plot: Size, block: Block? = none) {
+pub view HarvestedPlot(plan: Plan, harvest: Harvest, plot: Size, block: Block?) {
   live bonus = harvest.figures.soil[plot]
 
   <SoilShade bonus={@bonus} widest={soil_map.widest(harvest.figures.soil)}/>

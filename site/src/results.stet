@@ -39,13 +39,23 @@ pub view Results(plan: Plan, outcomes: [Outcome], shown: Outcome, on.choose: Tex
     if not shown.reasoning.is_blank() { <blockquote>{shown.reasoning}</blockquote> }
   </div>
   <Report plan={plan} harvest={shown.harvest} blocks={shown.blocks}>
-    <FieldFrame grid={plan.grid} marks={as_marks(shown.blocks)} role="group" aria-label="The harvested field">
+    <FieldFrame
+      grid={plan.grid}
+      marks={as_marks(shown.blocks)}
+      role="group"
+      aria-label="The harvested field"
+    >
       for plot in 0..plan.grid.plot_count() {
         <div
           class="plot bare harvesting"
           style.animation-delay="{(plan.grid.row_of(plot) + plan.grid.column_of(plot)) * 50}ms"
         >
-          <HarvestedPlot plan={plan} harvest={shown.harvest} plot={plot} block={shown.blocks.get(plot)}/>
+          <HarvestedPlot
+            plan={plan}
+            harvest={shown.harvest}
+            plot={plot}
+            block={shown.blocks.get(plot)}
+          />
         </div>
       }
     </FieldFrame>

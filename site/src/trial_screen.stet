@@ -93,6 +93,7 @@ view PartBody(trial: Detail, part: Part, on.show: Part) {
   var trainee_id: Text? = none
   live plan = trial.summary.plan
   live my_work = trial.trainees.first_where(it => it.is_me)?.work
+  live my_blocks = @my_work?.blocks else []
   live outcomes = results.outcomes_of(trial)
   live outcome = results.chosen_outcome(@outcomes, @trainee_id)
 
@@ -121,9 +122,10 @@ view PartBody(trial: Detail, part: Part, on.show: Part) {
               plan={@plan}
               figures={figures}
               own={@my_work?.layout}
+              own_blocks={@my_blocks}
               key={(@plan.grid.rows, @plan.grid.columns, @plan.varieties.size)}
             />
-            :methods => <MethodTable plan={@plan} figures={figures}/>
+            :methods => <MethodTable plan={@plan} figures={figures} own_blocks={@my_blocks}/>
             else => <FiguresOverview plan={@plan} figures={figures}/>
           }
         </Curtain>

@@ -3,14 +3,17 @@
 import fields
 import random
 import extra/data_table
+import ../../share/blocks { as_marks, Block }
 import ../../share/harvest { Harvest }
 import ../../share/layout { Layout }
 import ../../share/plan { Figures, Plan }
+import ./block_map { mark_at }
 import ./field_map { FieldFrame }
 import ./group { Bar }
-import ./methods { Method }
+import ./methods { draw_within, Method, record_within }
 import ./plot_buttons { plot_cursor, plot_label }
 import ./report { HarvestedPlot, Report }
+import ./suggestions
 
 fn draw(method: Method, plan: Plan, seed: Int) -> Layout {
   var rng = random.new(seed)
@@ -18,9 +21,19 @@ fn draw(method: Method, plan: Plan, seed: Int) -> Layout {
 }
 
 // It starts from the person's own layout, if they have one.
-pub view WhatIf(plan: Plan, figures: Figures, own: Layout?) {
+pub view WhatIf(plan: Plan, figures: Figures, own: Layout?, own_blocks: [Block]) {
   var tried = own else draw(:row_strips, plan, seed: 1)
   live harvest = Harvest { figures, layout: @tried }
+  live marks: List<Block?> = if blocks.fit(plan, @tried, own_blocks) {
+    as_marks(own_blocks)
+  } else {
+    []
+  }
+
+  fn draw_again() {
+    var rng = suggestions.new_rng()
+    @tried = draw_within(plan, own_blocks, edit rng)
+  }
 
   <div class="stack">
     <p class="muted">
@@ -31,6 +44,9 @@ pub view WhatIf(plan: Plan, figures: Figures, own: Layout?) {
         <button on.click={@tried = draw(method, plan, seed: Random.below(1 << 50))}>
           {method.label}
         </button>
+      }
+      if not own_blocks.is_empty() {
+        <button on.click={draw_again()}>"Draw again within your blocks"</button>
       }
       if own is some(mine) {
         <button class="ghost" disabled={@tried == mine} on.click={@tried = mine}>
@@ -43,12 +59,13 @@ pub view WhatIf(plan: Plan, figures: Figures, own: Layout?) {
     <SwappingField
       plan={plan}
       harvest={@harvest}
+      marks={@marks}
       on.swap={@tried = @tried.swapped(value.0, value.1)}
     />
   </Report>
 }
 
-view SwappingField(plan: Plan, harvest: Harvest, on.swap: (Size, Size)) {
+view SwappingField(plan: Plan, harvest: Harvest, marks: [Block?], on.swap: (Size, Size)) {
   live cursor = plot_cursor(plan.grid)
   var held: Size? = none
 
@@ -58,42 +75,55 @@ view SwappingField(plan: Plan, harvest: Harvest, on.swap: (Size, Size)) {
 
   <FieldFrame
     grid={plan.grid}
+    marks={marks}
     role="group"
     aria-label="Plots to swap"
     on.keydown={@cursor.press(event)}
   >
     for plot, variety in harvest.layout.plots key plot {
+      block = mark_at(marks, plot)
       <button
         class="plot bare plain"
         id="plot-{plot}"
         tabindex={if plot == @cursor.plot { 0 } else { -1 }}
-        aria-label="{plot_label(plan, plot, variety)}, {harvest.plot_yield(plot)} t/ha"
+        aria-label="{plot_label(plan, plot, variety, block)}, {harvest.plot_yield(plot)} t/ha"
         aria-pressed={@held == plot}
         on.focus={@cursor.follow(plot)}
         on.click={choose(plot)}
       >
-        <HarvestedPlot plan={plan} harvest={harvest} plot={plot}/>
+        <HarvestedPlot plan={plan} harvest={harvest} plot={plot} block={block}/>
       </button>
     }
   </FieldFrame>
 }
 
-data MethodRow { method: Method, misleading: Int, distortion: F64 }
+// `method` is none in the row for the trainee's own blocks, which sorts last by that column.
+data MethodRow { method: Method?, misleading: Int, distortion: F64 }
 
 MethodRow is fields.Fields
 
-pub view MethodTable(plan: Plan, figures: Figures) {
-  live rows = Method.all.map(method => {
-    record = method.track_record(plan, figures)
-    MethodRow { method, misleading: record.misleading, distortion: record.distortion }
+fn method_rows(plan: Plan, figures: Figures, own_blocks: [Block]) -> List<MethodRow> {
+  var records = Method.all.map(method => (some(method), method.track_record(plan, figures)))
+  if not own_blocks.is_empty() {
+    records.push((none, record_within(plan, figures, own_blocks)))
+  }
+
+  records.map(((method, record)) => MethodRow {
+    method,
+    misleading: record.misleading,
+    distortion: record.distortion,
   })
+}
+
+pub view MethodTable(plan: Plan, figures: Figures, own_blocks: [Block]) {
+  live rows = method_rows(plan, figures, own_blocks)
 
   live columns = [
     data_table.column("method", "Method", cell_class: "wrap"),
     data_table.column("misleading", "Got a pair wrong"),
     data_table.column("distortion", "Average distortion"),
   ]
-  live table = data_table.table(@rows, row => row.method.name, @columns)
+  live table = data_table.table(@rows, row => row.method?.name else "own_blocks", @columns)
 
   <hgroup>
     <h2>"Which method suits this field?"</h2>
@@ -105,7 +135,10 @@ pub view MethodTable(plan: Plan, figures: Figures) {
     view cell(row, field) {
       match field {
         "method" => <div class="method">
-          <b>{row.method.label}</b><small class="muted">{row.method.how}</small>
+          <b>{row.method?.label else "Your blocks"}</b>
+          <small class="muted">
+            {row.method?.how else "Lots are drawn within the blocks that you handed in."}
+          </small>
         </div>
         "misleading" => <Bar amount={F64(row.misleading)} most={F64(methods.tries)}>
           "{row.misleading} of {methods.tries}"

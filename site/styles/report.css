@@ -68,6 +68,11 @@ table .wrap { min-width: 5rem }
 .bar { display: inline-grid; grid-template-columns: clamp(4rem, 11vw, 9rem) minmax(5rem, auto); align-items: center; gap: 0.5rem }
 .bar .track { height: 0.5rem; border-radius: 1rem; background: var(--secondary) }
 .bar .track span { display: block; height: 100%; border-radius: inherit; background: var(--poor-soil) }
+/* On a tablet, the group's words and figures need the bars' room. */
+@media (40rem < width < 66rem) {
+  .group .bar { grid-template-columns: auto }
+  .group .track { display: none }
+}
 
 .method { display: grid; padding-block: 0.35rem }
 button.plot[aria-pressed=true] { outline: 4px solid #201c12; outline-offset: -1px; scale: 0.9 }

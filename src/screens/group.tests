@@ -34,10 +34,10 @@ test "the group's table tells a fair layout from a dead heat, and from a lucky o
     tab.click(role(:tab, "Group"))
     expect tab.is_visible("1 of 4 layouts put a pair in the wrong order")
     expect tab.texts(css("tbody tr")) == [
-      "ABBA 0.00 t/ha 0",
-      "AABB 0.60 t/ha 0 Dead heat between Avocet and Bunting",
-      "ABAB 0.80 t/ha 1 Bunting over Avocet",
-      "BABA 0.80 t/ha 0 Lucky",
+      "ABBA 0.00 t/ha 0 No blocks",
+      "AABB 0.60 t/ha 0 Dead heat between Avocet and Bunting No blocks",
+      "ABAB 0.80 t/ha 1 Bunting over Avocet No blocks",
+      "BABA 0.80 t/ha 0 Lucky No blocks",
     ]
   })
 }

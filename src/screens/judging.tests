@@ -5,7 +5,9 @@ import ../../share/design { Design, VarietyDesign }
 import ../../share/samples { terraced_design }
 import ../main { play }
 import ../taking_part { Course }
+import ./block_maps { blocks_of }
 import ./clues { course_on }
+import ./editor { plot }
 import ./reveal { revealed_tab }
 
 with scenarios
@@ -88,5 +90,70 @@ test "a field that's one block has the same worst case with it as without" with 
 
     tab = revealed_tab(course_on(design), "AB CD in 11 11")
     expect with_blocks(tab)[0] == "1.40 t/ha" and with_none(tab)[0] == "1.40 t/ha"
+  })
+}
+
+test "the group's table sorts by the blocks' records, with no blocks last either way"
+    with test_tabs {
+  play(() => {
+    Room { officer, bo, .. } = Room()
+    bos = with_blocks(bo)[1]
+    officer.click(role(:tab, "Group"))
+    expect officer.texts(css("tbody .link")) == ["ann", "bo", "cy", "di"]
+    for expected in [["0 of 200", bos, bos, "No blocks"], [bos, bos, "0 of 200", "No blocks"]] {
+      officer.click(css("th button", text: "Wrong draws"))
+      expect officer.texts(css("tbody td:last-child")) == expected
+      expect officer.texts(css("tbody .link"))[3] == "cy"
+    }
+  })
+}
+
+test "the group's table has room for every column on a phone, a tablet or a laptop" with test_tabs {
+  set_time_limit(120s)
+  play(() => {
+    tab = Room().di
+    tab.click(role(:tab, "Group"))
+    for width in [390, 768, 900, 1060, 1280] {
+      tab.resize(width, 800)
+      expect not tab.overflows_horizontally(css("html, main, :has(> table)"))
+    }
+  })
+}
+
+test "Methods has a row for a trainee's own blocks, only if she handed some in" with test_tabs {
+  play(() => {
+    Room { officer, ann, bo, cy, di } = Room()
+    expect method_record(di, "Your blocks") == with_blocks(bo)[1..]
+    expect method_record(di, "Your blocks") == method_record(di, "Blocks down the columns")
+
+    // It stays hers while she's looking at someone else's harvest.
+    ann.type("Layout by", "bo")
+    expect method_record(ann, "Your blocks")[0] == "0 of 200"
+    for tab in [officer, cy] {
+      tab.type("Layout by", "bo")
+      expect method_record(tab, "Your blocks").is_empty() and tab.count(css("tbody tr")) == 5
+      tab.click(role(:tab, "What if?"))
+      expect not tab.is_visible("Draw again within your blocks") and blocks_of(tab) == "......"
+    }
+  })
+}
+
+test "What if? shows her blocks only while the layout that she's trying fits them" with test_tabs {
+  play(() => {
+    tab = revealed_tab(course_on(terraced_design()), "ABC CBA in 111 222")
+    tab.click(role(:tab, "What if?"))
+    for number in [0, 1] { tab.click(plot(number)) }
+    expect tab.texts(css(".plot .stake")).join("") == "BACCBA" and blocks_of(tab) == "111222"
+    for target in ["Back to mine", plot(0), plot(3)] { tab.click(target) }
+    expect blocks_of(tab) == "......" and tab.count(css(".block-outline")) == 0
+
+    var drawn = Set<List<Text>>()
+    for _ in 0..6 {
+      tab.click("Draw again within your blocks")
+      expect blocks_of(tab) == "111222"
+      drawn.add(tab.texts(css(".plot .stake")))
+    }
+
+    expect drawn.size > 1
   })
 }

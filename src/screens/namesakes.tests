@@ -44,7 +44,7 @@ test "namesakes have the same numbers on every screen, and in the spreadsheet" w
       expect tab.texts(css("tbody button")) == [name]
       tab.click("Download every plot")
       expect tab.downloads()[0].text().lines()[1].replace("\"", "")
-        == "Ann Hale (3),1,1,Alder,9.0,-1.0,8.0"
+        == "Ann Hale (3),1,1,Alder,9.0,-1.0,8.0,"
     }
 
     alone = Course { ..course, id: opened_trial(course.olga) }

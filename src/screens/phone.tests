@@ -101,7 +101,7 @@ test "no screen scrolls sideways on a phone, with every text as wide as it may b
       course.move_to(:open)
       _ = course.trainee("namesake", strips, called: name)
       viewers.push(course.trainee("ann", called: name))
-      viewers[1].send(course.handing_in(strips, reasoning: note))
+      viewers[1].send(course.handing_in("{strips} in {"12345678".repeat(8)}", reasoning: note))
     }
 
     if stage is :locked | :revealed { course.move_to(:locked) }

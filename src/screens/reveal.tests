@@ -87,7 +87,7 @@ test "the headline counts neither a dead heat as wrong, nor equal varieties as a
       == ["Cedar beat Alder by 0.80 t/ha", "Birch and Alder ran a dead heat"]
     tab.click(role(:tab, "Group"))
     expect tab.texts(css("tbody tr"))
-      == ["cy (you) 1.70 t/ha 1 Cedar over Alder Dead heat between Alder and Birch"]
+      == ["cy (you) 1.70 t/ha 1 Cedar over Alder Dead heat between Alder and Birch No blocks"]
   })
 }
 
@@ -123,7 +123,7 @@ test "the group's table has the fairest layout first, and leads to each one's ha
     tab.click(role(:tab, "Group"))
     expect tab.is_visible("1 of 2 layouts put a pair in the wrong order")
     expect tab.texts(css("tbody tr"))
-      == ["cy (you) 0.10 t/ha 0", "ann 1.70 t/ha 1 Birch over Alder"]
+      == ["cy (you) 0.10 t/ha 0 No blocks", "ann 1.70 t/ha 1 Birch over Alder No blocks"]
     expect tab.count(css("tbody tr:first-child rect.variety-2[x='0'][y='1']")) == 1
     expect tab.attribute(css("tbody tr:first-child .track span"), "style")?.contains("6%") == true
 
@@ -142,8 +142,11 @@ test "a lucky layout comes after a fairer one that got a pair wrong" with test_t
     _ = (course.trainee("ann", "CBA CBA"), course.trainee("bo", "ABC CBA"))
     tab = revealed_tab(course, "ABC CAB")
     tab.click(role(:tab, "Group"))
-    expect tab.texts(css("tbody tr"))
-      == ["bo 0.10 t/ha 0", "cy (you) 0.90 t/ha 1 Birch over Alder", "ann 1.70 t/ha 0 Lucky"]
+    expect tab.texts(css("tbody tr")) == [
+      "bo 0.10 t/ha 0 No blocks",
+      "cy (you) 0.90 t/ha 1 Birch over Alder No blocks",
+      "ann 1.70 t/ha 0 Lucky No blocks",
+    ]
   })
 }
 
@@ -175,7 +178,7 @@ test "a column is sorted on exact totals, even if its averages look the same" wi
     tab.click(role(:tab, "Group"))
     for _ in 0..2 { tab.click(css("th button", text: "Distortion")) }
     expect tab.texts(css("tbody tr"))
-      == ["cy (you) 0.10 t/ha 1 Alder over Birch", "ann 0.10 t/ha 0"]
+      == ["cy (you) 0.10 t/ha 1 Alder over Birch No blocks", "ann 0.10 t/ha 0 No blocks"]
   })
 }
 
