@@ -15,8 +15,7 @@ pub table Method | label: Str                | how: Str {
 
 // Returns one of the layouts that this method can give.
 pub fn Method.draw(self, plan: Plan, edit rng: Rng) -> Layout {
-  order = @sowing_order(plan, edit rng)
-  Layout { variety_count: plan.varieties.size, plots: @steps(plan).map(step => order[step]) }
+  sown_in_steps(plan, @sowing_order(plan, edit rng), @steps(plan))
 }
 
 // The blocks that this method sows within, which are empty if it has none.
@@ -61,11 +60,11 @@ fn Method.sowing_order(self, plan: Plan, edit rng: Rng) -> List<Variety> {
 
 // Returns one of the layouts in these blocks, each of which is equally likely.
 pub fn draw_within(plan: Plan, blocks: [Block], edit rng: Rng) -> Layout {
-  order = Method.row_blocks.sowing_order(plan, edit rng)
-  Layout {
-    variety_count: plan.varieties.size,
-    plots: steps_within(blocks).map(step => order[step]),
-  }
+  sown_in_steps(plan, Method.row_blocks.sowing_order(plan, edit rng), steps_within(blocks))
+}
+
+fn sown_in_steps(plan: Plan, order: [Variety], steps: [Int]) -> Layout {
+  Layout { variety_count: plan.varieties.size, plots: steps.map(step => order[step]) }
 }
 
 // For each plot, how many are sown before it, if the blocks are sown one after another. They go in
@@ -101,10 +100,13 @@ pub fn Method.track_record(self, plan: Plan, figures: Figures) -> TrackRecord {
 
 // It depends only on which plots share a block, and its mean is rounded like any distortion.
 pub fn record_within(plan: Plan, figures: Figures, blocks: [Block]) -> TrackRecord {
+  steps = steps_within(blocks)
   var rng = random.new(1), misleading = 0, total: Tonnes = 0
   for _ in 0..tries {
+    order = Method.row_blocks.sowing_order(plan, edit rng)
+
     // allow(repeated-copy): a field has at most 64 plots.
-    harvest = Harvest { figures, layout: draw_within(plan, blocks, edit rng) }
+    harvest = Harvest { figures, layout: sown_in_steps(plan, order, steps) }
     if not harvest.wrong_pairs().is_empty() { misleading += 1 }
     total += harvest.distortion()
   }
