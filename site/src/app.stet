@@ -6,22 +6,14 @@ import ./layout { Layout }
 import ./account_screen
 import ./design_screens
 import ./home_screen
+import ./leftovers
 import ./people_screen
 import ./reset_screens
 import ./trial_screen
 import ./welcome { Welcome }
 
-// Leave `erase_unsent_at_sign_out` off, since it also erases work when a session merely ends.
+// The page's settings. Read leftovers.stet before you change what's erased at a sign-out.
 const config = site.Config {}
-
-// A sign-out erases a trainee's unsent layout by itself, but would keep an unsaved design. That has
-// hidden figures in it, and a trainee may use the computer next. `drafts.discard` won't do, since
-// it spares a design whose save hasn't been answered.
-task erase_designs_at_sign_out {
-  await calls.at_sign_out(() => {
-    for key in Storage.keys(:unsent) { _ = Storage.set(:unsent, key, none) }
-  })
-}
 
 // This takes a screen's place if there's no such address, or if a query that the screen awaits is
 // refused.

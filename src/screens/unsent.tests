@@ -2,7 +2,7 @@
 import test_tabs { BrowserTab, css, open_tab }
 import server/scenarios { day, wait }
 import ../../share/samples { sample_design }
-import ../account { sign_in_by_form, signed_in }
+import ../account { joined, sign_in_by_form, signed_in }
 import ../designs
 import ../main { play }
 import ../taking_part { Course }
@@ -118,5 +118,27 @@ test "a sign-out also erases a design whose save never got through" with test_ta
     tab.visit("/new")
     sign_in_by_form(tab, "admin", "a-password")
     expect not shows_the_words(tab) and tab.stored_keys(:unsent).is_empty()
+  })
+}
+
+// test/shared_computer.py looks in the browser's own storage too.
+test "an unsaved design is gone for good once another account has signed in there" with test_tabs {
+  set_time_limit(3m)
+  unsent = each(Unsent.new_design, :edited_design)
+  play(() => {
+    Desk { tab, author, untouched, .. } = desk_with(unsent)
+    address = tab.address()
+    tab.set_allowed(:dialogs, true)
+    outlast_the_session()
+    _ = joined("ann")
+    sign_in_by_form(tab, "ann", "a-password")
+    wait(2s)
+
+    // A sign-out would erase things by itself.
+    outlast_the_session()
+    tab.visit(address)
+    sign_in_by_form(tab, author, "a-password")
+    wait(2s)
+    expect work_shown(tab) == untouched and tab.stored_keys(:unsent).is_empty()
   })
 }
