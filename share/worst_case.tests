@@ -1,13 +1,12 @@
-import ./harvest { Harvest }
-import ./layout { has_equal_shares, Layout }
-import ./plan { Figures, Variety, VarietyCount }
+import ./layout { has_equal_shares }
+import ./plan { VarietyCount }
 import ./samples { in_blocks, terraced_figures }
 
 test "the worst cases of the terraced field, for two plots of each variety" {
-  soil = terraced_figures().soil
-  expect within(in_blocks("111 222"), soil, 2) == 0.4
-  expect within(in_blocks(each("122 112", "211 221")), soil, 2) == 2.2
-  expect with_no_blocks(soil, 2) == 2.2
+  figures = terraced_figures()
+  expect within(in_blocks("111 222"), figures) == 0.4
+  expect within(in_blocks(each("122 112", "211 221")), figures) == 2.2
+  expect with_no_blocks(figures.soil, 2) == 2.2
 }
 
 // Tries every way of sowing the field.
@@ -42,6 +41,6 @@ test "each worst case is the greatest distortion of all the layouts that it cove
   })
 
   plots_each = blocks.size / variety_count
-  expect in_the_blocks.map(it => it.distortion()).max() == within(blocks, figures.soil, plots_each)
+  expect in_the_blocks.map(it => it.distortion()).max() == within(blocks, figures)
   expect harvests.map(it => it.distortion()).max() == with_no_blocks(figures.soil, plots_each)
 }

@@ -13,7 +13,7 @@ Comparison is fields.Fields
 
 fn comparisons(plan: Plan, harvest: Harvest, blocks: [Block]) -> List<Comparison> {
   figures = harvest.figures
-  worst = harvest.per_plot(worst_case.within(blocks, figures.soil, plan.plots_each()))
+  worst = harvest.per_plot(worst_case.within(blocks, figures))
   worst_of_all = harvest.per_plot(worst_case.with_no_blocks(figures.soil, plan.plots_each()))
   (record, random) = (record_within(plan, figures, blocks), Method.lots.track_record(plan, figures))
   [

@@ -10,6 +10,14 @@ import ./words
 pub data Outcome { trainee: Trainee, harvest: Harvest, blocks: List<Block>, reasoning: Text }
 
 pub fn outcomes_of(trial: Detail) -> List<Outcome> {
+  // A harvest comes from the trial's figures and the plots that were sown, whatever the blocks are.
+  claim every outcome in result {
+    outcome.trainee.work is some(work)
+      and trial.figures == outcome.harvest.figures
+      and outcome.harvest.layout == work.layout
+      and outcome.blocks == work.blocks
+  }
+
   trial.trainees.filter_map(trainee => {
     work = try trainee.work
     Outcome {
