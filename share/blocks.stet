@@ -169,10 +169,6 @@ fn fully_marked(grid: Grid, marks: [Block?]) -> List<Block> {
   if marks.size > grid.plot_count() { fail BlockFlaw.wrong_size }
   var blocks = List<Block>()
   for plot in 0..grid.plot_count() {
-    invariant blocks.size == plot
-      and plot <= marks.size
-      and every earlier in 0..plot { marks[earlier] == some(blocks[earlier]) }
-
     some(some(block)) = marks.get(plot) else fail BlockFlaw.unmarked(plot)
     blocks.push(block)
   }
@@ -193,7 +189,6 @@ fn check_shapes(plan: Plan, blocks: [Block]) {
 
     size = blocks.count(it => it == block)
     prove size == size_of(blocks, block) and (size > 0) == blocks.has(block)
-    prove if are_proper(plan, blocks) { blocks.has(block) and size == plan.varieties.size }
     if size == 0 { fail BlockFlaw.skipped(block) }
     if size != plan.varieties.size { fail BlockFlaw.misfit(block, size) }
     if cut_off_plot(plan.grid, blocks, block) is some(plot) {

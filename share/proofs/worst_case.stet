@@ -80,6 +80,7 @@ proof fn one_more_block(blocks: [Block], harvest: Harvest, variety: Int, last: I
         == soil_up_to(blocks, harvest, variety, last - 1) + harvest.figures.soil[plot].units
     }
   } by {
+    // The two sums differ only at that plot.
     sum_differs_at(
       range_list(0, blocks.size),
       plot,
