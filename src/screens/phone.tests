@@ -133,6 +133,15 @@ test "a message that names a variety or a trial fits on a phone" with test_tabs 
     type_layout(sowing, "a".repeat(9))
     expect sowing.has_text(css(".readiness"), "1 plot too many") and not scrolls_sideways(sowing)
     expect not sowing.overflows_horizontally(css(".readiness, .seed-tray button"))
+
+    for label in ["Mark blocks", "Blocks along the rows", "Draw lots for the rest"] {
+      sowing.click(label)
+    }
+
+    refusal = css("body :not(:has(*))", showing: "No lots were drawn")
+    box = sowing.bounding_box(refusal)
+    expect 0.0 <= box.x and box.x + box.width <= F64(phone_width)
+    expect not scrolls_sideways(sowing) and not sowing.overflows_horizontally(refusal)
   })
 }
 
