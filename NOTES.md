@@ -1,7 +1,7 @@
 # Notes
 
 ## Open questions
-None.
+- **Should Methods round a half upward for the strips and "Completely random" too?** Their average distortion is summed in floating point, so one that's exactly a half may be shown 0.01 low. Only the block methods' numbers were allowed to shift, so those three are as they were. Every record of blocks is rounded exactly.
 
 ## Rules that always hold
 ### Who may see and do what
@@ -54,11 +54,12 @@ None.
 - A refusal names the first thing that's wrong with the blocks, and the block or the plots that it's in. A layout in which no plot is marked has no blocks.
 - "Blocks required" starts unticked, and is copied with a design. Trainees are told of it. Trials and layouts from before there were blocks neither require nor have any.
 - A trainee marks blocks by pointer, touch or keyboard, starts from those of either block method, or removes them all. None of that changes what's sown, and "Start again" keeps her blocks.
+- The editor either sows or marks, as she chooses, and its keys and Delete do just that job. If the field has room for ten blocks or more, a typed number ends with Space, Enter or an arrow.
 - Blocks are undone, kept unsent, handed in, replaced and hidden along with the rest of a layout.
 - Once any plot is marked, "Draw lots for the rest" works within the blocks. Sown plots stay, and every way of completing the blocks is equally likely. If they aren't properly marked, or one has a variety twice, it sows nothing and says why.
 - The editor, the locked layouts and the harvested field outline and number the blocks, and cover no letter, clue or figure, even on a phone. The spreadsheet's last column is Block, which is empty for a layout without them.
 - After the reveal, the harvest of a layout with blocks gives their worst case, beside the worst case with no blocks. Both are exact, and are rounded like any distortion.
 - It also gives their record, beside that of "Completely random". That's how many of 200 fresh draws within them got a pair wrong, and the average distortion. A dead heat isn't wrong there either.
 - The same blocks always have the same record, for every viewer, however they're numbered or sown. That includes the two block methods.
-- The group's table can be sorted by how many of those 200 got a pair wrong. A layout without blocks says "No blocks", and sorts last either way. With 40 trainees on the largest field, the table appears within two seconds.
+- The group's table can be sorted by Wrong draws, which is how many of those 200 got a pair wrong. A layout without blocks says "No blocks", and sorts last either way. With 40 trainees on the largest field, the table appears within two seconds.
 - If a trainee handed in blocks, her Methods has a row for them. What if? lets her draw again within them, and shows them only while the layout being tried fits them.

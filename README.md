@@ -2,7 +2,7 @@
 
 A web app that teaches trainee crop testers how uneven soil distorts a variety trial.
 
-An officer designs a small field, with clues that trainees can see, and soil bonuses and true yields that they can't. Trainees join by a code, and each sows the field. She locks the layouts, the group discusses them, and she reveals the harvest. Everyone then sees what each layout would have yielded, and which pairs of varieties it put in the wrong order. They can go on to swap plots, and to see how strips, random layouts and blocks fare on the same soil.
+An officer designs a small field, with clues that trainees can see, and soil bonuses and true yields that they can't. Trainees join by a code, and each sows the field, in blocks if they choose to or she requires it. She locks the layouts, the group discusses them, and she reveals the harvest. Everyone then sees what each layout would have yielded, and which pairs of varieties it put in the wrong order. Any blocks are judged apart from luck, by their worst case and by 200 fresh draws within them. Everyone can go on to swap plots, and to see how strips, random layouts and blocks fare on the same soil.
 
 NOTES.md has the rules, and what was decided where SPEC.md is silent.
 
@@ -13,7 +13,7 @@ NOTES.md has the rules, and what was decided where SPEC.md is silent.
 Open http://127.0.0.1:8081, sign in, and press **New trial** and then **Fill in an example**. To be a trainee too, create an account in a private window. The code that would be mailed is printed in the terminal. An admin makes officers on the People screen, and can demote or disable any other admin. The server also starts with no settings, but then has no admin.
 
     stet prove              # proves the claims
-    stet test --scripts     # runs the tests, which need Node 22.15 or later, and Chromium
+    stet test --scripts     # runs the tests, which need Node 22.15 or later, Python 3.10 and Chromium
     stet accept             # records the saved types, after they change
 
 ## Before you run a trial
@@ -23,30 +23,31 @@ Open http://127.0.0.1:8081, sign in, and press **New trial** and then **Fill in 
 - **A code works for ever.** It can't be changed, and anyone may make an account. Whoever gets the code can join at any stage, and sees the trainees' names, their layouts and reasoning from the lock, and the figures from the reveal. So give it only to your group.
 - **Wrong codes aren't limited.** There are about 850 billion, but a program that keeps guessing could hit one in time. Look over who has joined before you lock.
 - **Nobody can be taken out of a trial,** even if they joined by mistake, and a trial that someone has joined can't be deleted. You can disable a trainee's account, but they still count as having joined, and their name, layout and reasoning are still shown.
-- **On a shared computer, sign out.** That erases an unsaved design. If your session just ends, the design waits in the browser's storage for your next sign-in. No other account is shown it, but someone who dug into that storage could read it.
+- **On a shared computer, sign out.** That erases an unsaved design. If your session just ends, the design waits in the browser's storage until you sign in again, and is erased if anyone else does first. Until then, someone who dug into that storage could read it.
 
 ## What's proved
 Of every mutation, in src/state.stet:
 - A saved layout fills its trial's field, and gives every variety the same number of plots.
+- If a saved layout has blocks, they're numbered from 1 with no gaps, and every plot is in just one. Each is in one piece, joined by sides, and has every variety exactly once. If its trial requires blocks, it has them.
 - Only its author saves a layout, in a trial that they've joined, while that's open. Nobody removes one.
 - People only add themselves to a trial, and never to their own. A trial that someone has joined isn't deleted.
-- A trial's plan and figures change only while it's a draft, and only by its officer. Only she or an admin changes its stage.
+- A trial's plan and figures change only while it's a draft, and only by its officer. That includes whether it requires blocks. Only she or an admin changes its stage.
 - A reveal comes only after a lock, and is final. No trial goes back to being a draft.
 - Every trial has figures, with a bonus for each of its plots and a true yield for each of its varieties. They belong to its officer, and go when it does.
 
 Of what's saved and sent, in src/designs.stet, src/running.stet, src/taking_part.stet and src/trials.stet:
 - Joining puts someone in just the trial whose code they typed. Tidying its spaces, hyphens and case is only tested.
 - A trial that's moved on goes to the stage that was asked for. Moving or deleting one changes no other's stage or plan.
-- A layout that fills the field with equal shares is accepted from anyone who has joined, while the trial is open, unless their screen showed something other than what they last handed in.
-- A design or a layout that's accepted is saved unaltered. For an edited design, that's the one in the reply.
+- A layout that fills the field with equal shares, and keeps the rules for blocks, is accepted from anyone who has joined, while the trial is open, unless their screen showed something other than what they last handed in.
+- A design or a layout that's accepted is saved unaltered, with its blocks. For an edited design, that's the one in the reply.
 - A trial is sent to just its officer, those who have joined it, and admins once it's been opened. Just those people have it in their list, and only its officer and admins get its code with it. Only its officer is sent its design, to edit or to copy. The edit form gets it only while it's a draft.
-- In the list and on its own screen, it comes with the plan and the stage that were saved. Once it's revealed, that screen gets its own figures, which fit that plan. Any layout in it was handed in by the trainee that it's listed under.
+- In the list and on its own screen, it comes with the plan and the stage that were saved. Once it's revealed, that screen gets its own figures, which fit that plan. Any layout in it was handed in, with those blocks, by the trainee that it's listed under.
 - That screen's list of trainees has everyone who has joined, and nobody else. From the lock onward, it has the layout of each who handed one in.
 - No two trainees in that list have the same name. It's only tested that case and extra spaces are ignored, that each gets their own name with the right number, and that a later joiner never changes it.
 
 Of what's hidden, in src/secrecy.stet. These cover the four queries about trials, and their refusals:
 - Until the reveal, a trial's figures make no difference to what anyone but its officer gets from those queries, or from editing a design.
-- While a trial is open, what's in a layout or its reasoning makes no difference to what anyone but its author gets from them, or from handing in. Others can tell that one was handed in.
+- While a trial is open, what's in a layout, its blocks or its reasoning makes no difference to what anyone but its author gets from them, or from handing in. Others can tell that one was handed in, but not whether it has blocks.
 - The compiler checks that no other call looks inside saved figures or layouts.
 
 Of a design, in share/design.stet:
@@ -55,12 +56,15 @@ Of a design, in share/design.stet:
 
 Of the sums, in share/:
 - The check on a layout accepts just those that fill the field with equal shares of the trial's varieties.
+- The check on blocks accepts just those that keep the rules above. What a refusal says is only tested.
 - A plot yields its variety's true yield plus its soil bonus. In a design that passes its check, that's never below zero.
 - The list of wrong pairs has just those in which the truly better variety harvests less. In each of them, the worse variety had the better soil. The dead heats are just those that truly differ and harvest the same.
 - No pair is in a list twice, or in both of those, so together they never outnumber the pairs that have an order.
 - Distortion is the widest gap between the soils that two varieties got. A layout with none gets every pair right.
 - A layout is lucky just if it has every pair right, and its distortion is more than some pair's true gap.
 - A layout's averages are rounded to the nearest hundredth, with a half going upward. That never reverses an order, and a true yield and its rounded soil add up to its rounded harvest.
+- No layout in a set of accepted blocks has more distortion than their worst case, and some layout in them has just that much. The worst case with no blocks is only tested, against every layout of some small fields.
+- A trainee's harvest is worked out from just the trial's figures and the plots that they sowed, in site/src/results.stet. So blocks can't change it, or its wrong pairs, distortion or luck.
 - The function that orders the group's table, in site/src/group.stet, keeps every layout and puts the least distortion first.
 
 The proofs take Stet's store and sign-in on trust. They say nothing of how long a reply takes, or of a call that panics.
@@ -68,25 +72,27 @@ The proofs take Stet's store and sign-in on trust. They say nothing of how long 
 ## What's checked as it runs
 - Only staff can set someone else's name. That's checked after each change, and isn't proved.
 - The limits on one value, such as a yield's range, a title's length or a layout's equal shares, are checked whenever one is received.
-- If another release saved the data, the server checks at its start that every trial has figures, and that they and its layouts fit it. If not, it doesn't start. The other rules are about changes, and say nothing of older rows.
+- If another release saved the data, the server checks at its start that every trial has figures, and that they and its layouts fit it, blocks and all. If not, it doesn't start. The other rules are about changes, and say nothing of older rows.
 
 ## What's only tested
 - All that the screens show, and that the forms send what was typed. The page works out each harvest with the proved code, and tests compare what it draws with answers that were worked out by hand. That includes the headline, the notes on luck and dead heats, and sorting a table by a column.
 - That an officer's screen asks before it shows a running trial's figures, that a tab that she left open stops showing them, and that unsaved work outlasts a reload, a stray click or the end of a session.
-- That a sign-out erases unsaved work, and that no other account is shown it.
+- That a sign-out erases unsaved work, and that no other account is shown it. Another account's sign-in erases an unsaved design too. Stet has no call for that, so site/src/leftovers.stet goes by the names that Stet stores it under. test/shared_computer.py searches a real browser's storage, and fails if a new Stet changes them.
+- Marking blocks, and undoing that. That lots drawn within blocks keep what's sown, and give each way of completing them about equally often.
+- The blocks' records, and that the same blocks have the same one however they're numbered or sown. test/largest_group.py times the group's table for 40 sets of blocks.
 - That a form for editing or copying starts from the saved design, that an edit isn't ignored, and that resizing a field loses no bonus.
-- Where things are drawn: that long names fit a phone, that a slope's mark points downhill, and that no mark covers a figure. These are measured in Chromium.
+- Where things are drawn: that long names fit a phone, that a slope's mark points downhill, that no mark covers a figure, and that no block's number or outline covers anything. These are measured in Chromium.
 - The rank chart, the comparison of methods with its averages, and the spreadsheet.
 - That the server accepts a valid design, code, change of stage or deletion.
 - That no mutation copies a secret to where others can see it, and that no other call gives one away by comparing rows, or tells a stranger that a trial exists.
 - What happens with old screens, races, lost replies and restarts.
 
 ## Finding your way
-- share/ has what the server and the page both use: the field, the design, the layout, the harvest and the numbering of namesakes.
+- share/ has what the server and the page both use: the field, the design, the layout, its blocks and their worst case, the harvest and the numbering of namesakes.
 - src/ is the server. Start at state.stet for the data and its rules, and access.stet for who may see what. The tests in src/screens/ drive the page against it.
 - site/ is the page, which starts in site/src/app.stet.
 
-The page uses Stet's look, data tables, tabs, dialogs, toasts, shortcuts, undo, drafts and icons. It hides the list of drafts whose form has gone, which would show figures with no warning. The field is drawn by hand, though its arrow keys use extra/data_table/cells. That package's grid edits records in columns and isn't a map, and extra/sortable shifts every item along, where a swap has to move just two plots. A slope's mark is drawn by hand too, since the icons have no dip.
+The page uses Stet's look, data tables, tabs, dialogs, toasts, shortcuts, undo, drafts and icons. It hides the list of drafts whose form has gone, which would show figures with no warning. The field and its blocks are drawn by hand, though its arrow keys use extra/data_table/cells. That package's grid edits records in columns and isn't a map, and extra/sortable shifts every item along, where a swap has to move just two plots. A slope's mark is drawn by hand too, since the icons have no dip.
 
 ## Putting it online
 Stet's pages are experimental.

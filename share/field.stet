@@ -17,7 +17,8 @@ pub fn Grid.place_of(self, plot: Size) -> Text {
 
 pub fn Grid.share_a_side(self, a: Size, b: Size) -> Bool {
   // They're next to each other in a row, or in a column.
-  claim result == ((a / @columns == b / @columns and (a - b).abs() == 1) or (a - b).abs() == @columns)
+  claim result
+    == ((a / @columns == b / @columns and (a - b).abs() == 1) or (a - b).abs() == @columns)
 
   (@row_of(a) - @row_of(b)).abs() + (@column_of(a) - @column_of(b)).abs() == 1
 }
