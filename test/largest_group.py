@@ -35,8 +35,6 @@ def revealed_trial(officer, trainees, variety_count):
 
 
 def time_the_table(tab, id):
-    tab.visit("/")
-    tab.wait_for_text("Your trials")
     tab.visit(f"/trials/{id}")
     took = tab.run(f"""(async () => {{
       const start = performance.now();

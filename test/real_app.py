@@ -1,5 +1,5 @@
 """Runs the built server and a real Chromium, for what a scene can't see: time, and raw storage."""
-import contextlib, fcntl, http.client, json, os, re, shutil, subprocess, sys, tempfile, time, uuid
+import contextlib, fcntl, http.client, json, os, re, shutil, signal, subprocess, sys, tempfile, time, uuid
 
 PASSWORD = "a-long-password"
 PORT = int(os.environ["PORT"])
@@ -93,7 +93,9 @@ class Tab:
         return None if "exceptionDetails" in reply else reply.get("result", {}).get("value")
 
     def visit(self, path):
+        self.run("window.isLeaving = true")
         self.send("Page.navigate", url=URL + path)
+        wait_for(path, lambda: self.run("!window.isLeaving"))
 
     def wait_for_text(self, text):
         wait_for(text, lambda: self.run(f"document.body.innerText.includes({json.dumps(text)})"))
@@ -102,8 +104,10 @@ class Tab:
         """Waits for an element, and gives a script that stands for it."""
         script = (f"[...document.querySelectorAll({json.dumps(selector)})]"
                   f".find(it => it.textContent.includes({json.dumps(text)}))")
-        wait_for(f"{selector} {text}", lambda: self.run(f"!!{script}"))
-        time.sleep(0.3)  # The server drew it, and the page's script may not have taken it over yet.
+
+        # The server draws a screen first, and a press may be lost until the page's script has it.
+        is_taken_over = "document.readyState == 'complete' && !!history.state && !document.body.ariaBusy"
+        wait_for(f"{selector} {text}", lambda: self.run(f"{is_taken_over} && !!{script}"))
         return script
 
     def click(self, text):
@@ -129,6 +133,8 @@ def running():
             reason.write("Chromium isn't on the PATH.")
         sys.exit()
 
+    signal.signal(signal.SIGALRM, lambda *_: sys.exit("gave up after five minutes"))
+    signal.alarm(300)
     with tempfile.TemporaryDirectory(ignore_cleanup_errors=True) as folder, contextlib.ExitStack() as stack:
         def stopped_at_the_end(part):
             stack.callback(part.process.wait)
