@@ -1,26 +1,27 @@
 # Notes
 
 ## Open questions
-- **Should Methods round a half upward for the strips and "Completely random" too?** Their average distortion is summed in floating point, so one that's exactly a half may be shown 0.01 low. Only the block methods' numbers were allowed to shift, so those three are as they were. Every record of blocks is rounded exactly.
+- **May a trial be handed to a colleague who has joined it?** She'd see its figures while she could still hand in a layout, and SPEC.md says that trainees don't. So that's refused until the reveal, and allowed after it.
+- **Should an admin be able to hand over a trial whose officer has been disabled or demoted?** Only its officer may, so it stays hers, and nobody can edit, copy, delete or hand it over until she's restored. An admin can still run it if it has been opened.
 
 ## Rules that always hold
 ### Who may see and do what
 - A **visitor** can only sign in, or make an account.
 - A **trainee** joins a trial with its code. They then see its field, clues and varieties, and hand in a layout. They see no trial that they haven't joined.
-- An **officer** designs trials. She opens, locks, reopens and reveals her own, and sees who has joined them. In another officer's trial she's a trainee like any other. She can also see everyone's email address, and invite or disable a trainee.
+- An **officer** designs trials. She opens, locks, reopens, reveals and hands over her own, and sees who has joined them. A trial is her own if she created it or was handed it, until she hands it over. In another officer's trial she's a trainee like any other. She can also see everyone's email address, and invite or disable a trainee.
 - An **admin** is an officer who also gives out roles. So that no group is left waiting, an admin can lock, reopen and reveal any trial that has been opened, but doesn't see its figures early.
 
 ### The rules
 1. A layout is accepted only if it fills the field, and every variety has the same number of plots.
 2. Each plot yields exactly its variety's true yield plus its soil bonus.
 3. The reveal shows every pair of varieties that a layout puts in the wrong order, once, and no other pair as wrong.
-4. Nobody but a trial's own officer sees a soil bonus or a true yield until the layouts are locked and the harvest is revealed.
+4. Nobody but a trial's present officer sees a soil bonus or a true yield until the layouts are locked and the harvest is revealed.
 5. Nobody sees someone else's layout while the trial is open, or can tell whether it has blocks.
 6. Only I can hand in or replace my layout, only in a trial that I've joined, and only while it's open. Nobody can remove it.
-7. Whoever set a trial's figures can't take part in it.
+7. Whoever set a trial's figures can't take part in it, even after handing it over. Nobody else who is or has been its officer can join it either, and until the reveal it isn't handed to anyone who has joined.
 8. Once a trial is open, its field, clues, varieties and figures never change, and nor does whether it requires blocks.
 9. A trial goes from draft to open to locked to revealed. A locked trial can be reopened, but a revealed one never can.
-10. Only an officer creates a trial, and only she edits or deletes it. Only she or an admin moves it to another stage.
+10. Only an officer creates a trial, and only its present officer edits, copies or deletes it. Only she or an admin moves it to another stage.
 11. Nobody is put in a trial by someone else, and a trial that someone has joined is never deleted.
 12. Every trial has figures: for each plot, the bonus that its officer put in that row and column, and for each variety, the true yield that she gave it.
 13. Work that hasn't been handed in or saved is never shown to another account.
@@ -29,11 +30,13 @@
 16. A trial that requires blocks accepts no layout without them.
 17. No layout in a set of blocks has more distortion than their worst case, and some layout has just that much.
 18. Blocks never change a layout's harvest, wrong pairs, distortion or luck.
+19. A trial always has exactly one officer, and only she can hand it over.
+20. Handing over never changes a trial's design, stage or code, who has joined it, or any layout.
 
 ## Other things that a user would notice
 - A field has 2 to 8 rows and 2 to 8 columns, with north at the top. It has up to 6 clues, and 2 to 8 differently named varieties, among which its plots must divide evenly.
 - Figures are in tonnes per hectare, to one decimal place. A true yield is from 0.1 to 99.9, and a soil bonus from −20 to +20.
-- Averages are shown to two decimal places, and a half goes upward, so −0.125 is shown as −0.12. Orders are decided on exact totals, even when a table is sorted by a column.
+- Averages are shown to two decimal places, and a half goes upward, so −0.125 is shown as −0.12. That includes every method's average distortion. Orders are decided on exact totals, even when a table is sorted by a column.
 - A layout's distortion is how much more soil bonus its luckiest variety got than its unluckiest, for each plot. The group's table starts with the least. It names each dead heat and marks a lucky layout, but counts neither as wrong.
 - A pair is in the wrong order only if the truly better variety harvests less. If the two harvest exactly the same, that's a dead heat. Two varieties with the same true yield have no order to get wrong.
 - A design is refused if any variety would yield less than nothing on any of its plots.
@@ -49,6 +52,15 @@
 - If a trial is opened while its edit form is open in another tab, that tab says so and links to the trial. It shows any title, crop or briefing that she hadn't saved, but no figure.
 - At 390 pixels wide, no name or title that's accepted makes a screen scroll sideways, or pushes the Harvest column out of view.
 - An officer can start a new draft from a copy of any of her trials. If she's demoted, she no longer sees them.
+
+### Handing over
+- A trial's heading says "run by" and its present officer's name.
+- At any stage, its officer picks another officer or admin by name and email address, and confirms. A trainee or a disabled account can't be picked. It takes effect at once, and the colleague can then do all that she could, including handing it on or back.
+- A handover that can't be made is refused with the reason, and changes nothing. So is one from a screen that showed the trial before its last edit, change of stage or handover.
+- The trial leaves its former officer's list, and any tab that she left open on it says that it has been handed over. A form that she left open to edit or copy it saves nothing. Copies that she had saved stay hers.
+- If she's an admin, she stands in for its new officer as for any other, and no longer sees its figures before the reveal.
+- Trainees keep the same code, and their unsent work.
+- A colleague who hasn't accepted her invitation yet can be picked, and is marked as invited. Her invitation can't be deleted while she has a trial, which would leave that with no officer.
 
 ### Blocks
 - A refusal names the first thing that's wrong with the blocks, and the block or the plots that it's in. A layout in which no plot is marked has no blocks.
