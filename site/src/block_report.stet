@@ -29,8 +29,8 @@ fn comparisons(plan: Plan, harvest: Harvest, blocks: [Block]) -> List<Comparison
     },
     Comparison {
       measure: "Average distortion",
-      with_blocks: "{record.distortion.to_fixed(2)} t/ha",
-      without: "{random.distortion.to_fixed(2)} t/ha",
+      with_blocks: "{record.distortion} t/ha",
+      without: "{random.distortion} t/ha",
     },
   ]
 }

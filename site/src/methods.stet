@@ -80,30 +80,30 @@ fn steps_within(blocks: [Block]) -> List<Int> {
 
 pub const tries = 200
 
-// `misleading` counts the tries that put a pair in the wrong order, and `distortion` is the mean.
-pub data TrackRecord { misleading: Int, distortion: F64 }
+// `misleading` counts the tries that put a pair in the wrong order. `total` adds up their
+// distortions exactly, and `distortion` is the mean for each plot, rounded for showing.
+pub data TrackRecord { misleading: Int, total: Tonnes, distortion: Average }
 
 pub fn Method.track_record(self, plan: Plan, figures: Figures) -> TrackRecord {
   if self is :row_blocks | :column_blocks { return record_within(plan, figures, @blocks(plan)) }
-
-  // The seed is fixed, so that everyone in the room sees the same numbers.
-  var rng = random.new(1), misleading = 0, distortion = 0.0
-  for _ in 0..tries {
-    // allow(repeated-copy): a field has at most 64 plots.
-    harvest = Harvest { figures, layout: @draw(plan, edit rng) }
-    if not harvest.wrong_pairs().is_empty() { misleading += 1 }
-    distortion += F64(harvest.distortion())
-  }
-
-  TrackRecord { misleading, distortion: distortion / F64(tries * plan.plots_each()) }
+  record_of(plan, figures, self, @steps(plan))
 }
 
-// It depends only on which plots share a block, and its mean is rounded like any distortion.
+// It depends only on which plots share a block.
 pub fn record_within(plan: Plan, figures: Figures, blocks: [Block]) -> TrackRecord {
-  steps = steps_within(blocks)
+  record_of(plan, figures, :row_blocks, steps_within(blocks))
+}
+
+// Each try draws a sowing order as `method` does, and sows it in these steps.
+fn record_of(plan: Plan, figures: Figures, method: Method, steps: [Int]) -> TrackRecord {
+  // The mean is the nearest hundredth, or the higher of two that are as near.
+  spec plots = tries * (plan.grid.rows * plan.grid.columns / plan.varieties.size)
+  claim -plots < 2 * (result.distortion.units * plots - result.total.units * 10) <= plots
+
+  // The seed is fixed, so that everyone in the room sees the same numbers.
   var rng = random.new(1), misleading = 0, total: Tonnes = 0
   for _ in 0..tries {
-    order = Method.row_blocks.sowing_order(plan, edit rng)
+    order = method.sowing_order(plan, edit rng)
 
     // allow(repeated-copy): a field has at most 64 plots.
     harvest = Harvest { figures, layout: sown_in_steps(plan, order, steps) }
@@ -111,6 +111,6 @@ pub fn record_within(plan: Plan, figures: Figures, blocks: [Block]) -> TrackReco
     total += harvest.distortion()
   }
 
-  mean = Average.units(total.units * 10).div(tries * plan.plots_each(), :half_up)
-  TrackRecord { misleading, distortion: F64(mean) }
+  distortion = Average.units(total.units * 10).div(tries * plan.plots_each(), :half_up)
+  TrackRecord { misleading, total, distortion }
 }

@@ -35,7 +35,7 @@ test "on a square field, a strip has one variety, and a block has them all" (see
 // Four of the six ways to order the strips mislead: ABC, ACB, BAC and CAB.
 test "strips down the sample's columns mislead about two times in three" {
   record = Method.column_strips.track_record(sample_plan(), sample_figures())
-  expect 118 <= record.misleading <= 148 and record.distortion.to_fixed(2) == "1.70"
+  expect 118 <= record.misleading <= 148 and record.distortion == 1.70
 }
 
 test "no method misleads on even soil" (method: Method) {
@@ -84,7 +84,18 @@ test "the terraced field's blocks have about the records that all of their layou
 test "a record's average rounds a half upward, and a dead heat isn't wrong" {
   plan = Plan { ..sample_plan(), grid: Grid { rows: 2, columns: 4 }, varieties: ["Alder", "Birch"] }
   figures = Figures { true_yields: [8.1, 8.0], soil: [0.5, 0.0, 0.0, 0.0, 0.0, 0.0, 0.0, 0.0] }
-  expect record_within(plan, figures, in_blocks("1122 3344")).distortion.to_fixed(2) == "0.13"
+  expect record_within(plan, figures, in_blocks("1122 3344")).distortion == 0.13
   level = Figures { ..figures, soil: [0.4, 0.0, 0.0, 0.0, 0.0, 0.0, 0.0, 0.0] }
   expect record_within(plan, level, in_blocks("1122 3344")).misleading == 0
+}
+
+// With just one plot richer, every layout's distortion is a quarter of that plot's bonus.
+test "every method's average rounds a half upward" {
+  (tenths, expected) = each((1, "0.03"), (2, "0.05"), (3, "0.08"), (7, "0.18"), (199, "4.98"))
+  bonus = Tonnes.units(tenths)
+  plan = Plan { ..sample_plan(), grid: Grid { rows: 2, columns: 4 }, varieties: ["Alder", "Birch"] }
+  figures = Figures { true_yields: [9.0, 8.7], soil: [bonus, 0.0, 0.0, 0.0, 0.0, 0.0, 0.0, 0.0] }
+  for method in Method.all {
+    expect "{method.track_record(plan, figures).distortion}" == expected
+  }
 }

@@ -4,9 +4,9 @@ import fields
 import random
 import extra/data_table
 import ../../share/blocks { as_marks, Block }
-import ../../share/harvest { Harvest }
+import ../../share/harvest { Average, Harvest }
 import ../../share/layout { Layout }
-import ../../share/plan { Figures, Plan }
+import ../../share/plan { Figures, Plan, Tonnes }
 import ./block_map { mark_at }
 import ./field_map { FieldFrame }
 import ./group { Bar }
@@ -98,7 +98,12 @@ view SwappingField(plan: Plan, harvest: Harvest, marks: [Block?], on.swap: (Size
 }
 
 // `method` is none in the row for the trainee's own blocks, which sorts last by that column.
-data MethodRow { method: Method?, misleading: Int, distortion: F64 }
+data MethodRow {
+  method: Method?,
+  misleading: Int,
+  total: Tonnes,  // The table sorts by this, and shows the next.
+  distortion: Average,
+}
 
 MethodRow is fields.Fields
 
@@ -111,6 +116,7 @@ fn method_rows(plan: Plan, figures: Figures, own_blocks: [Block]) -> List<Method
   records.map(((method, record)) => MethodRow {
     method,
     misleading: record.misleading,
+    total: record.total,
     distortion: record.distortion,
   })
 }
@@ -121,7 +127,7 @@ pub view MethodTable(plan: Plan, figures: Figures, own_blocks: [Block]) {
   live columns = [
     data_table.column("method", "Method", cell_class: "wrap"),
     data_table.column("misleading", "Got a pair wrong"),
-    data_table.column("distortion", "Average distortion"),
+    data_table.column("total", "Average distortion"),
   ]
   live table = data_table.table(@rows, row => row.method?.name else "own_blocks", @columns)
 
@@ -143,7 +149,7 @@ pub view MethodTable(plan: Plan, figures: Figures, own_blocks: [Block]) {
         "misleading" => <Bar amount={F64(row.misleading)} most={F64(methods.tries)}>
           "{row.misleading} of {methods.tries}"
         </Bar>
-        else => "{row.distortion.to_fixed(2)} t/ha"
+        else => "{row.distortion} t/ha"
       }
     }
   </data_table.Table>

@@ -2,6 +2,7 @@
 import test_tabs { BrowserTab, css, role }
 import server/scenarios
 import ../../share/design { Design, VarietyDesign }
+import ../../share/plan { SoilBonus }
 import ../../share/samples { terraced_design }
 import ../main { play }
 import ../taking_part { Course }
@@ -90,6 +91,47 @@ test "a field that's one block has the same worst case with it as without" with 
 
     tab = revealed_tab(course_on(design), "AB CD in 11 11")
     expect with_blocks(tab)[0] == "1.40 t/ha" and with_none(tab)[0] == "1.40 t/ha"
+  })
+}
+
+fn two_varieties_on(soil: List<List<SoilBonus>>) -> Design {
+  varieties = [
+    VarietyDesign { name: "Alder", true_yield: 9.0 },
+    VarietyDesign { name: "Birch", true_yield: 8.7 },
+  ]
+  Design { ..terraced_design(), varieties, soil }
+}
+
+// Every layout of this field has a distortion of 0.075.
+test "an average that's exactly a half is rounded upward, wherever it's shown" with test_tabs {
+  play(() => {
+    design = two_varieties_on([[0.3, 0.0, 0.0, 0.0], [0.0, 0.0, 0.0, 0.0]])
+    tab = revealed_tab(course_on(design), "ABAB BABA in 1122 3344")
+    expect with_blocks(tab)[2] == "0.08 t/ha" and with_none(tab)[2] == "0.08 t/ha"
+    tab.click(role(:tab, "Methods"))
+    expect tab.texts(css("tbody td:last-child")) == List.filled(6, "0.08 t/ha")
+  })
+}
+
+// The two richer plots are side by side. Each variety has 32 plots, so no method averages over
+// 0.01.
+test "Methods sorts by the exact averages, even where they look the same" with test_tabs {
+  play(() => {
+    var soil: List<List<SoilBonus>> = List.filled(8, List.filled(8, 0.0))
+    soil[0][3] = 0.1
+    soil[0][4] = 0.1
+    course = course_on(two_varieties_on(soil))
+    tab = course.olga.open_tab("/trials/{course.id}")
+    tab.click(role(:tab, "Methods"))
+    tab.click("Show me")
+    tab.click(css("th button", text: "Average distortion"))
+
+    // Only strips down the columns always part the two, and only those along the rows never do.
+    labels = tab.texts(css(".method b"))
+    expect labels[0] == "Strips down the columns" and labels[4] == "Strips along the rows"
+    expect tab.texts(css("tbody td:last-child"))[..4] == List.filled(4, "0.00 t/ha")
+    tab.click(css("th button", text: "Average distortion"))
+    expect tab.texts(css(".method b"))[4] == "Strips down the columns"
   })
 }
 
