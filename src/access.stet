@@ -2,6 +2,7 @@
 // test the user themselves.
 import calls
 import server/backend { User }
+import server/members { Member }
 import server/private_rows
 import ../share/plan { Figures }
 import ./roles { Role }
@@ -32,12 +33,15 @@ pub fn check_may_design(user: User) {
   }
 }
 
+// `design` is whatever only its officer may do: editing, copying, deleting and handing over.
 pub type Action = see | design | run | hand_in
 
 // Returns the trial if `user` may do `action` to it. Otherwise the page shows why they may not.
 pub fn trial(db: State, user: User, id: Str, action: Action) -> Trial {
-  found = visible_trial(db, user, id)
-    else fail calls.not_found("That trial has been deleted, or you haven't joined it.")
+  visible = visible_trial(db, user, id)
+  if visible is none or action is :design { check_not_handed_over(db, user, id) }
+  found =
+    visible else fail calls.not_found("That trial has been deleted, or you haven't joined it.")
   Standing { is_its_officer, may_run, takes_part } = standing(db, user, id, found)
   match action {
     :design if not is_its_officer => fail calls.forbidden("Only this trial's officer can do that.")
@@ -47,6 +51,29 @@ pub fn trial(db: State, user: User, id: Str, action: Action) -> Trial {
       fail calls.forbidden("Only those who have joined this trial can hand in a layout.")
     else => found
   }
+}
+
+// Only a former officer is told this, so it gives nothing away to a stranger.
+fn check_not_handed_over(db: State, user: User, id: Str) {
+  found = db.trials.get(id) else return
+  if found.officer_id != user.id and found.has_had_officer(user.id) {
+    fail calls.not_found("You've handed this trial over, so it's no longer yours.")
+  }
+}
+
+// Returns none if the trial's officer may hand it to this account.
+pub fn why_not_hand_to(db: State, id: Str, trial: Trial, member: Member) -> Text? {
+  if member.id == trial.officer_id { return "This trial is already yours." }
+  if member.role < Role.officer.rank() {
+    return "That account is a trainee's, and only an officer or an admin can take a trial over."
+  }
+
+  if member.disabled { return "That account has been disabled." }
+  if trial.stage is not :revealed and db.roster.has((id, member.id)) {
+    return "That colleague has joined this trial, so they can't see its figures until the reveal."
+  }
+
+  none
 }
 
 // A stranger can't tell a trial from one that doesn't exist.
@@ -93,8 +120,14 @@ pub fn trial_to_join(db: State, user: User, typed: Str) -> Text {
     calls.invalid("No opened trial has that code. Check it with your officer.", field: "code")
   (id, found) = db.trials.find(it => it.code, typed) else fail unknown
   if found.stage is :draft { fail unknown }
-  if found.officer_id == user.id {
-    fail calls.forbidden("You set this trial's figures, so you can't take part in it.")
+  if found.has_had_officer(user.id) {
+    why = if found.former_officer_ids.is_empty() {
+      "You set this trial's figures"
+    } else {
+      "You've been this trial's officer"
+    }
+
+    fail calls.forbidden("{why}, so you can't take part in it.")
   }
 
   id

@@ -9,6 +9,7 @@ import ../share/samples { sample_design }
 import ../share/stage { Stage }
 import ./account { joined, signed_in }
 import ./designs
+import ./handover
 import ./main { play }
 import ./people { invited }
 import ./running { as_seen_by, opened_trial }
@@ -157,10 +158,13 @@ fn set_up_users(name: Str) -> Customer {
   }
 
   clerk.send(Server.running.delete(as_seen_by(clerk, opened_trial(clerk))))
+  clerk.send(Server.handover.hand_over(as_seen_by(clerk, opened_trial(clerk)), leaver_id))
   Customer {
     people: [user],
     staff: [copy admin, copy clerk],
-    staff_only: ["/_calls/people/*", "/_calls/designs/*", "/_calls/running/*"],
+    staff_only: [
+      "/_calls/people/*", "/_calls/designs/*", "/_calls/running/*", "/_calls/handover/*",
+    ],
     refused: [(signed_out, "/_calls/account/my_name"), (clerk, only_for_admins)],
     leavers: [(leaver, admin.new_call(Server.people.set_disabled(leaver_id, true)))],
   }

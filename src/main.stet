@@ -14,6 +14,7 @@ import server/private_rows
 import server/saved_state
 import ./access
 import ./designs
+import ./handover
 import ./people
 import ./routes
 import ./secrecy  // so that a release proves it
@@ -35,6 +36,7 @@ claim never uses access.figures except [
   designs.get,
   designs.starting_point,
   designs.update,
+  handover.hand_over,
 ]
 
 claim never uses access.entry except [trials.get, taking_part.hand_in]

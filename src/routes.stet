@@ -4,6 +4,7 @@ import server/http
 import ./account
 import ./account_mail
 import ./designs
+import ./handover
 import ./people
 import ./reset
 import ./running
@@ -22,6 +23,7 @@ pub fn config() -> http.Config {
 pub fn add(edit router: backend.Router) {
   account.add_routes(edit router)
   designs.add_routes(edit router)
+  handover.add_routes(edit router)
   people.add_routes(edit router)
   reset.add_routes(edit router)
   running.add_routes(edit router)

@@ -10,6 +10,10 @@ pub data Version { id: Text, revision: Int }
 
 const changed = "This trial has changed since you saw it. Take another look first."
 
+pub fn check_unchanged(seen: Seen<Version>, trial: Trial) {
+  seen.check_unchanged(Version { id: seen.value.id, revision: trial.revision }, message: changed)
+}
+
 export mutation move_to(user: User, edit db: State, seen: Seen<Version>, stage: Stage) {
   // The rules would let Reopen reveal a trial, or reveal a different one.
   claim if succeeds {
@@ -19,7 +23,7 @@ export mutation move_to(user: User, edit db: State, seen: Seen<Version>, stage: 
 
   id = seen.value.id
   trial = access.trial(db, user, id, :run)
-  seen.check_unchanged(Version { id, revision: trial.revision }, message: changed)
+  check_unchanged(seen, trial)
   if not trial.stage.leads_to(stage) { fail calls.invalid(why_not(trial.stage, stage)) }
   db.trials.put(id, Trial { ..trial, stage, revision: trial.revision + 1 })
 }
@@ -40,7 +44,7 @@ export mutation delete(user: User, edit db: State, seen: Seen<Version>) {
 
   id = seen.value.id
   trial = access.trial(db, user, id, :design)
-  seen.check_unchanged(Version { id, revision: trial.revision }, message: changed)
+  check_unchanged(seen, trial)
   if db.roster.count_under(id) > 0 {
     fail calls.invalid("Someone has joined this trial, so it can't be deleted.")
   }

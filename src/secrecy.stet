@@ -5,11 +5,13 @@
 // code. main.stet claims that no other export looks inside a secret.
 import calls { CallError, Edit, Seen }
 import error
-import server/backend { User }
+import server/backend { Tx, User }
 import server/private_rows { Private }
 import ../share/design { Design }
 import ../share/plan { Figures }
 import ./designs { Original }
+import ./handover
+import ./running { Version }
 import ./state { Entry, State }
 import ./taking_part { Offer }
 import ./trials { Detail, Summary }
@@ -94,6 +96,40 @@ fn try_saving(
   // allow(lost-edit): this is a dry run.
   reply = designs.update(user, edit db, id, change)
   (reply, db.figures.get(id))
+}
+
+// Nor by handing a trial over, which reads its figures in order to give them to the colleague.
+pub fn handing_over_shows_no_figures(
+  edit db: State,
+  tx: Tx,
+  user: User,
+  seen: Seen<Version>,
+  to: Text,
+  id: Text,
+  other: Private<Figures>,
+) -> ProofOnly<Bool> fails nothing {
+  claim result
+
+  trial = db.trials.get(id) else return proof_only(true)
+  if trial.officer_id == user.id { return proof_only(true) }
+
+  before = outcome(() => try_handing_over(copy db, copy tx, user, seen, to))
+  db.figures.put(id, other)
+  after = outcome(() => try_handing_over(copy db, copy tx, user, seen, to))
+  proof_only(identical(before, after))
+}
+
+// Gives the figures that the colleague would get.
+fn try_handing_over(
+  take db: State,
+  take tx: Tx,
+  user: User,
+  seen: Seen<Version>,
+  to: Text,
+) -> Private<Figures>? {
+  // allow(lost-edit): this is a dry run.
+  handover.hand_over(user, edit db, edit tx, seen, to)
+  db.figures.get(seen.value.id)
 }
 
 // While a trial is open, nobody but its author can tell a layout, or the reasoning that came with

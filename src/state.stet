@@ -14,14 +14,20 @@ import ./roles { Role }
 pub type UserName = Text
   where not it.is_blank() and it.char_count() <= 100, "Enter a name of up to 100 characters."
 
-// Trainees join by `code`. `revision` goes up with each edit and each change of stage, so that a
-// decision that was made on an old screen can be refused.
+// Trainees join by `code`. `revision` goes up with each edit, change of stage and handover, so that
+// a decision that was made on an old screen can be refused.
 pub data Trial {
   officer_id: Text,
   code: Text,
   plan: Plan,
   stage: Stage = :draft,
   revision: Int = 1,
+  former_officer_ids: List<Text> = [],
+}
+
+// Whoever has been its officer may know its figures.
+pub fn Trial.has_had_officer(self, user_id: Str) -> Bool {
+  @officer_id == user_id or @former_officer_ids.has(user_id)
 }
 
 pub data TrialIndexes { code: store.Index<Text> }
@@ -91,9 +97,31 @@ pub State is saved_state.Stored {
       tx.keeps_rule("a trial's stages come in order, and only a draft is edited", is_in_order)
     proved require kept_order
 
-    are_fixed = figures.all_changes(before.figures, (id, _, now) => {
+    only_changes_hands = trials.all_changes(before.trials, (id, was, now) => {
+      (some(earlier), some(later)) = (was, now) else return true
+      later.officer_id == earlier.officer_id
+        or ((later.plan, later.stage, later.code) == (earlier.plan, earlier.stage, earlier.code)
+          and (later.stage is :revealed or not roster.has((id, later.officer_id))))
+    })
+
+    kept_handover = tx.keeps_rule(
+      "a trial is handed over as it is, and until the reveal, not to anyone who has joined it",
+      only_changes_hands,
+    )
+    proved require kept_handover
+
+    nobody_is_forgotten = trials.all_changes(before.trials, (_, was, now) => {
+      (some(earlier), some(later)) = (was, now) else return true
+      later.has_had_officer(earlier.officer_id)
+        and earlier.former_officer_ids.all(it => later.has_had_officer(it))
+    })
+
+    kept_officers = tx.keeps_rule("a trial remembers all of its officers", nobody_is_forgotten)
+    proved require kept_officers
+
+    are_fixed = figures.all_changes(before.figures, (id, was, now) => {
       trial = trials.get(id) else return now is none
-      trial.stage is :draft and trial.officer_id == tx.user_id
+      (trial.stage is :draft and trial.officer_id == tx.user_id) or have_same_figures(was, now)
     })
 
     kept_figures =
@@ -104,12 +132,14 @@ pub State is saved_state.Stored {
       trial = trials.get(trial_id) else return false
       was is none
         and user_id == tx.user_id
-        and user_id != trial.officer_id
+        and not trial.has_had_officer(user_id)
         and trial.stage is not :draft
     })
 
-    kept_roster =
-      tx.keeps_rule("people only add themselves, to someone else's opened trial", is_just_joining)
+    kept_roster = tx.keeps_rule(
+      "people only add themselves, to an opened trial that was never theirs",
+      is_just_joining,
+    )
     proved require kept_roster
 
     nobody_is_stranded = trials.all_changes(
@@ -204,6 +234,12 @@ fn go_together(trial: Trial?, stored: Private<Figures>?) -> Bool {
     and figures.fit(plan)
 }
 
+// A handover changes whose they are, and nothing else.
+fn have_same_figures(was: Private<Figures>?, now: Private<Figures>?) -> Bool {
+  (some(earlier), some(later)) = (was, now) else return false
+  earlier.read(private_rows.read_as(earlier.owner)) == later.read(private_rows.read_as(later.owner))
+}
+
 // Every trial has a bonus for each of its plots, and a true yield for each of its varieties. Those
 // belong to its officer, and don't outlive it.
 pub spec fn State.is_valid(self) -> Bool {
@@ -225,9 +261,10 @@ pub proof fn new_state_is_valid() { claim State {}.is_valid() }
 fn may_change(user_id: Str, rank: Int, was: Trial?, now: Trial?) -> Bool {
   if rank < Role.officer.rank() { return false }
   match (was, now) {
-    (some(earlier), some(later)) => later.officer_id == earlier.officer_id
-      and (earlier.officer_id == user_id
-        or (rank >= Role.admin.rank() and earlier.stage is not :draft))
+    (some(earlier), some(later)) => earlier.officer_id == user_id
+      or (rank >= Role.admin.rank()
+        and earlier.stage is not :draft
+        and later.officer_id == earlier.officer_id)
     (some(trial), none) | (none, some(trial)) => trial.officer_id == user_id
     (none, none) => true
   }

@@ -21,7 +21,10 @@ table role_of(user_id: Str) -> Role {
 }
 
 fn is_allowed(user_id: Str, stage: Stage, make_edit: fn(edit State)) -> Bool {
-  before = sample_state(stage)
+  is_allowed_from(sample_state(stage), user_id, make_edit)
+}
+
+fn is_allowed_from(before: State, user_id: Str, make_edit: fn(edit State)) -> Bool {
   var after = copy before
   var tx = saved_state.fake_tx(user_id, Moment.epoch(), role_of(user_id).rank())
   make_edit(edit after)
@@ -76,6 +79,55 @@ test "only its officer changes a trial, though an admin may move it on" {
   expect not is_allowed("admin", :draft, delete)
   expect not is_allowed("admin", :open, db => {
     _ = db.trials.update("t", it => { it.officer_id = "admin" })
+  })
+}
+
+fn hand_to(edit db: State, id: Text, figures: Figures = sample_figures()) {
+  _ = db.trials.update("t", it => {
+    it.former_officer_ids.push(it.officer_id)
+    it.officer_id = id
+  })
+
+  db.figures.put("t", Private(id, figures))
+}
+
+test "only its officer hands a trial over" (stage: Stage) {
+  expect is_allowed("olga", stage, db => hand_to(edit db, "omar"))
+  expect not is_allowed(each("omar", "admin", "ann"), stage, db => hand_to(edit db, "omar"))
+}
+
+test "a trial is handed over as it is" (stage: Stage) {
+  other_figures = Figures { ..sample_figures(), true_yields: [5.0, 6.0, 7.0] }
+  expect not is_allowed("olga", stage, db => hand_to(edit db, "omar", other_figures))
+  for change in 0..3 {
+    expect not is_allowed("olga", stage, db => {
+      hand_to(edit db, "omar")
+      match change {
+        0 => retitle(edit db)
+        1 => move_to(edit db, if stage is :open { :locked } else { :open })
+        else => _ = db.trials.update("t", it => { it.code = "V" })
+      }
+    })
+  }
+}
+
+test "until the reveal, a trial isn't handed to anyone who has joined it" {
+  stage = each(Stage.open, :locked, :revealed)
+  expect is_allowed("olga", stage, db => hand_to(edit db, "ann")) == (stage is :revealed)
+}
+
+test "a trial remembers all of its officers, and none of them can join it" {
+  expect not is_allowed("olga", :open, db => {
+    hand_to(edit db, "omar")
+    _ = db.trials.update("t", it => it.former_officer_ids.clear())
+  })
+
+  var handed = sample_state(:open)
+  hand_to(edit handed, "omar")
+  expect is_allowed_from(handed, "cy", db => enroll(edit db, "cy"))
+  expect not is_allowed_from(handed, "olga", db => enroll(edit db, "olga"))
+  expect not is_allowed_from(handed, "omar", db => {
+    _ = db.trials.update("t", it => it.former_officer_ids.clear())
   })
 }
 

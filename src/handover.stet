@@ -1,0 +1,25 @@
+// Handing a trial over to a colleague.
+import calls { Seen }
+import server/backend { Tx, User }
+import server/private_rows { Private }
+import ./access
+import ./running { Version }
+import ./state { State, Trial }
+
+export mutation hand_over(user: User, edit db: State, edit tx: Tx, seen: Seen<Version>, to: Text) {
+  id = seen.value.id
+  trial = access.trial(db, user, id, :design)
+  running.check_unchanged(seen, trial)
+  colleague = tx.members.get(to) else fail calls.invalid("That account doesn't exist.")
+  if access.why_not_hand_to(db, id, trial, colleague) is some(reason) { fail calls.invalid(reason) }
+
+  figures = access.figures(db, user, id) else panic("a trial is saved with its figures")
+  db.trials.put(id, Trial {
+    ..trial,
+    officer_id: to,
+    former_officer_ids: trial.former_officer_ids.filter(it => it != to) + [trial.officer_id],
+    revision: trial.revision + 1,
+  })
+
+  db.figures.put(id, Private(to, figures))
+}
