@@ -1,13 +1,14 @@
 import calls { ExportCall }
 import tasks
-import server/scenarios { TestClient, kill, start }
+import server/scenarios { TestClient, anonymous, checkpoint, kill, start }
 import ../share/design { Design }
 import ../share/samples { sample_design, sample_figures, sown }
 import ../share/stage { Stage }
-import ./account { signed_in }
+import ./account { mailed_code, signed_in }
 import ./designs { retitled }
 import ./main { play }
 import ./people { id_of, invited }
+import ./reset
 import ./running { as_seen_by, move_on, opened_trial }
 import ./taking_part { Course }
 import ./trials
@@ -239,5 +240,26 @@ test "a trial and its figures change hands together, even if the server crashes 
     expect ids_listed_for(olive) + ids_listed_for(pat) == [id]
     same_call.send(to_pat)
     expect pat.send(Server.trials.get(id)).figures == sample_figures()
+  })
+}
+
+test "an invitation isn't deleted once its colleague has a trial, which she gets on accepting" {
+  play(() => {
+    (Office { olive, id, .. }, admin, since) = (Office(), signed_in("admin"), checkpoint())
+    for name in ["rae", "sam"] {
+      admin.send(Server.people.invite(name, "{name}@example.com", :officer))
+    }
+
+    hand(olive, id, "rae")
+    expect admin.send(Server.people.withdraw(account_id("rae"))) fails e
+      and e.message.contains("would have no officer")
+
+    to_sam = account_id("sam")
+    admin.send(Server.people.withdraw(to_sam))
+    anonymous().send(Server.reset.set_password(mailed_code("rae", since), "a-password"))
+    rae = signed_in("rae")
+    expect rae.send(Server.trials.get(id)).figures == sample_figures()
+    expect rae.send(Server.handover.hand_over(as_seen_by(rae, id), to_sam)) fails e
+      and e.message == "That account doesn't exist."
   })
 }
