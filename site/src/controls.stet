@@ -1,15 +1,21 @@
-// The buttons with which an officer takes a trial through its stages.
+// The buttons with which an officer takes a trial through its stages, or hands it over.
 import calls
 import icons { Icon }
 import router
 import widgets/dialog
+import widgets/toasts
 import ../../share/stage { Stage }
+import ../../src/handover { Colleague }
 import ../../src/running { Version }
 import ../../src/trials { Summary }
+import ./colleague_picker { ColleaguePicker }
 import ./words
 
 pub view Controls(summary: Summary) {
   live decision = calls.deciding_on(Version { id: summary.id, revision: summary.revision })
+
+  // It's none unless she's choosing. It isn't kept up to date, so no row moves as she picks it.
+  var colleagues: List<Colleague>? = none
 
   fn move_to(stage: Stage) {
     if await is_sure(summary, stage) { await Server.running.move_to(@decision.seen, stage) }
@@ -26,12 +32,31 @@ pub view Controls(summary: Summary) {
     }
   }
 
+  action hand_over(to: Colleague) {
+    skip if running
+
+    if await dialog.confirm(
+      "Hand this trial over to {to.name}?",
+      detail: "It goes to {to.email} at once, and you can't take it back yourself.",
+      accept: "Hand it over",
+    ) {
+      // Any sooner, and Stet would quote what she had searched for, as if it were unsaved work.
+      @colleagues = none
+      await Server.handover.hand_over(@decision.seen, to.id)
+      toasts.show("The trial has been handed over.", kind: :success)
+      router.replace("/")
+    }
+  }
+
   <div class="controls row">
     <p>{advice(summary)}</p>
     if summary.standing.is_its_officer {
       if summary.trainee_count == 0 {
         <button class="ghost" on.click={await delete()}>"Delete"</button>
       }
+      <button class="ghost" on.click={@colleagues = await Server.handover.colleagues(summary.id)}>
+        "Hand over"
+      </button>
       if summary.stage is :draft {
         <a class="button" href="/trials/{summary.id}/edit">"Edit"</a>
       } else {
@@ -54,6 +79,14 @@ pub view Controls(summary: Summary) {
       :revealed => {}
     }
   </div>
+  if @colleagues is some(offered) {
+    <ColleaguePicker
+      colleagues={offered}
+      stage={summary.stage}
+      on.pick={hand_over(value)}
+      on.close={@colleagues = none}
+    />
+  }
 }
 
 fn advice(summary: Summary) -> Text {

@@ -49,7 +49,7 @@ view TrialScreen(id: Text) at "/trials/{id}" in Shell {
     <header>
       <hgroup>
         <h1>{@summary.plan.title}</h1>
-        <p>"{words.plan_in_brief(@summary.plan)} · set by {@summary.officer}"</p>
+        <p>"{words.plan_in_brief(@summary.plan)} · run by {@summary.officer}"</p>
       </hgroup>
       <ol class="stages" aria-label="Stages">
         for stage in Stage.all {

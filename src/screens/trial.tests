@@ -24,7 +24,7 @@ test "a trainee joins by the code on the officer's screen, and she sees who has 
     expect bo.is_visible("No opened trial has that code. Check it with your officer.")
     bo.type("Trial code", olga.texts(css(".code"))[0])
     bo.click("Join trial")
-    expect bo.is_visible("Winter wheat · 3 varieties · 2 × 3 plots · set by olga")
+    expect bo.is_visible("Winter wheat · 3 varieties · 2 × 3 plots · run by olga")
     expect not bo.is_visible("Lock the layouts")
 
     ann = course.trainee("ann", "ABC CBA").open_tab("/")
