@@ -5,6 +5,7 @@ import server/backend { User }
 import server/members { Member }
 import server/private_rows
 import ../share/plan { Figures }
+import ../share/refusals
 import ./roles { Role }
 import ./state { Entry, State, Trial }
 
@@ -54,10 +55,10 @@ pub fn trial(db: State, user: User, id: Str, action: Action) -> Trial {
 }
 
 // Only a former officer is told this, so it gives nothing away to a stranger.
-fn check_not_handed_over(db: State, user: User, id: Str) {
+pub fn check_not_handed_over(db: State, user: User, id: Str) {
   found = db.trials.get(id) else return
   if found.officer_id != user.id and found.has_had_officer(user.id) {
-    fail calls.not_found("You've handed this trial over, so it's no longer yours.")
+    fail calls.not_found("You've handed this trial over, so it's no longer yours.").with_code(refusals.handed_over)
   }
 }
 

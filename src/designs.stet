@@ -44,12 +44,12 @@ fn saved_design(db: State, user: User, id: Str) -> Design {
 }
 
 // Saves a new draft, and returns its id. Drawing a code needs a port, which a transaction can't
-// use, so NewTrial's `save` is the transaction.
-export mutation create(_user: User, design: Design) -> After<NewTrial, Text> {
-  After(NewTrial { design, code: codes.draw() })
+// use, so NewTrial's `save` is the transaction. `like` is the trial that its form started from.
+export mutation create(_user: User, design: Design, like: Text? = none) -> After<NewTrial, Text> {
+  After(NewTrial { design, like, code: codes.draw() })
 }
 
-data NewTrial { design: Design, code: Text }
+data NewTrial { design: Design, like: Text?, code: Text }
 
 NewTrial is backend.Change {
   fn save(self, user: User, edit db: State, edit tx: Tx) -> Text {
@@ -59,6 +59,7 @@ NewTrial is backend.Change {
     claim if succeeds and (old db).is_valid() { db.is_valid() }
 
     access.check_may_design(user)
+    if @like is some(original_id) { access.check_not_handed_over(db, user, original_id) }
     (plan, figures) = @design.split()
     id = tx.new_id()
     db.trials.insert(id, Trial { officer_id: user.id, code: @code, plan })

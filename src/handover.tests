@@ -76,6 +76,23 @@ test "at any stage, the colleague gets the trial just as it was, and its officer
   })
 }
 
+test "a copy can't be saved once its original is handed over, though it can once that's deleted" {
+  play(() => {
+    Office { olive, pat, id, .. } = Office()
+    copying = Server.designs.create(sample_design(), like: id)
+    earlier = olive.send(copying)
+    hand(olive, id, "pat")
+    expect olive.send(copying) fails e and e.message == no_longer_yours
+    expect ids_listed_for(olive) == [earlier]
+
+    hand(pat, id, "olive")
+    _ = olive.send(copying)
+    olive.send(Server.running.delete(as_seen_by(olive, id)))
+    _ = olive.send(copying)
+    expect ids_listed_for(olive).size == 3
+  })
+}
+
 test "a handover that can't be made is refused with the reason, and changes nothing" {
   play(() => {
     Office { olive, pat, id, .. } = Office()

@@ -2,9 +2,10 @@
 // import that file here.
 import calls { CallError }
 import site
+import ../../share/refusals
 import ./layout { Layout }
 import ./account_screen
-import ./design_screens
+import ./design_screens { NoQuoting }
 import ./home_screen
 import ./leftovers
 import ./people_screen
@@ -26,5 +27,8 @@ view ErrorPage(error: CallError) at else in Layout {
       <h1>{error.message}</h1>
       <a href="/">"Go to your trials"</a>
     </main>
+
+    // This may have taken a design's form away, and its trial goes on.
+    if error.code == refusals.handed_over { <NoQuoting/> }
   }
 }

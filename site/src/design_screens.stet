@@ -61,7 +61,7 @@ view NewTrialForm(like: Text?, original: Design?) {
     edits={edit @draft}
     key={like}
     on.submit={
-      id = await Server.designs.create(form)
+      id = await Server.designs.create(form, like: like)
       router.push("/trials/{id}")
     }
   >
@@ -146,4 +146,4 @@ view Opened(id: Text) {
 
 // When new data takes a form away, Stet quotes its unsaved text in a notice, figures and all. It
 // doesn't if the page has this list to put that text in.
-view NoQuoting() { <div hidden><drafts.UnsavedDrafts/></div> }
+pub view NoQuoting() { <div hidden><drafts.UnsavedDrafts/></div> }

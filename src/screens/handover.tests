@@ -212,3 +212,35 @@ test "two colleagues with one name are told apart by their addresses, on a phone
     expect lees.map(it => ids_listed_for(it).size) == [0, 1]
   })
 }
+
+test "a tab that hasn't caught up can't edit, copy, run, delete or hand over the trial"
+    with test_tabs {
+  set_time_limit(120s)
+  (address, label) = each(
+    ("/trials/ID/edit", "Save draft"),
+    ("/new?like=ID", "Save draft"),
+    ("/trials/ID", "Open it"),
+    ("/trials/ID", "Delete it"),
+    ("/trials/ID", "Hand it over"),
+  )
+  play(() => {
+    Office { olive, pat, quinn, id } = Office(stage: :draft)
+    tab = olive.open_tab(address.replace("ID", id))
+    match label {
+      "Save draft" => tab.type("True yield of A", "17.7")
+      "Open it" => tab.click("Open to trainees")
+      "Delete it" => tab.click("Delete")
+      else => pick(tab, "quinn")
+    }
+
+    tab.set_network(:offline)
+    hand(olive, id, "pat")
+    before = pat.send(Server.trials.get(id))
+    tab.click(label)
+    tab.set_network(:ok)
+    wait(1m)
+    expect tab.screen().contains(no_longer_yours) and not tab.screen().contains("17.7")
+    expect pat.send(Server.trials.get(id)) == before
+    expect ids_listed_for(olive).is_empty() and ids_listed_for(quinn).is_empty()
+  })
+}

@@ -5,6 +5,7 @@ import ../../share/design { Design }
 import ../../share/samples { sample_design }
 import ../account { signed_in }
 import ../designs
+import ../handover { Office, hand, no_longer_yours }
 import ../main { play }
 import ../running { move_on }
 
@@ -122,5 +123,31 @@ test "no part of a draft's own screen shows a figure once the trial is opened" w
     move_on(officer, id, :open)
     wait(5s)
     expect not tabs.any(tab => shows_a_figure(tab))
+  })
+}
+
+test "no tab that's left open shows a figure once the trial is handed over, even in a notice"
+    with test_tabs {
+  set_time_limit(3m)
+  (name, typing) = (each("olive", "admin"), each(Typing.all))
+  play(() => {
+    _ = Office()
+    officer = signed_in(name)
+    id = officer.send(Server.designs.create(telltale_design()))
+    tabs = ["/trials/{id}", "/trials/{id}/edit", "/new?like={id}"].map(it => officer.open_tab(it))
+    tabs[0].click(role(:tab, "Figures"))
+    for form in tabs[1..] { type_in(form, typing, officer.open_tab(form.address())) }
+    expect tabs.all(tab => shows_a_figure(tab))
+    hand(officer, id, "pat")
+    wait(5s)
+    for tab in tabs {
+      expect tab.is_visible(no_longer_yours) and not shows_a_figure(tab)
+      tab.click("People")
+      expect not shows_a_figure(tab)
+      tab.back()
+      expect not shows_a_figure(tab)
+      tab.reload()
+      expect not shows_a_figure(tab)
+    }
   })
 }
