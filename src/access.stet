@@ -58,7 +58,8 @@ pub fn trial(db: State, user: User, id: Str, action: Action) -> Trial {
 pub fn check_not_handed_over(db: State, user: User, id: Str) {
   found = db.trials.get(id) else return
   if found.officer_id != user.id and found.has_had_officer(user.id) {
-    fail calls.not_found("You've handed this trial over, so it's no longer yours.").with_code(refusals.handed_over)
+    fail calls.not_found("You've handed this trial over, so it's no longer yours.")
+      .with_code(refusals.handed_over)
   }
 }
 

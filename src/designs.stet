@@ -55,6 +55,13 @@ NewTrial is backend.Change {
   fn save(self, user: User, edit db: State, edit tx: Tx) -> Text {
     claim if succeeds { is_saved(db, result, @design) }
 
+    // She can't copy a trial that she has handed over.
+    claim if succeeds
+        and @like is some(original_id)
+        and (old db).trials.row(original_id) is some(original) {
+      original.officer_id == user.id or not original.former_officer_ids.has(user.id)
+    }
+
     // The proof in `State.rules` needs this, here and in `update`.
     claim if succeeds and (old db).is_valid() { db.is_valid() }
 

@@ -71,6 +71,11 @@ Invitation is backend.Change {
 
 // Removes someone who hasn't accepted, which ends their link and frees their address.
 export mutation withdraw(staff: Staff, edit db: State, edit tx: Tx, id: Text) {
+  // No trial is left without its officer.
+  claim if succeeds {
+    every trial_id: Text { db.trials.row(trial_id)?.officer_id != id }
+  }
+
   members.withdraw_invitation(edit tx, id, members.as_staff(staff), database)
   if db.trials.all().values().any(trial => trial.officer_id == id) {
     fail calls.invalid(

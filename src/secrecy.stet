@@ -116,6 +116,10 @@ pub fn handing_over_shows_no_figures(
   before = outcome(() => try_handing_over(copy db, copy tx, user, seen, to))
   db.figures.put(id, other)
   after = outcome(() => try_handing_over(copy db, copy tx, user, seen, to))
+  prove if seen.value.id == id { identical(before, after) }
+  prove (before is :replied(_)) == (after is :replied(_))
+  prove if before is :replied(_) { identical(before, after) }
+  prove if before is :refused(_) { identical(before, after) }
   proof_only(identical(before, after))
 }
 
