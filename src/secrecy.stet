@@ -118,8 +118,6 @@ pub fn handing_over_shows_no_figures(
   after = outcome(() => try_handing_over(copy db, copy tx, user, seen, to))
   prove if seen.value.id == id { identical(before, after) }
   prove (before is :replied(_)) == (after is :replied(_))
-  prove if before is :replied(_) { identical(before, after) }
-  prove if before is :refused(_) { identical(before, after) }
   proof_only(identical(before, after))
 }
 
