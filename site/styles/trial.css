@@ -39,6 +39,7 @@ blockquote { margin: 0; padding-inline-start: 0.75rem; border-inline-start: 3px 
 
 .controls { padding: 0.75rem 1rem; border-radius: var(--radius); background: var(--selected) }
 .controls p { flex: 1 1 16rem; max-width: none }
+.hand-over [role=listbox] { max-height: 45dvh; overflow-y: auto }
 .hand-over [role=option] { padding-block: 0.4rem; white-space: normal }
 .roster li { align-items: center }
 

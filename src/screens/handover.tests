@@ -213,6 +213,22 @@ test "two colleagues with one name are told apart by their addresses, on a phone
   })
 }
 
+test "a long list of colleagues scrolls by itself, and leaves Cancel in view" with test_tabs {
+  set_time_limit(120s)
+  play(() => {
+    admin = signed_in("admin")
+    for i in 0..20 {
+      admin.send(Server.people.invite("Pat Lee", "lee{i}@example.com", :officer))
+    }
+
+    tab = admin.open_tab("/trials/{opened_trial(admin)}")
+    tab.resize(390, 800)
+    tab.click("Hand over")
+    cancel = tab.bounding_box(css(".hand-over button"))
+    expect offered(tab).size == 20 and cancel.y + cancel.height <= 800.0
+  })
+}
+
 test "a tab that hasn't caught up can't edit, copy, run, delete or hand over the trial"
     with test_tabs {
   set_time_limit(120s)
