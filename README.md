@@ -2,7 +2,7 @@
 
 A web app that teaches trainee crop testers how uneven soil distorts a variety trial.
 
-An officer designs a small field, with clues that trainees can see, and soil bonuses and true yields that they can't. Trainees join by a code, and each sows the field, in blocks if they choose to or she requires it. She locks the layouts, the group discusses them, and she reveals the harvest. Everyone then sees what each layout would have yielded, and which pairs of varieties it put in the wrong order. Any blocks are judged apart from luck, by their worst case and by 200 fresh draws within them. Everyone can go on to swap plots, and to see how strips, random layouts and blocks fare on the same soil.
+An officer designs a small field, with clues that trainees can see, and soil bonuses and true yields that they can't. Trainees join by a code, and each sows the field, in blocks if they choose to or she requires it. She locks the layouts, the group discusses them, and she reveals the harvest. Everyone then sees what each layout would have yielded, and which pairs of varieties it put in the wrong order. Any blocks are judged apart from luck, by their worst case and by 200 fresh draws within them. Everyone can go on to swap plots, and to see how strips, random layouts and blocks fare on the same soil. At any stage, an officer can hand her trial over to a colleague.
 
 NOTES.md has the rules, and what was decided where SPEC.md is silent.
 
@@ -19,7 +19,8 @@ Open http://127.0.0.1:8081, sign in, and press **New trial** and then **Fill in 
 ## Before you run a trial
 - **Reopening lets trainees copy.** The lock shows everyone all the layouts. If you then reopen the trial, anyone can hand in a layout that they saw.
 - **An admin who takes part can look first.** They can lock the trial, read everyone's layouts, reopen it and change their own. They can also reveal it, though they never see the figures before the others do.
-- **A copy has its original's figures until you change them.** The form only warns you. If you keep them, revealing either trial gives away the other.
+- **A copy has its original's figures until you change them.** The form only warns you. If you keep them, revealing either trial gives away the other. A former officer can't join the trial that she handed over, but she can join a colleague's copy of it.
+- **Hand a trial over before its officer is disabled or demoted.** Nobody else can, not even an admin. The same goes for a colleague who never accepts her invitation.
 - **A code works for ever.** It can't be changed, and anyone may make an account. Whoever gets the code can join at any stage, and sees the trainees' names, their layouts and reasoning from the lock, and the figures from the reveal. So give it only to your group.
 - **Wrong codes aren't limited.** There are about 850 billion, but a program that keeps guessing could hit one in time. Look over who has joined before you lock.
 - **Nobody can be taken out of a trial,** even if they joined by mistake, and a trial that someone has joined can't be deleted. You can disable a trainee's account, but they still count as having joined, and their name, layout and reasoning are still shown.
@@ -30,8 +31,9 @@ Of every mutation, in src/state.stet:
 - A saved layout fills its trial's field, and gives every variety the same number of plots.
 - If a saved layout has blocks, they're numbered from 1 with no gaps, and every plot is in just one. Each is in one piece, joined by sides, and has every variety exactly once. If its trial requires blocks, it has them.
 - Only its author saves a layout, in a trial that they've joined, while that's open. Nobody removes one.
-- People only add themselves to a trial, and never to their own. A trial that someone has joined isn't deleted.
+- People only add themselves to a trial, and never to one that is or was their own. Until the reveal, it isn't handed to anyone who has joined it. A trial that someone has joined isn't deleted.
 - A trial's plan and figures change only while it's a draft, and only by its officer. That includes whether it requires blocks. Only she or an admin changes its stage.
+- Only its officer hands a trial over, and that leaves its plan, figures, stage and code as they were. A trial has one officer by its type.
 - A reveal comes only after a lock, and is final. No trial goes back to being a draft.
 - Every trial has figures, with a bonus for each of its plots and a true yield for each of its varieties. They belong to its officer, and go when it does.
 
@@ -45,8 +47,14 @@ Of what's saved and sent, in src/designs.stet, src/running.stet, src/taking_part
 - That screen's list of trainees has everyone who has joined, and nobody else. From the lock onward, it has the layout of each who handed one in.
 - No two trainees in that list have the same name. It's only tested that case and extra spaces are ignored, that each gets their own name with the right number, and that a later joiner never changes it.
 
-Of what's hidden, in src/secrecy.stet. These cover the four queries about trials, and their refusals:
-- Until the reveal, a trial's figures make no difference to what anyone but its officer gets from those queries, or from editing a design.
+Of handing over, in src/handover.stet, src/designs.stet and src/people.stet:
+- It's accepted just when the trial's officer sends it for the latest version of the trial, and picks another officer or admin who isn't disabled. Until the reveal, that mustn't be someone who has joined. That an edit or a change of stage makes a new version is only tested.
+- The trial and its figures then belong to the colleague who was picked, and it has a new version. No other trial changes, and nor does who has joined, or any layout.
+- A new trial that's sent as a copy is refused if she has handed the original over, unless it has come back to her or been deleted. That the form names its original is only tested.
+- An invitation isn't deleted while its colleague has a trial.
+
+Of what's hidden, in src/secrecy.stet. These cover the four queries that send a trial or a design, and their refusals:
+- Until the reveal, a trial's figures make no difference to what anyone but its officer gets from those queries, or from editing a design or handing a trial over. That goes for a former officer too.
 - While a trial is open, what's in a layout, its blocks or its reasoning makes no difference to what anyone but its author gets from them, or from handing in. Others can tell that one was handed in, but not whether it has blocks.
 - The compiler checks that no other call looks inside saved figures or layouts.
 
@@ -63,6 +71,7 @@ Of the sums, in share/:
 - Distortion is the widest gap between the soils that two varieties got. A layout with none gets every pair right.
 - A layout is lucky just if it has every pair right, and its distortion is more than some pair's true gap.
 - A layout's averages are rounded to the nearest hundredth, with a half going upward. That never reverses an order, and a true yield and its rounded soil add up to its rounded harvest.
+- A method's or a set of blocks' average distortion is rounded from its total in the same way, in site/src/methods.stet. The draws and their total are only tested.
 - No layout in a set of accepted blocks has more distortion than their worst case, and some layout in them has just that much. The worst case with no blocks is only tested, against every layout of some small fields.
 - A trainee's harvest is worked out from just the trial's figures and the plots that they sowed, in site/src/results.stet. So blocks can't change it, or its wrong pairs, distortion or luck.
 - The function that orders the group's table, in site/src/group.stet, keeps every layout and puts the least distortion first.
@@ -77,6 +86,7 @@ The proofs take Stet's store and sign-in on trust. They say nothing of how long 
 ## What's only tested
 - All that the screens show, and that the forms send what was typed. The page works out each harvest with the proved code, and tests compare what it draws with answers that were worked out by hand. That includes the headline, the notes on luck and dead heats, and sorting a table by a column.
 - That an officer's screen asks before it shows a running trial's figures, that a tab that she left open stops showing them, and that unsaved work outlasts a reload, a stray click or the end of a session.
+- Who is offered as a colleague, what a refused handover says, that a former officer's open tabs stop showing the figures, and that trainees keep their unsent work. That a trial from before there were handovers can be handed over was checked by hand.
 - That a sign-out erases unsaved work, and that no other account is shown it. Another account's sign-in erases an unsaved design too. Stet has no call for that, so site/src/leftovers.stet goes by the names that Stet stores it under. test/shared_computer.py searches a real browser's storage, and fails if a new Stet changes them.
 - Marking blocks, and undoing that. That lots drawn within blocks keep what's sown, and give each way of completing them about equally often.
 - The blocks' records, and that the same blocks have the same one however they're numbered or sown. test/largest_group.py times the group's table for 40 sets of blocks.
@@ -92,7 +102,7 @@ The proofs take Stet's store and sign-in on trust. They say nothing of how long 
 - src/ is the server. Start at state.stet for the data and its rules, and access.stet for who may see what. The tests in src/screens/ drive the page against it.
 - site/ is the page, which starts in site/src/app.stet.
 
-The page uses Stet's look, data tables, tabs, dialogs, toasts, shortcuts, undo, drafts and icons. It hides the list of drafts whose form has gone, which would show figures with no warning. The field and its blocks are drawn by hand, though its arrow keys use extra/data_table/cells. That package's grid edits records in columns and isn't a map, and extra/sortable shifts every item along, where a swap has to move just two plots. A slope's mark is drawn by hand too, since the icons have no dip.
+The page uses Stet's look, data tables, tabs, dialogs, combobox, toasts, shortcuts, undo, drafts and icons. It hides the list of drafts whose form has gone, which would show figures with no warning. The field and its blocks are drawn by hand, though its arrow keys use extra/data_table/cells. That package's grid edits records in columns and isn't a map, and extra/sortable shifts every item along, where a swap has to move just two plots. A slope's mark is drawn by hand too, since the icons have no dip.
 
 ## Putting it online
 Stet's pages are experimental.
