@@ -224,7 +224,7 @@ test "a long list of colleagues scrolls by itself, and leaves Cancel in view" wi
     tab = admin.open_tab("/trials/{opened_trial(admin)}")
     tab.resize(390, 800)
     tab.click("Hand over")
-    cancel = tab.bounding_box(css(".hand-over button"))
+    cancel = tab.bounding_box(role(:button, "Cancel"))
     expect offered(tab).size == 20 and cancel.y + cancel.height <= 800.0
   })
 }
