@@ -8,7 +8,7 @@ import ../share/plan { Tonnes }
 import ../share/samples { sample_design }
 import ../share/stage { Stage }
 import ./account { joined, signed_in }
-import ./designs { retitled }
+import ./designs
 import ./handover
 import ./main { play }
 import ./people { invited }
@@ -154,11 +154,14 @@ fn set_up_users(name: Str) -> Customer {
   _ = clerk.send(Server.designs.starting_point(finished.id))
   for place in Place.all {
     clues = Feature.all.map(feature => Clue { feature, place })
-    _ = clerk.send(Server.designs.create(Design { ..sample_design(), clues }))
+    design = Design { ..sample_design(), clues }
+    draft_id = clerk.send(Server.designs.create(design, like: finished.id))
+    _ = clerk.send(Server.designs.update(draft_id, Edit.of(design, Design {
+      ..design,
+      title: name,
+    })))
   }
 
-  draft_id = clerk.send(Server.designs.create(sample_design()))
-  _ = clerk.send(Server.designs.update(draft_id, retitled(name)))
   clerk.send(Server.running.delete(as_seen_by(clerk, opened_trial(clerk))))
   clerk.send(Server.handover.hand_over(as_seen_by(clerk, opened_trial(clerk)), leaver_id))
   Customer {
