@@ -27,36 +27,39 @@ Open http://127.0.0.1:8081, sign in, and press **New trial** and then **Fill in 
 - **On a shared computer, sign out.** That erases an unsaved design. If your session just ends, the design waits in the browser's storage until you sign in again, and is erased if anyone else does first. Until then, someone who dug into that storage could read it.
 
 ## What's proved
-Of every mutation, in src/state.stet:
+The proofs cover what the server saves and sends, and the sums. What the screens then show is only tested. The proofs take Stet's store and sign-in on trust, and say nothing of how long a reply takes, or of a call that panics.
+
+Of every change that anyone can ask the server for, in src/state.stet:
 - A saved layout fills its trial's field, and gives every variety the same number of plots.
 - If a saved layout has blocks, they're numbered from 1 with no gaps, and every plot is in just one. Each is in one piece, joined by sides, and has every variety exactly once. If its trial requires blocks, it has them.
 - Only its author saves a layout, in a trial that they've joined, while that's open. Nobody removes one.
 - People only add themselves to a trial, and never to one that is or was their own. Until the reveal, it isn't handed to anyone who has joined it. A trial that someone has joined isn't deleted.
-- A trial's plan and figures change only while it's a draft, and only by its officer. That includes whether it requires blocks. Only she or an admin changes its stage.
-- Only its officer hands a trial over, and that leaves its plan, figures, stage and code as they were. A trial has one officer by its type.
+- A trial's figures and its plan, which is all of its design that trainees see, change only while it's a draft, and only by its officer. That includes whether it requires blocks. Only she or an admin changes its stage.
+- A trial has exactly one officer, though her account may since have been disabled or demoted. Only she hands it over, and that leaves its plan, figures, stage and code as they were.
 - A reveal comes only after a lock, and is final. No trial goes back to being a draft.
-- Every trial has figures, with a bonus for each of its plots and a true yield for each of its varieties. They belong to its officer, and go when it does.
+- Every trial has figures, with a bonus for each of its plots and a true yield for each of its varieties. They belong to its officer, and are deleted with the trial.
 
 Of what's saved and sent, in src/designs.stet, src/running.stet, src/taking_part.stet and src/trials.stet:
 - Joining puts someone in just the trial whose code they typed. Tidying its spaces, hyphens and case is only tested.
 - A trial that's moved on goes to the stage that was asked for. Moving or deleting one changes no other's stage or plan.
-- A layout that fills the field with equal shares, and keeps the rules for blocks, is accepted from anyone who has joined, while the trial is open, unless their screen showed something other than what they last handed in.
-- A design or a layout that's accepted is saved unaltered, with its blocks. For an edited design, that's the one in the reply.
-- A trial is sent to just its officer, those who have joined it, and admins once it's been opened. Just those people have it in their list, and only its officer and admins get its code with it. Only its officer is sent its design, to edit or to copy. The edit form gets it only while it's a draft.
-- In the list and on its own screen, it comes with the plan and the stage that were saved. Once it's revealed, that screen gets its own figures, which fit that plan. Any layout in it was handed in, with those blocks, by the trainee that it's listed under.
-- That screen's list of trainees has everyone who has joined, and nobody else. From the lock onward, it has the layout of each who handed one in.
+- While a trial is open, anyone who has joined can hand in any layout that fills the field with equal shares and keeps the rules for blocks. It can only be refused if their screen was out of date about what they last handed in.
+- A new design or a layout that's accepted is saved unaltered, blocks and all. After an edit, the design that's sent back is the one that was saved. That it has her changes is only tested.
+- A trial is listed for, and sent to, just these people: its officer unless she's been demoted, those who have joined it, and admins once it's been opened. Only its officer and admins get its code with it.
+- Only its officer is sent its design, to copy it, or to edit it while it's a draft.
+- A trial is sent with the plan and the stage that were saved, and after the reveal with its own figures. The name after "run by" is only tested.
+- Its list of trainees has everyone who has joined, and nobody else. From the lock onward, it has every layout that was handed in, with its blocks, under the account that handed it in. Who is marked "(you)" or "Handed in" is only tested.
 - No two trainees in that list have the same name. It's only tested that case and extra spaces are ignored, that each gets their own name with the right number, and that a later joiner never changes it.
 
 Of handing over, in src/handover.stet, src/designs.stet and src/people.stet:
-- It's accepted just when the trial's officer sends it for the latest version of the trial, and picks another officer or admin who isn't disabled. Until the reveal, that mustn't be someone who has joined. That an edit or a change of stage makes a new version is only tested.
-- The trial and its figures then belong to the colleague who was picked, and it has a new version. No other trial changes, and nor does who has joined, or any layout.
-- A new trial that's sent as a copy is refused if she has handed the original over, unless it has come back to her or been deleted. That the form names its original is only tested.
+- A handover is accepted just when the trial's officer asks for it, her screen has the trial's latest version, and she picks another officer or admin who isn't disabled. Until the reveal, that mustn't be someone who has joined. That an edit or a change of stage puts older screens out of date is only tested.
+- The trial and its figures then belong to the colleague who was picked, and older screens are out of date. No other trial changes, and nor does who has joined, or any layout.
+- A former officer can't save a copy of the trial, unless it has come back to her or been deleted. That relies on the form saying which trial it copies, which is only tested. Nothing stops her from typing the same design again.
 - An invitation isn't deleted while its colleague has a trial.
 
-Of what's hidden, in src/secrecy.stet. These cover the four queries that send a trial or a design, and their refusals:
-- Until the reveal, a trial's figures make no difference to what anyone but its officer gets from those queries, or from editing a design or handing a trial over. That goes for a former officer too.
-- While a trial is open, what's in a layout, its blocks or its reasoning makes no difference to what anyone but its author gets from them, or from handing in. Others can tell that one was handed in, but not whether it has blocks.
-- The compiler checks that no other call looks inside saved figures or layouts.
+Of what's hidden, in src/secrecy.stet and src/main.stet. Each rule is about one trial, and doesn't stop a copy with the same figures from giving it away:
+- Until the reveal, nobody but a trial's present officer can learn anything of its figures by listing, viewing, editing, copying or handing over a trial. Not even a refusal depends on them.
+- While a trial is open, nobody but a layout's author can learn anything of its plots, blocks or reasoning by listing, viewing or copying a trial, or by handing in their own. They can tell that one was handed in. After a reopening, they've already seen it.
+- No other call looks inside saved figures or layouts. That no call copies them to where others can see them, or gives them away by comparing them, is only tested.
 
 Of a design, in share/design.stet:
 - Its check accepts just those that are within the limits in NOTES.md.
@@ -66,17 +69,15 @@ Of the sums, in share/:
 - The check on a layout accepts just those that fill the field with equal shares of the trial's varieties.
 - The check on blocks accepts just those that keep the rules above. What a refusal says is only tested.
 - A plot yields its variety's true yield plus its soil bonus. In a design that passes its check, that's never below zero.
-- The list of wrong pairs has just those in which the truly better variety harvests less. In each of them, the worse variety had the better soil. The dead heats are just those that truly differ and harvest the same.
-- No pair is in a list twice, or in both of those, so together they never outnumber the pairs that have an order.
-- Distortion is the widest gap between the soils that two varieties got. A layout with none gets every pair right.
-- A layout is lucky just if it has every pair right, and its distortion is more than some pair's true gap.
+- The wrong pairs are just those in which the truly better variety harvests less. In each of them, the worse variety had the better soil. The dead heats are just those that truly differ and harvest the same.
+- No pair is listed twice, or as both wrong and a dead heat.
+- Distortion is the gap between the soil that the luckiest variety got and the unluckiest's. A layout with none gets every pair right.
+- A layout is lucky just if it has every pair right, and its distortion is more than the gap between some two different true yields.
 - A layout's averages are rounded to the nearest hundredth, with a half going upward. That never reverses an order, and a true yield and its rounded soil add up to its rounded harvest.
-- A method's or a set of blocks' average distortion is rounded from its total in the same way, in site/src/methods.stet. The draws and their total are only tested.
+- The average distortion of a method or a set of blocks is rounded in the same way, in site/src/methods.stet. The 200 draws, and adding them up, are only tested.
 - No layout in a set of accepted blocks has more distortion than their worst case, and some layout in them has just that much. The worst case with no blocks is only tested, against every layout of some small fields.
-- A trainee's harvest is worked out from just the trial's figures and the plots that they sowed, in site/src/results.stet. So blocks can't change it, or its wrong pairs, distortion or luck.
-- The function that orders the group's table, in site/src/group.stet, keeps every layout and puts the least distortion first.
-
-The proofs take Stet's store and sign-in on trust. They say nothing of how long a reply takes, or of a call that panics.
+- A trainee's harvest is worked out from just the trial's figures and the plots that they sowed, in site/src/results.stet. So blocks can't change it, or its wrong pairs, distortion or luck. That every layout gets a harvest is only tested.
+- Ordering the harvests for the group's table loses none of them, and puts the least distortion first, in site/src/group.stet.
 
 ## What's checked as it runs
 - Only staff can set someone else's name. That's checked after each change, and isn't proved.
@@ -90,11 +91,11 @@ The proofs take Stet's store and sign-in on trust. They say nothing of how long 
 - That a sign-out erases unsaved work, and that no other account is shown it. Another account's sign-in erases an unsaved design too. Stet has no call for that, so site/src/leftovers.stet goes by the names that Stet stores it under. test/shared_computer.py searches a real browser's storage, and fails if a new Stet changes them.
 - Marking blocks, and undoing that. That lots drawn within blocks keep what's sown, and give each way of completing them about equally often.
 - The blocks' records, and that the same blocks have the same one however they're numbered or sown. test/largest_group.py times the group's table for 40 sets of blocks.
-- That a form for editing or copying starts from the saved design, that an edit isn't ignored, and that resizing a field loses no bonus.
+- That a form for editing or copying starts from the saved design, and that resizing a field loses no bonus.
 - Where things are drawn: that long names fit a phone, that a slope's mark points downhill, that no mark covers a figure, and that no block's number or outline covers anything. These are measured in Chromium.
 - The rank chart, the comparison of methods with its averages, and the spreadsheet.
 - That the server accepts a valid design, code, change of stage or deletion.
-- That no mutation copies a secret to where others can see it, and that no other call gives one away by comparing rows, or tells a stranger that a trial exists.
+- That no call tells a stranger that a trial exists.
 - What happens with old screens, races, lost replies and restarts.
 
 ## Finding your way
