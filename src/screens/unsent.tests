@@ -1,11 +1,15 @@
 // What becomes of work that's only on the device, when people come and go there.
 import test_tabs { BrowserTab, css, open_tab }
 import server/scenarios { day, wait }
-import ../../share/samples { sample_design }
+import ../../share/samples { in_blocks, sample_design, sown, terraced_design }
 import ../account { joined, sign_in_by_form, signed_in }
 import ../designs
+import ../handover { Office }
 import ../main { play }
+import ../reset { reset_by_form }
+import ../running { move_on }
 import ../taking_part { Course }
+import ./block_maps { blocks_of }
 import ./design { fields_of, work_on }
 import ./editor { field_of, type_layout }
 
@@ -37,6 +41,42 @@ test "a trainee's unsent work is back when she signs in after her session has en
     expect tab.is_visible("Every variety has its share. It's ready to hand in.")
     tab.click("Trials")
     expect tab.is_visible("Waiting for your layout")
+  })
+}
+
+test "a trainee's unsent work is back after she has reset her password" with test_tabs {
+  play(() => {
+    office = Office(design: terraced_design())
+    course = office.course(office.olive)
+    tab = course.trainee("ann").open_tab("/trials/{course.id}")
+    sow_and_explain(tab)
+    for label in ["Mark blocks", "Blocks along the rows"] { tab.click(label) }
+    outlast_the_session()
+    tab.click("Forgot your password?")
+    reset_by_form(tab, "ann")
+    sign_in_by_form(tab, "ann", "another-password")
+    tab.click("Long Acre")
+    expect field_of(tab) == "ABCCBA" and blocks_of(tab) == "111222"
+    expect tab.value(why) == "Across the slope"
+
+    tab.click("Hand in")
+    olive = signed_in("olive")
+    move_on(olive, course.id, :locked)
+    expect course.layouts_seen_by(olive) == [sown("ABC CBA")]
+    expect course.blocks_seen_by(olive) == [in_blocks("111 222")]
+  })
+}
+
+test "an officer who resets her password while she's signed in keeps her design" with test_tabs {
+  play(() => {
+    tab = Office().olive.open_tab("/new")
+    tab.click("Fill in an example")
+    left = fields_of(tab)
+    tab.visit("/forgot-password")
+    reset_by_form(tab, "olive")
+    sign_in_by_form(tab, "olive", "another-password")
+    tab.click("New trial")
+    expect fields_of(tab) == left
   })
 }
 
