@@ -13,6 +13,9 @@ import ./reset_screens
 import ./trial_screen
 import ./welcome { Welcome }
 
+// Signing out erases unsent work, so only the Shell's "Sign out" button may do it.
+claim never uses Server.sign_out except [layout.Shell]
+
 // The page's settings. Read leftovers.stet before you change what's erased at a sign-out.
 const config = site.Config {}
 

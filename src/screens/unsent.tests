@@ -139,6 +139,38 @@ test "unsent work comes back to its author unless she signed out, and never to a
   })
 }
 
+type Renewal = reset | reset_in_another_tab | reset_after_session_ends | change
+
+test "no way of getting a new password loses unsent work" with test_tabs {
+  set_time_limit(5m)
+  (unsent, renewal) = (each(Unsent.all), each(Renewal.all))
+  play(() => {
+    Desk { tab, author, .. } = desk_with(unsent)
+    (address, left) = (tab.address(), work_shown(tab))
+    if renewal is :change {
+      tab.click("Your account")
+      tab.type("Current password", "a-password")
+      tab.type("New password", "another-password")
+      tab.click("Change password")
+    } else {
+      if renewal is :reset_after_session_ends { outlast_the_session() }
+      resetting = if renewal is :reset_in_another_tab {
+        open_tab("/", browser: author)
+      } else {
+        tab
+      }
+
+      resetting.visit("/forgot-password")
+      reset_by_form(resetting, author)
+      sign_in_by_form(resetting, author, "another-password")
+    }
+
+    tab.visit(address)
+    wait(2s)
+    expect work_shown(tab) == left
+  })
+}
+
 // A notice could quote them, even if no field has them.
 fn shows_the_words(tab: BrowserTab) -> Bool {
   ["Across the slope", "Top Field"].any(words => tab.screen().contains(words))
