@@ -32,6 +32,7 @@
 18. Blocks never change a layout's harvest, wrong pairs, distortion or luck.
 19. A trial always has exactly one officer, and only she can hand it over.
 20. Handing over never changes a trial's design, stage or code, who has joined it, or any layout.
+21. Resetting my password never loses my unsent work.
 
 ## Other things that a user would notice
 - A field has 2 to 8 rows and 2 to 8 columns, with north at the top. It has up to 6 clues, and 2 to 8 differently named varieties, among which its plots must divide evenly.
@@ -46,6 +47,7 @@
 - Anyone may make an account, but it shows them nothing until they enter a code. That goes on working after the lock and the reveal, so a latecomer can look at the results.
 - Work that hasn't been handed in stays on that device until the trainee signs out, even if their session ends. It may go if someone else signs in there. It doesn't count at the lock.
 - A design that hasn't been saved stays on that device until its officer cancels it or signs out, or another account signs in there. If her session just ends and she's the next to sign in, it comes back.
+- Once a password has been set by a mailed link, "Sign in with it" asks for a sign-in. If someone else is signed in at that browser, it ends their session there, which isn't a sign-out.
 - While a design's form stays open, a plot that's cut off comes back with whatever it last held, and one that never had a bonus starts at 0.0. Filling from the clues or with an example forgets those plots, and so does a reload. Only the plots that are shown are checked and saved.
 - A layout with every pair right is called lucky if its distortion is more than the smallest gap between two different true yields.
 - While a trial is open or locked, the officer is shown its figures only after she confirms, in case her screen is on a projector. That includes the form for a copy of it.

@@ -1,6 +1,7 @@
 // Joining, signing in, and a user's own account.
 import calls
 import server/backend { Password, Session, User }
+import server/members
 import ../share/joining { anyone_may_join }
 import ./account_mail
 import ./roles { Role }
@@ -39,6 +40,13 @@ export mutation sign_in(edit session: Session, email: Text, password: Password) 
   safe to repeat
 
   backend.sign_in(edit session, email, password, database)
+}
+
+// Unlike the page's `Server.sign_out`, this leaves unsent work on the device.
+export mutation end_session(edit session: Session, user: User) {
+  safe to repeat
+
+  session.response = members.log_out(session.request, user.http_caller(), database)
 }
 
 export mutation change_password(

@@ -35,7 +35,7 @@ class Person:
 class Server:
     def __init__(self, program, folder):
         self.log = os.path.join(folder, "log")
-        settings = {"DATA": os.path.join(folder, "data"), "SMTP": "log",
+        settings = {"DATA": os.path.join(folder, "data"), "SMTP": "log", "SITE_URL": URL,
                     "ADMIN_EMAIL": "admin@example.com", "ADMIN_PASSWORD": PASSWORD}
         with open(self.log, "w") as log:
             self.process = subprocess.Popen([program], env=os.environ | settings, stdout=log, stderr=log)
@@ -53,6 +53,11 @@ class Server:
         code = wait_for("a mailed code", lambda: mail.search(open(self.log).read()))[1]
         person.call("account/join", code=code, **details)
         return person
+
+    def reset_link(self, name):
+        Person().call("reset/send_link", email=f"{name}@example.com")
+        mail = re.compile(rf'to "{name}@example.com".*\n.* mail: +\S*(/reset#\w+)\W')
+        return wait_for("a mailed link", lambda: mail.search(open(self.log).read()))[1]
 
 
 class Tab:

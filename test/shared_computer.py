@@ -1,7 +1,7 @@
 #!/usr/bin/env python3
 """An officer's unsaved design waits for her, but leaves the browser when someone else signs in."""
 import time
-from real_app import running, wait_for
+from real_app import PASSWORD, running, wait_for
 
 # All that the site has stored, whichever account it belongs to.
 EVERYTHING = """(async () => {
@@ -40,6 +40,14 @@ def leave_a_design(tab):
     wait_for("the design and its copy to be stored", lambda: copies_stored(tab) >= 2)
 
 
+def reset_and_sign_in(server, tab, name):
+    tab.visit(server.reset_link(name))
+    tab.type("Password", PASSWORD)
+    tab.click("Set password")
+    tab.click("Sign in with it")
+    tab.sign_in(name)
+
+
 def check_it_goes_for_good(tab):
     wait_for("the design to be erased", lambda: copies_stored(tab) == 0)
     come_to_the_form(tab, "admin")
@@ -58,6 +66,14 @@ with running() as (server, tab):
     come_to_the_form(tab, "admin")
     wait_for("her design", lambda: tab.run(TITLE) == "Top Field")
     come_to_the_form(tab, "ann")
+    check_it_goes_for_good(tab)
+
+    print("She resets her password there, and then a trainee resets hers.")
+    leave_a_design(tab)
+    reset_and_sign_in(server, tab, "admin")
+    tab.click("New trial")
+    wait_for("her design", lambda: tab.run(TITLE) == "Top Field")
+    reset_and_sign_in(server, tab, "ann")
     check_it_goes_for_good(tab)
 
     print("A trainee signs in through the dialog over her form.")

@@ -1,5 +1,7 @@
 // A form that asks for a link by email, and the form that a reset link or an invitation opens.
+import browser
 import router
+import ../../src/account
 import ../../src/reset
 import ./layout { Field, Layout }
 
@@ -29,8 +31,9 @@ view ForgotPassword() at "/forgot-password" in Layout {
   </main>
 }
 
-// The mailed link is /reset#CODE. Opening a second one in the same tab changes only the code.
-view ChoosePassword() at "/reset" in Layout {
+// The mailed link is /reset#CODE. Opening a second one in the same tab changes only the code. This
+// isn't in Layout, which would cover it with a dialog when the session ends.
+view ChoosePassword() at "/reset" {
   var is_set = false
 
   <title>"Choose a password"</title>
@@ -38,8 +41,7 @@ view ChoosePassword() at "/reset" in Layout {
     <h1>"Choose a password"</h1>
     if @is_set and router.fragment().is_empty() {
       <p role="status">"Your password has been set."</p>
-      // Someone else may be signed in on this browser.
-      <button class="primary" autofocus on.click={Server.sign_out("/")}>"Sign in with it"</button>
+      <button class="primary" autofocus on.click={await go_to_sign_in()}>"Sign in with it"</button>
     } else {
       <form
         class="card"
@@ -61,4 +63,14 @@ view ChoosePassword() at "/reset" in Layout {
       </form>
     }
   </main>
+}
+
+// The reset has ended its own account's sessions, but someone else may be signed in on this
+// browser.
+fn go_to_sign_in() {
+  await Server.account.end_session() catch error {
+    if error.kind is not :signed_out { fail error }
+  }
+
+  window.location.assign("/")
 }

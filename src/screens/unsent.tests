@@ -6,6 +6,7 @@ import ../account { joined, sign_in_by_form, signed_in }
 import ../designs
 import ../handover { Office }
 import ../main { play }
+import ../people { invited }
 import ../reset { reset_by_form }
 import ../running { move_on }
 import ../taking_part { Course }
@@ -190,6 +191,28 @@ test "a sign-out also erases a design whose save never got through" with test_ta
     tab.visit("/new")
     sign_in_by_form(tab, "admin", "a-password")
     expect not shows_the_words(tab) and tab.stored_keys(:unsent).is_empty()
+  })
+}
+
+test "someone who resets her password at an officer's browser gets neither her account nor her design"
+    with test_tabs {
+  set_time_limit(3m)
+  next = each("ann", "olga")
+  play(() => {
+    Desk { tab, untouched, .. } = desk_with(:new_design)
+    (left, _) = (work_shown(tab), invited("ann", :officer))
+    resetting = open_tab("/forgot-password", browser: "olga")
+    reset_by_form(resetting, "ann")
+    expect resetting.is_visible("Sign in") and not resetting.is_visible("Sign out")
+    wait(1m)
+    expect not shows_the_words(tab)
+    resetting.visit("/new")
+    expect resetting.is_visible("Sign in") and not shows_the_words(resetting)
+
+    tab.close()
+    sign_in_by_form(resetting, next, if next == "ann" { "another-password" } else { "a-password" })
+    wait(2s)
+    expect work_shown(resetting) == if next == "ann" { untouched } else { left }
   })
 }
 
