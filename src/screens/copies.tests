@@ -3,9 +3,10 @@ import test_tabs { BrowserTab, css }
 import server/scenarios { wait }
 import ../../share/design { Design }
 import ../../share/samples { terraced_design }
+import ../../share/stage { Stage }
 import ../handover { Office }
 import ../main { play }
-import ./design as design_tests { fields_of, newest_design }
+import ./design as design_tests { fields_of, newest_design, work_on }
 
 with scenarios
 
@@ -72,5 +73,40 @@ test "her list offers a copy that she left before deleting its trial, until she 
     expect offered(tab).is_empty() and tab.is_visible("No trials yet") == (ending == "Cancel")
     tab.visit("/new?like={office.id}")
     expect tab.is_visible("That trial has been deleted, or you haven't joined it.")
+  })
+}
+
+type Change = nothing | a_bonus | every_control
+type Whereabouts = at_the_form | elsewhere | tab_closed
+
+test "whatever she has done to a copy, and wherever she is, deleting its trial loses none of it"
+    with test_tabs {
+  set_time_limit(5m)
+  stage = each(Stage.draft, :locked)
+  (change, whereabouts) = (each(Change.all), each(Whereabouts.all))
+  play(() => {
+    Office { olive, id, .. } = Office(stage: stage, design: terraces())
+    var tab = olive.open_tab("/new?like={id}")
+    if stage is :locked { tab.click("Show me") }
+    match change {
+      :nothing => {}
+      :a_bonus => tab.type("Bonus in row 1, column 1", "0.7")
+      :every_control => work_on(tab)
+    }
+
+    (left, title) = (fields_of(tab), tab.value("Title"))
+    if whereabouts is :elsewhere { tab.click("People") }
+    if whereabouts is :tab_closed { tab.close() }
+    delete_in(olive.open_tab("/trials/{id}"))
+    if whereabouts is :tab_closed { tab = olive.open_tab("/") }
+    if whereabouts is not :at_the_form {
+      tab.click("Trials")
+      expect offered(tab) == [title] and not shows_a_figure(tab)
+      tab.click("Carry on with {title}")
+    }
+
+    expect fields_of(tab) == left
+    tab.reload()
+    expect fields_of(tab) == left
   })
 }
