@@ -32,7 +32,7 @@
 18. Blocks never change a layout's harvest, wrong pairs, distortion or luck.
 19. A trial always has exactly one officer, and only she can hand it over.
 20. Handing over never changes a trial's design, stage or code, who has joined it, or any layout.
-21. Resetting my password never loses my unsent work.
+21. Resetting my password never loses my unsent work, and deleting a trial never loses my unsaved copy of it.
 
 ## Other things that a user would notice
 - A field has 2 to 8 rows and 2 to 8 columns, with north at the top. It has up to 6 clues, and 2 to 8 differently named varieties, among which its plots must divide evenly.
@@ -54,12 +54,13 @@
 - If a trial is opened while its edit form is open in another tab, that tab says so and links to the trial. It shows any title, crop or briefing that she hadn't saved, but no figure.
 - At 390 pixels wide, no name or title that's accepted makes a screen scroll sideways, or pushes the Harvest column out of view.
 - An officer can start a new draft from a copy of any of her trials. If she's demoted, she no longer sees them.
+- A copy begins when its form is shown, even if she changes nothing. If its trial is then deleted, the form stays, also after a reload. Her list on that device offers the copy by its title, with no figure, until she saves or cancels it. Unsaved edits to a deleted draft itself aren't kept.
 
 ### Handing over
 - A trial's heading says "run by" and its present officer's name.
 - At any stage, its officer picks another officer or admin by name and email address, and confirms. A trainee or a disabled account can't be picked. It takes effect at once, and the colleague can then do all that she could, including handing it on or back.
 - A handover that can't be made is refused with the reason, and changes nothing. So is one from a screen that showed the trial before its last edit, change of stage or handover.
-- The trial leaves its former officer's list, and any tab that she left open on it says that it has been handed over. A form that she left open to edit or copy it saves nothing. Copies that she had saved stay hers.
+- The trial leaves its former officer's list, and any tab that she left open on it says that it has been handed over. While a colleague has it, a form that she left open to edit or copy it shows no figure and saves nothing, and her unsaved copy isn't offered. Once it has been deleted, that copy is offered and may be saved. Copies that she had saved stay hers.
 - If she's an admin, she stands in for its new officer as for any other, and no longer sees its figures before the reveal.
 - Trainees keep the same code, and their unsent work.
 - A colleague who hasn't accepted her invitation yet can be picked, and is marked as invited. Her invitation can't be deleted while she has a trial, which would leave that with no officer.

@@ -1,5 +1,6 @@
 // A trial as its officer writes it, with the plan and the figures side by side.
 import calls
+import json { Json }
 import unicode
 import ./field { Clue, Grid, Side }
 import ./plan { Figures, max_clues, max_varieties, Name, Note, Plan, SoilBonus, Title, TrueYield }
@@ -16,6 +17,9 @@ pub data Design {
   soil: List<List<SoilBonus>>,
   requires_blocks: Bool = false,
 }
+
+// An unsaved copy keeps its original on the device.
+pub Design is Json
 
 pub fn Design.new(plan: Plan, figures: Figures) -> Design {
   require figures.fit(plan)

@@ -41,8 +41,7 @@ pub type Action = see | design | run | hand_in
 pub fn trial(db: State, user: User, id: Str, action: Action) -> Trial {
   visible = visible_trial(db, user, id)
   if visible is none or action is :design { check_not_handed_over(db, user, id) }
-  found =
-    visible else fail calls.not_found("That trial has been deleted, or you haven't joined it.")
+  found = visible else fail calls.not_found(refusals.no_such_trial)
   Standing { is_its_officer, may_run, takes_part } = standing(db, user, id, found)
   match action {
     :design if not is_its_officer => fail calls.forbidden("Only this trial's officer can do that.")

@@ -22,15 +22,30 @@ export query get(user: User, db: State, id: Text) -> Design? {
 // A trial to copy. Its stage tells the page whether a group is still working on these figures.
 pub data Original { design: Design, stage: Stage }
 
-// What the form for a new trial starts from, which is none unless it's to be like an earlier one.
+// What the form for a new trial starts from, which is none unless it's to be like an earlier one
+// that's still there. A deleted trial isn't a refusal, which would take an unsaved copy's form
+// away.
 export query starting_point(user: User, db: State, like: Text?) -> Original? {
   claim if succeeds and result is some(original) {
     like is some(id) and is_its_officer(db, user, id) and db.trials.row(id)?.stage == original.stage
   }
 
+  // Without an original, the page goes on with an unsaved copy. So an officer is never told that a
+  // trial has gone while it's hers, or while a colleague has it from her.
+  claim if succeeds and result is none and like is some(id) and db.trials.row(id) is some(trial) {
+    trial.officer_id != user.id and not trial.former_officer_ids.has(user.id)
+  }
+
+  // An officer is never refused because the trial has been deleted.
+  claim if user.role >= Role.officer.rank() and like is some(id) and db.trials.row(id) is none {
+    succeeds
+  }
+
   access.check_may_design(user)
   id = try like
-  Original { design: saved_design(db, user, id), stage: access.trial(db, user, id, :design).stage }
+  access.check_not_handed_over(db, user, id)
+  trial = try access.visible_trial(db, user, id)
+  Original { design: saved_design(db, user, id), stage: trial.stage }
 }
 
 // This doesn't ask access.stet, so that a slip there would show.

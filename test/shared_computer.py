@@ -56,6 +56,20 @@ def check_it_goes_for_good(tab):
     assert tab.run(TITLE) == "" and copies_stored(tab) == 0
 
 
+def sign_in_beside_her_form(tab):
+    hers = tab.session
+    tab.open_another()
+    come_to_the_form(tab, "ann")
+    wait_for("the design to be erased", lambda: copies_stored(tab) == 0)
+    anns, tab.session = tab.session, hers
+    tab.send("Page.bringToFront")
+    time.sleep(1)
+    tab.send("Page.close")  # A page stores what it has as it goes.
+    tab.session = anns
+    time.sleep(1)
+    check_it_goes_for_good(tab)
+
+
 with running() as (server, tab):
     server.signed_in("admin")
     server.joined("ann")
@@ -95,14 +109,17 @@ with running() as (server, tab):
 
     print("Her form is still open in another tab.")
     leave_a_design(tab)
-    hers = tab.session
-    tab.open_another()
-    come_to_the_form(tab, "ann")
-    wait_for("the design to be erased", lambda: copies_stored(tab) == 0)
-    anns, tab.session = tab.session, hers
-    tab.send("Page.bringToFront")
-    time.sleep(1)
-    tab.send("Page.close")  # A page stores what it has as it goes.
-    tab.session = anns
-    time.sleep(1)
-    check_it_goes_for_good(tab)
+    sign_in_beside_her_form(tab)
+
+    print("The form for a copy of a deleted trial is still open in another tab.")
+    admin = server.signed_in("admin")
+    trial = admin.call("designs/create", like=None, design={
+        "title": "Top Field", "crop": "Rye", "briefing": "", "clues": [], "soil": [["0.0", "0.1"]] * 2,
+        "varieties": [{"name": name, "true_yield": "9.0"} for name in "AB"]})
+    tab.visit(f"/new?like={trial}")
+    tab.type("Title", "Top Field again")
+    wait_for("the copy to be stored", lambda: "Top Field again" in (tab.run(EVERYTHING) or ""))
+    admin.call("running/delete", seen={"id": trial, "revision": 1})
+    tab.visit(f"/new?like={trial}")
+    wait_for("her copy", lambda: tab.run(TITLE) == "Top Field again")
+    sign_in_beside_her_form(tab)

@@ -1,4 +1,5 @@
 // The form in which an officer designs a trial.
+import calls
 import drafts
 import editing { Draft }
 import form_state
@@ -6,7 +7,9 @@ import icons { Icon }
 import router
 import widgets/dialog
 import ../../share/design { Design, VarietyDesign }
-import ../../src/designs
+import ../../share/refusals
+import ../../src/designs { Original }
+import ./copies
 import ./curtain { Curtain }
 import ./design_fields { DesignFields, is_wording }
 import ./layout { Shell }
@@ -19,11 +22,30 @@ view NewTrialScreen(like: Text? = none) at "/new" in Shell {
 
   <title>"New trial"</title>
   <main class="flow">
-    <Curtain stage={@original?.stage else :draft} key={like}>
-      <NewTrialForm like={like} original={@original?.design}/>
-    </Curtain>
+    if like is some(id) {
+      <CopyForm id={id} saved={@original} key={id}/>
+    } else {
+      <NewTrialForm like={none} original={none}/>
+    }
   </main>
   <NoQuoting/>
+}
+
+// `saved` is none once the trial has been deleted.
+view CopyForm(id: Text, saved: Original?) {
+  // Deleting the trial mustn't lift the curtain, and forgetting the original mustn't take the form.
+  live stage = calls.keep_previous(saved?.stage)
+  live original =
+    calls.keep_previous(if saved is none { copies.original(id) } else { saved?.design })
+
+  if @original.value is none and not copies.has_changes(id) {
+    <h1>{refusals.no_such_trial}</h1>
+    <a href="/">"Go to your trials"</a>
+  } else {
+    <Curtain stage={@stage.value else :draft}>
+      <NewTrialForm like={id} original={@original.value}/>
+    </Curtain>
+  }
 }
 
 view NewTrialForm(like: Text?, original: Design?) {
@@ -32,6 +54,12 @@ view NewTrialForm(like: Text?, original: Design?) {
   })
 
   var cut_off: CutOffPlots = Map()
+
+  task keep_original {
+    restart on original
+
+    if like is some(id) and original is some(design) { copies.keep_original(id, design) }
+  }
 
   fn fill_in_example() {
     if form_state.is_dirty("new-design") {
@@ -44,13 +72,18 @@ view NewTrialForm(like: Text?, original: Design?) {
     @cut_off.clear()
   }
 
+  fn leave_for(address: Href) {
+    if like is some(id) { copies.forget_original(id) }
+    router.push(address)
+  }
+
   <header>
     <h1>"New trial"</h1>
     <button on.click={await fill_in_example()}>
       <Icon name={icons.sparkles}/>"Fill in an example"
     </button>
   </header>
-  if original is not none {
+  if like is not none {
     <p class="alert warning">
       "This is a copy. If your trainees have seen the original's figures, change them."
     </p>
@@ -62,10 +95,10 @@ view NewTrialForm(like: Text?, original: Design?) {
     key={like}
     on.submit={
       id = await Server.designs.create(form, like: like)
-      router.push("/trials/{id}")
+      leave_for("/trials/{id}")
     }
   >
-    <drafts.Autosave name="like {like else "none"}"/>
+    <drafts.Autosave name={copies.autosave_name(like)}/>
     <DesignFields design={edit @draft} cut_off={edit @cut_off}/>
     <footer>
       <button class="primary">"Save draft"</button>
@@ -73,7 +106,7 @@ view NewTrialForm(like: Text?, original: Design?) {
         type="button"
         on.click={
           form.reset()
-          router.push("/")
+          leave_for("/")
         }
       >
         "Cancel"

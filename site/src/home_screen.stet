@@ -5,6 +5,7 @@ import ../../share/stage { Stage }
 import ../../src/account
 import ../../src/taking_part
 import ../../src/trials { Summary }
+import ./copies { UnsavedCopies }
 import ./field_map { FieldMap }
 import ./layout { Shell }
 import ./words
@@ -21,6 +22,7 @@ view HomeScreen() at "/" in Shell {
         <a class="button primary" href="/new"><Icon name={icons.plus}/>"New trial"</a>
       }
     </header>
+    if @is_officer { <UnsavedCopies listed_ids={@summaries.map(it => it.id)}/> }
     if @summaries.is_empty() {
       <div class="empty">
         <Icon name={icons.sprout}/>

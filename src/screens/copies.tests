@@ -1,12 +1,16 @@
 // What becomes of an unsaved copy of a trial, when that trial goes.
+import calls { Edit }
 import test_tabs { BrowserTab, css }
 import server/scenarios { wait }
 import ../../share/design { Design }
 import ../../share/samples { terraced_design }
 import ../../share/stage { Stage }
-import ../handover { Office }
+import ../account { sign_in_by_form, signed_in }
+import ../designs
+import ../handover { Office, hand, no_longer_yours }
 import ../main { play }
 import ./design as design_tests { fields_of, newest_design, work_on }
+import ./unsent { outlast_the_session }
 
 with scenarios
 
@@ -33,7 +37,7 @@ fn delete_in(tab: BrowserTab) {
   wait(3s)
 }
 
-fn offered(tab: BrowserTab) -> List<Text> { tab.texts(css(".unsaved-copies li b")) }
+fn offered(tab: BrowserTab) -> List<Text> { tab.texts(css(".unsaved-copy b")) }
 
 fn shows_a_figure(tab: BrowserTab) -> Bool {
   ["17.7", "9.0", "8.7", "8.4", "0.7", "1.1"].any(it => tab.screen().contains(it))
@@ -73,6 +77,124 @@ test "her list offers a copy that she left before deleting its trial, until she 
     expect offered(tab).is_empty() and tab.is_visible("No trials yet") == (ending == "Cancel")
     tab.visit("/new?like={office.id}")
     expect tab.is_visible("That trial has been deleted, or you haven't joined it.")
+  })
+}
+
+test "an unsaved copy goes if she signs out or a colleague signs in, and not if her session just ends"
+    with test_tabs {
+  set_time_limit(3m)
+  (next, is_form_open) = (each("sign out", "pat", "olive"), each(false, true))
+  play(() => {
+    office = Office(design: terraces())
+    (form, tab) = (correct_a_copy(office), office.olive.open_tab("/trials/{office.id}"))
+    if not is_form_open { form.close() }
+    delete_in(tab)
+    if next == "sign out" { tab.click("Sign out") } else { outlast_the_session() }
+    if next == "pat" {
+      sign_in_by_form(tab, "pat", "a-password")
+      wait(2s)
+      expect offered(tab).is_empty()
+      outlast_the_session()
+    }
+
+    sign_in_by_form(tab, "olive", "a-password")
+    wait(2s)
+    if next == "olive" {
+      expect offered(tab) == ["Corrected copy"]
+    } else {
+      expect offered(tab).is_empty() and tab.stored_keys(:unsent).is_empty()
+    }
+  })
+}
+
+test "a copy isn't offered or shown while a colleague has its trial" with test_tabs {
+  name = each("olive", "admin")
+  play(() => {
+    office = Office(design: terraces())
+    if name == "admin" { hand(office.olive, office.id, "admin") }
+    officer = signed_in(name)
+    tab = correct_a_copy(Office { ..office, olive: officer })
+    (left, list) = (fields_of(tab), officer.open_tab("/"))
+    hand(officer, office.id, "pat")
+    wait(3s)
+    expect offered(list).is_empty() and not list.screen().contains(no_longer_yours)
+    for _ in 0..2 {
+      expect tab.is_visible(no_longer_yours) and not shows_a_figure(tab)
+      expect not tab.is_visible("Save draft")
+      tab.reload()
+    }
+
+    hand(office.pat, office.id, name)
+    tab.reload()
+    tab.click("Show me")
+    expect fields_of(tab) == left
+  })
+}
+
+test "deleting a trial doesn't lift the curtain from a copy of it" with test_tabs {
+  play(() => {
+    office = Office(design: terraces())
+    tab = correct_a_copy(office)
+    left = fields_of(tab)
+    tab.reload()
+    delete_in(office.olive.open_tab("/trials/{office.id}"))
+    expect not shows_a_figure(tab)
+    tab.click("Show me")
+    expect fields_of(tab) == left
+  })
+}
+
+test "a new design isn't offered as a copy, and nor is one whose trial is still there"
+    with test_tabs {
+  play(() => {
+    tab = correct_a_copy(Office(design: terraces()))
+    for label in ["Trials", "New trial", "Fill in an example", "Trials"] { tab.click(label) }
+    expect offered(tab).is_empty()
+  })
+}
+
+test "canceling a copy in one tab doesn't lose the changes in another" with test_tabs {
+  play(() => {
+    office = Office(design: terraces())
+    tab = correct_a_copy(office)
+    (left, other) = (fields_of(tab), office.olive.open_tab("/trials/{office.id}"))
+    delete_in(other)
+    for label in ["Carry on with Corrected copy", "Cancel"] { other.click(label) }
+    expect offered(other) == ["Corrected copy"]
+    tab.reload()
+    expect fields_of(tab) == left
+  })
+}
+
+test "a copy of a draft follows its edits until she changes it, and no further" with test_tabs {
+  play(() => {
+    Office { olive, id, .. } = Office(stage: :draft, design: terraces())
+    tab = olive.open_tab("/new?like={id}")
+    barley = Design { ..terraces(), crop: "Barley" }
+    _ = olive.send(Server.designs.update(id, Edit.of(terraces(), barley)))
+    wait(3s)
+    tab.type("Title", "Corrected copy")
+    _ = olive.send(Server.designs.update(id, Edit.of(barley, corrected())))
+    wait(3s)
+    delete_in(olive.open_tab("/trials/{id}"))
+    tab.reload()
+    tab.click("Save draft")
+    expect newest_design(olive) == Design { ..barley, title: "Corrected copy" }
+  })
+}
+
+test "a copy that was begun before originals were kept can still be saved" with test_tabs {
+  play(() => {
+    office = Office(design: terraces())
+    tab = correct_a_copy(office)
+    tab.back()
+    tab.store(:unsent, "originals", none)
+    delete_in(tab)
+    for label in ["Carry on with Corrected copy", "Continue here", "Save draft"] {
+      tab.click(label)
+    }
+
+    expect newest_design(office.olive) == corrected()
   })
 }
 

@@ -9,7 +9,7 @@ import ../account { signed_in }
 import ../designs
 import ../main { play }
 import ../people { invited }
-import ../running { opened_trial }
+import ../running { as_seen_by, opened_trial }
 import ../taking_part { Course }
 import ./editor { type_layout }
 import ./reveal { revealed_tab }
@@ -142,6 +142,20 @@ test "a message that names a variety or a trial fits on a phone" with test_tabs 
     box = sowing.bounding_box(refusal)
     expect 0.0 <= box.x and box.x + box.width <= F64(phone_width)
     expect not scrolls_sideways(sowing) and not sowing.overflows_horizontally(refusal)
+  })
+}
+
+test "the offer of an unsaved copy fits on a phone, though its title is too long to save"
+    with test_tabs {
+  set_time_limit(120s)
+  play(() => {
+    officer = signed_in("admin")
+    id = officer.send(Server.designs.create(long_named_design()))
+    tab = phone_at(officer, "/new?like={id}")
+    tab.type("Title", "W".repeat(200))
+    officer.send(Server.running.delete(as_seen_by(officer, id)))
+    tab.click("Trials")
+    expect tab.is_visible(css(".unsaved-copy a")) and not scrolls_sideways(tab)
   })
 }
 

@@ -24,7 +24,7 @@ fn sow_and_explain(tab: BrowserTab) {
 }
 
 // A session lasts for 30 days.
-fn outlast_the_session() {
+pub fn outlast_the_session() {
   scenarios.move_clock(day * 31)
   wait(2s)
 }
