@@ -60,6 +60,26 @@ test "a draft is handed over with its figures, and the copy that she saved stays
   })
 }
 
+test "a draft's own screen lets her copy it, so that she keeps its design" with test_tabs {
+  play(() => {
+    var design = terraced_design()
+    design.requires_blocks = true
+    Office { olive, id, .. } = Office(stage: :draft, design: design)
+    tab = olive.open_tab("/trials/{id}/edit")
+    her_form = fields_of(tab)
+    tab.visit("/trials/{id}")
+    tab.click("Make a copy")
+    expect fields_of(tab) == her_form and tab.is_checked("Blocks required")
+    tab.type("Title", "Terraces, mine")
+    tab.click("Save draft")
+    expect olive.send(Server.designs.get(id)) == design
+
+    tab.visit("/trials/{id}")
+    hand_over_in(tab, "pat")
+    expect tab.texts(css(".trial-card h2")) == ["Terraces, mine"]
+  })
+}
+
 test "trainees carry on through a handover, and the colleague finishes the lesson" with test_tabs {
   play(() => {
     office = Office(design: terraced_design())
