@@ -4,8 +4,10 @@ import server/scenarios { becomes_true, wait }
 import ../../share/design { Design, VarietyDesign }
 import ../../share/plan { Tonnes }
 import ../../share/samples { sample_design }
+import ../../share/stage { Stage }
 import ../account { joined, signed_in }
 import ../designs
+import ../handover { Office }
 import ../main { play }
 import ../people { invited }
 import ../running { opened_trial }
@@ -79,6 +81,33 @@ test "an officer is warned before locking someone out, and before the reveal" wi
     expect tab.texts(css("[aria-current=step]")) == ["Locked"]
     tab.click("Reveal it")
     expect tab.texts(css("[aria-current=step]")) == ["Revealed"]
+  })
+}
+
+// What NOTES.md lets an officer do with a trial of hers that nobody has joined.
+fn her_choices(stage: Stage) -> List<Text> {
+  at_any_stage: List<Text> = ["Delete", "Hand over", "Make a copy"]
+  at_this_stage: List<Text> = match stage {
+    :draft => ["Edit", "Open to trainees"]
+    :open => ["Lock the layouts"]
+    :locked => ["Reopen", "Reveal the harvest"]
+    :revealed => []
+  }
+
+  at_any_stage + at_this_stage
+}
+
+test "at every stage, its officer has a button for all that she may do, even on a phone"
+    with test_tabs {
+  set_time_limit(120s)
+  stage = each(Stage.all)
+  play(() => {
+    Office { olive, id, .. } = Office(stage: stage)
+    tab = olive.open_tab("/trials/{id}")
+    tab.resize(390, 800)
+    buttons = css(".controls :is(a, button)")
+    expect tab.texts(buttons) == her_choices(stage)
+    expect tab.bounding_boxes(buttons).all(it => 0.0 <= it.x and it.x + it.width <= 390.0)
   })
 }
 
