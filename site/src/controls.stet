@@ -57,11 +57,8 @@ pub view Controls(summary: Summary) {
       <button class="ghost" on.click={@colleagues = await Server.handover.colleagues(summary.id)}>
         "Hand over"
       </button>
-      if summary.stage is :draft {
-        <a class="button" href="/trials/{summary.id}/edit">"Edit"</a>
-      } else {
-        <a class="button ghost" href="/new?like={summary.id}">"Make a copy"</a>
-      }
+      <a class="button ghost" href="/new?like={summary.id}">"Make a copy"</a>
+      if summary.stage is :draft { <a class="button" href="/trials/{summary.id}/edit">"Edit"</a> }
     }
     match summary.stage {
       :draft => <button class="primary" on.click={await move_to(:open)}>
