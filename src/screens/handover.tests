@@ -116,6 +116,39 @@ test "trainees carry on through a handover, and the colleague finishes the lesso
   })
 }
 
+test "after the reveal, its new officer and an admin still have the code, and who has joined"
+    with test_tabs {
+  play(() => {
+    office = Office(design: terraced_design())
+    (course, path) = (office.course(office.olive), Text("/trials/{office.id}"))
+    code = course.code()
+    (ann, bo) = (course.trainee("ann", "ABC CBA"), course.trainee("bo"))
+    for stage in [Stage.locked, :revealed] { course.move_to(stage) }
+    hand(office.olive, office.id, "pat")
+
+    (pat, admin) = (office.pat.open_tab(path), signed_in("admin").open_tab(path))
+    for tab in [pat, admin] {
+      expect tab.texts(css("[role=tab][aria-selected=true]")) == ["Harvest"]
+      tab.click(role(:tab, "Trainees"))
+      expect tab.texts(css(".code")) == ["{code[..4]}-{code[4..]}"]
+      tab.click("Copy a link")
+      expect tab.copied() is some(link) and link.ends_with("/join/{code}")
+      expect tab.texts(css(".roster div, .roster .status"))
+        == ["ann", "Handed in", "bo", "No layout"]
+    }
+
+    cy = joined("cy").open_tab("/")
+    cy.type("Trial code", pat.texts(css(".code"))[0])
+    cy.click("Join trial")
+    expect cy.texts(css(".averages b")) == ["9.60", "9.30", "9.00"]
+    wait(3s)
+    expect pat.texts(css(".roster div, .roster .status"))[4..] == ["cy", "No layout"]
+    for tab in [ann.open_tab(path), bo.open_tab(path), cy] {
+      expect not tab.is_visible(role(:tab, "Trainees")) and not tab.received_text().contains(code)
+    }
+  })
+}
+
 fn offered(tab: BrowserTab) -> List<Text> { tab.texts(css("[role=option] small")) }
 
 test "she's offered just those who can take the trial, and may search or think better of it"
