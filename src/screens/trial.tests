@@ -40,6 +40,47 @@ test "a trainee joins by the code on the officer's screen, and she sees who has 
   })
 }
 
+table officers_first_part(stage: Stage, has_layout: Bool) -> Str {
+  :open     | _    => "Trainees"
+  :locked   | _    => "Layouts"
+  :revealed | true => "Harvest"
+  _         | _    => "Field"
+}
+
+// Looks in every part of the trial's screen.
+fn can_find(tab: BrowserTab, words: Str) -> Bool {
+  if tab.screen().contains(words) { return true }
+  for part in tab.texts(role(:tab)) {
+    tab.click(role(:tab, part))
+    if tab.screen().contains(words) { return true }
+  }
+
+  false
+}
+
+test "for as long as a code works, just those who run the trial can find it, and who has used it"
+    with test_tabs {
+  set_time_limit(3m)
+  (stage, has_layout) = (each(Stage.open, :locked, :revealed), each(false, true))
+  play(() => {
+    course = Course()
+    ann = course.trainee("ann", if has_layout { "ABC CBA" } else { "" })
+    for next in Stage.all[2..Int(stage) + 1] { course.move_to(next) }
+    (code, path) = (course.code(), Text("/trials/{course.id}"))
+    (omar, _) = invited("omar", :officer, called: "Omar Late")
+    _ = omar.send(Server.taking_part.join(code))
+
+    for runner in [copy course.olga, signed_in("admin")] {
+      tab = runner.open_tab(path)
+      expect tab.texts(css("[role=tab][aria-selected=true]"))
+        == [Text(officers_first_part(stage, has_layout))]
+      expect can_find(tab, "{code[..4]}-{code[4..]}") and tab.has_text(css(".roster"), "Omar Late")
+    }
+
+    for trainee in [ann, omar] { expect not can_find(trainee.open_tab(path), code[..4]) }
+  })
+}
+
 test "the link that an officer copies leads into her trial" with test_tabs {
   play(() => {
     course = Course()
