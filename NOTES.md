@@ -44,7 +44,7 @@
 - A clue is only a hint. The officer may set the soil to agree with it or not. A slope is marked at its foot, by an arrow that points downhill, or by a dip if that's the middle. A harvested field has the same marks, and none covers a figure.
 - Everyone in a trial can learn who else has joined it, and who has handed in. A trainee's reasoning is shown with their layout.
 - A trial names its trainees in the order that they joined. If a name matches one that has been given out, ignoring case, extra spaces and characters that don't show, it gets the lowest number from 2 that makes it new, as in "Ann Hale (2)". "Ann Hale (you)" matches "Ann Hale" too. Everyone sees the same numbers, and the spreadsheet has them. A later joiner never changes them, though a change of name may. Accounts keep their own names.
-- Anyone may make an account, but it shows them nothing until they enter a code. That goes on working after the lock and the reveal, so a latecomer can look at the results.
+- Anyone may make an account, but it shows them nothing until they enter a code. That goes on working after the lock and the reveal, so a latecomer can look at the results. So from the opening onward, its officer and admins have a Trainees tab, with the code and who has joined and handed in. A revealed trial never opens on that tab.
 - Work that hasn't been handed in stays on that device until the trainee signs out, even if their session ends. It may go if someone else signs in there. It doesn't count at the lock.
 - A design that hasn't been saved stays on that device until its officer cancels it or signs out, or another account signs in there. If her session just ends and she's the next to sign in, it comes back.
 - Once a password has been set by a mailed link, "Sign in with it" asks for a sign-in. If someone else is signed in at that browser, it ends their session there, which isn't a sign-out.

@@ -23,6 +23,8 @@ pub view FieldOverview(plan: Plan) {
 }
 
 pub view Roster(trial: Detail) {
+  live no_layout = if trial.summary.stage is :revealed { "No layout" } else { "No layout yet" }
+
   <div class="halves">
     if trial.code is some(code) { <Invitation code={code}/> }
     <section class="stack">
@@ -37,7 +39,7 @@ pub view Roster(trial: Detail) {
             <Avatar name={trainee.name.replace("(", "")}/>
             <div>{trainee.name}</div>
             <span class="status" class.success={trainee.has_handed_in}>
-              if trainee.has_handed_in { "Handed in" } else { "No layout yet" }
+              if trainee.has_handed_in { "Handed in" } else { {@no_layout} }
             </span>
           </li>
         }

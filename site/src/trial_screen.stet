@@ -26,7 +26,6 @@ table Part | label: Str {
   methods  | "Methods"
 }
 
-// The first is shown until another is chosen.
 fn parts_of(trial: Detail) -> List<Part> {
   stage = trial.summary.stage
   is_sowing = stage is :open and trial.summary.standing.takes_part
@@ -34,10 +33,15 @@ fn parts_of(trial: Detail) -> List<Part> {
     :results | :group => stage is :revealed and trial.summary.layout_count > 0
     :editor => is_sowing
     :gallery => stage is :locked
-    :roster => stage is :open | :locked and trial.summary.standing.may_run
+    :roster => stage is not :draft and trial.summary.standing.may_run
     :field => not is_sowing
     :figures | :what_if | :methods => trial.figures is not none
   })
+}
+
+// This is shown until another is chosen. After the reveal, the code is only for latecomers.
+fn first_part(parts: [Part], stage: Stage) -> Part {
+  if parts[0] is :roster and stage is :revealed { :field } else { parts[0] }
 }
 
 view TrialScreen(id: Text) at "/trials/{id}" in Shell {
@@ -69,7 +73,7 @@ view TrialScreen(id: Text) at "/trials/{id}" in Shell {
 view Parts(trial: Detail) {
   var chosen: Part? = none
   live parts = parts_of(trial)
-  live shown = @parts.first_where(part => part == @chosen) else @parts[0]
+  live shown = @parts.first_where(part => part == @chosen) else first_part(@parts, trial.summary.stage)
 
   if @parts.size == 1 {
     <PartBody trial={trial} part={@shown} on.show={@chosen = value}/>

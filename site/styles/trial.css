@@ -48,5 +48,5 @@ blockquote { margin: 0; padding-inline-start: 0.75rem; border-inline-start: 3px 
 .code { font: 700 clamp(2rem, 5.5vw, 4rem) / 1.2 ui-monospace, monospace; letter-spacing: 0.06em; color: var(--primary-text) }
 
 @media (max-width: 40rem) {
-  [role=tablist] { gap: 0.75rem }
+  [role=tablist] { flex-wrap: wrap; gap: 0 0.75rem }
 }

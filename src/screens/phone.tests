@@ -68,6 +68,7 @@ const figures = ".rank-chart b, .true-yields b, .averages b, .seed-tray small"
 
 fn check_every_part(tab: BrowserTab) {
   expect not scrolls_sideways(tab)
+  if tab.is_visible(role(:tab)) { expect not tab.overflows_horizontally(css("[role=tablist]")) }
   for part in tab.texts(role(:tab)) {
     tab.click(role(:tab, part))
     if tab.is_visible("Show me") { tab.click("Show me") }
