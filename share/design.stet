@@ -3,6 +3,7 @@ import calls
 import json { Json }
 import unicode
 import ./field { Clue, Grid, Side }
+import ./namesakes
 import ./plan { Figures, max_clues, max_varieties, Name, Note, Plan, SoilBonus, Title, TrueYield }
 
 pub data VarietyDesign { name: Name, true_yield: TrueYield }
@@ -130,7 +131,7 @@ spec fn Design.is_workable(self) -> Bool {
     and @clues.size <= 6
     and 2 <= @varieties.size <= 8
     and (@soil.size * @soil[0].size) % @varieties.size == 0
-    and @varieties.all_distinct(it => unicode.name_key(it.name))
+    and @varieties.all_distinct(it => namesakes.match_key(it.name))
     and every variety in @varieties {
       every row in @soil {
         every bonus in row { variety.true_yield + bonus >= 0 }

@@ -1,3 +1,4 @@
+import unicode
 import ./samples { sample_design, sample_figures, sample_plan }
 
 fn refusal(make_edit: fn(edit Design)) -> Text? {
@@ -26,6 +27,47 @@ test "the varieties have to be told apart, and to share the plots equally" {
   expect refusal(it => it.varieties[1].name = " ALDER") == "Give each variety a different name."
   expect refusal(it => it.varieties.push(VarietyDesign { name: "Damson", true_yield: 5.0 }))
     == "6 plots can't be shared equally among 4 varieties."
+}
+
+type Disguise = capital | extra_space | other_space | unseen(u8)
+
+const unseen_characters: List<Text> = [
+  "\u{ad}",
+  "\u{34f}",
+  "\u{200b}",
+  "\u{200d}",
+  "\u{2060}",
+  "\u{fe0f}",
+  "\u{feff}",
+]
+
+// Each disguise is put on one of the name's characters, and changes nothing that a reader goes by.
+fn disguised(name: Str, disguises: [(u8, Disguise)]) -> Text {
+  var parts = List<Text>()
+  for character in name.chars { parts.push("{character}") }
+  for (at, disguise) in disguises {
+    edit part = parts[Int(at) % parts.size]
+    part = match disguise {
+      :capital => unicode.upper(part)
+      :extra_space => part.replace(" ", "  ")
+      :other_space => part.replace(" ", "\u{a0}")
+      :unseen(which) => "{part}{unseen_characters[Int(which) % unseen_characters.size]}"
+    }
+  }
+
+  parts.join("")
+}
+
+test "no disguise gets a variety's name in twice" (disguises: [(u8, Disguise); 4]) {
+  // The last has its accent as a character of its own.
+  name = each("KWS Zyatt", " Zoë ", "Zoe\u{308}")
+  (first, second) = each((0, 1), (2, 0))
+  message = refusal(it => {
+    it.varieties[first].name = name
+    it.varieties[second].name = disguised(name, disguises)
+  })
+
+  expect message == "Give each variety a different name."
 }
 
 test "a plot may yield nothing, but not less" {
