@@ -33,9 +33,11 @@
 19. A trial always has exactly one officer, and only she can hand it over.
 20. Handing over never changes a trial's design, stage or code, who has joined it, or any layout.
 21. Resetting my password never loses my unsent work, and deleting a trial never loses my unsaved copy of it.
+22. No design is accepted in which two varieties' names differ only in case, extra spaces or characters that don't show.
 
 ## Other things that a user would notice
 - A field has 2 to 8 rows and 2 to 8 columns, with north at the top. It has up to 6 clues, and 2 to 8 differently named varieties, among which its plots must divide evenly.
+- A trial that was saved with two matching variety names still opens and runs. An edit or a copy of it saves once one of them is changed.
 - Figures are in tonnes per hectare, to one decimal place. A true yield is from 0.1 to 99.9, and a soil bonus from −20 to +20.
 - Averages are shown to two decimal places, and a half goes upward, so −0.125 is shown as −0.12. That includes every method's average distortion. Orders are decided on exact totals, even when a table is sorted by a column.
 - A layout's distortion is how much more soil bonus its luckiest variety got than its unluckiest, for each plot. The group's table starts with the least. It names each dead heat and marks a lucky layout, but counts neither as wrong.

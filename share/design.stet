@@ -1,7 +1,6 @@
 // A trial as its officer writes it, with the plan and the figures side by side.
 import calls
 import json { Json }
-import unicode
 import ./field { Clue, Grid, Side }
 import ./namesakes
 import ./plan { Figures, max_clues, max_varieties, Name, Note, Plan, SoilBonus, Title, TrueYield }
@@ -151,7 +150,7 @@ fn Design.check_varieties(self, grid: Grid) {
   }
 
   if uneven_share(grid.plot_count(), @varieties.size) is some(reason) { fail calls.invalid(reason) }
-  if Set.of(@varieties.map(it => unicode.name_key(it.name))).size < @varieties.size {
+  if Set.of(@varieties.map(it => namesakes.match_key(it.name))).size < @varieties.size {
     fail calls.invalid("Give each variety a different name.")
   }
 }

@@ -1,4 +1,5 @@
-// Telling apart the trainees in a trial who have the same name.
+// Telling apart the trainees in a trial who have the same name. Varieties' names match in the same
+// way.
 import unicode
 
 // How a trainee's name is shown to that trainee.
@@ -6,8 +7,9 @@ pub fn marked_as_you(name: Str) -> Text { "{name} (you)" }
 
 // Two names match if they differ only in case, in extra spaces, or in characters that don't show.
 pub fn match_key(name: Str) -> Text {
-  showing = unicode.split_where(unicode.name_key(name), unicode.is_default_ignorable).join("")
-  unicode.words(showing).join(" ")
+  // These go first, since one could keep an accent apart from its letter.
+  showing = unicode.split_where(name, unicode.is_default_ignorable).join("")
+  unicode.words(unicode.name_key(showing)).join(" ")
 }
 
 // Takes the trainees' own names, in the order that they joined, and gives what to call each one.

@@ -1,13 +1,23 @@
 // Two varieties whose names look the same.
 import calls { Edit }
 import test_tabs { css }
-import server/scenarios
+import server/backend
+import server/http
+import server/saved_state
+import server/scenarios { TestClient, kill, start, wait }
+import server/verbs { Verbs }
 import ../../share/design { Design }
 import ../../share/samples { terraced_design }
+import ../../share/stage { Stage }
 import ../account { signed_in }
 import ../designs
-import ../main { play }
+import ../main { play, scene_settings }
+import ../routes
+import ../running { move_on }
+import ../state { database, store_options }
+import ../taking_part { Course }
 import ../trials
+import ./design as design_tests { newest_design }
 
 with scenarios
 
@@ -61,5 +71,78 @@ test "every design form says so" with test_tabs {
     tab.type("Name of B", "KWS Zyatt 2")
     tab.click("Save draft")
     expect tab.is_visible("Open to trainees")
+  })
+}
+
+// Stands in for an earlier release, by saving a name without the check on a design.
+fn lax_server() {
+  with saved_state.Store = database.open(store_options) {
+    http.serve(
+      "127.0.0.1",
+      scenarios.port,
+      routes.config(),
+      routes.identify,
+      backend.error_response,
+      store: database.upkeep(),
+      router => { router.write("POST /double-the-space/:id", double_the_space) },
+    )
+  }
+}
+
+fn double_the_space(officer: http.SignedIn<Text>, id: Str) {
+  database.change(officer, (db, _) => {
+    _ = db.trials.update(id, it => { it.plan.varieties[1] = "KWS  Zyatt" })
+  })
+}
+
+fn either_server() -> u8 {
+  if Env.get("LAX") == "yes" {
+    lax_server() catch _ { return 1 }
+    0
+  } else {
+    main.main()
+  }
+}
+
+// The scene gets an officer, and a draft of hers that an earlier release saved.
+fn play_upgraded(scene: fn(TestClient, Text)) {
+  scenarios.run(either_server, settings: scene_settings(), () => {
+    officer = signed_in("admin")
+    id = officer.send(Server.designs.create(zyatt_beside("Birch")))
+    kill()
+    start(["LAX=yes"])
+    expect officer.post("/double-the-space/{id}", "").status() == 204
+    kill()
+    start(["LAX=no"])
+    scene(officer, id)
+  })
+}
+
+test "a trial that was saved with such names still runs" with test_tabs {
+  play_upgraded((officer, id) => {
+    course = Course { id, olga: officer }
+    course.move_to(:open)
+    kill()
+    start([])
+    tab = course.trainee("ann", "ABC CBA").open_tab("/trials/{course.id}")
+    for stage in [Stage.locked, :revealed] { course.move_to(stage) }
+    wait(3s)
+    expect tab.texts(css(".averages b")) == ["9.60", "9.30", "9.00"]
+  })
+}
+
+test "its design can be edited or copied, and saves once one of the names is changed"
+    with test_tabs {
+  is_copy = each(false, true)
+  play_upgraded((officer, id) => {
+    if is_copy { move_on(officer, id, :open) }
+    tab = officer.open_tab(if is_copy { "/new?like={id}" } else { "/trials/{id}/edit" })
+    if is_copy { tab.click("Show me") }
+    expect tab.value("Name of A") == "KWS Zyatt" and tab.value("Name of B") == "KWS  Zyatt"
+    tab.click("Save draft")
+    expect tab.texts(css(".form-error")) == [refusal]
+    tab.type("Name of B", "KWS Extase")
+    tab.click("Save draft")
+    expect newest_design(officer) == zyatt_beside("KWS Extase")
   })
 }
