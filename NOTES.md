@@ -1,8 +1,7 @@
 # Notes
 
 ## Open questions
-- **May a trial be handed to a colleague who has joined it?** She'd see its figures while she could still hand in a layout, and SPEC.md says that trainees don't. So that's refused until the reveal, and allowed after it.
-- **Should an admin be able to hand over a trial whose officer has been disabled or demoted?** Only its officer may, so it stays hers, and nobody can edit, copy, delete or hand it over until she's restored. An admin can still run it if it has been opened.
+- **Should varieties named "Rye" and "Rye (you)" be refused?** Varieties' names are to match just when trainees' would, and two trainees with those names are numbered. That's only because a screen adds "(you)" to a trainee's name, which it never does to a variety's. So they're accepted.
 
 ## Rules that always hold
 ### Who may see and do what
@@ -25,7 +24,7 @@
 11. Nobody is put in a trial by someone else, and a trial that someone has joined is never deleted.
 12. Every trial has figures: for each plot, the bonus that its officer put in that row and column, and for each variety, the true yield that she gave it.
 13. Work that hasn't been handed in or saved is never shown to another account.
-14. No two trainees in a trial are shown under the same name.
+14. No two trainees in a trial are shown under names that differ only in case, extra spaces or characters that don't show.
 15. In an accepted layout with blocks, they're numbered from 1 with no gaps, and every plot is in just one. Each block is in one piece, joined by sides, and has every variety exactly once.
 16. A trial that requires blocks accepts no layout without them.
 17. No layout in a set of blocks has more distortion than their worst case, and some layout has just that much.
@@ -43,24 +42,25 @@
 - A layout's distortion is how much more soil bonus its luckiest variety got than its unluckiest, for each plot. The group's table starts with the least. It names each dead heat and marks a lucky layout, but counts neither as wrong.
 - A pair is in the wrong order only if the truly better variety harvests less. If the two harvest exactly the same, that's a dead heat. Two varieties with the same true yield have no order to get wrong.
 - A design is refused if any variety would yield less than nothing on any of its plots.
-- A clue is only a hint. The officer may set the soil to agree with it or not. A slope is marked at its foot, by an arrow that points downhill, or by a dip if that's the middle. A harvested field has the same marks, and none covers a figure.
+- A clue is only a hint. The officer may set the soil to agree with it or not. A slope is marked at its foot, by an arrow that points downhill, or by a dip if that's the middle. A harvested field has the same marks, and there none covers a figure.
 - Everyone in a trial can learn who else has joined it, and who has handed in. A trainee's reasoning is shown with their layout.
-- A trial names its trainees in the order that they joined. If a name matches one that has been given out, ignoring case, extra spaces and characters that don't show, it gets the lowest number from 2 that makes it new, as in "Ann Hale (2)". "Ann Hale (you)" matches "Ann Hale" too. Everyone sees the same numbers, and the spreadsheet has them. A later joiner never changes them, though a change of name may. Accounts keep their own names.
+- A trial names its trainees in the order that they joined. If a name matches one that has been given out, ignoring case, extra spaces and characters that don't show, it gets the lowest number from 2 that makes it new, as in "Ann Hale (2)". "Ann Hale (you)" matches "Ann Hale" too. Everyone sees the same numbers, and the spreadsheet has them. A later joiner never changes them. Accounts keep their own names.
 - Anyone may make an account, but it shows them nothing until they enter a code. That goes on working after the lock and the reveal, so a latecomer can look at the results. So from the opening onward, its officer and admins have a Trainees tab, with the code and who has joined and handed in. A revealed trial never opens on that tab.
 - Work that hasn't been handed in stays on that device until the trainee signs out, even if their session ends. It may go if someone else signs in there. It doesn't count at the lock.
 - A design that hasn't been saved stays on that device until its officer cancels it or signs out, or another account signs in there. If her session just ends and she's the next to sign in, it comes back.
 - Once a password has been set by a mailed link, "Sign in with it" asks for a sign-in. If someone else is signed in at that browser, it ends their session there, which isn't a sign-out.
 - While a design's form stays open, a plot that's cut off comes back with whatever it last held, and one that never had a bonus starts at 0.0. Filling from the clues or with an example forgets those plots, and so does a reload. Only the plots that are shown are checked and saved.
 - A layout with every pair right is called lucky if its distortion is more than the smallest gap between two different true yields.
-- While a trial is open or locked, the officer is shown its figures only after she confirms, in case her screen is on a projector. That includes the form for a copy of it.
+- While a trial is open or locked, the officer is shown its figures only after she confirms, in case her screen is on a projector. That includes the form for a copy of it, but not the draft that such a copy is saved as.
 - If a trial is opened while its edit form is open in another tab, that tab says so and links to the trial. It shows any title, crop or briefing that she hadn't saved, but no figure.
 - At 390 pixels wide, no name or title that's accepted makes a screen scroll sideways, or pushes the Harvest column out of view.
-- An officer can start a new draft from a copy of any of her trials. If she's demoted, she no longer sees them.
+- An officer can start a new draft from a copy of any of her trials, even a draft. If she's demoted, she no longer sees them.
 - A copy begins when its form is shown, even if she changes nothing. If its trial is then deleted, the form stays, also after a reload. Her list on that device offers the copy by its title, with no figure, until she saves or cancels it. Unsaved edits to a deleted draft itself aren't kept.
 
 ### Handing over
 - A trial's heading says "run by" and its present officer's name.
 - At any stage, its officer picks another officer or admin by name and email address, and confirms. A trainee or a disabled account can't be picked. It takes effect at once, and the colleague can then do all that she could, including handing it on or back.
+- Only its officer hands it over, even if she has been disabled or demoted. Nobody can then edit, copy, delete or hand it over until she's restored, though an admin can still run it if it has been opened.
 - A handover that can't be made is refused with the reason, and changes nothing. So is one from a screen that showed the trial before its last edit, change of stage or handover.
 - The trial leaves its former officer's list, and any tab that she left open on it says that it has been handed over. While a colleague has it, a form that she left open to edit or copy it shows no figure and saves nothing, and her unsaved copy isn't offered. Once it has been deleted, that copy is offered and may be saved. Copies that she had saved stay hers.
 - If she's an admin, she stands in for its new officer as for any other, and no longer sees its figures before the reveal.

@@ -24,7 +24,16 @@ Open http://127.0.0.1:8081, sign in, and press **New trial** and then **Fill in 
 - **A code works for ever.** It can't be changed, and anyone may make an account. Whoever gets the code can join at any stage, and sees the trainees' names, their layouts and reasoning from the lock, and the figures from the reveal. So give it only to your group.
 - **Wrong codes aren't limited.** There are about 850 billion, but a program that keeps guessing could hit one in time. Look over who has joined before you lock.
 - **Nobody can be taken out of a trial,** even if they joined by mistake, and a trial that someone has joined can't be deleted. You can disable a trainee's account, but they still count as having joined, and their name, layout and reasoning are still shown.
-- **On a shared computer, sign out.** That erases an unsaved design. If your session just ends, the design waits in the browser's storage until you sign in again, and is erased if anyone else does first. Until then, someone who dug into that storage could read it.
+- **On a shared computer, sign out.** That erases an unsaved design or copy. If your session just ends, the design waits in the browser's storage until you sign in again, and is erased if anyone else does first. Until then, someone who dug into that storage could read it.
+
+## Known limits
+- Names that are made to look alike, by another alphabet, a blank symbol or a change of direction, count as different. That goes for trainees and for varieties.
+- A former officer's copy form may save once the original has been deleted.
+- In the design form, four or more marks in one plot can overlap its bonus.
+- A draft shows its figures without asking, even if it's a copy of a running trial.
+- A list of hundreds of trials takes seconds to appear.
+- A name can't be changed once its account is in use.
+- Inviting someone again replaces their role.
 
 ## What's proved
 The proofs cover what the server saves and sends, and the sums. What the screens then show is only tested. The proofs take Stet's store and sign-in on trust, and say nothing of how long a reply takes, or of a call that panics.
@@ -45,10 +54,10 @@ Of what's saved and sent, in src/designs.stet, src/running.stet, src/taking_part
 - While a trial is open, anyone who has joined can hand in any layout that fills the field with equal shares and keeps the rules for blocks. It can only be refused if their screen was out of date about what they last handed in.
 - A new design or a layout that's accepted is saved unaltered, blocks and all. After an edit, the design that's sent back is the one that was saved. That it has her changes is only tested.
 - A trial is listed for, and sent to, just these people: its officer unless she's been demoted, those who have joined it, and admins once it's been opened. Only its officer and admins get its code with it.
-- Only its officer is sent its design, to copy it, or to edit it while it's a draft.
+- Only its officer is sent its design, to copy it, or to edit it while it's a draft. An officer isn't refused the form for a copy because its trial has been deleted, and is never told that a trial which is or was hers has gone while it's still there.
 - A trial is sent with the plan and the stage that were saved, and after the reveal with its own figures. The name after "run by" is only tested.
 - Its list of trainees has everyone who has joined, and nobody else. From the lock onward, it has every layout that was handed in, with its blocks, under the account that handed it in. Who is marked "(you)" or "Handed in" is only tested.
-- No two trainees in that list have the same name. It's only tested that case and extra spaces are ignored, that each gets their own name with the right number, and that a later joiner never changes it.
+- No two trainees in that list have the same name. It's only tested that case, extra spaces and characters that don't show are ignored, that each gets their own name with the right number, and that a later joiner never changes it.
 
 Of handing over, in src/handover.stet, src/designs.stet and src/people.stet:
 - A handover is accepted just when the trial's officer asks for it, her screen has the trial's latest version, and she picks another officer or admin who isn't disabled. Until the reveal, that mustn't be someone who has joined. That an edit or a change of stage puts older screens out of date is only tested.
@@ -62,7 +71,7 @@ Of what's hidden, in src/secrecy.stet and src/main.stet. Each rule is about one 
 - No other call looks inside saved figures or layouts. That no call copies them to where others can see them, or gives them away by comparing them, is only tested.
 
 Of a design, in share/design.stet:
-- Its check accepts just those that are within the limits in NOTES.md.
+- Its check accepts just those that are within the limits in NOTES.md. It compares varieties' names by the same code as trainees'. That this ignores case, extra spaces and characters that don't show is only tested.
 - Each plot keeps the bonus that the officer put in its row and column, and each variety keeps its name and its true yield. Putting the plan and the figures back together gives her design again.
 
 Of the sums, in share/:
@@ -79,6 +88,9 @@ Of the sums, in share/:
 - A trainee's harvest is worked out from just the trial's figures and the plots that they sowed, in site/src/results.stet. So blocks can't change it, or its wrong pairs, distortion or luck. That every layout gets a harvest is only tested.
 - Ordering the harvests for the group's table loses none of them, and puts the least distortion first, in site/src/group.stet.
 
+Of the page, in site/src/app.stet:
+- Only the frame that has the "Sign out" button can sign anyone out, which is what erases their unsent work. That the work then outlasts a password reset is only tested.
+
 ## What's checked as it runs
 - Only staff can set someone else's name. That's checked after each change, and isn't proved.
 - The limits on one value, such as a yield's range, a title's length or a layout's equal shares, are checked whenever one is received.
@@ -87,12 +99,15 @@ Of the sums, in share/:
 ## What's only tested
 - All that the screens show, and that the forms send what was typed. The page works out each harvest with the proved code, and tests compare what it draws with answers that were worked out by hand. That includes the headline, the notes on luck and dead heats, and sorting a table by a column.
 - That an officer's screen asks before it shows a running trial's figures, that a tab that she left open stops showing them, and that unsaved work outlasts a reload, a stray click or the end of a session.
+- That an unsaved copy outlasts its trial, and is offered in her list with no figure. site/src/copies.stet finds its changes by the name that Stet keeps them under, and src/screens/copies.tests fails if a new Stet changes that.
+- That someone who resets her password isn't let into the account that was signed in at that browser.
+- That a trial which was saved with two matching variety names still runs, and can be edited or copied.
 - Who is offered as a colleague, what a refused handover says, that a former officer's open tabs stop showing the figures, and that trainees keep their unsent work. That a trial from before there were handovers can be handed over was checked by hand.
 - That a sign-out erases unsaved work, and that no other account is shown it. Another account's sign-in erases an unsaved design too. Stet has no call for that, so site/src/leftovers.stet goes by the names that Stet stores it under. test/shared_computer.py searches a real browser's storage, and fails if a new Stet changes them.
 - Marking blocks, and undoing that. That lots drawn within blocks keep what's sown, and give each way of completing them about equally often.
 - The blocks' records, and that the same blocks have the same one however they're numbered or sown. test/largest_group.py times the group's table for 40 sets of blocks.
 - That a form for editing or copying starts from the saved design, and that resizing a field loses no bonus.
-- Where things are drawn: that long names fit a phone, that a slope's mark points downhill, that no mark covers a figure, and that no block's number or outline covers anything. These are measured in Chromium.
+- Where things are drawn: that long names fit a phone, that a slope's mark points downhill, that no mark covers a figure outside the design form, and that no block's number or outline covers anything. These are measured in Chromium.
 - The rank chart, the comparison of methods with its averages, and the spreadsheet.
 - That the server accepts a valid design, code, change of stage or deletion.
 - That no call tells a stranger that a trial exists.
