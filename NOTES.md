@@ -55,7 +55,7 @@
 - If a trial is opened while its edit form is open in another tab, that tab says so and links to the trial. It shows any title, crop or briefing that she hadn't saved, but no figure.
 - At 390 pixels wide, no name or title that's accepted makes a screen scroll sideways, or pushes the Harvest column out of view.
 - An officer can start a new draft from a copy of any of her trials, even a draft. If she's demoted, she no longer sees them.
-- A copy begins when its form is shown, even if she changes nothing. If its trial is then deleted, the form stays, also after a reload. Her list on that device offers the copy by its title, with no figure, until she saves or cancels it. Unsaved edits to a deleted draft itself aren't kept.
+- A copy begins when its form is shown, even if she changes nothing. If its trial is then deleted, the form stays, also after a reload. Her list on that device offers the copy by its title, with no figure, until she saves or cancels it. If she reloads before a save is answered, it's offered until she cancels it. Unsaved edits to a deleted draft itself aren't kept.
 
 ### Handing over
 - A trial's heading says "run by" and its present officer's name.
