@@ -58,7 +58,9 @@ pub view Controls(summary: Summary) {
         "Hand over"
       </button>
       <a class="button ghost" href="/new?like={summary.id}">"Make a copy"</a>
-      if summary.stage is :draft { <a class="button" href="/trials/{summary.id}/edit">"Edit"</a> }
+      if summary.stage is :draft {
+        <a class="button" href="/trials/{summary.id}/edit">"Edit"</a>
+      }
     }
     match summary.stage {
       :draft => <button class="primary" on.click={await move_to(:open)}>

@@ -73,7 +73,8 @@ view TrialScreen(id: Text) at "/trials/{id}" in Shell {
 view Parts(trial: Detail) {
   var chosen: Part? = none
   live parts = parts_of(trial)
-  live shown = @parts.first_where(part => part == @chosen) else first_part(@parts, trial.summary.stage)
+  live shown =
+    @parts.first_where(part => part == @chosen) else first_part(@parts, trial.summary.stage)
 
   if @parts.size == 1 {
     <PartBody trial={trial} part={@shown} on.show={@chosen = value}/>
