@@ -7,13 +7,14 @@ import ../share/field { Clue, Feature, Place }
 import ../share/plan { Tonnes }
 import ../share/samples { sample_design }
 import ../share/stage { Stage }
-import ./account { joined, signed_in }
 import ./designs
 import ./handover
 import ./main { play }
-import ./people { invited }
-import ./running { as_seen_by, opened_trial }
-import ./taking_part { Course }
+import ./people
+import ./running
+import ./setup/accounts { invited, joined, signed_in }
+import ./setup/courses { as_seen_by, Course, opened_trial }
+import ./taking_part
 
 // This fails if a user can see or change what's another's, or use what's only for staff. It finds
 // each export by itself.

@@ -1,15 +1,11 @@
 import server/scenarios { anonymous, kill, start }
 import ../share/samples { sample_design }
-import ./account { joined, signed_in }
 import ./main { play }
-import ./people { invited }
+import ./setup/accounts { invited, joined, signed_in }
+import ./setup/courses { retitled }
 import ./trials
 
 with scenarios
-
-pub fn retitled(title: Str) -> Edit<Design> {
-  Edit.of(sample_design(), Design { ..sample_design(), title })
-}
 
 test "a draft is created once, even if it's sent again after the server is killed" {
   play(() => {

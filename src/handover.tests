@@ -1,49 +1,21 @@
-import calls { ExportCall }
 import tasks
-import server/scenarios { TestClient, anonymous, checkpoint, kill, start }
-import ../share/design { Design }
+import server/scenarios { anonymous, checkpoint, kill, start }
 import ../share/samples { sample_design, sample_figures, sown }
 import ../share/stage { Stage }
-import ./account { mailed_code, signed_in }
-import ./designs { retitled }
+import ./designs
 import ./main { play }
-import ./people { id_of, invited }
+import ./people
 import ./reset
-import ./running { as_seen_by, move_on, opened_trial }
-import ./taking_part { Course }
+import ./running
+import ./setup/accounts { account_id, invited, mailed_code, signed_in }
+import ./setup/courses {
+  as_seen_by, Course, hand, handing, ids_listed_for, move_on, no_longer_yours, Office, opened_trial,
+  retitled,
+}
+import ./taking_part
 import ./trials
 
 with scenarios
-
-// Three officers, and a trial of Olive's.
-pub data Office { olive: TestClient, pat: TestClient, quinn: TestClient, id: Text }
-
-pub fn Office.new(stage: Stage = :open, design: Design = sample_design()) -> Office {
-  (olive, pat, quinn) = (officer_called("Olive"), officer_called("Pat"), officer_called("Quinn"))
-  id = olive.send(Server.designs.create(design))
-  for next in Stage.all[1..=Int(stage)] { move_on(olive, id, next) }
-  Office { olive, pat, quinn, id }
-}
-
-fn officer_called(name: Str) -> TestClient { invited(name.lower_ascii(), :officer, called: name).0 }
-
-// The trial as `officer` runs it.
-pub fn Office.course(self, officer: TestClient) -> Course { Course { olga: officer, id: @id } }
-
-pub fn account_id(name: Str) -> Text { id_of(signed_in("admin"), name) }
-
-// The call that `person`'s screen would make just now.
-pub fn handing(person: TestClient, id: Str, to: Str) -> ExportCall<()> {
-  Server.handover.hand_over(as_seen_by(person, id), account_id(to))
-}
-
-pub fn hand(person: TestClient, id: Str, to: Str) { person.send(handing(person, id, to)) }
-
-pub fn ids_listed_for(person: TestClient) -> List<Text> {
-  person.send(Server.trials.list()).map(it => it.id)
-}
-
-pub const no_longer_yours = "You've handed this trial over, so it's no longer yours."
 
 test "at any stage, the colleague gets the trial just as it was, and its officer loses it" {
   stage = each(Stage.all)

@@ -1,18 +1,8 @@
-import test_tabs { BrowserTab, open_tab }
+import test_tabs { open_tab }
 import server/scenarios { anonymous, checkpoint }
-import ./account { joined, mailed_code, sign_in_by_form }
+import ./account
 import ./main { play }
-
-// Goes from asking for a link to being asked to sign in. The new password is "another-password".
-pub fn reset_by_form(tab: BrowserTab, name: Str) {
-  since = checkpoint()
-  tab.type("Email", "{name}@example.com")
-  tab.click("Send a link")
-  tab.visit("/reset#{mailed_code(name, since)}")
-  tab.type("Password", "another-password")
-  tab.click("Set password")
-  tab.click("Sign in with it")
-}
+import ./setup/accounts { joined, mailed_code, sign_in_by_form }
 
 test "a mailed link replaces a forgotten password, and works once" with scenarios, test_tabs {
   play(() => {

@@ -1,28 +1,13 @@
-import server/scenarios { TestClient }
-import ../share/design { Design }
+import server/scenarios
 import ../share/samples { sample_design }
-import ./account { signed_in }
-import ./designs { retitled }
+import ./designs
 import ./main { play }
-import ./people { invited }
+import ./people
+import ./setup/accounts { invited, signed_in }
+import ./setup/courses { as_seen_by, move_on, opened_trial, retitled }
 import ./trials
 
 with scenarios
-
-pub fn as_seen_by(person: TestClient, id: Str) -> Seen<Version> {
-  Seen.of(Version { id, revision: person.send(Server.trials.get(id)).summary.revision })
-}
-
-pub fn move_on(person: TestClient, id: Str, stage: Stage) {
-  person.send(Server.running.move_to(as_seen_by(person, id), stage))
-}
-
-// Creates a trial, opens it, and returns its id.
-pub fn opened_trial(officer: TestClient, design: Design = sample_design()) -> Text {
-  id = officer.send(Server.designs.create(design))
-  move_on(officer, id, :open)
-  id
-}
 
 test "the harvest is only revealed after a lock, and that's final" {
   play(() => {

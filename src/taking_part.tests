@@ -1,63 +1,14 @@
-import calls { ExportCall }
 import tasks
-import server/scenarios { TestClient }
-import ../share/samples { in_blocks, marked, sample_design, sample_figures, sown }
-import ../share/stage { Stage }
-import ./account { joined }
+import server/scenarios
+import ../share/samples { in_blocks, sample_design, sample_figures, sown }
 import ./designs
 import ./main { play }
-import ./people { invited }
-import ./running { as_seen_by, move_on, opened_trial }
+import ./running
+import ./setup/accounts { invited, joined }
+import ./setup/courses { as_seen_by, Course, move_on }
 import ./trials
 
 with scenarios
-
-// An open trial, and Olga, who runs it.
-pub data Course { olga: TestClient, id: Text }
-
-pub fn Course.new() -> Course {
-  (olga, _) = invited("olga", :officer)
-  Course { id: opened_trial(olga), olga }
-}
-
-pub fn Course.code(self) -> Text {
-  @olga.send(Server.trials.get(@id)).code else panic("it's her trial")
-}
-
-pub fn Course.move_to(self, stage: Stage) { move_on(@olga, @id, stage) }
-
-// Returns a new trainee who has joined, and has handed in `letters` if there are any.
-pub fn Course.trainee(self, name: Str, letters: Str = "", called: Str? = none) -> TestClient {
-  trainee = joined(name, called: called)
-  _ = trainee.send(Server.taking_part.join(@code()))
-  if not letters.is_empty() { trainee.send(@handing_in(letters)) }
-  trainee
-}
-
-// Any blocks follow the letters, as in "ABC CBA in 111 222".
-pub fn Course.handing_in(
-  self,
-  letters: Str,
-  replacing: Str? = none,
-  reasoning: Str = "",
-) -> ExportCall<()> {
-  offer = Offer { ..offer_of(letters), reasoning }
-  Server.taking_part.hand_in(@id, Seen.of(replacing.map(it => offer_of(it))), offer)
-}
-
-fn offer_of(written: Str) -> Offer {
-  (letters, digits) = written.cut_text(" in ")
-  Offer { plots: sown(letters), marks: marked(digits else ""), reasoning: "" }
-}
-
-// The layouts that `person` is sent, in the order of their authors' names.
-pub fn Course.layouts_seen_by(self, person: TestClient) -> List<List<Variety>> {
-  person.send(Server.trials.get(@id)).trainees.filter_map(it => it.work?.layout.plots)
-}
-
-pub fn Course.blocks_seen_by(self, person: TestClient) -> List<List<Block>> {
-  person.send(Server.trials.get(@id)).trainees.filter_map(it => it.work?.blocks)
-}
 
 test "a code lets a trainee in once, however it's typed" {
   play(() => {

@@ -1,7 +1,7 @@
 import test_tabs { open_tab }
 import server/scenarios
-import ./account { join_by_form }
 import ./main { play }
+import ./setup/accounts { join_by_form }
 
 test "a newcomer has no trials, and a sign-out clears every tab" with scenarios, test_tabs {
   play(() => {

@@ -4,8 +4,8 @@ import server/scenarios
 import ../../share/samples { terraced_design }
 import ../../share/stage { Stage }
 import ../main { play }
-import ./clues { check_nothing_is_covered, course_on, crowded_design }
-import ./reveal { revealed_tab }
+import ../setup/courses { course_on, revealed_tab }
+import ./clues { check_nothing_is_covered, crowded_design }
 
 with scenarios
 

@@ -2,10 +2,9 @@ import test_tabs { css }
 import server/scenarios
 import ../../share/design { Design }
 import ../../share/samples { in_blocks, terraced_design }
-import ../account { signed_in }
 import ../main { play }
-import ./clues { course_on }
-import ./design as design_tests { newest_design }
+import ../setup/accounts { signed_in }
+import ../setup/courses { course_on, newest_design }
 import ./editor { type_layout }
 
 with scenarios

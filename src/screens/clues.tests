@@ -3,19 +3,12 @@ import server/scenarios
 import ../../share/design { Design }
 import ../../share/field { Clue, Feature, Place }
 import ../../share/samples { sample_design }
-import ../account { signed_in }
 import ../designs
 import ../main { play }
-import ../running { opened_trial }
-import ../taking_part { Course }
-import ./reveal { revealed_tab }
+import ../setup/accounts { signed_in }
+import ../setup/courses { course_on, revealed_tab }
 
 with scenarios
-
-pub fn course_on(design: Design) -> Course {
-  officer = signed_in("admin")
-  Course { id: opened_trial(officer, design), olga: officer }
-}
 
 // Which way one box's center lies from another's, as -1, 0 or 1 to the east and to the south.
 fn bearing(from: BoundingBox, to: BoundingBox) -> (Int, Int) {

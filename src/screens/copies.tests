@@ -5,12 +5,11 @@ import server/scenarios { wait }
 import ../../share/design { Design }
 import ../../share/samples { terraced_design }
 import ../../share/stage { Stage }
-import ../account { sign_in_by_form, signed_in }
 import ../designs
-import ../handover { Office, hand, no_longer_yours }
 import ../main { play }
-import ./design as design_tests { fields_of, newest_design, work_on }
-import ./unsent { outlast_the_session }
+import ../setup/accounts { outlast_the_session, sign_in_by_form, signed_in }
+import ../setup/courses { hand, newest_design, no_longer_yours, Office }
+import ./design as design_tests { fields_of, work_on }
 
 with scenarios
 

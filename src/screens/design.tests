@@ -2,19 +2,12 @@ import test_tabs { BrowserTab, css, role }
 import server/scenarios { TestClient, wait }
 import ../../share/design { Design }
 import ../../share/samples { sample_design }
-import ../account { joined, sign_in_by_form, signed_in }
 import ../designs
 import ../main { play }
-import ../running { move_on }
-import ../taking_part { Course }
-import ../trials
+import ../setup/accounts { sign_in_by_form, signed_in }
+import ../setup/courses { Course, move_on, newest_design }
 
 with scenarios
-
-pub fn newest_design(officer: TestClient) -> Design {
-  officer.send(Server.designs.get(officer.send(Server.trials.list())[0].id))
-    else panic("it's a draft")
-}
 
 fn type_sample_design(tab: BrowserTab) {
   tab.type("Title", "Long Acre")

@@ -2,7 +2,7 @@ import test_tabs { BrowserTab, css, role }
 import server/scenarios { becomes_true, wait }
 import ../../share/samples { sown }
 import ../main { play }
-import ../taking_part { Course }
+import ../setup/courses { Course }
 
 with scenarios
 

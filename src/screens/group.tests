@@ -2,10 +2,9 @@ import test_tabs { BrowserTab, css, role }
 import server/scenarios
 import ../../share/design { Design, VarietyDesign }
 import ../../share/samples { sample_design }
-import ../account { signed_in }
 import ../main { play }
-import ../running { opened_trial }
-import ../taking_part { Course }
+import ../setup/accounts { signed_in }
+import ../setup/courses { Course, opened_trial }
 
 with scenarios
 

@@ -1,13 +1,12 @@
 import test_tabs { BrowserTab, css, role }
-import server/scenarios { TestClient, wait }
+import server/scenarios { wait }
 import ../../share/samples { terraced_design }
 import ../../share/stage { Stage }
-import ../account { joined, signed_in }
 import ../designs
-import ../handover { Office, account_id, hand, ids_listed_for, no_longer_yours }
 import ../main { play }
-import ../people { invited }
-import ../running { move_on, opened_trial }
+import ../people
+import ../setup/accounts { account_id, invited, joined, signed_in }
+import ../setup/courses { hand, ids_listed_for, move_on, no_longer_yours, Office, opened_trial }
 import ../taking_part
 import ../trials
 import ./design { fields_of }

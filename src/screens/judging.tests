@@ -5,32 +5,11 @@ import ../../share/design { Design, VarietyDesign }
 import ../../share/plan { SoilBonus }
 import ../../share/samples { terraced_design }
 import ../main { play }
-import ../taking_part { Course }
+import ../setup/courses { course_on, revealed_tab, Room }
 import ./block_maps { blocks_of }
-import ./clues { course_on }
 import ./editor { plot }
-import ./reveal { revealed_tab }
 
 with scenarios
-
-// A revealed trial, as each of its people sees it. Di has Bo's blocks, under other numbers.
-data Room { officer: BrowserTab, ann: BrowserTab, bo: BrowserTab, cy: BrowserTab, di: BrowserTab }
-
-fn Room.new() -> Room {
-  course = course_on(terraced_design())
-  ann = course.trainee("ann", "ABC CBA in 111 222")
-  bo = course.trainee("bo", "ABC CBA in 122 112")
-  di = course.trainee("di", "AAB BCC in 211 221")
-  cy = revealed_tab(course, "ABC CBA")
-  address = cy.address()
-  Room {
-    officer: course.olga.open_tab(address),
-    ann: ann.open_tab(address),
-    bo: bo.open_tab(address),
-    cy,
-    di: di.open_tab(address),
-  }
-}
 
 // The worst case, how many draws got a pair wrong, and their average distortion.
 fn with_blocks(tab: BrowserTab) -> List<Text> {

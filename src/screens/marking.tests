@@ -4,9 +4,9 @@ import server/scenarios
 import ../../share/blocks { Block }
 import ../../share/samples { in_blocks, sown, terraced_design }
 import ../main { play }
-import ../taking_part { Course }
+import ../setup/courses { Course, course_on }
 import ./block_maps { blocks_of }
-import ./clues { course_on, crowded_design }
+import ./clues { crowded_design }
 import ./editor { field_of, plot, type_layout }
 
 with scenarios

@@ -1,10 +1,11 @@
 import tasks
 import test_tabs { css, role }
 import server/scenarios { TestClient, wait }
-import ../account { joined }
+import ../account
 import ../main { play }
-import ../running { opened_trial }
-import ../taking_part { Course }
+import ../setup/accounts { joined }
+import ../setup/courses { Course, opened_trial }
+import ../taking_part
 import ../trials
 
 with scenarios

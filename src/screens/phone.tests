@@ -5,14 +5,12 @@ import ../../share/design { Design, VarietyDesign }
 import ../../share/plan { Tonnes }
 import ../../share/samples { sample_design }
 import ../../share/stage { Stage }
-import ../account { signed_in }
 import ../designs
 import ../main { play }
-import ../people { invited }
-import ../running { as_seen_by, opened_trial }
-import ../taking_part { Course }
+import ../running
+import ../setup/accounts { invited, signed_in }
+import ../setup/courses { as_seen_by, Course, opened_trial, revealed_tab }
 import ./editor { type_layout }
-import ./reveal { revealed_tab }
 
 with scenarios
 

@@ -3,11 +3,10 @@ import test_tabs { BrowserTab, css, role }
 import server/scenarios { wait }
 import ../../share/design { Design }
 import ../../share/samples { sample_design }
-import ../account { signed_in }
 import ../designs
-import ../handover { Office, hand, no_longer_yours }
 import ../main { play }
-import ../running { move_on }
+import ../setup/accounts { signed_in }
+import ../setup/courses { hand, move_on, no_longer_yours, Office }
 
 with scenarios
 

@@ -3,10 +3,10 @@ import test_tabs { BrowserTab, css }
 import server/scenarios
 import ../../share/design { Design, VarietyDesign }
 import ../../share/samples { sample_design }
-import ../account { signed_in }
 import ../designs
 import ../main { play }
-import ./design as design_tests { newest_design }
+import ../setup/accounts { signed_in }
+import ../setup/courses { newest_design }
 
 with scenarios
 

@@ -1,23 +1,14 @@
 // The answers here were worked out by hand, from the figures in share/samples.tests.
-import test_tabs { BrowserTab, css, role }
+import test_tabs { css, role }
 import server/scenarios { kill, start }
 import ../../share/design { Design, VarietyDesign }
 import ../../share/plan { SoilBonus, Tonnes, TrueYield }
 import ../../share/samples { sample_design }
-import ../account { signed_in }
 import ../main { play }
-import ../running { opened_trial }
-import ../taking_part { Course }
+import ../setup/accounts { signed_in }
+import ../setup/courses { Course, opened_trial, revealed_tab }
 
 with scenarios
-
-// Locks and reveals a trial in which Cy has handed in `letters`, and returns Cy's page.
-pub fn revealed_tab(course: Course, letters: Str) -> BrowserTab {
-  cy = course.trainee("cy", letters)
-  course.move_to(:locked)
-  course.move_to(:revealed)
-  cy.open_tab("/trials/{course.id}")
-}
 
 test "the reveal shows a trainee their harvest, and the pair that it gets wrong" with test_tabs {
   play(() => {

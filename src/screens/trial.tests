@@ -5,13 +5,11 @@ import ../../share/design { Design, VarietyDesign }
 import ../../share/plan { Tonnes }
 import ../../share/samples { sample_design }
 import ../../share/stage { Stage }
-import ../account { joined, signed_in }
 import ../designs
-import ../handover { Office }
 import ../main { play }
-import ../people { invited }
-import ../running { opened_trial }
-import ../taking_part { Course }
+import ../setup/accounts { invited, joined, signed_in }
+import ../setup/courses { Course, Office, opened_trial }
+import ../taking_part
 
 with scenarios
 

@@ -1,15 +1,13 @@
 // What becomes of work that's only on the device, when people come and go there.
 import test_tabs { BrowserTab, css, open_tab }
-import server/scenarios { day, wait }
+import server/scenarios { wait }
 import ../../share/samples { in_blocks, sample_design, sown, terraced_design }
-import ../account { joined, sign_in_by_form, signed_in }
 import ../designs
-import ../handover { Office }
 import ../main { play }
-import ../people { invited }
-import ../reset { reset_by_form }
-import ../running { move_on }
-import ../taking_part { Course }
+import ../setup/accounts {
+  invited, joined, outlast_the_session, reset_by_form, sign_in_by_form, signed_in,
+}
+import ../setup/courses { Course, move_on, Office }
 import ./block_maps { blocks_of }
 import ./design { fields_of, work_on }
 import ./editor { field_of, type_layout }
@@ -21,12 +19,6 @@ const why = "Why this layout? (optional)"
 fn sow_and_explain(tab: BrowserTab) {
   type_layout(tab, "abccba")
   tab.type(why, "Across the slope")
-}
-
-// A session lasts for 30 days.
-pub fn outlast_the_session() {
-  scenarios.move_clock(day * 31)
-  wait(2s)
 }
 
 test "a trainee's unsent work is back when she signs in after her session has ended"

@@ -9,15 +9,13 @@ import server/verbs { Verbs }
 import ../../share/design { Design }
 import ../../share/samples { terraced_design }
 import ../../share/stage { Stage }
-import ../account { signed_in }
 import ../designs
 import ../main { play, scene_settings }
 import ../routes
-import ../running { move_on }
+import ../setup/accounts { signed_in }
+import ../setup/courses { Course, move_on, newest_design }
 import ../state { database, store_options }
-import ../taking_part { Course }
 import ../trials
-import ./design as design_tests { newest_design }
 
 with scenarios
 

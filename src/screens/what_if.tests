@@ -2,12 +2,11 @@ import calls { Edit }
 import test_tabs { css, role }
 import server/scenarios { wait }
 import ../../share/samples { sample_design }
-import ../account { signed_in }
 import ../designs
 import ../main { play }
-import ../taking_part { Course }
+import ../setup/accounts { signed_in }
+import ../setup/courses { Course, revealed_tab }
 import ./editor { plot }
-import ./reveal { revealed_tab }
 
 with scenarios
 
