@@ -1,9 +1,9 @@
-// A trial that's small enough to work out by hand, which many tests share.
+// The designs and layouts that tests share. The first two are small enough to work out by hand.
 import ./blocks { Block }
-import ./design { Design }
-import ./field { Clue, Grid }
+import ./design { Design, VarietyDesign }
+import ./field { Clue, Feature, Grid }
 import ./layout { Layout }
-import ./plan { Figures, Plan, Variety }
+import ./plan { Figures, Plan, Tonnes, Variety }
 
 pub fn sample_plan() -> Plan {
   Plan {
@@ -34,7 +34,35 @@ pub fn terraced_figures() -> Figures {
   Figures { true_yields: [9.0, 8.7, 8.4], soil: [0.0, 0.1, 0.2, 1.0, 1.1, 1.2] }
 }
 
-pub fn terraced_design() -> Design { Design(sample_plan(), terraced_figures()) }
+pub fn terraced_design() -> Design {
+  Design(Plan { ..sample_plan(), title: "Terraces" }, terraced_figures())
+}
+
+// Each variety is truly 0.1 worse than the last. Each row's soil is 1.0 richer than the last, and
+// each column's 0.1, so no two plots have the same bonus.
+pub fn design_of_size(rows: Size, columns: Size, variety_count: Size) -> Design {
+  Design {
+    ..sample_design(),
+    varieties: List.filled_by(variety_count, i => VarietyDesign {
+      name: "Line {i}",
+      true_yield: Tonnes.units(90 - i),
+    }),
+    soil: List.filled_by(rows, row => List.filled_by(columns, it => Tonnes.units(10 * row + it))),
+  }
+}
+
+// This has the smallest plots, the widest figures, and every clue on the first plot.
+pub fn crowded_design() -> Design {
+  var design = Design {
+    ..sample_design(),
+    clues: Feature.all.map(feature => Clue { feature, place: :north_west }),
+    soil: List.filled_by(8, row => List.filled(8, if row == 1 { -20.0 } else { 20.0 })),
+  }
+
+  design.varieties.truncate(2)
+  for edit variety in design.varieties { variety.true_yield = 99.9 }
+  design
+}
 
 // Reads a layout that's written a row at a time, as in "ABC CBA".
 pub fn sown(letters: Str) -> List<Variety> {
@@ -50,3 +78,6 @@ pub fn marked(digits: Str) -> List<Block?> {
 }
 
 pub fn in_blocks(digits: Str) -> List<Block> { marked(digits).filter_map(it => it) }
+
+// A layout of the largest field, with a row for each of eight varieties.
+pub const strips = "AAAAAAAA BBBBBBBB CCCCCCCC DDDDDDDD EEEEEEEE FFFFFFFF GGGGGGGG HHHHHHHH"

@@ -6,7 +6,6 @@ import ../share/design { Design }
 import ../share/field { Clue, Feature, Place }
 import ../share/plan { Tonnes }
 import ../share/samples { sample_design }
-import ../share/stage { Stage }
 import ./designs
 import ./handover
 import ./main { play }
@@ -40,7 +39,7 @@ test "only staff can tell what a member's email address is" with scenarios {
       () => admin.post_call(Server.people.invite("Ann", "amy@example.com", :trainee)),
     )
 
-    course = Course { olga: admin, id: opened_trial(admin) }
+    course = Course { officer: admin, id: opened_trial(admin) }
     _ = bo.send(Server.taking_part.join(course.code()))
     bo.send(course.handing_in("ABC CBA"))
   })
@@ -53,7 +52,7 @@ test "nobody else can tell a trial's figures before the reveal, even once it's l
   two_worlds.run(play, worlds => {
     ((olga, _), (omar, _)) = (invited("olga", :officer), invited("omar", :officer))
     (ann, admin) = (joined("ann"), signed_in("admin"))
-    course = Course { olga, id: olga.send(Server.designs.create(sample_design())) }
+    course = Course { officer: olga, id: olga.send(Server.designs.create(sample_design())) }
     _ = worlds.secretly_either(
       owner: olga,
       outsiders: [ann, omar, admin],
@@ -85,7 +84,7 @@ test "nobody else can tell what a layout is while the trial is open" with scenar
     (ann, bo) = (course.trainee("ann"), course.trainee("bo", "AAB BCC"))
     _ = worlds.secretly_either(
       owner: ann,
-      outsiders: [bo, course.olga],
+      outsiders: [bo, course.officer],
       () => ann.post_call(course.handing_in("ABC CBA")),
       () => ann.post_call(course.handing_in("ABC ABC")),
     )
@@ -99,7 +98,7 @@ test "nobody else can tell whether a layout has blocks while the trial is open" 
     (ann, bo) = (course.trainee("ann"), course.trainee("bo", "ABC CBA in 122 112"))
     _ = worlds.secretly_either(
       owner: ann,
-      outsiders: [bo, course.olga],
+      outsiders: [bo, course.officer],
       () => ann.post_call(course.handing_in("ABC CBA in 111 222")),
       () => ann.post_call(course.handing_in("ABC CBA")),
     )
@@ -115,7 +114,7 @@ test "nobody else, not even an admin, can tell what's handed in after a reopenin
     course.move_to(:open)
     _ = worlds.secretly_either(
       owner: ann,
-      outsiders: [bo, course.olga, signed_in("admin")],
+      outsiders: [bo, course.officer, signed_in("admin")],
       () => ann.post_call(course.handing_in("ABC CBA", reasoning: "It shares out the slope.")),
       () => ann.post_call(course.handing_in("ABC ABC", reasoning: "Strips are easy.")),
     )
@@ -140,7 +139,7 @@ fn set_up_users(name: Str) -> Customer {
     (invited("clerk-{name}", :officer), invited("left-{name}", :officer))
 
   course = Course {
-    olga: clerk,
+    officer: clerk,
     id: opened_trial(clerk, Design { ..sample_design(), title: name }),
   }
 
@@ -150,8 +149,8 @@ fn set_up_users(name: Str) -> Customer {
   }
 
   // The test can't work out the later stages by itself, or what to copy, or the other clues.
-  finished = Course { olga: clerk, id: opened_trial(clerk) }
-  for stage in [Stage.locked, :revealed] { finished.move_to(stage) }
+  finished = Course { officer: clerk, id: opened_trial(clerk) }
+  finished.lock_and_reveal()
   _ = clerk.send(Server.designs.starting_point(finished.id))
   for place in Place.all {
     clues = Feature.all.map(feature => Clue { feature, place })

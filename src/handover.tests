@@ -125,7 +125,7 @@ test "a handover is refused if its screen missed an edit, a change of stage or a
 
     // Trainees come and hand in all the time, which doesn't count.
     in_time = handing(olive, id, "quinn")
-    _ = Course { olga: olive, id }.trainee("ann", "ABC CBA")
+    _ = Course { officer: olive, id }.trainee("ann", "ABC CBA")
     olive.send(in_time)
   })
 }

@@ -27,10 +27,11 @@ test "a code lets a trainee in once, however it's typed" {
 test "nobody joins a draft, or a trial whose figures they set" {
   play(() => {
     course = Course()
-    expect course.olga.send(Server.taking_part.join(course.code())) fails e and e.kind is :forbidden
-    expect course.olga.send(course.handing_in("ABC CBA")) fails e and e.kind is :forbidden
+    expect course.officer.send(Server.taking_part.join(course.code())) fails e
+      and e.kind is :forbidden
+    expect course.officer.send(course.handing_in("ABC CBA")) fails e and e.kind is :forbidden
 
-    draft = Course { ..course, id: course.olga.send(Server.designs.create(sample_design())) }
+    draft = Course { ..course, id: course.officer.send(Server.designs.create(sample_design())) }
     expect joined("ann").send(Server.taking_part.join(draft.code())) fails e and e.kind is :invalid
   })
 }
@@ -110,7 +111,7 @@ test "the others' layouts come out at the lock, and the figures at the reveal" {
     course = Course()
     (_, ann) = (course.trainee("bo", "ABC CBA"), course.trainee("ann", "ABC ABC"))
     expect course.layouts_seen_by(ann) == [sown("ABC ABC")]
-      and course.layouts_seen_by(course.olga).is_empty()
+      and course.layouts_seen_by(course.officer).is_empty()
     expect ann.send(Server.trials.get(course.id)).figures is none
 
     course.move_to(:locked)
@@ -136,7 +137,7 @@ test "those who take part can't run the trial, even if they're officers, and it'
       expect person.send(Server.trials.get(course.id)).figures is none
     }
 
-    expect course.olga.send(deleting) fails e and e.message.contains("Someone has joined")
+    expect course.officer.send(deleting) fails e and e.message.contains("Someone has joined")
   })
 }
 
@@ -144,17 +145,17 @@ test "when layouts race the lock, just those that were accepted are in the trial
   play(() => {
     course = Course()
     trainees = ["ann", "bo", "cy"].map(name => course.trainee(name))
-    locking = Server.running.move_to(as_seen_by(course.olga, course.id), :locked)
+    locking = Server.running.move_to(as_seen_by(course.officer, course.id), :locked)
     simulate(only: [], () => {
       replies = tasks.map_index(4, i => {
         if i < 3 {
           trainees[i].post_call(course.handing_in("ABC CBA"))
         } else {
-          course.olga.post_call(locking)
+          course.officer.post_call(locking)
         }
       })
 
-      seen = course.olga.send(Server.trials.get(course.id))
+      seen = course.officer.send(Server.trials.get(course.id))
       expect seen.summary.stage is :locked
       expect seen.trainees.map(it => it.has_handed_in) == replies[..3].map(it => it.status() == 200)
     })

@@ -1,11 +1,11 @@
 // Where a layout's blocks are shown.
 import test_tabs { BrowserTab, css, role }
 import server/scenarios
-import ../../share/samples { terraced_design }
+import ../../share/samples { crowded_design, terraced_design }
 import ../../share/stage { Stage }
 import ../main { play }
 import ../setup/courses { course_on, revealed_tab }
-import ./clues { check_nothing_is_covered, crowded_design }
+import ./clues { check_nothing_is_covered }
 
 with scenarios
 

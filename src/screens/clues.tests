@@ -2,7 +2,7 @@ import test_tabs { BoundingBox, BrowserTab, css, role }
 import server/scenarios
 import ../../share/design { Design }
 import ../../share/field { Clue, Feature, Place }
-import ../../share/samples { sample_design }
+import ../../share/samples { crowded_design, sample_design }
 import ../designs
 import ../main { play }
 import ../setup/accounts { signed_in }
@@ -98,19 +98,6 @@ fn is_inside(inner: BoundingBox, outer: BoundingBox) -> Bool {
     and outer.y - 0.5 <= inner.y
     and inner.x + inner.width <= outer.x + outer.width + 0.5
     and inner.y + inner.height <= outer.y + outer.height + 0.5
-}
-
-// This has the smallest plots, the widest figures, and every clue on the first plot.
-pub fn crowded_design() -> Design {
-  var design = Design {
-    ..sample_design(),
-    clues: Feature.all.map(feature => Clue { feature, place: :north_west }),
-    soil: List.filled_by(8, row => List.filled(8, if row == 1 { -20.0 } else { 20.0 })),
-  }
-
-  design.varieties.truncate(2)
-  for edit variety in design.varieties { variety.true_yield = 99.9 }
-  design
 }
 
 test "every map that has figures marks all the clues, and no mark covers anything" with test_tabs {

@@ -13,10 +13,8 @@ import ./design as design_tests { fields_of, work_on }
 
 with scenarios
 
-fn terraces() -> Design { Design { ..terraced_design(), title: "Terraces" } }
-
 fn corrected() -> Design {
-  var design = Design { ..terraces(), title: "Corrected copy" }
+  var design = Design { ..terraced_design(), title: "Corrected copy" }
   design.varieties[0].true_yield = 17.7
   design.soil[0][0] = 0.7
   design
@@ -45,7 +43,7 @@ fn shows_a_figure(tab: BrowserTab) -> Bool {
 test "a copy's form stays when its trial is deleted in another tab, and can be saved"
     with test_tabs {
   play(() => {
-    office = Office(design: terraces())
+    office = Office(design: terraced_design())
     tab = correct_a_copy(office)
     left = fields_of(tab)
     delete_in(office.olive.open_tab("/trials/{office.id}"))
@@ -63,7 +61,7 @@ test "her list offers a copy that she left before deleting its trial, until she 
     with test_tabs {
   ending = each("Save draft", "Cancel")
   play(() => {
-    office = Office(design: terraces())
+    office = Office(design: terraced_design())
     tab = correct_a_copy(office)
     left = fields_of(tab)
     tab.back()
@@ -84,7 +82,7 @@ test "an unsaved copy goes if she signs out or a colleague signs in, and not if 
   set_time_limit(3m)
   (next, is_form_open) = (each("sign out", "pat", "olive"), each(false, true))
   play(() => {
-    office = Office(design: terraces())
+    office = Office(design: terraced_design())
     (form, tab) = (correct_a_copy(office), office.olive.open_tab("/trials/{office.id}"))
     if not is_form_open { form.close() }
     delete_in(tab)
@@ -109,7 +107,7 @@ test "an unsaved copy goes if she signs out or a colleague signs in, and not if 
 test "a copy isn't offered or shown while a colleague has its trial" with test_tabs {
   name = each("olive", "admin")
   play(() => {
-    office = Office(design: terraces())
+    office = Office(design: terraced_design())
     if name == "admin" { hand(office.olive, office.id, "admin") }
     officer = signed_in(name)
     tab = correct_a_copy(Office { ..office, olive: officer })
@@ -132,7 +130,7 @@ test "a copy isn't offered or shown while a colleague has its trial" with test_t
 
 test "deleting a trial doesn't lift the curtain from a copy of it" with test_tabs {
   play(() => {
-    office = Office(design: terraces())
+    office = Office(design: terraced_design())
     tab = correct_a_copy(office)
     left = fields_of(tab)
     tab.reload()
@@ -146,7 +144,7 @@ test "deleting a trial doesn't lift the curtain from a copy of it" with test_tab
 test "a new design isn't offered as a copy, and nor is one whose trial is still there"
     with test_tabs {
   play(() => {
-    tab = correct_a_copy(Office(design: terraces()))
+    tab = correct_a_copy(Office(design: terraced_design()))
     for label in ["Trials", "New trial", "Fill in an example", "Trials"] { tab.click(label) }
     expect offered(tab).is_empty()
   })
@@ -154,7 +152,7 @@ test "a new design isn't offered as a copy, and nor is one whose trial is still 
 
 test "canceling a copy in one tab doesn't lose the changes in another" with test_tabs {
   play(() => {
-    office = Office(design: terraces())
+    office = Office(design: terraced_design())
     tab = correct_a_copy(office)
     (left, other) = (fields_of(tab), office.olive.open_tab("/trials/{office.id}"))
     delete_in(other)
@@ -167,10 +165,10 @@ test "canceling a copy in one tab doesn't lose the changes in another" with test
 
 test "a copy of a draft follows its edits until she changes it, and no further" with test_tabs {
   play(() => {
-    Office { olive, id, .. } = Office(stage: :draft, design: terraces())
+    Office { olive, id, .. } = Office(stage: :draft, design: terraced_design())
     tab = olive.open_tab("/new?like={id}")
-    barley = Design { ..terraces(), crop: "Barley" }
-    _ = olive.send(Server.designs.update(id, Edit.of(terraces(), barley)))
+    barley = Design { ..terraced_design(), crop: "Barley" }
+    _ = olive.send(Server.designs.update(id, Edit.of(terraced_design(), barley)))
     wait(3s)
     tab.type("Title", "Corrected copy")
     _ = olive.send(Server.designs.update(id, Edit.of(barley, corrected())))
@@ -184,7 +182,7 @@ test "a copy of a draft follows its edits until she changes it, and no further" 
 
 test "a copy that was begun before originals were kept can still be saved" with test_tabs {
   play(() => {
-    office = Office(design: terraces())
+    office = Office(design: terraced_design())
     tab = correct_a_copy(office)
     tab.back()
     tab.store(:unsent, "originals", none)
@@ -206,7 +204,7 @@ test "whatever she has done to a copy, and wherever she is, deleting its trial l
   stage = each(Stage.draft, :locked)
   (change, whereabouts) = (each(Change.all), each(Whereabouts.all))
   play(() => {
-    Office { olive, id, .. } = Office(stage: stage, design: terraces())
+    Office { olive, id, .. } = Office(stage: stage, design: terraced_design())
     var tab = olive.open_tab("/new?like={id}")
     if stage is :locked { tab.click("Show me") }
     match change {

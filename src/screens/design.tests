@@ -85,13 +85,13 @@ test "a figure that's out of range is explained, and nothing is saved" with test
 test "an officer copies a trial for another group" with test_tabs {
   play(() => {
     course = Course()
-    tab = course.olga.open_tab("/trials/{course.id}")
+    tab = course.officer.open_tab("/trials/{course.id}")
     tab.click("Make a copy")
     tab.click("Show me")
     tab.type("Title", "Spring group")
     tab.click("Save draft")
-    expect newest_design(course.olga) == Design { ..sample_design(), title: "Spring group" }
-    expect course.olga.send(Server.designs.starting_point(course.id))?.design == sample_design()
+    expect newest_design(course.officer) == Design { ..sample_design(), title: "Spring group" }
+    expect course.officer.send(Server.designs.starting_point(course.id))?.design == sample_design()
   })
 }
 
@@ -111,7 +111,7 @@ test "a trainee isn't offered the form, and can't get the figures by copying a t
 test "a stray click on Make a copy doesn't show a running trial's figures" with test_tabs {
   play(() => {
     course = Course()
-    tab = course.olga.open_tab("/trials/{course.id}")
+    tab = course.officer.open_tab("/trials/{course.id}")
     tab.click("Make a copy")
     expect not tab.is_visible("True yield of A")
     tab.click("Show me")

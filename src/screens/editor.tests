@@ -137,7 +137,7 @@ test "a trainee who is locked out half way gets their work back when the trial r
     type_layout(tab, "abc")
     course.move_to(:locked)
     expect becomes_true(5s, () => tab.has_text(css("main"), "locked before you handed one in"))
-    course.olga.open_tab("/trials/{course.id}").click("Reopen")
+    course.officer.open_tab("/trials/{course.id}").click("Reopen")
     expect becomes_true(5s, () => field_of(tab) == "ABC...")
   })
 }

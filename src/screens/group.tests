@@ -3,19 +3,16 @@ import server/scenarios
 import ../../share/design { Design, VarietyDesign }
 import ../../share/samples { sample_design }
 import ../main { play }
-import ../setup/accounts { signed_in }
-import ../setup/courses { Course, opened_trial }
+import ../setup/courses { course_on }
 
 with scenarios
 
 // Reveals a trial in which each trainee is named after the layout that they handed in.
 fn revealed_with(design: Design, layouts: [Str]) -> BrowserTab {
-  officer = signed_in("admin")
-  course = Course { id: opened_trial(officer, design), olga: officer }
+  course = course_on(design)
   for letters in layouts { _ = course.trainee(letters, letters) }
-  course.move_to(:locked)
-  course.move_to(:revealed)
-  officer.open_tab("/trials/{course.id}")
+  course.lock_and_reveal()
+  course.officer.open_tab("/trials/{course.id}")
 }
 
 test "the group's table tells a fair layout from a dead heat, and from a lucky one" with test_tabs {

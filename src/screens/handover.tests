@@ -1,7 +1,6 @@
 import test_tabs { BrowserTab, css, role }
 import server/scenarios { wait }
 import ../../share/samples { terraced_design }
-import ../../share/stage { Stage }
 import ../designs
 import ../main { play }
 import ../people
@@ -47,8 +46,8 @@ test "a draft is handed over with its figures, and the copy that she saved stays
     expect not tab.screen().contains(no_longer_yours)
 
     pats = pat.open_tab("/")
-    expect pats.texts(css(".trial-card h2, .trial-card .badge")) == ["Long Acre", "Draft"]
-    pats.click("Long Acre")
+    expect pats.texts(css(".trial-card h2, .trial-card .badge")) == ["Terraces", "Draft"]
+    pats.click("Terraces")
     expect is_run_by(pats, "Pat")
     pats.click("Edit")
     expect fields_of(pats) == her_form and pats.is_checked("Blocks required")
@@ -122,7 +121,7 @@ test "after the reveal, its new officer and an admin still have the code, and wh
     (course, path) = (office.course(office.olive), Text("/trials/{office.id}"))
     code = course.code()
     (ann, bo) = (course.trainee("ann", "ABC CBA"), course.trainee("bo"))
-    for stage in [Stage.locked, :revealed] { course.move_to(stage) }
+    course.lock_and_reveal()
     hand(office.olive, office.id, "pat")
 
     (pat, admin) = (office.pat.open_tab(path), signed_in("admin").open_tab(path))

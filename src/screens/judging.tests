@@ -100,7 +100,7 @@ test "Methods sorts by the exact averages, even where they look the same" with t
     soil[0][3] = 0.1
     soil[0][4] = 0.1
     course = course_on(two_varieties_on(soil))
-    tab = course.olga.open_tab("/trials/{course.id}")
+    tab = course.officer.open_tab("/trials/{course.id}")
     tab.click(role(:tab, "Methods"))
     tab.click("Show me")
     tab.click(css("th button", text: "Average distortion"))

@@ -2,11 +2,10 @@
 import test_tabs { BrowserTab, css }
 import server/scenarios
 import ../../share/blocks { Block }
-import ../../share/samples { in_blocks, sown, terraced_design }
+import ../../share/samples { crowded_design, in_blocks, sown, terraced_design }
 import ../main { play }
 import ../setup/courses { Course, course_on }
 import ./block_maps { blocks_of }
-import ./clues { crowded_design }
 import ./editor { field_of, plot, type_layout }
 
 with scenarios
@@ -168,11 +167,11 @@ test "a change to just the blocks outlasts a reload, and doesn't count at the lo
     tab.reload()
     expect ground_of(tab) == "ABCCBA in 122112"
     expect tab.is_visible("These changes don't count until you hand them in.")
-    expect course.blocks_seen_by(bo).is_empty() and course.blocks_seen_by(course.olga).is_empty()
+    expect course.blocks_seen_by(bo).is_empty() and course.blocks_seen_by(course.officer).is_empty()
 
     course.move_to(:locked)
     tab.reload()
-    for viewer in [tab, bo.open_tab(tab.address()), course.olga.open_tab(tab.address())] {
+    for viewer in [tab, bo.open_tab(tab.address()), course.officer.open_tab(tab.address())] {
       expect blocks_of(viewer) == "111222"
       expect not viewer.screen().lower_ascii().contains("worst case")
         and not viewer.screen().contains("of 200")

@@ -11,7 +11,7 @@ import ../trials
 with scenarios
 
 fn roster_of(course: Course) -> List<Text> {
-  course.olga.open_tab("/trials/{course.id}").texts(css(".roster div"))
+  course.officer.open_tab("/trials/{course.id}").texts(css(".roster div"))
 }
 
 // They join in this order.
@@ -29,7 +29,7 @@ test "namesakes have the same numbers on every screen, and in the spreadsheet" w
     last.send(course.handing_in("ABC CBA"))
     course.move_to(:locked)
     viewers = [
-      (course.olga.open_tab("/trials/{course.id}"), "Ann Hale (3)"),
+      (course.officer.open_tab("/trials/{course.id}"), "Ann Hale (3)"),
       (last.open_tab("/trials/{course.id}"), "Ann Hale (3) (you)"),
     ]
     for (tab, name) in viewers {
@@ -48,7 +48,7 @@ test "namesakes have the same numbers on every screen, and in the spreadsheet" w
         == "Ann Hale (3),1,1,Alder,9.0,-1.0,8.0,"
     }
 
-    alone = Course { ..course, id: opened_trial(course.olga) }
+    alone = Course { ..course, id: opened_trial(course.officer) }
     _ = last.send(Server.taking_part.join(alone.code()))
     expect roster_of(alone) == ["Ann Hale"] and last.send(Server.account.my_name()) == "Ann Hale"
   })
@@ -59,7 +59,7 @@ test "a name that has been given out with its number is numbered in turn" with t
     course = Course()
     _ = trainees_called(course, ["Ann Hale", "Ann Hale", "Ann Hale (2)"])
     expect roster_of(course) == ["Ann Hale", "Ann Hale (2)", "Ann Hale (2) (2)"]
-    expect course.olga.open_tab("/trials/{course.id}").texts(css(".roster .avatar"))
+    expect course.officer.open_tab("/trials/{course.id}").texts(css(".roster .avatar"))
       == ["AH", "A2", "A2"]
   })
 }

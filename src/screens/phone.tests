@@ -3,13 +3,13 @@ import test_tabs { BrowserTab, css, role }
 import server/scenarios { TestClient }
 import ../../share/design { Design, VarietyDesign }
 import ../../share/plan { Tonnes }
-import ../../share/samples { sample_design }
+import ../../share/samples { sample_design, strips }
 import ../../share/stage { Stage }
 import ../designs
 import ../main { play }
 import ../running
 import ../setup/accounts { invited, signed_in }
-import ../setup/courses { as_seen_by, Course, opened_trial, revealed_tab }
+import ../setup/courses { as_seen_by, Course, course_on, revealed_tab }
 import ./editor { type_layout }
 
 with scenarios
@@ -33,8 +33,6 @@ fn long_named_design() -> Design {
   }
 }
 
-const strips = "AAAAAAAA BBBBBBBB CCCCCCCC DDDDDDDD EEEEEEEE FFFFFFFF GGGGGGGG HHHHHHHH"
-
 // What's too wide for `main` is cut off, which counts too.
 fn scrolls_sideways(tab: BrowserTab) -> Bool { tab.overflows_horizontally(css("html, main")) }
 
@@ -48,11 +46,7 @@ fn has_every_harvest_in_view(tab: BrowserTab) -> Bool {
 test "long names neither make a phone scroll sideways, nor hide the Harvest column" with test_tabs {
   set_time_limit(120s)
   play(() => {
-    officer = signed_in("admin")
-    tab = revealed_tab(
-      Course { id: opened_trial(officer, long_named_design()), olga: officer },
-      strips,
-    )
+    tab = revealed_tab(course_on(long_named_design()), strips)
     tab.resize(phone_width, 800)
     expect not scrolls_sideways(tab)
     expect has_every_harvest_in_view(tab)
@@ -94,7 +88,7 @@ test "no screen scrolls sideways on a phone, with every text as wide as it may b
   design = Design { ..long_named_design(), title: "W".repeat(80), briefing: note }
   play(() => {
     (olga, _) = invited("olga", :officer, called: name)
-    course = Course { id: olga.send(Server.designs.create(design)), olga }
+    course = Course { id: olga.send(Server.designs.create(design)), officer: olga }
     var viewers: List<TestClient> = [copy olga]
     if stage is not :draft {
       course.move_to(:open)
@@ -121,10 +115,8 @@ test "no screen scrolls sideways on a phone, with every text as wide as it may b
 test "a message that names a variety or a trial fits on a phone" with test_tabs {
   set_time_limit(120s)
   play(() => {
-    officer = signed_in("admin")
-    design = Design { ..long_named_design(), title: "W".repeat(80) }
-    course = Course { id: opened_trial(officer, design), olga: officer }
-    asking = phone_at(officer, "/trials/{course.id}")
+    course = course_on(Design { ..long_named_design(), title: "W".repeat(80) })
+    asking = phone_at(course.officer, "/trials/{course.id}")
     asking.click("Delete")
     expect not asking.overflows_horizontally(css("html, dialog[open]"))
 
@@ -164,8 +156,7 @@ test "a name that can't be broken at all is cut off, and the figures stay in vie
   var design = Design { ..long_named_design(), title: joined_emoji.repeat(40) }
   design.varieties[0].name = joined_emoji.repeat(15)
   play(() => {
-    officer = signed_in("admin")
-    tab = revealed_tab(Course { id: opened_trial(officer, design), olga: officer }, strips)
+    tab = revealed_tab(course_on(design), strips)
     tab.resize(phone_width, 800)
     expect has_every_harvest_in_view(tab) and not tab.overflows_horizontally(css("html"))
     tab.click("Trials")

@@ -2,11 +2,10 @@
 import test_tabs { css, role }
 import server/scenarios { kill, start }
 import ../../share/design { Design, VarietyDesign }
-import ../../share/plan { SoilBonus, Tonnes, TrueYield }
-import ../../share/samples { sample_design }
+import ../../share/plan { SoilBonus, TrueYield }
+import ../../share/samples { design_of_size, sample_design, strips }
 import ../main { play }
-import ../setup/accounts { signed_in }
-import ../setup/courses { Course, opened_trial, revealed_tab }
+import ../setup/courses { Course, course_on, revealed_tab }
 
 with scenarios
 
@@ -65,8 +64,7 @@ test "a fair layout is told apart from a lucky one, and from a dead heat" with t
 fn course_with(true_yields: [TrueYield]) -> Course {
   var design = sample_design()
   for i, true_yield in true_yields { design.varieties[i].true_yield = true_yield }
-  officer = signed_in("admin")
-  Course { id: opened_trial(officer, design), olga: officer }
+  course_on(design)
 }
 
 test "the headline counts neither a dead heat as wrong, nor equal varieties as a pair"
@@ -153,8 +151,7 @@ fn close_course(first_bonuses: [SoilBonus]) -> Course {
   }
 
   for column, bonus in first_bonuses { design.soil[0][column] = bonus }
-  officer = signed_in("admin")
-  Course { id: opened_trial(officer, design), olga: officer }
+  course_on(design)
 }
 
 test "a column is sorted on exact totals, even if its averages look the same" with test_tabs {
@@ -182,24 +179,10 @@ test "a wrong pair is shown even if it's too close for two decimal places" with 
   })
 }
 
-// Each variety is truly 0.1 worse than the last, and each row's soil is 1.0 richer.
-fn largest_design() -> Design {
-  Design {
-    ..sample_design(),
-    varieties: List.filled_by(8, i => VarietyDesign {
-      name: "Line {i}",
-      true_yield: Tonnes.units(90 - i),
-    }),
-    soil: List.filled_by(8, row => List.filled(8, Tonnes(row))),
-  }
-}
-
 test "a large group on the largest field can get every pair wrong" with test_tabs {
   set_time_limit(120s)
   play(() => {
-    officer = signed_in("admin")
-    course = Course { id: opened_trial(officer, largest_design()), olga: officer }
-    strips = "AAAAAAAA BBBBBBBB CCCCCCCC DDDDDDDD EEEEEEEE FFFFFFFF GGGGGGGG HHHHHHHH"
+    course = course_on(design_of_size(8, 8, 8))
     for number in 1..30 { _ = course.trainee("trainee{number}", strips) }
     tab = revealed_tab(course, strips)
     expect tab.is_visible("28 of 28 pairs came out in the wrong order")

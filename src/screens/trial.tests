@@ -1,14 +1,13 @@
 import calls { Edit }
 import test_tabs { BrowserTab, css, role }
 import server/scenarios { becomes_true, wait }
-import ../../share/design { Design, VarietyDesign }
-import ../../share/plan { Tonnes }
-import ../../share/samples { sample_design }
+import ../../share/design
+import ../../share/samples { design_of_size, sample_design }
 import ../../share/stage { Stage }
 import ../designs
 import ../main { play }
 import ../setup/accounts { invited, joined, signed_in }
-import ../setup/courses { Course, Office, opened_trial }
+import ../setup/courses { Course, course_on, Office }
 import ../taking_part
 
 with scenarios
@@ -17,7 +16,7 @@ test "a trainee joins by the code on the officer's screen, and she sees who has 
     with test_tabs {
   play(() => {
     course = Course()
-    olga = course.olga.open_tab("/trials/{course.id}")
+    olga = course.officer.open_tab("/trials/{course.id}")
     bo = joined("bo").open_tab("/")
     bo.type("Trial code", "WRONG")
     bo.click("Join trial")
@@ -68,7 +67,7 @@ test "for as long as a code works, just those who run the trial can find it, and
     (omar, _) = invited("omar", :officer, called: "Omar Late")
     _ = omar.send(Server.taking_part.join(code))
 
-    for runner in [copy course.olga, signed_in("admin")] {
+    for runner in [copy course.officer, signed_in("admin")] {
       tab = runner.open_tab(path)
       expect tab.texts(css("[role=tab][aria-selected=true]"))
         == [Text(officers_first_part(stage, has_layout))]
@@ -82,7 +81,7 @@ test "for as long as a code works, just those who run the trial can find it, and
 test "the link that an officer copies leads into her trial" with test_tabs {
   play(() => {
     course = Course()
-    olga = course.olga.open_tab("/trials/{course.id}")
+    olga = course.officer.open_tab("/trials/{course.id}")
     olga.click("Copy a link")
     path: Text = "/join/{course.code()}"
     expect olga.copied() is some(link) and link.starts_with("http") and link.ends_with(path)
@@ -95,7 +94,7 @@ test "the link that an officer copies leads into her trial" with test_tabs {
 test "the field shows each clue where it lies" with test_tabs {
   play(() => {
     course = Course()
-    tab = course.olga.open_tab("/trials/{course.id}")
+    tab = course.officer.open_tab("/trials/{course.id}")
     tab.click(role(:tab, "Field"))
     expect tab.texts(css(".clues b")) == ["Slope down to the east edge"]
     marks = List.filled_by(6, i => tab.count(css(".plot:nth-child({i + 1}) .clue-icon")))
@@ -110,7 +109,7 @@ test "an officer is warned before locking someone out, and before the reveal" wi
   play(() => {
     course = Course()
     _ = course.trainee("ann")
-    tab = course.olga.open_tab("/trials/{course.id}")
+    tab = course.officer.open_tab("/trials/{course.id}")
     expect not tab.is_visible("Delete")
     tab.click("Lock the layouts")
     expect tab.is_visible("1 trainee has yet to hand one in.")
@@ -189,7 +188,7 @@ test "while a trial runs, its officer's screen shows the figures only when she a
     with test_tabs {
   play(() => {
     course = Course()
-    tab = course.olga.open_tab("/trials/{course.id}")
+    tab = course.officer.open_tab("/trials/{course.id}")
     for _ in 0..2 {
       tab.click(role(:tab, "Figures"))
       expect not tab.is_visible("9.0 t/ha")
@@ -213,8 +212,8 @@ test "no one click or address shows a running trial's figures on its officer's s
     var design = sample_design()
     design.soil = List.filled(2, List.filled(3, 13.3))
     for edit variety in design.varieties { variety.true_yield = 42.4 }
-    officer = signed_in("admin")
-    course = Course { id: opened_trial(officer, design), olga: officer }
+    course = course_on(design)
+    officer = course.officer
     _ = course.trainee("ann")
     if is_locked { course.move_to(:locked) }
 
@@ -236,17 +235,6 @@ test "no one click or address shows a running trial's figures on its officer's s
     asking.click("Show me")
     expect shows_a_figure(asking)
   })
-}
-
-fn design_of_size(rows: Size, columns: Size, variety_count: Size) -> Design {
-  Design {
-    ..sample_design(),
-    varieties: List.filled_by(variety_count, i => VarietyDesign {
-      name: "Line {i}",
-      true_yield: Tonnes.units(90 - i),
-    }),
-    soil: List.filled_by(rows, row => List.filled_by(columns, it => Tonnes.units(3 * row + it))),
-  }
 }
 
 // The sample is 2 by 3, with 3 varieties.

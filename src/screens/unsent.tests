@@ -48,7 +48,7 @@ test "a trainee's unsent work is back after she has reset her password" with tes
     tab.click("Forgot your password?")
     reset_by_form(tab, "ann")
     sign_in_by_form(tab, "ann", "another-password")
-    tab.click("Long Acre")
+    tab.click("Terraces")
     expect field_of(tab) == "ABCCBA" and blocks_of(tab) == "111222"
     expect tab.value(why) == "Across the slope"
 
@@ -90,8 +90,10 @@ fn desk_with(unsent: Unsent) -> Desk {
     return Desk { tab, author: "ann", other: "bo", untouched }
   }
 
-  draft_id = course.olga.send(Server.designs.create(sample_design()))
-  tab = course.olga.open_tab(if unsent is :new_design { "/new" } else { "/trials/{draft_id}/edit" })
+  draft_id = course.officer.send(Server.designs.create(sample_design()))
+  tab = course.officer.open_tab(
+    if unsent is :new_design { "/new" } else { "/trials/{draft_id}/edit" }
+  )
   untouched = work_shown(tab)
   work_on(tab)
   Desk { tab, author: "olga", other: "admin", untouched }

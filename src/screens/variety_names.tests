@@ -8,7 +8,6 @@ import server/scenarios { TestClient, kill, start, wait }
 import server/verbs { Verbs }
 import ../../share/design { Design }
 import ../../share/samples { terraced_design }
-import ../../share/stage { Stage }
 import ../designs
 import ../main { play, scene_settings }
 import ../routes
@@ -118,12 +117,12 @@ fn play_upgraded(scene: fn(TestClient, Text)) {
 
 test "a trial that was saved with such names still runs" with test_tabs {
   play_upgraded((officer, id) => {
-    course = Course { id, olga: officer }
+    course = Course { id, officer }
     course.move_to(:open)
     kill()
     start([])
     tab = course.trainee("ann", "ABC CBA").open_tab("/trials/{course.id}")
-    for stage in [Stage.locked, :revealed] { course.move_to(stage) }
+    course.lock_and_reveal()
     wait(3s)
     expect tab.texts(css(".averages b")) == ["9.60", "9.30", "9.00"]
   })

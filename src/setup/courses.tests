@@ -14,24 +14,30 @@ import ../taking_part { Offer }
 import ../trials
 import ./accounts { account_id, invited, joined, signed_in }
 
-// An open trial, and Olga, who runs it.
-pub data Course { olga: TestClient, id: Text }
+// A trial, and whoever runs it.
+pub data Course { officer: TestClient, id: Text }
 
+// Olga, who is an officer, has opened the sample trial.
 pub fn Course.new() -> Course {
   (olga, _) = invited("olga", :officer)
-  Course { id: opened_trial(olga), olga }
+  Course { id: opened_trial(olga), officer: olga }
 }
 
+// The admin has opened a trial of this design.
 pub fn course_on(design: Design) -> Course {
   officer = signed_in("admin")
-  Course { id: opened_trial(officer, design), olga: officer }
+  Course { id: opened_trial(officer, design), officer }
 }
 
 pub fn Course.code(self) -> Text {
-  @olga.send(Server.trials.get(@id)).code else panic("it's her trial")
+  @officer.send(Server.trials.get(@id)).code else panic("it's her trial")
 }
 
-pub fn Course.move_to(self, stage: Stage) { move_on(@olga, @id, stage) }
+pub fn Course.move_to(self, stage: Stage) { move_on(@officer, @id, stage) }
+
+pub fn Course.lock_and_reveal(self) {
+  for stage in [Stage.locked, :revealed] { @move_to(stage) }
+}
 
 // Returns a new trainee who has joined, and has handed in `letters` if there are any.
 pub fn Course.trainee(self, name: Str, letters: Str = "", called: Str? = none) -> TestClient {
@@ -69,8 +75,7 @@ pub fn Course.blocks_seen_by(self, person: TestClient) -> List<List<Block>> {
 // Locks and reveals a trial in which Cy has handed in `letters`, and returns Cy's page.
 pub fn revealed_tab(course: Course, letters: Str) -> BrowserTab {
   cy = course.trainee("cy", letters)
-  course.move_to(:locked)
-  course.move_to(:revealed)
+  course.lock_and_reveal()
   cy.open_tab("/trials/{course.id}")
 }
 
@@ -87,7 +92,7 @@ pub fn Office.new(stage: Stage = :open, design: Design = sample_design()) -> Off
 fn officer_called(name: Str) -> TestClient { invited(name.lower_ascii(), :officer, called: name).0 }
 
 // The trial as `officer` runs it.
-pub fn Office.course(self, officer: TestClient) -> Course { Course { olga: officer, id: @id } }
+pub fn Office.course(self, officer: TestClient) -> Course { Course { officer, id: @id } }
 
 // A revealed trial, as each of its people sees it. Di has Bo's blocks, under other numbers.
 pub data Room {
@@ -106,7 +111,7 @@ pub fn Room.new() -> Room {
   cy = revealed_tab(course, "ABC CBA")
   address = cy.address()
   Room {
-    officer: course.olga.open_tab(address),
+    officer: course.officer.open_tab(address),
     ann: ann.open_tab(address),
     bo: bo.open_tab(address),
     cy,
