@@ -5,19 +5,9 @@ import ../../share/samples { crowded_design, terraced_design }
 import ../../share/stage { Stage }
 import ../main { play }
 import ../setup/courses { course_on, revealed_tab }
-import ./clues { check_nothing_is_covered }
+import ../setup/tabs { blocks_of, check_nothing_is_covered }
 
 with scenarios
-
-// The block numbers on the field, with a dot for each plot that has none.
-pub fn blocks_of(tab: BrowserTab, within: Str = "main") -> Text {
-  List
-    .filled_by(tab.count(css("{within} .plot")), i => {
-      numbers = tab.texts(css("{within} .plot:nth-child({i + 1}) .block-number"))
-      numbers.first()?.replace("Block", "").replace(" ", "") else "."
-    })
-    .join("")
-}
 
 // The sides of each plot that have an outline, by their initials.
 fn outlines_of(tab: BrowserTab) -> List<Text> {

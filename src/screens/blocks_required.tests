@@ -5,7 +5,7 @@ import ../../share/samples { in_blocks, terraced_design }
 import ../main { play }
 import ../setup/accounts { signed_in }
 import ../setup/courses { course_on, newest_design }
-import ./editor { type_layout }
+import ../setup/tabs { type_layout }
 
 with scenarios
 

@@ -7,6 +7,7 @@ import ../designs
 import ../main { play }
 import ../setup/accounts { signed_in }
 import ../setup/courses { course_on, revealed_tab }
+import ../setup/tabs { check_nothing_is_covered }
 
 with scenarios
 
@@ -93,13 +94,6 @@ test "every slope's mark points from the field's middle to its foot, or is a dip
   })
 }
 
-fn is_inside(inner: BoundingBox, outer: BoundingBox) -> Bool {
-  outer.x - 0.5 <= inner.x
-    and outer.y - 0.5 <= inner.y
-    and inner.x + inner.width <= outer.x + outer.width + 0.5
-    and inner.y + inner.height <= outer.y + outer.height + 0.5
-}
-
 test "every map that has figures marks all the clues, and no mark covers anything" with test_tabs {
   set_time_limit(120s)
   play(() => {
@@ -114,15 +108,4 @@ test "every map that has figures marks all the clues, and no mark covers anythin
       }
     }
   })
-}
-
-pub fn check_nothing_is_covered(tab: BrowserTab, plot: Str) {
-  outline = tab.bounding_box(css(plot))
-  parts = ".clue-icon, .stake, .figure, .bonus, .block-number, .letter"
-  boxes = tab.bounding_boxes(css("{plot} :is({parts})"))
-  for i, box in boxes {
-    expect is_inside(box, outline) and not boxes[..i].any(other => other.overlaps(box))
-  }
-
-  expect not tab.overflows_horizontally(css(plot))
 }

@@ -9,7 +9,7 @@ import ../designs
 import ../main { play }
 import ../setup/accounts { outlast_the_session, sign_in_by_form, signed_in }
 import ../setup/courses { hand, newest_design, no_longer_yours, Office }
-import ./design as design_tests { fields_of, work_on }
+import ../setup/tabs { fields_of, work_on }
 
 with scenarios
 

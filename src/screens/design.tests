@@ -6,6 +6,7 @@ import ../designs
 import ../main { play }
 import ../setup/accounts { sign_in_by_form, signed_in }
 import ../setup/courses { Course, move_on, newest_design }
+import ../setup/tabs { fields_of, work_on }
 
 with scenarios
 
@@ -147,22 +148,6 @@ test "a design that hasn't been saved outlasts a reload" with test_tabs {
 fn each_form(officer: TestClient) -> Text {
   id = officer.send(Server.designs.create(sample_design()))
   each("/new", "/new?like={id}", "/trials/{id}/edit")
-}
-
-// What the form's fields hold, without any message about them.
-pub fn fields_of(tab: BrowserTab) -> List<Text> {
-  tab.screen().lines().filter(line => line.contains("<")).map(line => Text(line))
-}
-
-// Uses each kind of control that the form has.
-pub fn work_on(tab: BrowserTab) {
-  tab.type("Title", "Top Field")
-  tab.type("True yield of A", "9.9")
-  for label in ["Remove variety B", "Add a variety", "Add a clue"] { tab.click(label) }
-  tab.type("Place of clue 1", "south edge")
-  tab.type("Rows", "5")
-  tab.click("Fill from the clues")
-  tab.type("Bonus in row 5, column 1", "not yet")
 }
 
 type Interruption = reload | back | closed_tab

@@ -1,25 +1,11 @@
-import test_tabs { BrowserTab, css, role }
+import test_tabs { css, role }
 import server/scenarios { becomes_true, wait }
 import ../../share/samples { sown }
 import ../main { play }
 import ../setup/courses { Course }
+import ../setup/tabs { field_of, plot, type_layout, why }
 
 with scenarios
-
-pub fn plot(number: Int) -> Text { css("#plot-{number}") }
-
-// Types a layout, starting at the first plot.
-pub fn type_layout(tab: BrowserTab, letters: Str) {
-  tab.focus(plot(0))
-  for letter in letters.chars { tab.press("{letter}") }
-}
-
-// The letters on the field, with a dot for each bare plot.
-pub fn field_of(tab: BrowserTab) -> Text {
-  tab.texts(css("button.plot"))
-    .map(text => if text.bytes.last() is some('A'..='H') { text[text.size - 1..] } else { "." })
-    .join("")
-}
 
 test "a trainee sows the field, is told what's uneven, and hands it in" with test_tabs {
   play(() => {
@@ -52,10 +38,9 @@ test "the keys sow and move, each step can be undone, and unsent work outlasts a
     for _ in 0..2 { tab.press("ctrl+z") }
     expect field_of(tab) == "AB...."
     tab.click("Redo")
-    tab.type("Why this layout? (optional)", "Opposite corners.")
+    tab.type(why, "Opposite corners.")
     tab.reload()
-    expect field_of(tab) == "AB...C"
-      and tab.value("Why this layout? (optional)") == "Opposite corners."
+    expect field_of(tab) == "AB...C" and tab.value(why) == "Opposite corners."
   })
 }
 
@@ -146,12 +131,11 @@ test "going back to what was handed in asks before it drops new reasoning" with 
   play(() => {
     course = Course()
     tab = course.trainee("ann", "ABC ABC").open_tab("/trials/{course.id}")
-    tab.type("Why this layout? (optional)", "Strips are easy.")
+    tab.type(why, "Strips are easy.")
     tab.click("Back to what I handed in")
-    expect tab.value("Why this layout? (optional)") == "Strips are easy."
+    expect tab.value(why) == "Strips are easy."
     tab.click("Drop it")
-    expect tab.value("Why this layout? (optional)") == ""
-      and tab.has_text(css(".readiness"), "Handed in.")
+    expect tab.value(why) == "" and tab.has_text(css(".readiness"), "Handed in.")
   })
 }
 
@@ -163,7 +147,7 @@ test "no button loses a trainee's work unless it asks first, or Undo brings it b
     tab = course.trainee("ann", "ABC ABC").open_tab("/trials/{course.id}")
     type_layout(tab, "cba")
     tab.press("delete")
-    tab.type("Why this layout? (optional)", "Both ends.")
+    tab.type(why, "Both ends.")
     buttons = "main button:enabled:not(.plot)"
     label = each(tab.texts(css(buttons)))
     tab.click(css(buttons, text: label))
@@ -172,6 +156,6 @@ test "no button loses a trainee's work unless it asks first, or Undo brings it b
       tab.click(if label == "Undo" { "Redo" } else { "Undo" })
     }
 
-    expect field_of(tab) == "CBA.BC" and tab.value("Why this layout? (optional)") == "Both ends."
+    expect field_of(tab) == "CBA.BC" and tab.value(why) == "Both ends."
   })
 }

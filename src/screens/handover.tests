@@ -6,14 +6,13 @@ import ../main { play }
 import ../people
 import ../setup/accounts { account_id, invited, joined, signed_in }
 import ../setup/courses { hand, ids_listed_for, move_on, no_longer_yours, Office, opened_trial }
+import ../setup/tabs { field_of, fields_of, type_layout }
 import ../taking_part
 import ../trials
-import ./design { fields_of }
-import ./editor { field_of, type_layout }
 
 with scenarios
 
-pub fn pick(tab: BrowserTab, name: Str) {
+fn pick(tab: BrowserTab, name: Str) {
   tab.click("Hand over")
   tab.type("Colleague", name)
   tab.click(css("[role=option]", showing: "{name}@example.com"))

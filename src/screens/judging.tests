@@ -6,8 +6,7 @@ import ../../share/plan { SoilBonus }
 import ../../share/samples { terraced_design }
 import ../main { play }
 import ../setup/courses { course_on, revealed_tab, Room }
-import ./block_maps { blocks_of }
-import ./editor { plot }
+import ../setup/tabs { blocks_of, plot }
 
 with scenarios
 

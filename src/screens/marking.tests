@@ -5,8 +5,7 @@ import ../../share/blocks { Block }
 import ../../share/samples { crowded_design, in_blocks, sown, terraced_design }
 import ../main { play }
 import ../setup/courses { Course, course_on }
-import ./block_maps { blocks_of }
-import ./editor { field_of, plot, type_layout }
+import ../setup/tabs { blocks_of, field_of, plot, type_layout }
 
 with scenarios
 

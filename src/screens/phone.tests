@@ -10,7 +10,7 @@ import ../main { play }
 import ../running
 import ../setup/accounts { invited, signed_in }
 import ../setup/courses { as_seen_by, Course, course_on, revealed_tab }
-import ./editor { type_layout }
+import ../setup/tabs { type_layout }
 
 with scenarios
 

@@ -1,13 +1,13 @@
 import calls { Edit }
 import test_tabs { BrowserTab, css, role }
 import server/scenarios { becomes_true, wait }
-import ../../share/design
 import ../../share/samples { design_of_size, sample_design }
 import ../../share/stage { Stage }
 import ../designs
 import ../main { play }
 import ../setup/accounts { invited, joined, signed_in }
 import ../setup/courses { Course, course_on, Office }
+import ../setup/tabs { why }
 import ../taking_part
 
 with scenarios
@@ -165,7 +165,7 @@ test "the lock shows a trainee everyone's layouts, and only the reveal shows the
     course = Course()
     _ = course.trainee("bo", "AAB BCC")
     tab = course.trainee("ann", "ABC CBA").open_tab("/trials/{course.id}")
-    tab.type("Why this layout? (optional)", "Each gets both ends.")
+    tab.type(why, "Each gets both ends.")
     tab.click("Hand in")
     course.move_to(:locked)
     expect becomes_true(5s, () => tab.texts(css("h3")) == ["ann (you)", "bo"])

@@ -4,17 +4,11 @@ import server/scenarios { wait }
 import ../../share/samples { in_blocks, sample_design, sown, terraced_design }
 import ../designs
 import ../main { play }
-import ../setup/accounts {
-  invited, joined, outlast_the_session, reset_by_form, sign_in_by_form, signed_in,
-}
+import ../setup/accounts { invited, joined, outlast_the_session, reset_by_form, sign_in_by_form, signed_in }
 import ../setup/courses { Course, move_on, Office }
-import ./block_maps { blocks_of }
-import ./design { fields_of, work_on }
-import ./editor { field_of, type_layout }
+import ../setup/tabs { blocks_of, field_of, fields_of, type_layout, why, work_on }
 
 with scenarios
-
-const why = "Why this layout? (optional)"
 
 fn sow_and_explain(tab: BrowserTab) {
   type_layout(tab, "abccba")

@@ -6,7 +6,7 @@ import ../designs
 import ../main { play }
 import ../setup/accounts { signed_in }
 import ../setup/courses { Course, revealed_tab }
-import ./editor { plot }
+import ../setup/tabs { plot }
 
 with scenarios
 
