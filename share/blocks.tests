@@ -50,7 +50,7 @@ test "a block may wind back on itself, and go round another" {
 // block first.
 const proper_blocks: List<Text> = ["111222", "222111", "122112", "211221", "112122", "221211"]
 
-test "of every way to mark the sample's field, just those that the ticket allows are accepted" {
+test "of every way to mark the sample's field, just the proper blocks with no repeat are accepted" {
   letters = each("ABCCBA", "ABCABC", "AABBCC", "ABCBCA")
   for n in 1..4096 {
     digits = List.filled_by(6, plot => Text(".123"[(n >> (2 * plot)) & 3..][..1])).join("")

@@ -51,6 +51,13 @@ pub fn design_of_size(rows: Size, columns: Size, variety_count: Size) -> Design 
   }
 }
 
+// No other number on a screen looks like one of its bonuses, true yields or harvests.
+pub fn telltale_design() -> Design {
+  var design = Design { ..sample_design(), soil: List.filled(2, List.filled(3, 13.3)) }
+  for edit variety in design.varieties { variety.true_yield = 42.4 }
+  design
+}
+
 // This has the smallest plots, the widest figures, and every clue on the first plot.
 pub fn crowded_design() -> Design {
   var design = Design {

@@ -1,7 +1,7 @@
 import test_tabs { open_tab }
 import server/scenarios { anonymous, checkpoint }
 import ./main { play }
-import ./setup/accounts { joined, mailed_code, post_join, sign_in_by_form }
+import ./setup/accounts { join_by_form, joined, mailed_code, post_join, sign_in_by_form }
 
 test "signing in takes the right password, which its owner can change" with scenarios, test_tabs {
   play(() => {
@@ -25,5 +25,15 @@ test "nobody joins without the code that was mailed to their address" with scena
     refusal = if anyone_may_join { "That code is wrong" } else { "You need an invitation" }
     expect post_join("bo", code).contains(refusal)
     expect anonymous().send(Server.account.sign_in("bo@example.com", "a-password")) fails _
+  })
+}
+
+test "a newcomer has no trials, and a sign-out clears every tab" with scenarios, test_tabs {
+  play(() => {
+    tab = open_tab("/")
+    join_by_form(tab, "ann")
+    expect tab.is_visible("No trials yet")
+    open_tab("/").click("Sign out")
+    expect tab.is_visible("Sign in") and not tab.is_visible("No trials yet")
   })
 }

@@ -9,7 +9,7 @@ import ../designs
 import ../main { play }
 import ../setup/accounts { outlast_the_session, sign_in_by_form, signed_in }
 import ../setup/courses { hand, newest_design, no_longer_yours, Office }
-import ../setup/tabs { fields_of, work_on }
+import ../setup/tabs { fields_of, shows_a_figure, work_on }
 
 with scenarios
 
@@ -35,10 +35,6 @@ fn delete_in(tab: BrowserTab) {
 }
 
 fn offered(tab: BrowserTab) -> List<Text> { tab.texts(css(".unsaved-copy b")) }
-
-fn shows_a_figure(tab: BrowserTab) -> Bool {
-  ["17.7", "9.0", "8.7", "8.4", "0.7", "1.1"].any(it => tab.screen().contains(it))
-}
 
 test "a copy's form stays when its trial is deleted in another tab, and can be saved"
     with test_tabs {
@@ -66,7 +62,7 @@ test "her list offers a copy that she left before deleting its trial, until she 
     left = fields_of(tab)
     tab.back()
     delete_in(tab)
-    expect offered(tab) == ["Corrected copy"] and not shows_a_figure(tab)
+    expect offered(tab) == ["Corrected copy"] and not shows_a_figure(tab, terraced_design())
     tab.click("Carry on with Corrected copy")
     expect fields_of(tab) == left
 
@@ -116,7 +112,7 @@ test "a copy isn't offered or shown while a colleague has its trial" with test_t
     wait(3s)
     expect offered(list).is_empty() and not list.screen().contains(no_longer_yours)
     for _ in 0..2 {
-      expect tab.is_visible(no_longer_yours) and not shows_a_figure(tab)
+      expect tab.is_visible(no_longer_yours) and not shows_a_figure(tab, terraced_design())
       expect not tab.is_visible("Save draft")
       tab.reload()
     }
@@ -135,7 +131,7 @@ test "deleting a trial doesn't lift the curtain from a copy of it" with test_tab
     left = fields_of(tab)
     tab.reload()
     delete_in(office.olive.open_tab("/trials/{office.id}"))
-    expect not shows_a_figure(tab)
+    expect not shows_a_figure(tab, terraced_design())
     tab.click("Show me")
     expect fields_of(tab) == left
   })
@@ -220,7 +216,7 @@ test "whatever she has done to a copy, and wherever she is, deleting its trial l
     if whereabouts is :tab_closed { tab = olive.open_tab("/") }
     if whereabouts is not :at_the_form {
       tab.click("Trials")
-      expect offered(tab) == [title] and not shows_a_figure(tab)
+      expect offered(tab) == [title] and not shows_a_figure(tab, terraced_design())
       tab.click("Carry on with {title}")
     }
 

@@ -5,7 +5,7 @@ import ../../share/samples { sample_design }
 import ../designs
 import ../main { play }
 import ../setup/accounts { sign_in_by_form, signed_in }
-import ../setup/courses { Course, move_on, newest_design }
+import ../setup/courses { Course, newest_design }
 import ../setup/tabs { fields_of, work_on }
 
 with scenarios
@@ -109,28 +109,6 @@ test "a trainee isn't offered the form, and can't get the figures by copying a t
   })
 }
 
-test "a stray click on Make a copy doesn't show a running trial's figures" with test_tabs {
-  play(() => {
-    course = Course()
-    tab = course.officer.open_tab("/trials/{course.id}")
-    tab.click("Make a copy")
-    expect not tab.is_visible("True yield of A")
-    tab.click("Show me")
-    expect tab.value("True yield of A") == "9.0"
-  })
-}
-
-test "going back from a trial that has just been opened doesn't show its figures" with test_tabs {
-  play(() => {
-    officer = signed_in("admin")
-    tab = officer.open_tab("/trials/{officer.send(Server.designs.create(sample_design()))}")
-    for label in ["Edit", "Save draft", "Open to trainees", "Open it"] { tab.click(label) }
-    tab.back()
-    expect not tab.is_visible("True yield of A")
-    expect tab.is_visible("This trial has been opened, so its design can't change.")
-  })
-}
-
 test "a design that hasn't been saved outlasts a reload" with test_tabs {
   play(() => {
     officer = signed_in("admin")
@@ -201,18 +179,6 @@ test "a design that has been saved isn't offered again as a new one" with test_t
     untouched = tab.screen()
     for label in ["Fill in an example", "Save draft", "Trials", "New trial"] { tab.click(label) }
     expect tab.screen() == untouched
-  })
-}
-
-test "an edit that's overtaken by the trial's opening can still be read" with test_tabs {
-  play(() => {
-    officer = signed_in("admin")
-    id = officer.send(Server.designs.create(sample_design()))
-    tab = officer.open_tab("/trials/{id}/edit")
-    tab.type("Briefing for trainees", "Mind the gate.")
-    move_on(officer, id, :open)
-    wait(5s)
-    expect tab.screen().contains("has been opened") and tab.screen().contains("Mind the gate.")
   })
 }
 

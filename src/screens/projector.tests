@@ -1,26 +1,82 @@
-// A tab that an officer has left open may be on the projector when she opens the trial elsewhere.
+// An officer's screen may be on a projector. So neither a stray click, nor a tab that she left open
+// before the trial was opened or handed over, may show its figures.
 import test_tabs { BrowserTab, css, role }
 import server/scenarios { wait }
-import ../../share/design { Design }
-import ../../share/samples { sample_design }
+import ../../share/samples { sample_design, telltale_design }
 import ../designs
 import ../main { play }
 import ../setup/accounts { signed_in }
-import ../setup/courses { hand, move_on, no_longer_yours, Office }
+import ../setup/courses { Course, course_on, hand, move_on, no_longer_yours, Office }
+import ../setup/tabs { shows_a_figure }
 
 with scenarios
 
-// Any bonus, true yield or harvest of this design has one of `telltales` in it, as has the bonus
-// that the tests type.
-fn telltale_design() -> Design {
-  var design = Design { ..sample_design(), soil: List.filled(2, List.filled(3, 13.3)) }
-  for edit variety in design.varieties { variety.true_yield = 42.4 }
-  design
+test "while a trial runs, its officer's screen shows the figures only when she asks twice"
+    with test_tabs {
+  play(() => {
+    course = Course()
+    tab = course.officer.open_tab("/trials/{course.id}")
+    for _ in 0..2 {
+      tab.click(role(:tab, "Figures"))
+      expect not tab.is_visible("9.0 t/ha")
+      tab.click("Show me")
+      expect tab.is_visible("9.0 t/ha")
+      tab.click(role(:tab, "Trainees"))
+    }
+  })
 }
 
-const telltales = ["13.3", "42.4", "55.7", "17.7"]
+test "no one click or address shows a running trial's figures on its officer's screen"
+    with test_tabs {
+  set_time_limit(120s)
+  is_locked = each(false, true)
+  play(() => {
+    course = course_on(telltale_design())
+    officer = course.officer
+    _ = course.trainee("ann")
+    if is_locked { course.move_to(:locked) }
 
-fn shows_a_figure(tab: BrowserTab) -> Bool { telltales.any(it => tab.screen().contains(it)) }
+    path: Text = "/trials/{course.id}"
+    for label in officer.open_tab(path).texts(css("main a, main button")) {
+      tab = officer.open_tab(path)
+      tab.click(css("main a, main button", text: label))
+      expect not shows_a_figure(tab)
+      tab.close()
+      if is_locked and label == "Reopen" { course.move_to(:locked) }
+    }
+
+    for address in ["/", path, "{path}/edit", "/new", "/new?like={course.id}"] {
+      expect not shows_a_figure(officer.open_tab(address))
+    }
+
+    asking = officer.open_tab(path)
+    asking.click(role(:tab, "Figures"))
+    asking.click("Show me")
+    expect shows_a_figure(asking)
+  })
+}
+
+test "a stray click on Make a copy doesn't show a running trial's figures" with test_tabs {
+  play(() => {
+    course = Course()
+    tab = course.officer.open_tab("/trials/{course.id}")
+    tab.click("Make a copy")
+    expect not tab.is_visible("True yield of A")
+    tab.click("Show me")
+    expect tab.value("True yield of A") == "9.0"
+  })
+}
+
+test "going back from a trial that has just been opened doesn't show its figures" with test_tabs {
+  play(() => {
+    officer = signed_in("admin")
+    tab = officer.open_tab("/trials/{officer.send(Server.designs.create(sample_design()))}")
+    for label in ["Edit", "Save draft", "Open to trainees", "Open it"] { tab.click(label) }
+    tab.back()
+    expect not tab.is_visible("True yield of A")
+    expect tab.is_visible("This trial has been opened, so its design can't change.")
+  })
+}
 
 test "an edit form stops showing the figures when its trial is opened in another tab"
     with test_tabs {
@@ -38,6 +94,18 @@ test "an edit form stops showing the figures when its trial is opened in another
 
     tab.click("Go to the trial")
     expect tab.address() == "/trials/{id}" and not shows_a_figure(tab)
+  })
+}
+
+test "an edit that's overtaken by the trial's opening can still be read" with test_tabs {
+  play(() => {
+    officer = signed_in("admin")
+    id = officer.send(Server.designs.create(sample_design()))
+    tab = officer.open_tab("/trials/{id}/edit")
+    tab.type("Briefing for trainees", "Mind the gate.")
+    move_on(officer, id, :open)
+    wait(5s)
+    expect tab.screen().contains("has been opened") and tab.screen().contains("Mind the gate.")
   })
 }
 

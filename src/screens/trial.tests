@@ -6,7 +6,7 @@ import ../../share/stage { Stage }
 import ../designs
 import ../main { play }
 import ../setup/accounts { invited, joined, signed_in }
-import ../setup/courses { Course, course_on, Office }
+import ../setup/courses { Course, Office }
 import ../setup/tabs { why }
 import ../taking_part
 
@@ -181,59 +181,6 @@ test "the lock shows a trainee everyone's layouts, and only the reveal shows the
     expect tab.texts(css(".true-yields li"))
       == ["A Alder 9.0 t/ha", "B Birch 8.5 t/ha", "C Cedar 7.0 t/ha"]
     expect tab.received_text().contains("true_yields")
-  })
-}
-
-test "while a trial runs, its officer's screen shows the figures only when she asks twice"
-    with test_tabs {
-  play(() => {
-    course = Course()
-    tab = course.officer.open_tab("/trials/{course.id}")
-    for _ in 0..2 {
-      tab.click(role(:tab, "Figures"))
-      expect not tab.is_visible("9.0 t/ha")
-      tab.click("Show me")
-      expect tab.is_visible("9.0 t/ha")
-      tab.click(role(:tab, "Trainees"))
-    }
-  })
-}
-
-// Any plot's bonus, true yield or harvest is one of these, and no other number on a screen is.
-fn shows_a_figure(tab: BrowserTab) -> Bool {
-  ["13.3", "42.4", "55.7"].any(figure => tab.screen().contains(figure))
-}
-
-test "no one click or address shows a running trial's figures on its officer's screen"
-    with test_tabs {
-  set_time_limit(120s)
-  is_locked = each(false, true)
-  play(() => {
-    var design = sample_design()
-    design.soil = List.filled(2, List.filled(3, 13.3))
-    for edit variety in design.varieties { variety.true_yield = 42.4 }
-    course = course_on(design)
-    officer = course.officer
-    _ = course.trainee("ann")
-    if is_locked { course.move_to(:locked) }
-
-    path: Text = "/trials/{course.id}"
-    for label in officer.open_tab(path).texts(css("main a, main button")) {
-      tab = officer.open_tab(path)
-      tab.click(css("main a, main button", text: label))
-      expect not shows_a_figure(tab)
-      tab.close()
-      if is_locked and label == "Reopen" { course.move_to(:locked) }
-    }
-
-    for address in ["/", path, "{path}/edit", "/new", "/new?like={course.id}"] {
-      expect not shows_a_figure(officer.open_tab(address))
-    }
-
-    asking = officer.open_tab(path)
-    asking.click(role(:tab, "Figures"))
-    asking.click("Show me")
-    expect shows_a_figure(asking)
   })
 }
 

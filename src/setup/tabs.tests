@@ -1,5 +1,8 @@
 // What scenes do in a tab, and read back from it.
 import test_tabs { BoundingBox, BrowserTab, css }
+import ../../share/design { Design }
+import ../../share/plan { Tonnes }
+import ../../share/samples { telltale_design }
 
 pub fn plot(number: Int) -> Text { css("#plot-{number}") }
 
@@ -43,6 +46,20 @@ pub fn work_on(tab: BrowserTab) {
   tab.type("Rows", "5")
   tab.click("Fill from the clues")
   tab.type("Bonus in row 5, column 1", "not yet")
+}
+
+// Whether any of this design's true yields, bonuses or harvests is on the screen, or one of the two
+// figures that scenes type over them.
+pub fn shows_a_figure(tab: BrowserTab, design: Design = telltale_design()) -> Bool {
+  var figures: List<Tonnes> = [17.7, 0.7]
+  for variety in design.varieties {
+    for bonus in design.soil.flat_map(row => row) {
+      figures.extend([variety.true_yield, bonus.abs(), variety.true_yield + bonus])
+    }
+  }
+
+  screen = tab.screen()
+  figures.any(figure => screen.contains("{figure}"))
 }
 
 // Each part of this plot lies inside it, and over no other.
