@@ -4,7 +4,7 @@ import ./designs
 import ./main { play }
 import ./people
 import ./setup/accounts { invited, signed_in }
-import ./setup/courses { as_seen_by, move_on, opened_trial, retitled }
+import ./setup/courses { as_seen_by, Course, move_on, opened_trial, retitled }
 import ./trials
 
 with scenarios
@@ -20,6 +20,15 @@ test "the harvest is only revealed after a lock, and that's final" {
     for stage in Stage.all {
       expect move_on(olga, id, stage) fails e and e.message.contains("this trial is over")
     }
+  })
+}
+
+test "an open trial isn't opened again, and a draft isn't locked" {
+  play(() => {
+    Course { officer, id } = Course()
+    expect move_on(officer, id, :open) fails e and e.message == "This trial is already open."
+    expect move_on(officer, officer.send(Server.designs.create(sample_design())), :locked) fails e
+      and e.message == "Only an open trial can be locked."
   })
 }
 

@@ -4,7 +4,7 @@ import ../share/samples { in_blocks, sample_design, sample_figures, sown }
 import ./designs
 import ./main { play }
 import ./running
-import ./setup/accounts { invited, joined }
+import ./setup/accounts { invited, joined, signed_in }
 import ./setup/courses { as_seen_by, Course, move_on }
 import ./trials
 
@@ -33,6 +33,16 @@ test "nobody joins a draft, or a trial whose figures they set" {
 
     draft = Course { ..course, id: course.officer.send(Server.designs.create(sample_design())) }
     expect joined("ann").send(Server.taking_part.join(draft.code())) fails e and e.kind is :invalid
+  })
+}
+
+test "those who run a trial are told why they can't join it, or hand in without joining" {
+  play(() => {
+    course = Course()
+    expect course.officer.send(Server.taking_part.join(course.code())) fails e
+      and e.message == "You set this trial's figures, so you can't take part in it."
+    expect signed_in("admin").send(course.handing_in("ABC CBA")) fails e
+      and e.message == "Only those who have joined this trial can hand in a layout."
   })
 }
 

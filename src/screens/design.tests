@@ -1,11 +1,11 @@
 import test_tabs { BrowserTab, css, role }
 import server/scenarios { TestClient, wait }
 import ../../share/design { Design }
-import ../../share/samples { sample_design }
+import ../../share/samples { sample_design, terraced_design }
 import ../designs
 import ../main { play }
-import ../setup/accounts { sign_in_by_form, signed_in }
-import ../setup/courses { Course, newest_design }
+import ../setup/accounts { joined, sign_in_by_form, signed_in }
+import ../setup/courses { Course, newest_design, Office }
 import ../setup/tabs { fields_of, work_on }
 
 with scenarios
@@ -106,6 +106,25 @@ test "a trainee isn't offered the form, and can't get the figures by copying a t
     expect tab.is_visible("Only a trials officer can design a trial.")
     expect signed_in("admin").send(Server.designs.starting_point(course.id)) fails e
       and e.kind is :forbidden
+  })
+}
+
+test "whoever may not design or copy a trial is told why, and can't tell what exists"
+    with test_tabs {
+  play(() => {
+    Office { olive, pat, id, .. } = Office(design: terraced_design())
+    (draft_id, admin) = (olive.send(Server.designs.create(terraced_design())), signed_in("admin"))
+    expect joined("ann").open_tab("/new").texts(css("h1"))
+      == ["Only a trials officer can design a trial."]
+
+    unknown = "That trial has been deleted, or you haven't joined it."
+    for like in [id, draft_id, "none"] {
+      expect pat.open_tab("/new?like={like}").texts(css("h1")) == [unknown]
+    }
+
+    expect admin.open_tab("/new?like={draft_id}").texts(css("h1")) == [unknown]
+    expect admin.open_tab("/new?like={id}").texts(css("h1"))
+      == ["Only this trial's officer can do that."]
   })
 }
 

@@ -1,8 +1,8 @@
 import test_tabs { css, role }
 import server/scenarios { becomes_true, wait }
-import ../../share/samples { sown }
+import ../../share/samples { sown, terraced_design }
 import ../main { play }
-import ../setup/courses { Course }
+import ../setup/courses { Course, course_on }
 import ../setup/tabs { field_of, plot, type_layout, why }
 
 with scenarios
@@ -67,6 +67,38 @@ test "changes don't count until they're handed in, and can be dropped" with test
     expect tab.is_visible("These changes don't count until you hand them in.")
     tab.click("Back to what I handed in")
     expect field_of(tab) == "ABCABC" and tab.has_text(css(".readiness"), "Handed in.")
+  })
+}
+
+test "reasoning counts as a change, but Undo leaves it alone" with test_tabs {
+  play(() => {
+    course = course_on(terraced_design())
+    ann = course.trainee("ann")
+    ann.send(course.handing_in("ABC CBA", reasoning: "Across the slope"))
+    tab = ann.open_tab("/trials/{course.id}")
+    tab.type(why, "Along the slope")
+    expect tab.is_visible("These changes don't count until you hand them in.")
+    expect tab.is_disabled("Undo")
+
+    type_layout(tab, "b")
+    tab.type(why, "Both terraces")
+    tab.click("Undo")
+    expect field_of(tab) == "ABCCBA" and tab.value(why) == "Both terraces"
+    tab.type(why, "Across the slope")
+    expect tab.is_visible("Handed in. You can change it until the layouts are locked.")
+    tab.click("Redo")
+    expect field_of(tab) == "BBCCBA" and tab.value(why) == "Across the slope"
+  })
+}
+
+test "lots keep a variety that has too many plots, and give the rest to the others" with test_tabs {
+  play(() => {
+    course = course_on(terraced_design())
+    tab = course.trainee("bo").open_tab("/trials/{course.id}")
+    type_layout(tab, "aaa")
+    tab.click("Draw lots for the rest")
+    expect field_of(tab) is "AAABBC" | "AAABCB" | "AAACBB" | "AAABCC" | "AAACBC" | "AAACCB"
+    expect tab.is_visible("Alder has 1 plot too many.")
   })
 }
 

@@ -25,6 +25,38 @@ fn method_record(tab: BrowserTab, label: Str) -> List<Text> {
   tab.texts(css("tbody tr:nth-child({row + 1}) > :not(:first-child)"))
 }
 
+// The draws are seeded, so that a lesson's notes stay true from one release to the next.
+test "each method has just this record on the terraced field" with test_tabs {
+  play(() => {
+    tab = revealed_tab(course_on(terraced_design()), "")
+    for (label, count, distortion) in [
+      ("Strips along the rows", 166, "1.00"),
+      ("Strips down the columns", 0, "0.20"),
+      ("Completely random", 103, "0.68"),
+      ("Blocks along the rows", 0, "0.11"),
+      ("Blocks down the columns", 104, "0.66"),
+    ] {
+      expect method_record(tab, label) == ["{count} of 200", "{distortion} t/ha"]
+    }
+  })
+}
+
+test "blocks of a trainee's own shape are judged, and come back with their layout" with test_tabs {
+  play(() => {
+    tab = revealed_tab(course_on(terraced_design()), "ABA CBC in 112 122")
+    expect tab.texts(css(".averages b")) == ["9.10", "9.30", "9.50"]
+    expect tab.is_visible("3 of 3 pairs came out in the wrong order")
+    expect with_blocks(tab) == ["1.00 t/ha", "107 of 200", "0.63 t/ha"]
+    expect with_none(tab) == ["1.10 t/ha", "103 of 200", "0.68 t/ha"]
+    tab.click(role(:tab, "Group"))
+    expect tab.texts(css("tbody td:last-child")) == ["107 of 200"]
+
+    tab.click(role(:tab, "What if?"))
+    for label in ["Strips down the columns", "Back to mine"] { tab.click(label) }
+    expect tab.texts(css(".plot .stake")).join("") == "ABACBC" and blocks_of(tab) == "112122"
+  })
+}
+
 test "blocks change no harvest, and each set has its own worst case and record" with test_tabs {
   play(() => {
     Room { ann, bo, cy, .. } = Room()

@@ -1,11 +1,11 @@
 import calls { Edit }
 import test_tabs { css, role }
 import server/scenarios { wait }
-import ../../share/samples { sample_design }
+import ../../share/samples { sample_design, terraced_design }
 import ../designs
 import ../main { play }
 import ../setup/accounts { signed_in }
-import ../setup/courses { Course, revealed_tab }
+import ../setup/courses { Course, Office, revealed_tab }
 import ../setup/tabs { plot }
 
 with scenarios
@@ -21,6 +21,25 @@ test "swapping two plots mends a wrong pair, but not what was handed in" with te
 
     tab.click(role(:tab, "Harvest"))
     expect tab.is_visible("Birch beat Alder by 0.40 t/ha")
+  })
+}
+
+test "someone with no layout starts from the same strips as everyone else" with test_tabs {
+  play(() => {
+    office = Office(design: terraced_design())
+    course = office.course(office.olive)
+    cy = course.trainee("cy")
+    course.move_to(:locked)
+    expect cy.open_tab("/").texts(css(".progress-note")) == ["You didn't hand in a layout"]
+
+    course.move_to(:revealed)
+    for person in [copy office.olive, cy] {
+      tab = person.open_tab("/trials/{course.id}")
+      tab.click(role(:tab, "What if?"))
+      expect tab.texts(css(".plot .stake")).join("") == "AABCCB"
+      expect tab.texts(css(".averages b")) == ["9.05", "9.40", "9.45"]
+      expect tab.is_visible("3 of 3 pairs came out in the wrong order")
+    }
   })
 }
 
