@@ -70,3 +70,11 @@ pub fn accept(plan: Plan, plots: [Variety]) -> Layout {
 
   Layout { variety_count: plan.varieties.size, plots }
 }
+
+pub fn Flaw.explained(self, plan: Plan) -> Text {
+  match self {
+    :wrong_size => "Sow each of the field's {plan.grid.plot_count()} plots."
+    :unknown_variety => "Sow only this trial's varieties."
+    :unequal_share(variety, plots) => "Every variety needs {plan.plots_each().with_noun("plot", "plots")}, but {plan.varieties[variety]} has {plots}."
+  }
+}

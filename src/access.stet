@@ -6,8 +6,9 @@ import server/members { Member }
 import server/private_rows
 import ../share/plan { Figures }
 import ../share/refusals
+import ../share/work { Entry }
 import ./roles { Role }
-import ./state { Entry, State, Trial }
+import ./state { State, Trial }
 
 // What someone is to a trial. An admin who has joined one may both run it and take part.
 pub data Standing { is_its_officer: Bool, may_run: Bool, takes_part: Bool }

@@ -8,7 +8,10 @@ import ./people
 import ./reset
 import ./running
 import ./setup/accounts { account_id, invited, mailed_code, signed_in }
-import ./setup/courses { as_seen_by, Course, hand, handing, ids_listed_for, move_on, no_longer_yours, Office, opened_trial, retitled }
+import ./setup/courses {
+  as_seen_by, Course, hand, handing, ids_listed_for, move_on, no_longer_yours, Office, opened_trial,
+  retitled,
+}
 import ./taking_part
 import ./trials
 

@@ -9,11 +9,12 @@ import server/backend { Tx, User }
 import server/private_rows { Private }
 import ../share/design { Design }
 import ../share/plan { Figures }
+import ../share/work { Entry, Offer }
 import ./designs { Original }
 import ./handover
 import ./running { Version }
-import ./state { Entry, State }
-import ./taking_part { Offer }
+import ./state { State }
+import ./taking_part
 import ./trials { Detail, Summary }
 
 // A refusal could give a secret away too.

@@ -4,10 +4,10 @@ import server/members
 import server/private_rows { Private }
 import server/saved_state
 import server/store
-import ../share/blocks { Block }
-import ../share/layout { Layout }
-import ../share/plan { Figures, Note, Plan }
+import ../share/blocks
+import ../share/plan { Figures, Plan }
 import ../share/stage { Stage }
+import ../share/work { Entry }
 import ./roles { Role }
 
 // A form shows the message that follows each `where`.
@@ -35,9 +35,6 @@ pub data TrialIndexes { code: store.Index<Text> }
 pub TrialIndexes is store.Indexes<Text, Trial> {
   fn add_keys(edit self, _id: Text, trial: Trial) { @code.add_unique(trial.code) }
 }
-
-// What a trainee has handed in. `blocks` is empty if their layout has none.
-pub data Entry { layout: Layout, reasoning: Note, blocks: List<Block> = [] }
 
 pub type State {
   // By user id. Show these to others, and not email addresses.

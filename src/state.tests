@@ -1,6 +1,7 @@
 // These tests break each rule and invariant on purpose. The mutations never do, so nothing else
 // would notice if a rule were weakened or removed.
 import ../share/field { Grid }
+import ../share/layout { Layout }
 import ../share/samples { in_blocks, sample_figures, sample_layout, sample_plan, sown }
 
 // Olga runs the trial "t". Ann and Bo have joined it, unless it's a draft, and Ann has handed in.

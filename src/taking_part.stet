@@ -2,12 +2,12 @@
 import calls { Seen }
 import server/backend { Tx, User }
 import server/private_rows { Private }
-import ../share/blocks { as_marks, Block }
-import ../share/layout { Flaw }
-import ../share/plan { Note, Plan, Variety }
+import ../share/blocks { as_marks }
+import ../share/layout
+import ../share/work { Offer }
 import ./access
 import ./codes
-import ./state { Entry, State }
+import ./state { State }
 
 // Returns the trial's id. Joining twice does no harm.
 export mutation join(user: User, edit db: State, edit tx: Tx, code: Text) -> Text {
@@ -32,9 +32,6 @@ fn joining_time(db: State, id: Text, now: Moment) -> Moment {
   latest = db.roster.all().under(id).values().max() else return now
   max(now, latest + 1ms)
 }
-
-// A layout as a trainee offers it, which may not be acceptable. `marks` has each plot's block.
-pub data Offer { plots: List<Variety>, reasoning: Note, marks: List<Block?> = [] }
 
 // `replacing` is what their screen showed as handed in, so that an old tab can't undo newer work.
 export mutation hand_in(
@@ -67,31 +64,14 @@ export mutation hand_in(
     fail calls.invalid("The layouts have been locked, so this one came too late.")
   }
 
-  saved = access.entry(db, user, id, user.id).map(it => Offer {
-    plots: it.layout.plots,
-    reasoning: it.reasoning,
-    marks: as_marks(it.blocks),
-  })
-
   replacing.check_unchanged(
-    saved,
+    access.entry(db, user, id, user.id).map(it => it.as_offer()),
     message: "You've just handed in another layout from somewhere else. Press again to replace it.",
   )
-  accepted = layout.accept(trial.plan, offer.plots) catch flaw {
-    fail calls.invalid(explain(flaw, trial.plan))
-  }
-
-  its_blocks = blocks.accept(trial.plan, accepted.as_sown(), offer.marks) catch flaw {
-    fail calls.invalid(flaw.explained(trial.plan))
-  }
-
-  db.entries.put((id, user.id), Private(user.id, Entry {
-    layout: accepted,
-    blocks: its_blocks,
-    reasoning: offer.reasoning,
-  }))
+  db.entries.put((id, user.id), Private(user.id, offer.accept(trial.plan)))
 }
 
+// These two don't use Offer.accept or Entry.as_offer, so that a slip there would show.
 spec fn is_acceptable(db: State, user: User, id: Text, offer: Offer) -> Bool {
   db.trials.row(id) is some(trial)
     and trial.stage is :open
@@ -108,12 +88,4 @@ spec fn is_up_to_date(db: State, user: User, id: Text, replacing: Seen<Offer?>) 
       reasoning: entry.reasoning,
       marks: as_marks(entry.blocks),
     }
-}
-
-fn explain(flaw: Flaw, plan: Plan) -> Text {
-  match flaw {
-    :wrong_size => "Sow each of the field's {plan.grid.plot_count()} plots."
-    :unknown_variety => "Sow only this trial's varieties."
-    :unequal_share(variety, plots) => "Every variety needs {plan.plots_each().with_noun("plot", "plots")}, but {plan.varieties[variety]} has {plots}."
-  }
 }

@@ -3,11 +3,10 @@ import unicode
 import server/backend { User }
 import server/private_rows { Private }
 import server/store
-import ../share/blocks { Block }
-import ../share/layout { Layout }
 import ../share/namesakes
-import ../share/plan { Figures, Note, Plan }
+import ../share/plan { Figures, Plan }
 import ../share/stage { Stage }
+import ../share/work { Entry }
 import ./access { Standing }
 import ./account
 import ./roles { Role }
@@ -62,11 +61,9 @@ export query list(user: User, db: State) -> List<Summary> {
   summaries.filter_map(summary => summary)
 }
 
-pub data Work { layout: Layout, blocks: List<Block>, reasoning: Note }
-
 // `name` has their number, if they need one in this trial. `work` is none if they haven't handed in
 // a layout, or it's still hidden.
-pub data Trainee { key id: Text, name: Text, is_me: Bool, has_handed_in: Bool, work: Work? }
+pub data Trainee { key id: Text, name: Text, is_me: Bool, has_handed_in: Bool, work: Entry? }
 
 // All that someone may see of one trial. It's one query, so a screen's parts always agree.
 pub data Detail { summary: Summary, code: Text?, figures: Figures?, trainees: List<Trainee> }
@@ -139,9 +136,7 @@ spec fn has_own_work(db: State, id: Str, trainee: Trainee) -> Bool {
   work = trainee.work else return true
   db.entries.row((id, trainee.id)) is some(stored)
     and stored.read(private_rows.read_as(trainee.id)) is some(entry)
-    and work.layout == entry.layout
-    and work.blocks == entry.blocks
-    and work.reasoning == entry.reasoning
+    and work == entry
 }
 
 fn trainees_in(db: State, user: User, id: Str) -> List<Trainee> {
@@ -150,8 +145,7 @@ fn trainees_in(db: State, user: User, id: Str) -> List<Trainee> {
     name,
     is_me: trainee_id == user.id,
     has_handed_in: db.entries.has((id, trainee_id)),
-    work: access.entry(db, user, id, trainee_id)
-      .map(it => Work { layout: it.layout, blocks: it.blocks, reasoning: it.reasoning }),
+    work: access.entry(db, user, id, trainee_id),
   })
 }
 

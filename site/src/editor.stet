@@ -6,9 +6,9 @@ import extra/undo
 import widgets/dialog
 import widgets/shortcuts { Command }
 import ../../share/blocks { as_marks, Block }
-import ../../share/plan { Note, Plan, Variety }
-import ../../src/taking_part { Offer }
-import ../../src/trials { Work }
+import ../../share/plan { Plan, Variety }
+import ../../share/work { Entry }
+import ../../src/taking_part
 import ./block_map { BlockNumber }
 import ./field_map { Briefing, Stake }
 import ./methods { Method }
@@ -26,27 +26,18 @@ const commands = [
   Command { id: Step.forward, label: "Redo", keys: "mod+shift+z" },
 ]
 
-pub view Editor(id: Text, plan: Plan, handed_in: Work?) {
+pub view Editor(id: Text, plan: Plan, handed_in: Entry?) {
   var brush: Brush = :variety(0)
   var history = undo.History<Ground>.new()
   var listener = shortcuts.Listener()
 
   // Work that hasn't been handed in stays on the device, so that it outlasts a reload.
   live unsent = storage.slot<Sowing?>("sowing {id}", none, on.outside_change: @history.clear())
-  live saved = handed_in.map(it => Sowing {
-    plots: it.layout.as_sown(),
-    marks: as_marks(it.blocks),
-    reasoning: it.reasoning,
-  })
-
+  live saved = handed_in.map(it => Sowing.from_entry(it))
   live sowing = @unsent.value else @saved else Sowing.bare(plan)
   live ground = Ground { plots: @sowing.plots, marks: @sowing.marks }
   live is_handed_in = @saved == @sowing
-  live decision = calls.deciding_on(handed_in.map(it => Offer {
-    plots: it.layout.plots,
-    marks: as_marks(it.blocks),
-    reasoning: it.reasoning,
-  }))
+  live decision = calls.deciding_on(handed_in.map(it => it.as_offer()))
 
   fn lay_out(next: Ground, is_new_step: Bool = true) {
     if next == @ground { return }
@@ -92,14 +83,7 @@ pub view Editor(id: Text, plan: Plan, handed_in: Work?) {
 
   fn hand_in() {
     sent = copy @sowing
-    reasoning =
-      Note.of(sent.reasoning) else fail calls.invalid("Keep your reasoning to 600 characters.")
-    await Server.taking_part.hand_in(id, @decision.seen, Offer {
-      plots: sent.plots.filter_map(it => it),
-      marks: sent.marks,
-      reasoning,
-    })
-
+    await Server.taking_part.hand_in(id, @decision.seen, sent.as_offer())
     if @sowing == sent { @unsent.set(none) }
   }
 

@@ -27,7 +27,7 @@ data GroupRow {
 GroupRow is fields.Fields
 
 fn GroupRow.new(plan: Plan, outcome: Outcome) -> GroupRow {
-  Outcome { trainee, harvest, blocks, .. } = outcome
+  Outcome { trainee, entry, harvest } = outcome
   wrong = harvest.wrong_pairs()
     .map(pair => "{plan.varieties[pair.worse]} over {plan.varieties[pair.better]}")
   GroupRow {
@@ -39,10 +39,10 @@ fn GroupRow.new(plan: Plan, outcome: Outcome) -> GroupRow {
     remarks: remarks_on(plan, harvest),
     distortion: harvest.distortion(),
     distortion_per_plot: harvest.per_plot(harvest.distortion()),
-    misleading_draws: if blocks.is_empty() {
+    misleading_draws: if entry.blocks.is_empty() {
       none
     } else {
-      record_within(plan, harvest.figures, blocks).misleading
+      record_within(plan, harvest.figures, entry.blocks).misleading
     },
   }
 }
@@ -156,7 +156,7 @@ fn plot_sheet(plan: Plan, outcomes: [Outcome]) -> Text {
         "{harvest.figures.true_yields[variety]}",
         "{harvest.figures.soil[plot]}",
         "{harvest.plot_yield(plot)}",
-        outcome.blocks.get(plot).map(block => "{block}") else "",
+        outcome.entry.blocks.get(plot).map(block => "{block}") else "",
       ])
     }
   }

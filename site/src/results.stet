@@ -1,30 +1,30 @@
 // The harvests of the layouts that trainees handed in, one at a time.
-import ../../share/blocks { as_marks, Block }
+import ../../share/blocks { as_marks }
 import ../../share/harvest { Harvest }
 import ../../share/plan { Plan }
+import ../../share/work { Entry }
 import ../../src/trials { Detail, Trainee }
 import ./field_map { FieldFrame }
 import ./report { HarvestedPlot, Report }
 import ./words
 
-pub data Outcome { trainee: Trainee, harvest: Harvest, blocks: List<Block>, reasoning: Text }
+// What a trainee handed in, and what it would have harvested.
+pub data Outcome { trainee: Trainee, entry: Entry, harvest: Harvest }
 
 pub fn outcomes_of(trial: Detail) -> List<Outcome> {
   // A harvest comes from the trial's figures and the plots that were sown, whatever the blocks are.
   claim every outcome in result {
-    outcome.trainee.work is some(work)
+    outcome.trainee.work == outcome.entry
       and trial.figures == outcome.harvest.figures
-      and outcome.harvest.layout == work.layout
-      and outcome.blocks == work.blocks
+      and outcome.harvest.layout == outcome.entry.layout
   }
 
   trial.trainees.filter_map(trainee => {
-    work = try trainee.work
+    entry = try trainee.work
     Outcome {
       trainee,
-      harvest: Harvest { figures: try trial.figures, layout: work.layout },
-      blocks: work.blocks,
-      reasoning: work.reasoning,
+      entry,
+      harvest: Harvest { figures: try trial.figures, layout: entry.layout },
     }
   })
 }
@@ -44,12 +44,12 @@ pub view Results(plan: Plan, outcomes: [Outcome], shown: Outcome, on.choose: Tex
         }
       </select>
     </label>
-    if not shown.reasoning.is_blank() { <blockquote>{shown.reasoning}</blockquote> }
+    if not shown.entry.reasoning.is_blank() { <blockquote>{shown.entry.reasoning}</blockquote> }
   </div>
-  <Report plan={plan} harvest={shown.harvest} blocks={shown.blocks}>
+  <Report plan={plan} harvest={shown.harvest} blocks={shown.entry.blocks}>
     <FieldFrame
       grid={plan.grid}
-      marks={as_marks(shown.blocks)}
+      marks={as_marks(shown.entry.blocks)}
       role="group"
       aria-label="The harvested field"
     >
@@ -62,7 +62,7 @@ pub view Results(plan: Plan, outcomes: [Outcome], shown: Outcome, on.choose: Tex
             plan={plan}
             harvest={shown.harvest}
             plot={plot}
-            block={shown.blocks.get(plot)}
+            block={shown.entry.blocks.get(plot)}
           />
         </div>
       }

@@ -1,8 +1,11 @@
-// A layout that's still being worked on, in which a plot may be bare.
+// A layout that's still being worked on, in which a plot may be bare. share/work.stet has the
+// shapes that it takes once it's handed in.
+import calls
 import json { Json }
 import random { Rng }
-import ../../share/blocks { Block }
-import ../../share/plan { Plan, Variety }
+import ../../share/blocks { as_marks, Block }
+import ../../share/plan { Note, Plan, Variety }
+import ../../share/work { Entry, Offer }
 
 // `marks` has each plot's block. It's empty while no plot has one, so that equal work compares
 // equal.
@@ -12,6 +15,20 @@ pub Sowing is Json
 
 pub fn Sowing.bare(plan: Plan) -> Sowing {
   Sowing { plots: List.filled(plan.grid.plot_count(), none) }
+}
+
+pub fn Sowing.from_entry(entry: Entry) -> Sowing {
+  Sowing {
+    plots: entry.layout.as_sown(),
+    marks: as_marks(entry.blocks),
+    reasoning: entry.reasoning,
+  }
+}
+
+// Bare plots are left out, so the server refuses a sowing that has any.
+pub fn Sowing.as_offer(self) -> Offer {
+  reasoning = Note.of(@reasoning) else fail calls.invalid("Keep your reasoning to 600 characters.")
+  Offer { plots: @plots.filter_map(it => it), reasoning, marks: @marks }
 }
 
 pub fn Sowing.share_of(self, variety: Variety) -> Size { @plots.count(sown => sown == variety) }

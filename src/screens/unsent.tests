@@ -4,7 +4,9 @@ import server/scenarios { wait }
 import ../../share/samples { in_blocks, sample_design, sown, terraced_design }
 import ../designs
 import ../main { play }
-import ../setup/accounts { invited, joined, outlast_the_session, reset_by_form, sign_in_by_form, signed_in }
+import ../setup/accounts {
+  invited, joined, outlast_the_session, reset_by_form, sign_in_by_form, signed_in,
+}
 import ../setup/courses { Course, move_on, Office }
 import ../setup/tabs { blocks_of, field_of, fields_of, type_layout, why, work_on }
 

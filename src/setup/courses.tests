@@ -7,10 +7,11 @@ import ../../share/design { Design }
 import ../../share/plan { Variety }
 import ../../share/samples { marked, sample_design, sown, terraced_design }
 import ../../share/stage { Stage }
+import ../../share/work { Offer }
 import ../designs
 import ../handover
 import ../running { Version }
-import ../taking_part { Offer }
+import ../taking_part
 import ../trials
 import ./accounts { account_id, invited, joined, signed_in }
 
