@@ -33,6 +33,12 @@ pub fn Sowing.as_offer(self) -> Offer {
 
 pub fn Sowing.share_of(self, variety: Variety) -> Size { @plots.count(sown => sown == variety) }
 
+pub fn Sowing.with_variety(self, plot: Size, variety: Variety?) -> Sowing {
+  var plots = copy @plots
+  plots[plot] = variety
+  Sowing { ..self, plots }
+}
+
 pub fn Sowing.with_mark(self, plot: Size, block: Block?) -> Sowing {
   var marks = if @marks.is_empty() { List<Block?>.filled(@plots.size, none) } else { copy @marks }
   marks[plot] = block
