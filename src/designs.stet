@@ -22,17 +22,23 @@ export query get(user: User, db: State, id: Text) -> Design? {
 // A trial to copy. Its stage tells the page whether a group is still working on these figures.
 pub data Original { design: Design, stage: Stage }
 
-// What the form for a new trial starts from, which is none unless it's to be like an earlier one
-// that's still there. A deleted trial isn't a refusal, which would take an unsaved copy's form
-// away.
-export query starting_point(user: User, db: State, like: Text?) -> Original? {
-  claim if succeeds and result is some(original) {
-    like is some(id) and is_its_officer(db, user, id) and db.trials.row(id)?.stage == original.stage
+// `original` is none if the trial has been deleted, or the officer can't tell that it hasn't. That
+// isn't a refusal, which would take an unsaved copy's form away.
+pub type StartingPoint = blank | copy_of(id: Text, original: Original?)
+
+// What the form for a new trial starts from. `like` is the id of a trial to copy.
+export query starting_point(user: User, db: State, like: Text?) -> StartingPoint {
+  claim if succeeds {
+    if result is :copy_of(id, _) { like == id } else { like is none }
+  }
+
+  claim if succeeds and result is :copy_of(id, some(original)) {
+    is_its_officer(db, user, id) and db.trials.row(id)?.stage == original.stage
   }
 
   // Without an original, the page goes on with an unsaved copy. So an officer is never told that a
   // trial has gone while it's hers, or while a colleague has it from her.
-  claim if succeeds and result is none and like is some(id) and db.trials.row(id) is some(trial) {
+  claim if succeeds and result is :copy_of(id, none) and db.trials.row(id) is some(trial) {
     trial.officer_id != user.id and not trial.former_officer_ids.has(user.id)
   }
 
@@ -42,10 +48,10 @@ export query starting_point(user: User, db: State, like: Text?) -> Original? {
   }
 
   access.check_may_design(user)
-  id = try like
+  id = like else return :blank
   access.check_not_handed_over(db, user, id)
-  trial = try access.visible_trial(db, user, id)
-  Original { design: saved_design(db, user, id), stage: trial.stage }
+  trial = access.visible_trial(db, user, id) else return :copy_of(id, none)
+  :copy_of(id, Original { design: saved_design(db, user, id), stage: trial.stage })
 }
 
 // This doesn't ask access.stet, so that a slip there would show.

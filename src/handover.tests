@@ -9,8 +9,8 @@ import ./reset
 import ./running
 import ./setup/accounts { account_id, invited, mailed_code, signed_in }
 import ./setup/courses {
-  as_seen_by, Course, hand, handing, ids_listed_for, move_on, no_longer_yours, Office, opened_trial,
-  retitled,
+  as_seen_by, Course, design_to_copy, hand, handing, ids_listed_for, move_on, no_longer_yours,
+  Office, opened_trial, retitled,
 }
 import ./taking_part
 import ./trials
@@ -27,7 +27,7 @@ test "at any stage, the colleague gets the trial just as it was, and its officer
     expect after.summary.officer == "Pat" and after.summary.standing.is_its_officer
     expect (after.summary.plan, after.summary.stage, after.code, after.figures)
       == (before.summary.plan, stage, before.code, some(sample_figures()))
-    expect pat.send(Server.designs.starting_point(id))?.design == sample_design()
+    expect design_to_copy(pat, id) == sample_design()
     expect ids_listed_for(pat) == [id] and ids_listed_for(olive).is_empty()
 
     // She knows the newest version, so it isn't her old screen that's refused.
@@ -161,7 +161,7 @@ test "an admin who hands her trial over still stands in, but no longer sees its 
     }
 
     hand(pat, id, "olive")
-    expect olive.send(Server.designs.starting_point(id))?.design == sample_design()
+    expect design_to_copy(olive, id) == sample_design()
   })
 }
 

@@ -10,7 +10,7 @@ import server/private_rows { Private }
 import ../share/design { Design }
 import ../share/plan { Figures }
 import ../share/work { Entry, Offer }
-import ./designs { Original }
+import ./designs { StartingPoint }
 import ./handover
 import ./running { Version }
 import ./state { State }
@@ -33,8 +33,8 @@ data Replies {
   list: Outcome<List<Summary>>,
   trial: Outcome<Detail>,
   design: Outcome<Design?>,
-  starting_point: Outcome<Original?>,
-  blank_starting_point: Outcome<Original?>,
+  starting_point: Outcome<StartingPoint>,
+  blank_starting_point: Outcome<StartingPoint>,
 }
 
 // What `user` gets from every query about trials.

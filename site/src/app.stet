@@ -5,9 +5,11 @@ import site
 import ../../share/refusals
 import ./layout { Layout }
 import ./account_screen
-import ./design_screens { NoQuoting }
+import ./curtain { NoQuoting }
+import ./edit_trial_screen
 import ./home_screen
 import ./leftovers
+import ./new_trial_screen
 import ./people_screen
 import ./reset_screens
 import ./trial_screen

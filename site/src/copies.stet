@@ -31,12 +31,17 @@ fn unshown_changes(id: Str) -> List<drafts.Field> {
   drafts.all.filter(it => copied_id(it) == id).flat_map(it => it.unshown)
 }
 
-pub fn autosave_name(like: Str?) -> Text { "like {like else "none"}" }
+// This stands for the id in the name of a design that isn't a copy. Unsaved designs are already on
+// people's devices under "like none", and would be lost if the name changed.
+const not_a_copy = "none"
+
+// The name that a new trial's changes are kept under. `like` is the id of the trial that it copies.
+pub fn autosave_name(like: Str?) -> Text { "like {like else not_a_copy}" }
 
 // Stet says where a form's changes belong by its path and its `autosave_name`.
 fn copied_id(changes: drafts.Summary) -> Str? {
   like = try changes.place.strip_prefix("/new#like ")
-  if like == "none" { none } else { like }
+  if like == not_a_copy { none } else { like }
 }
 
 // A trial's own screen leads back to its copy, so this only offers those whose trial has gone.
@@ -47,10 +52,10 @@ pub view UnsavedCopies(listed_ids: [Text]) {
 }
 
 view UnsavedCopy(id: Text) {
-  live saved = Server.designs.starting_point(id)
+  live start = Server.designs.starting_point(id)
 
   // The query is refused if she has handed the trial over. Reading that keeps it out of a notice.
-  live is_deleted = @saved.failure is none and @saved is some(none)
+  live is_deleted = @start.failure is none and @start is some(:copy_of(_, none))
   live new_title = unshown_changes(id).first_where(it => it.label == "Title")?.text
   live title = @new_title else original(id)?.title else "Untitled"
 

@@ -1,4 +1,5 @@
 // An officer's screen is often on a projector, where one stray click would spoil the exercise.
+import drafts
 import icons { Icon }
 import ../../share/stage { Stage }
 
@@ -17,3 +18,7 @@ pub view Curtain(stage: Stage, children: view()) {
     children()
   }
 }
+
+// When new data takes a form away, Stet quotes its unsaved text in a notice, figures and all. It
+// doesn't if the page has this list to put that text in.
+pub view NoQuoting() { <div hidden><drafts.UnsavedDrafts/></div> }

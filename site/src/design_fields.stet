@@ -1,4 +1,4 @@
-// The parts of the design form, apart from the soil.
+// The parts that the forms for a new trial and for an edit share, apart from the soil.
 import editing { Draft }
 import icons { Icon }
 import ../../share/design { Design, uneven_share, VarietyDesign }
@@ -35,6 +35,14 @@ pub view DesignFields(edit design: Draft<Design>, edit cut_off: CutOffPlots) {
       lowest_yield={@design.varieties.filter_map(it => it.true_yield.value()).min()}
     />
   </div>
+}
+
+// Its handlers go to Cancel, which has to reset the form, or the design would come back.
+pub view SaveOrCancel(...button) {
+  <footer>
+    <button class="primary">"Save draft"</button>
+    <button type="button" ...>"Cancel"</button>
+  </footer>
 }
 
 // Whether the field that has this label is free text, which trainees would see anyway.

@@ -5,7 +5,7 @@ import ../../share/samples { sample_design, terraced_design }
 import ../designs
 import ../main { play }
 import ../setup/accounts { joined, sign_in_by_form, signed_in }
-import ../setup/courses { Course, newest_design, Office }
+import ../setup/courses { Course, design_to_copy, newest_design, Office }
 import ../setup/tabs { fields_of, work_on }
 
 with scenarios
@@ -92,7 +92,7 @@ test "an officer copies a trial for another group" with test_tabs {
     tab.type("Title", "Spring group")
     tab.click("Save draft")
     expect newest_design(course.officer) == Design { ..sample_design(), title: "Spring group" }
-    expect course.officer.send(Server.designs.starting_point(course.id))?.design == sample_design()
+    expect design_to_copy(course.officer, course.id) == sample_design()
   })
 }
 

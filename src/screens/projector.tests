@@ -6,7 +6,9 @@ import ../../share/samples { sample_design, telltale_design }
 import ../designs
 import ../main { play }
 import ../setup/accounts { signed_in }
-import ../setup/courses { Course, course_on, hand, move_on, no_longer_yours, Office }
+import ../setup/courses {
+  Course, course_on, design_to_copy, hand, move_on, no_longer_yours, Office,
+}
 import ../setup/tabs { shows_a_figure }
 
 with scenarios
@@ -90,7 +92,7 @@ test "an edit form stops showing the figures when its trial is opened in another
     wait(5s)
     expect not shows_a_figure(tab)
     expect tab.is_visible("This trial has been opened, so its design can't change.")
-    expect officer.send(Server.designs.starting_point(id))?.design == telltale_design()
+    expect design_to_copy(officer, id) == telltale_design()
 
     tab.click("Go to the trial")
     expect tab.address() == "/trials/{id}" and not shows_a_figure(tab)

@@ -156,3 +156,9 @@ pub fn newest_design(officer: TestClient) -> Design {
   officer.send(Server.designs.get(officer.send(Server.trials.list())[0].id))
     else panic("it's a draft")
 }
+
+// Unlike the form for editing, the one for a copy is sent a trial's design at any stage.
+pub fn design_to_copy(officer: TestClient, id: Text) -> Design? {
+  :copy_of(_, original) = officer.send(Server.designs.starting_point(id)) else return none
+  original?.design
+}
