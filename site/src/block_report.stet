@@ -5,7 +5,8 @@ import ../../share/blocks { Block }
 import ../../share/harvest { Harvest }
 import ../../share/plan { Plan }
 import ../../share/worst_case
-import ./methods { Method, record_within, tries }
+import ./lottery { Lottery, tries }
+import ./methods { Method }
 
 data Comparison { measure: Text, with_blocks: Text, without: Text }
 
@@ -15,7 +16,8 @@ fn comparisons(plan: Plan, harvest: Harvest, blocks: [Block]) -> List<Comparison
   figures = harvest.figures
   worst = harvest.per_plot(worst_case.within(blocks, figures))
   worst_of_all = harvest.per_plot(worst_case.with_no_blocks(figures.soil, plan.plots_each()))
-  (record, random) = (record_within(plan, figures, blocks), Method.lots.track_record(plan, figures))
+  record = Lottery.within(blocks).track_record(plan, figures)
+  random = Method.lots.lottery(plan).track_record(plan, figures)
   [
     Comparison {
       measure: "Worst case",

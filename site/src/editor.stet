@@ -6,10 +6,10 @@ import widgets/shortcuts { Command }
 import ../../share/plan { Plan }
 import ../../share/work { Entry }
 import ../../src/taking_part
+import ./chance
 import ./field_map { Briefing }
 import ./sowing { Sowing }
 import ./sowing_field { Brush, SowingField, Stroke }
-import ./suggestions
 import ./trays { BlockTray, JobSwitch, SeedTray }
 import ./worksheet { Step, worksheet }
 
@@ -74,7 +74,7 @@ pub view Editor(id: Text, plan: Plan, handed_in: Entry?) {
 
 view Tools(plan: Plan, sheet: worksheet) {
   fn draw_lots() {
-    var rng = suggestions.new_rng()
+    var rng = chance.new_rng()
     plots = sheet.sowing.filled_at_random(plan, edit rng) catch flaw {
       fail calls.invalid("No lots were drawn. {flaw.explained(plan)}")
     }

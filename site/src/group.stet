@@ -7,7 +7,7 @@ import extra/data_table
 import ../../share/field { Grid }
 import ../../share/harvest { Average, Harvest }
 import ../../share/plan { Plan, Tonnes, Variety }
-import ./methods { record_within, tries }
+import ./lottery { Lottery, tries }
 import ./results { Outcome }
 import ./words
 
@@ -42,7 +42,7 @@ fn GroupRow.new(plan: Plan, outcome: Outcome) -> GroupRow {
     misleading_draws: if entry.blocks.is_empty() {
       none
     } else {
-      record_within(plan, harvest.figures, entry.blocks).misleading
+      Lottery.within(entry.blocks).track_record(plan, harvest.figures).misleading
     },
   }
 }

@@ -9,6 +9,7 @@ import icons { Icon }
 import widgets/dialog
 import ../../share/design { Design, VarietyDesign }
 import ../../src/designs
+import ./chance
 import ./copies
 import ./design_fields { DesignFields, SaveOrCancel }
 import ./soil_fields { CutOffPlots }
@@ -34,7 +35,7 @@ pub view NewTrialForm(
       if not is_sure { return }
     }
 
-    var rng = suggestions.new_rng()
+    var rng = chance.new_rng()
     @draft.set(suggestions.example(edit rng))
     @cut_off.clear()
   }

@@ -3,6 +3,7 @@ import editing { Draft }
 import icons { Icon }
 import ../../share/field { Clue, Grid, max_side, Side }
 import ../../share/plan { SoilBonus, TrueYield }
+import ./chance
 import ./field_map { ClueMarks, FieldFrame }
 import ./soil_map { SoilShade }
 import ./suggestions { Unevenness }
@@ -43,7 +44,7 @@ pub view SoilFields(
 
   fn follow_clues() {
     lowest = lowest_yield else return
-    var rng = suggestions.new_rng()
+    var rng = chance.new_rng()
     @soil.set(suggestions.soil(@grid, clues, @unevenness, lowest, edit rng))
     @cut_off.clear()
   }

@@ -56,5 +56,3 @@ pub fn example(edit rng: Rng) -> Design {
     clues,
   }
 }
-
-pub fn new_rng() -> Rng { random.new(Random.below(1 << 50)) }

@@ -8,21 +8,23 @@ import ../../share/harvest { Average, Harvest }
 import ../../share/layout { Layout }
 import ../../share/plan { Figures, Plan, Tonnes }
 import ./block_map { mark_at }
+import ./chance
 import ./field_map { FieldFrame }
 import ./group { Bar }
-import ./methods { draw_within, Method, record_within }
+import ./lottery { Lottery, tries }
+import ./methods { Method }
 import ./plot_buttons { plot_cursor, plot_label }
 import ./report { HarvestedPlot, Report }
-import ./suggestions
 
-fn draw(method: Method, plan: Plan, seed: Int) -> Layout {
-  var rng = random.new(seed)
-  method.draw(plan, edit rng)
+// The seed is fixed, so that everyone who has no layout starts from the same one.
+fn first_strips(plan: Plan) -> Layout {
+  var rng = random.new(1)
+  Method.row_strips.lottery(plan).draw(plan, edit rng)
 }
 
 // It starts from the person's own layout, if they have one.
 pub view WhatIf(plan: Plan, figures: Figures, own: Layout?, own_blocks: [Block]) {
-  var tried = own else draw(:row_strips, plan, seed: 1)
+  var tried = own else first_strips(plan)
   live harvest = Harvest { figures, layout: @tried }
   live marks: List<Block?> = if blocks.fit(plan, @tried, own_blocks) {
     as_marks(own_blocks)
@@ -30,9 +32,9 @@ pub view WhatIf(plan: Plan, figures: Figures, own: Layout?, own_blocks: [Block])
     []
   }
 
-  fn draw_again() {
-    var rng = suggestions.new_rng()
-    @tried = draw_within(plan, own_blocks, edit rng)
+  fn draw(lottery: Lottery) {
+    var rng = chance.new_rng()
+    @tried = lottery.draw(plan, edit rng)
   }
 
   <div class="stack">
@@ -41,12 +43,10 @@ pub view WhatIf(plan: Plan, figures: Figures, own: Layout?, own_blocks: [Block])
     </p>
     <div class="row">
       for method in Method.all {
-        <button on.click={@tried = draw(method, plan, seed: Random.below(1 << 50))}>
-          {method.label}
-        </button>
+        <button on.click={draw(method.lottery(plan))}>{method.label}</button>
       }
       if not own_blocks.is_empty() {
-        <button on.click={draw_again()}>"Draw again within your blocks"</button>
+        <button on.click={draw(Lottery.within(own_blocks))}>"Draw again within your blocks"</button>
       }
       if own is some(mine) {
         <button class="ghost" disabled={@tried == mine} on.click={@tried = mine}>
@@ -108,9 +108,10 @@ data MethodRow {
 MethodRow is fields.Fields
 
 fn method_rows(plan: Plan, figures: Figures, own_blocks: [Block]) -> List<MethodRow> {
-  var records = Method.all.map(method => (some(method), method.track_record(plan, figures)))
+  var records =
+    Method.all.map(method => (some(method), method.lottery(plan).track_record(plan, figures)))
   if not own_blocks.is_empty() {
-    records.push((none, record_within(plan, figures, own_blocks)))
+    records.push((none, Lottery.within(own_blocks).track_record(plan, figures)))
   }
 
   records.map(((method, record)) => MethodRow {
@@ -134,7 +135,7 @@ pub view MethodTable(plan: Plan, figures: Figures, own_blocks: [Block]) {
   <hgroup>
     <h2>"Which method suits this field?"</h2>
     <p>
-      "One layout can be lucky, so each method is tried {methods.tries} times on this soil, with lots drawn afresh each time."
+      "One layout can be lucky, so each method is tried {tries} times on this soil, with lots drawn afresh each time."
     </p>
   </hgroup>
   <data_table.Table table={@table} label="How each method fares">
@@ -146,8 +147,8 @@ pub view MethodTable(plan: Plan, figures: Figures, own_blocks: [Block]) {
             {row.method?.how else "Lots are drawn within the blocks that you handed in."}
           </small>
         </div>
-        "misleading" => <Bar amount={F64(row.misleading)} most={F64(methods.tries)}>
-          "{row.misleading} of {methods.tries}"
+        "misleading" => <Bar amount={F64(row.misleading)} most={F64(tries)}>
+          "{row.misleading} of {tries}"
         </Bar>
         else => "{row.distortion} t/ha"
       }
