@@ -1,14 +1,15 @@
 // The whole group's results, with the fairest layout first.
 import browser
-import csv
 import fields
 import icons { Icon }
 import extra/data_table
 import ../../share/field { Grid }
 import ../../share/harvest { Average, Harvest }
 import ../../share/plan { Plan, Tonnes, Variety }
+import ./bar { Bar }
 import ./lottery { Lottery, tries }
 import ./results { Outcome }
+import ./spreadsheet { plot_sheet }
 import ./words
 
 data GroupRow {
@@ -114,7 +115,7 @@ pub view Group(plan: Plan, outcomes: [Outcome], on.choose: Text) {
   if @rows.size > data_table.Query {}.page_size { <data_table.Footer table={@table}/> }
 }
 
-pub view MiniMap(grid: Grid, plots: [Variety]) {
+view MiniMap(grid: Grid, plots: [Variety]) {
   <svg class="mini-map" viewBox="0 0 {grid.columns} {grid.rows}" aria-hidden="true">
     for plot, variety in plots key plot {
       <rect
@@ -127,39 +128,4 @@ pub view MiniMap(grid: Grid, plots: [Variety]) {
       />
     }
   </svg>
-}
-
-// A bar, followed by the figure that it stands for.
-pub view Bar(amount: F64, most: F64, children: view()) {
-  live percent = if most > 0.0 { amount / most * 100.0 } else { 0.0 }
-
-  <span class="bar">
-    <span class="track"><span style.width="{@percent.round()}%"></span></span>
-    <span>children()</span>
-  </span>
-}
-
-// A spreadsheet with a row for each plot of each layout, for a lesson on analysis.
-fn plot_sheet(plan: Plan, outcomes: [Outcome]) -> Text {
-  var sheet = csv.Writer.for_people(',', [:words, :general, :general, :words])
-  sheet.write_row([
-    "Trainee", "Row", "Column", "Variety", "True yield", "Soil bonus", "Yield", "Block",
-  ])
-  for outcome in outcomes {
-    harvest = outcome.harvest
-    for plot, variety in harvest.layout.plots {
-      sheet.write_row([
-        outcome.trainee.name,
-        "{plan.grid.row_of(plot) + 1}",
-        "{plan.grid.column_of(plot) + 1}",
-        plan.varieties[variety],
-        "{harvest.figures.true_yields[variety]}",
-        "{harvest.figures.soil[plot]}",
-        "{harvest.plot_yield(plot)}",
-        outcome.entry.blocks.get(plot).map(block => "{block}") else "",
-      ])
-    }
-  }
-
-  "\u{feff}{sheet.take_text()}"  // Excel needs this mark to read the file as UTF-8.
 }

@@ -8,10 +8,11 @@ import ./editor { Editor }
 import ./gallery { Gallery }
 import ./group { Group }
 import ./layout { Shell }
+import ./method_table { MethodTable }
 import ./overview { FieldOverview, Roster }
 import ./results { Results }
 import ./soil_map { FiguresOverview }
-import ./what_if { MethodTable, WhatIf }
+import ./what_if { WhatIf }
 import ./words
 
 table Part | label: Str {

@@ -1,17 +1,14 @@
 // A place to try other layouts on a field whose figures are known. Nothing here is saved. It also
 // lets an officer see whether her draft has anything to teach.
-import fields
 import random
-import extra/data_table
 import ../../share/blocks { as_marks, Block }
-import ../../share/harvest { Average, Harvest }
+import ../../share/harvest { Harvest }
 import ../../share/layout { Layout }
-import ../../share/plan { Figures, Plan, Tonnes }
+import ../../share/plan { Figures, Plan }
 import ./block_map { mark_at }
 import ./chance
 import ./field_map { FieldFrame }
-import ./group { Bar }
-import ./lottery { Lottery, tries }
+import ./lottery { Lottery }
 import ./methods { Method }
 import ./plot_buttons { plot_cursor, plot_label }
 import ./report { HarvestedPlot, Report }
@@ -95,63 +92,4 @@ view SwappingField(plan: Plan, harvest: Harvest, marks: [Block?], on.swap: (Size
       </button>
     }
   </FieldFrame>
-}
-
-// `method` is none in the row for the trainee's own blocks, which sorts last by that column.
-data MethodRow {
-  method: Method?,
-  misleading: Int,
-  total: Tonnes,  // The table sorts by this, and shows the next.
-  distortion: Average,
-}
-
-MethodRow is fields.Fields
-
-fn method_rows(plan: Plan, figures: Figures, own_blocks: [Block]) -> List<MethodRow> {
-  var records =
-    Method.all.map(method => (some(method), method.lottery(plan).track_record(plan, figures)))
-  if not own_blocks.is_empty() {
-    records.push((none, Lottery.within(own_blocks).track_record(plan, figures)))
-  }
-
-  records.map(((method, record)) => MethodRow {
-    method,
-    misleading: record.misleading,
-    total: record.total,
-    distortion: record.distortion,
-  })
-}
-
-pub view MethodTable(plan: Plan, figures: Figures, own_blocks: [Block]) {
-  live rows = method_rows(plan, figures, own_blocks)
-
-  live columns = [
-    data_table.column("method", "Method", cell_class: "wrap"),
-    data_table.column("misleading", "Got a pair wrong"),
-    data_table.column("total", "Average distortion"),
-  ]
-  live table = data_table.table(@rows, row => row.method?.name else "own_blocks", @columns)
-
-  <hgroup>
-    <h2>"Which method suits this field?"</h2>
-    <p>
-      "One layout can be lucky, so each method is tried {tries} times on this soil, with lots drawn afresh each time."
-    </p>
-  </hgroup>
-  <data_table.Table table={@table} label="How each method fares">
-    view cell(row, field) {
-      match field {
-        "method" => <div class="method">
-          <b>{row.method?.label else "Your blocks"}</b>
-          <small class="muted">
-            {row.method?.how else "Lots are drawn within the blocks that you handed in."}
-          </small>
-        </div>
-        "misleading" => <Bar amount={F64(row.misleading)} most={F64(tries)}>
-          "{row.misleading} of {tries}"
-        </Bar>
-        else => "{row.distortion} t/ha"
-      }
-    }
-  </data_table.Table>
 }
