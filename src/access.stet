@@ -41,6 +41,10 @@ pub type Action = see | design | run | hand_in
 // Returns the trial if `user` may do `action` to it. Otherwise the page shows why they may not.
 pub fn trial(db: State, user: User, id: Str, action: Action) -> Trial {
   visible = visible_trial(db, user, id)
+
+  // A former officer is told that she handed it over, in place of the two refusals that would
+  // puzzle her: that it has gone, and that it's only for its officer. But if she's an admin she can
+  // still see it and run it, so she mustn't be stopped from those.
   if visible is none or action is :design { check_not_handed_over(db, user, id) }
   found = visible else fail calls.not_found(refusals.no_such_trial)
   Standing { is_its_officer, may_run, takes_part } = standing(db, user, id, found)
