@@ -2,7 +2,7 @@
 import calls
 import json { Json }
 import ./field { Clue, Grid, Side }
-import ./namesakes
+import ./name_matching { match_key }
 import ./plan { Figures, max_clues, max_varieties, Name, Note, Plan, SoilBonus, Title, TrueYield }
 
 pub data VarietyDesign { name: Name, true_yield: TrueYield }
@@ -130,7 +130,7 @@ spec fn Design.is_workable(self) -> Bool {
     and @clues.size <= 6
     and 2 <= @varieties.size <= 8
     and (@soil.size * @soil[0].size) % @varieties.size == 0
-    and @varieties.all_distinct(it => namesakes.match_key(it.name))
+    and @varieties.all_distinct(it => match_key(it.name))
     and every variety in @varieties {
       every row in @soil {
         every bonus in row { variety.true_yield + bonus >= 0 }
@@ -150,7 +150,7 @@ fn Design.check_varieties(self, grid: Grid) {
   }
 
   if uneven_share(grid.plot_count(), @varieties.size) is some(reason) { fail calls.invalid(reason) }
-  if Set.of(@varieties.map(it => namesakes.match_key(it.name))).size < @varieties.size {
+  if Set.of(@varieties.map(it => match_key(it.name))).size < @varieties.size {
     fail calls.invalid("Give each variety a different name.")
   }
 }

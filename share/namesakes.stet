@@ -1,16 +1,9 @@
-// Telling apart the trainees in a trial who have the same name. Varieties' names match in the same
-// way.
+// Telling apart the trainees in a trial who have the same name.
 import unicode
+import ./name_matching { match_key }
 
 // How a trainee's name is shown to that trainee.
 pub fn marked_as_you(name: Str) -> Text { "{name} (you)" }
-
-// Two names match if they differ only in case, in extra spaces, or in characters that don't show.
-pub fn match_key(name: Str) -> Text {
-  // These go first, since one could keep an accent apart from its letter.
-  showing = unicode.split_where(name, unicode.is_default_ignorable).join("")
-  unicode.words(unicode.name_key(showing)).join(" ")
-}
 
 // Takes the trainees' own names, in the order that they joined, and gives what to call each one.
 pub fn numbered(names: [Text]) -> List<Text> {

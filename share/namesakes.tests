@@ -12,8 +12,6 @@ test "names that look alike match" {
   expect numbered(["Zoë Hale", " Zoë Hale "]) == ["Zoë Hale", "Zoë Hale (2)"]
 }
 
-expect match_key("Zoe\u{200b}\u{308}") == match_key("Zoë")
-
 test "nobody's own name passes for another's with its (you)" {
   expect numbered(["Ann", "Ann (you)"]) == ["Ann", "Ann (you) (2)"]
   expect numbered(["Ann (you)", "Ann"]) == ["Ann (you)", "Ann (2)"]

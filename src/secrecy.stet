@@ -18,9 +18,9 @@ import ./taking_part
 import ./trials { Detail, Summary }
 
 // A refusal could give a secret away too.
-type Outcome<T> = replied(T) | refused(CallError) | failed(error.Error)
+type Answer<T> = replied(T) | refused(CallError) | failed(error.Error)
 
-fn outcome<T>(ask: fn() -> T fails CallError | error.Error) -> Outcome<T> {
+fn answer<T>(ask: fn() -> T fails CallError | error.Error) -> Answer<T> {
   :replied(ask() catch failure {
     return match failure {
       CallError(refusal) => :refused(refusal)
@@ -30,21 +30,21 @@ fn outcome<T>(ask: fn() -> T fails CallError | error.Error) -> Outcome<T> {
 }
 
 data Replies {
-  list: Outcome<List<Summary>>,
-  trial: Outcome<Detail>,
-  design: Outcome<Design?>,
-  starting_point: Outcome<StartingPoint>,
-  blank_starting_point: Outcome<StartingPoint>,
+  list: Answer<List<Summary>>,
+  trial: Answer<Detail>,
+  design: Answer<Design?>,
+  starting_point: Answer<StartingPoint>,
+  blank_starting_point: Answer<StartingPoint>,
 }
 
 // What `user` gets from every query about trials.
 fn replies(db: State, user: User, asked_id: Text) -> Replies {
   Replies {
-    list: outcome(() => trials.list(user, db)),
-    trial: outcome(() => trials.get(user, db, asked_id)),
-    design: outcome(() => designs.get(user, db, asked_id)),
-    starting_point: outcome(() => designs.starting_point(user, db, asked_id)),
-    blank_starting_point: outcome(() => designs.starting_point(user, db, none)),
+    list: answer(() => trials.list(user, db)),
+    trial: answer(() => trials.get(user, db, asked_id)),
+    design: answer(() => designs.get(user, db, asked_id)),
+    starting_point: answer(() => designs.starting_point(user, db, asked_id)),
+    blank_starting_point: answer(() => designs.starting_point(user, db, none)),
   }
 }
 
@@ -81,9 +81,9 @@ pub fn saving_shows_no_figures(
   trial = db.trials.get(id) else return proof_only(true)
   if trial.officer_id == user.id { return proof_only(true) }
 
-  before = outcome(() => try_saving(copy db, user, asked_id, change))
+  before = answer(() => try_saving(copy db, user, asked_id, change))
   db.figures.put(id, other)
-  after = outcome(() => try_saving(copy db, user, asked_id, change))
+  after = answer(() => try_saving(copy db, user, asked_id, change))
   proof_only(identical(before, after))
 }
 
@@ -114,9 +114,9 @@ pub fn handing_over_shows_no_figures(
   trial = db.trials.get(id) else return proof_only(true)
   if trial.officer_id == user.id { return proof_only(true) }
 
-  before = outcome(() => try_handing_over(copy db, copy tx, user, seen, to))
+  before = answer(() => try_handing_over(copy db, copy tx, user, seen, to))
   db.figures.put(id, other)
-  after = outcome(() => try_handing_over(copy db, copy tx, user, seen, to))
+  after = answer(() => try_handing_over(copy db, copy tx, user, seen, to))
   prove if seen.value.id == id { identical(before, after) }
   prove (before is :replied(_)) == (after is :replied(_))
   proof_only(identical(before, after))
@@ -173,9 +173,9 @@ pub fn handing_in_shows_no_layout(
 
   if author_id == user.id or not db.entries.has((id, author_id)) { return proof_only(true) }
 
-  before = outcome(() => try_handing_in(copy db, user, asked_id, replacing, offer))
+  before = answer(() => try_handing_in(copy db, user, asked_id, replacing, offer))
   db.entries.put((id, author_id), other)
-  after = outcome(() => try_handing_in(copy db, user, asked_id, replacing, offer))
+  after = answer(() => try_handing_in(copy db, user, asked_id, replacing, offer))
   proof_only(identical(before, after))
 }
 

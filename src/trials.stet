@@ -3,6 +3,7 @@ import unicode
 import server/backend { User }
 import server/private_rows { Private }
 import server/store
+import ../share/name_matching { match_key }
 import ../share/namesakes
 import ../share/plan { Figures, Plan }
 import ../share/stage { Stage }
@@ -100,9 +101,7 @@ export query get(user: User, db: State, id: Text) -> Detail {
   }
 
   // No two trainees are sent under one name. The screens and the spreadsheet have no other.
-  claim if succeeds {
-    result.trainees.all_distinct(it => namesakes.match_key(it.name))
-  }
+  claim if succeeds { result.trainees.all_distinct(it => match_key(it.name)) }
 
   trial = access.trial(db, user, id, :see)
   Detail {
@@ -160,7 +159,7 @@ fn roll_call(
     result.any(it => it.0 == trainee_id) == (roster.row((id, trainee_id)) is not none)
   }
 
-  claim result.all_distinct(it => namesakes.match_key(it.1))
+  claim result.all_distinct(it => match_key(it.1))
 
   ids = in_joining_order(roster, id)
   shown = namesakes.numbered(ids.map(it => names.get(it) else ""))

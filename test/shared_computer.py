@@ -20,7 +20,7 @@ EVERYTHING = """(async () => {
 TITLE = "document.querySelector('form.design input').value"
 
 
-def copies_stored(tab):
+def times_stored(tab):
     return wait_for("the storage", lambda: tab.run(EVERYTHING)).count("Top Field")
 
 
@@ -37,7 +37,7 @@ def come_to_the_form(tab, name):
 def leave_a_design(tab):
     tab.click("Fill in an example")
     tab.type("Title", "Top Field")
-    wait_for("the design and its copy to be stored", lambda: copies_stored(tab) >= 2)
+    wait_for("the design and its backup to be stored", lambda: times_stored(tab) >= 2)
 
 
 def reset_and_sign_in(server, tab, name):
@@ -49,18 +49,18 @@ def reset_and_sign_in(server, tab, name):
 
 
 def check_it_goes_for_good(tab):
-    wait_for("the design to be erased", lambda: copies_stored(tab) == 0)
+    wait_for("the design to be erased", lambda: times_stored(tab) == 0)
     come_to_the_form(tab, "admin")
     tab.wait_for_text("Hidden soil")
-    time.sleep(1)  # A copy would be put back a moment after the page opens.
-    assert tab.run(TITLE) == "" and copies_stored(tab) == 0
+    time.sleep(1)  # A backup would be put back a moment after the page opens.
+    assert tab.run(TITLE) == "" and times_stored(tab) == 0
 
 
 def sign_in_beside_her_form(tab):
     hers = tab.session
     tab.open_another()
     come_to_the_form(tab, "ann")
-    wait_for("the design to be erased", lambda: copies_stored(tab) == 0)
+    wait_for("the design to be erased", lambda: times_stored(tab) == 0)
     anns, tab.session = tab.session, hers
     tab.send("Page.bringToFront")
     time.sleep(1)
@@ -98,7 +98,7 @@ with running() as (server, tab):
     tab.sign_in("ann")
     check_it_goes_for_good(tab)
 
-    print("A crash has left just the copy.")
+    print("A crash has left just the backup.")
     leave_a_design(tab)
     end_the_session(tab)
     tab.visit("/")

@@ -1,4 +1,5 @@
-// Drawings of a field, and the parts that they share.
+// Drawings of a field, and the parts that they share. A plot's mark is the number of its block, and
+// a clue is drawn as an icon.
 import icons { Icon }
 import ../../share/blocks { Block }
 import ../../share/field { Clue, Grid, Place }
@@ -68,16 +69,16 @@ pub view PlotFace(grid: Grid, clues: [Clue], plot: Size, sown: Variety?, block: 
   }
   <BlockNumber block={block}/>
   if sown is some(variety) { <span class="letter">{letter(variety)}</span> }
-  <ClueMarks grid={grid} clues={clues} plot={plot}/>
+  <ClueIcons grid={grid} clues={clues} plot={plot}/>
 }
 
-pub view ClueMarks(grid: Grid, clues: [Clue], plot: Size) {
-  <span class="marks">
+pub view ClueIcons(grid: Grid, clues: [Clue], plot: Size) {
+  <span class="clue-icons">
     for i, clue in clues_at(grid, clues, plot) key i { <ClueIcon clue={clue}/> }
   </span>
 }
 
-// A slope is marked only at its foot, or it would cover the field.
+// A slope has an icon only at its foot, or it would cover the field.
 pub fn clues_at(grid: Grid, clues: [Clue], plot: Size) -> List<Clue> {
   clues.filter(clue => clue.strength(grid, plot) >= if clue.feature is :slope { 1.0 } else { 0.5 })
 }
@@ -85,7 +86,7 @@ pub fn clues_at(grid: Grid, clues: [Clue], plot: Size) -> List<Clue> {
 view ClueIcon(clue: Clue) {
   <span class="clue-icon feature-{clue.feature.name}">
     match clue.feature {
-      :slope => <SlopeMark foot={clue.place}/>
+      :slope => <SlopeIcon foot={clue.place}/>
       :wet => <Icon name={icons.droplet}/>
       :shade => <Icon name={icons.tree_deciduous}/>
       :stones => <Icon name={icons.mountain}/>
@@ -96,8 +97,8 @@ view ClueIcon(clue: Clue) {
 }
 
 // An arrow that points downhill, or a dip if the ground falls to the middle from every side.
-view SlopeMark(foot: Place) {
-  <svg class="slope-mark" viewBox="-12 -12 24 24" aria-hidden="true">
+view SlopeIcon(foot: Place) {
+  <svg class="slope-icon" viewBox="-12 -12 24 24" aria-hidden="true">
     if foot is :middle {
       <path class="dip" d="M-11 -5 C-4 -5 -6 7 0 7 S4 -5 11 -5"/>
     } else {
@@ -109,7 +110,7 @@ view SlopeMark(foot: Place) {
   </svg>
 }
 
-// A short key to the marks, for a map that has no briefing beside it.
+// A short key to the clues' icons, for a map that has no briefing beside it.
 pub view ClueKey(clues: [Clue]) {
   if not clues.is_empty() {
     <ul class="clue-key muted">

@@ -17,7 +17,7 @@ view HomeScreen() at "/" in Shell {
   <main class="flow">
     <header>
       <h1>"Your trials"</h1>
-      <JoinForm code="" is_main={not @is_officer}/>
+      <TrialCodeForm code="" is_main={not @is_officer}/>
       if @is_officer {
         <a class="button primary" href="/new"><Icon name={icons.plus}/>"New trial"</a>
       }
@@ -48,11 +48,11 @@ view JoinScreen(code: Text) at "/join/{code}" in Shell {
   <main class="flow narrow">
     <h1>"Join a trial"</h1>
     <p>"The others in it will see your name, and your layout once all of them are locked."</p>
-    <JoinForm code={code} is_main={true}/>
+    <TrialCodeForm code={code} is_main={true}/>
   </main>
 }
 
-view JoinForm(code: Str, is_main: Bool) {
+view TrialCodeForm(code: Str, is_main: Bool) {
   // allow(unchecked-edit): the code comes from a link, and replaces nothing.
   <form
     class="join"

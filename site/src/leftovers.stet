@@ -21,7 +21,7 @@ task erase_others_designs {
   has_changed_hands = Storage.get(:device, "last account") is some(last) and last != id
 
   // This isn't done at every start, since a page test that uses IndexedDB needs Chromium.
-  if had_texts or has_changed_hands { await erase_others_copies(id) }
+  if had_texts or has_changed_hands { await erase_others_backups(id) }
   _ = Storage.set(:device, "last account", id)
 }
 
@@ -43,8 +43,8 @@ fn author_of(key: Str) -> Str? {
   area.strip_suffix(":unsent")
 }
 
-// Stet keeps these against a crash, and would put the texts back from them.
-fn erase_others_copies(id: Text) {
+// Stet keeps these in case of a crash, and would put the texts back from them.
+fn erase_others_backups(id: Text) {
   for database in await window.indexed_db.databases() {
     name = database.name else continue
     if name.strip_prefix("stet-unsent-files/") is some(owner) and owner != id and owner != "" {

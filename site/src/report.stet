@@ -7,7 +7,7 @@ import ../../share/harvest { Harvest, Pair }
 import ../../share/plan { Plan, Tonnes, Variety }
 import ./block_map { BlockNumber }
 import ./block_report { BlockReport }
-import ./field_map { ClueKey, ClueMarks, Stake, VarietyName }
+import ./field_map { ClueKey, ClueIcons, Stake, VarietyName }
 import ./rank_chart { RankChart }
 import ./soil_map { SoilKey, SoilShade }
 import ./words
@@ -48,7 +48,7 @@ pub view HarvestedPlot(plan: Plan, harvest: Harvest, plot: Size, block: Block?) 
 
   <SoilShade bonus={@bonus} widest={soil_map.widest(harvest.figures.soil)}/>
   <Stake variety={harvest.layout.plots[plot]}/>
-  <ClueMarks grid={plan.grid} clues={plan.clues} plot={plot}/>
+  <ClueIcons grid={plan.grid} clues={plan.clues} plot={plot}/>
   <b class="figure">"{harvest.plot_yield(plot)}"</b>
   <small class="bonus">"soil {words.signed(@bonus)}"</small>
   <BlockNumber block={block}/>

@@ -1,16 +1,16 @@
-// Signing in and joining. Either one loads the page afresh, at the same address.
+// Signing in, and making an account. Either one loads the page afresh, at the same address.
 import calls
 import ../../share/joining { anyone_may_join }
 import ../../src/account
 import ./layout { Field }
 
 pub view SignInForm() {
-  var is_joining = false
+  var is_signing_up = false
 
   <div class="card stack sign-in">
     <h2>"Welcome to Fair Trial"</h2>
-    if @is_joining {
-      <JoinForm/>
+    if @is_signing_up {
+      <SignUpForm/>
     } else {
       <form on.submit={await Server.account.sign_in(form)}>
         <Field label="Email" name="email" type="email" required autocomplete="username"/>
@@ -27,15 +27,15 @@ pub view SignInForm() {
       </form>
     }
     if anyone_may_join {
-      <button on.click={@is_joining = not @is_joining}>
-        if @is_joining { "Back" } else { "Create an account" }
+      <button on.click={@is_signing_up = not @is_signing_up}>
+        if @is_signing_up { "Back" } else { "Create an account" }
       </button>
     }
   </div>
 }
 
 // The server first answers by mailing a code. The form is then sent again with that.
-view JoinForm() {
+view SignUpForm() {
   var needs_code = false
 
   action join(name: account.UserName, email: Text, password: Text, code: Text?) {

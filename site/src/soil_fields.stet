@@ -4,7 +4,7 @@ import icons { Icon }
 import ../../share/field { Clue, Grid, max_side, Side }
 import ../../share/plan { SoilBonus, TrueYield }
 import ./chance
-import ./field_map { ClueMarks, FieldFrame }
+import ./field_map { ClueIcons, FieldFrame }
 import ./soil_map { SoilShade }
 import ./suggestions { Unevenness }
 
@@ -64,7 +64,7 @@ pub view SoilFields(
           if @soil[row][column].value() is some(bonus) {
             <SoilShade bonus={bonus} widest={@widest}/>
           }
-          <ClueMarks grid={@grid} clues={clues} plot={plot}/>
+          <ClueIcons grid={@grid} clues={clues} plot={plot}/>
           <input
             aria-label="Bonus in row {row + 1}, column {column + 1}"
             value={edit @soil[row][column]}

@@ -1,6 +1,6 @@
 // Drawings of what's under a field.
 import ../../share/plan { Figures, Plan, SoilBonus, Tonnes }
-import ./field_map { ClueMarks, FieldFrame, VarietyName }
+import ./field_map { ClueIcons, FieldFrame, VarietyName }
 import ./words
 
 // The size of the bonus that's furthest from zero, which gets the deepest shade.
@@ -31,7 +31,7 @@ pub view FiguresOverview(plan: Plan, figures: Figures) {
         for plot, bonus in figures.soil key plot {
           <div class="plot bare">
             <SoilShade bonus={bonus} widest={@deepest}/>
-            <ClueMarks grid={plan.grid} clues={plan.clues} plot={plot}/>
+            <ClueIcons grid={plan.grid} clues={plan.clues} plot={plot}/>
             <b class="figure">{words.signed(bonus)}</b>
           </div>
         }

@@ -26,7 +26,7 @@
 /* As in a plot with a figure, each part has a cell of its own, and the plot grows if it has to. */
 .plot:has(> .block-number):not(:has(> .figure)) {
   display: grid;
-  grid-template: "block" 1fr "letter" auto "marks" 1fr / minmax(0, 1fr);
+  grid-template: "block" 1fr "letter" auto "icons" 1fr / minmax(0, 1fr);
   gap: 0;
   width: 100%;
   min-height: auto;
@@ -34,5 +34,5 @@
   overflow: clip;
 }
 .block-number ~ .letter { position: relative; grid-area: letter; line-height: 1.1 }
-.block-number ~ .marks { position: relative; grid-area: marks; inset: auto; align-self: end; padding: 0 4cqi 4cqi }
+.block-number ~ .clue-icons { position: relative; grid-area: icons; inset: auto; align-self: end; padding: 0 4cqi 4cqi }
 .plot:has(> .figure) > .block-number { border-radius: 0 0.35em 0 0; align-self: end }

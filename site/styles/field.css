@@ -79,9 +79,9 @@
   color: #fff;
 }
 .clue-icon svg { width: 62%; height: auto }
-.slope-mark { fill: none; stroke: currentColor; stroke-width: 2.5; stroke-linecap: round; stroke-linejoin: round }
-.marks { position: absolute; inset: auto 4cqi 4cqi; display: flex; flex-wrap: wrap-reverse; gap: 2cqi }
-.marks .clue-icon { width: min(28cqi, 1.5rem) }
+.slope-icon { fill: none; stroke: currentColor; stroke-width: 2.5; stroke-linecap: round; stroke-linejoin: round }
+.clue-icons { position: absolute; inset: auto 4cqi 4cqi; display: flex; flex-wrap: wrap-reverse; gap: 2cqi }
+.clue-icons .clue-icon { width: min(28cqi, 1.5rem) }
 
 .clues { display: grid; gap: 0.75rem; margin: 0; padding: 0 }
 .clues li { display: flex; align-items: center; gap: 0.75rem }
@@ -96,8 +96,8 @@
 .thumbnail .north { display: none }
 .thumbnail .plots { height: 9rem; gap: 2px }
 .thumbnail .plot { aspect-ratio: auto; border-radius: 3px }
-.thumbnail .marks .clue-icon { width: 0.85rem }
-.thumbnail .marks { inset: auto 2px 2px }
+.thumbnail .clue-icons .clue-icon { width: 0.85rem }
+.thumbnail .clue-icons { inset: auto 2px 2px }
 
 /* Poor soil is orange and rich soil is teal, which people who are color-blind can tell apart too. */
 :root { --poor-soil: #dd8f45; --plain-soil: #f7f2e4; --rich-soil: #45ab9b }
@@ -108,7 +108,7 @@
 /* Each part of a plot with a figure has a cell of its own, so the plot grows if many clues share it. */
 .plot:has(> .figure) {
   display: grid;
-  grid-template: "stake marks" 1fr "figure figure" auto "bonus bonus" 1fr "block block" auto / auto minmax(0, 1fr);
+  grid-template: "stake icons" 1fr "figure figure" auto "bonus bonus" 1fr "block block" auto / auto minmax(0, 1fr);
   gap: 0;
   align-items: start;
   justify-content: stretch;
@@ -117,7 +117,7 @@
   align-self: stretch;
   overflow: clip;
 }
-.plot:has(> .figure) > .marks { position: relative; grid-area: marks; inset: auto; flex-wrap: wrap; justify-content: end; padding: 3cqi 3cqi 0 0 }
+.plot:has(> .figure) > .clue-icons { position: relative; grid-area: icons; inset: auto; flex-wrap: wrap; justify-content: end; padding: 3cqi 3cqi 0 0 }
 .figure { position: relative; grid-area: figure; font-size: clamp(0.7rem, 24cqi, 1.5rem); line-height: 1.2; text-align: center }
 
 .soil-key { display: flex; align-items: center; justify-content: center; gap: 0.6rem; max-width: none; font-size: 0.8rem }

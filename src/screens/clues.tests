@@ -23,15 +23,15 @@ fn sign(pixels: F64) -> Int {
   if pixels > 0.5 { 1 } else if pixels < -0.5 { -1 } else { 0 }
 }
 
-// The way that each slope's mark points, as it's drawn.
+// The way that each slope's icon points, as it's drawn.
 fn pointing(tab: BrowserTab, within: Str) -> List<(Int, Int)> {
-  marks = tab.bounding_boxes(css("{within} .clue-icon.feature-slope"))
+  icons = tab.bounding_boxes(css("{within} .clue-icon.feature-slope"))
   heads = tab.bounding_boxes(css("{within} .clue-icon.feature-slope .arrowhead"))
-  List.filled_by(marks.size, i => bearing(marks[i], heads[i]))
+  List.filled_by(icons.size, i => bearing(icons[i], heads[i]))
 }
 
-// The features that are marked on each plot.
-fn marks_of(tab: BrowserTab) -> List<List<Feature>> {
+// The features that have an icon on each plot.
+fn icons_of(tab: BrowserTab) -> List<List<Feature>> {
   List.filled_by(tab.count(css(".plot")), i => Feature.all.filter(feature => {
     tab.count(css(".plot:nth-child({i + 1}) .clue-icon.feature-{feature.name}")) > 0
   }))
@@ -45,7 +45,7 @@ fn slope_and_wet_corner(foot: Place) -> Design {
   Design { ..sample_design(), clues }
 }
 
-test "a slope's mark points to its foot, on the field and in the list of clues" with test_tabs {
+test "a slope's icon points to its foot, on the field and in the list of clues" with test_tabs {
   set_time_limit(120s)
   (foot, downhill) = each((Place.east, (1, 0)), (Place.south_west, (-1, 1)))
   play(() => {
@@ -56,20 +56,20 @@ test "a slope's mark points to its foot, on the field and in the list of clues" 
   })
 }
 
-test "the harvested field marks each clue where the sown field did" with test_tabs {
+test "the harvested field shows each clue where the sown field did" with test_tabs {
   play(() => {
     course = course_on(slope_and_wet_corner(:east))
-    sown = marks_of(course.trainee("ann").open_tab("/trials/{course.id}"))
+    sown = icons_of(course.trainee("ann").open_tab("/trials/{course.id}"))
     expect sown == [[:wet], [:wet], [:slope], [:wet], [], [:slope]]
     tab = revealed_tab(course, "ABC ABC")
-    expect marks_of(tab) == sown
+    expect icons_of(tab) == sown
     expect tab.texts(css(".clue-key li"))
       == ["Slope down to the east edge", "Wet ground in the north-west corner"]
     expect tab.texts(css(".figure")) == ["8.0", "8.5", "7.8", "8.4", "8.7", "8.0"]
   })
 }
 
-test "every slope's mark points from the field's middle to its foot, or is a dip there"
+test "every slope's icon points from the field's middle to its foot, or is a dip there"
     with test_tabs {
   set_time_limit(120s)
   play(() => {
@@ -94,7 +94,7 @@ test "every slope's mark points from the field's middle to its foot, or is a dip
   })
 }
 
-test "every map that has figures marks all the clues, and no mark covers anything" with test_tabs {
+test "every map that has figures shows all the clues, and no icon covers anything" with test_tabs {
   set_time_limit(120s)
   play(() => {
     tab = revealed_tab(course_on(crowded_design()), "AB".repeat(32))

@@ -97,8 +97,8 @@ test "the field shows each clue where it lies" with test_tabs {
     tab = course.officer.open_tab("/trials/{course.id}")
     tab.click(role(:tab, "Field"))
     expect tab.texts(css(".clues b")) == ["Slope down to the east edge"]
-    marks = List.filled_by(6, i => tab.count(css(".plot:nth-child({i + 1}) .clue-icon")))
-    expect marks == [0, 0, 1, 0, 0, 1]
+    icons = List.filled_by(6, i => tab.count(css(".plot:nth-child({i + 1}) .clue-icon")))
+    expect icons == [0, 0, 1, 0, 0, 1]
     expect tab.attribute(css(".plot:nth-child(3) .tint"), "style")?.contains("0.45") == true
     expect tab.is_visible("Varieties, with 2 plots each")
     expect tab.texts(css(".variety-name")) == ["A Alder", "B Birch", "C Cedar"]

@@ -1,0 +1,1 @@
+expect match_key("Zoe\u{200b}\u{308}") == match_key("Zoë")
