@@ -3,7 +3,8 @@
 // A code is read aloud or off a projector, so this leaves out 0, O, 1, I and L.
 const alphabet = "23456789ABCDEFGHJKMNPQRSTUVWXYZ"
 
-// There are about 850 billion codes, which is too many to guess one.
+// That makes about 850 billion codes. Wrong guesses aren't limited, so a program could hit one in
+// time.
 const length = 8
 
 pub fn draw() -> Text {

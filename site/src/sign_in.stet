@@ -1,6 +1,5 @@
 // Signing in, and making an account. Either one loads the page afresh, at the same address.
 import calls
-import ../../share/joining { anyone_may_join }
 import ../../src/account
 import ./layout { Field }
 
@@ -26,11 +25,9 @@ pub view SignInForm() {
         <a href="/forgot-password" rel="external">"Forgot your password?"</a>
       </form>
     }
-    if anyone_may_join {
-      <button on.click={@is_signing_up = not @is_signing_up}>
-        if @is_signing_up { "Back" } else { "Create an account" }
-      </button>
-    }
+    <button on.click={@is_signing_up = not @is_signing_up}>
+      if @is_signing_up { "Back" } else { "Create an account" }
+    </button>
   </div>
 }
 

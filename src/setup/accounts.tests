@@ -7,7 +7,6 @@ import server/scenarios {
   Checkpoint, Reply, TestClient, anonymous, as_user, becomes_true, checkpoint, day, last_as_reply,
   wait,
 }
-import ../../share/joining { anyone_may_join }
 import ../account
 import ../people
 import ../reset
@@ -15,7 +14,6 @@ import ../roles { Role }
 
 // `name` makes their address, and is their account's name too unless they're `called` another.
 pub fn joined(name: Str, called: Str? = none) -> TestClient {
-  if not anyone_may_join { return invited(name, called: called).0 }
   since = checkpoint()
   _ = post_join(name, none, called: called)
   as_user(name).with_login(post_join(name, mailed_code(name, since), called: called))
@@ -57,11 +55,6 @@ pub fn mailed_code(name: Str, since: Checkpoint) -> Text {
 }
 
 pub fn join_by_form(tab: BrowserTab, name: Str) {
-  if not anyone_may_join {
-    _ = invited(name)
-    return sign_in_by_form(tab, name, "a-password")
-  }
-
   tab.click("Create an account")
   tab.type("Email", "{name}@example.com")
   tab.type("Name", name)
