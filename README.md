@@ -1,20 +1,46 @@
 # Fair Trial
 
-A web app that teaches trainee crop testers how uneven soil distorts a variety trial.
+Fair Trial is a web app that teaches trainee crop testers how uneven soil distorts a variety trial.
 
-An officer designs a small field, with clues that trainees can see, and soil bonuses and true yields that they can't. Trainees join by a code, and each sows the field, in blocks if they choose to or she requires it. She locks the layouts, the group discusses them, and she reveals the harvest. Everyone then sees what each layout would have yielded, and which pairs of varieties it put in the wrong order. Any blocks are judged apart from luck, by their worst case and by 200 fresh draws within them. Everyone can go on to swap plots, and to see how strips, random layouts and blocks fare on the same soil. At any stage, an officer can hand her trial over to a colleague.
-
-NOTES.md has the rules, and what was decided where SPEC.md is silent.
+A trials officer designs a small field. She gives each plot a hidden soil bonus and each variety a hidden true yield, and offers clues such as a slope or a wet corner. Each trainee then decides which variety to sow in each plot. At the reveal, everyone sees what each layout would have harvested, and which pairs of varieties it would have put in the wrong order.
 
 ## Starting it
+Run this in the project's folder, and open http://127.0.0.1:8081.
 
     ADMIN_EMAIL=you@example.com ADMIN_PASSWORD=choose-a-long-one stet run --watch
 
-Open http://127.0.0.1:8081, sign in, and press **New trial** and then **Fill in an example**. To be a trainee too, create an account in a private window. The code that would be mailed is printed in the terminal. An admin makes officers on the People screen, and can demote or disable any other admin. The server also starts with no settings, but then has no admin.
+Sign in with that address and password. You're then an admin, who can do all that an officer can. An admin also makes officers on the People screen, and can demote or disable any other admin.
 
-    stet prove              # proves the claims
-    stet test --scripts     # runs the tests, which need Node 22.15 or later, Python 3.10 and Chromium
-    stet accept             # records the saved types, after they change
+## Running a lesson
+This small lesson has a field of two terraces, and the southern one has much richer soil.
+
+1. **Design the trial.** Press **New trial**. Enter the title Terraces and the crop Winter wheat. Remove variety D, and name the others Alder, Birch and Cedar, with true yields of 9.0, 8.7 and 8.4. Press **Add a clue**, and choose Slope and south edge. Choose 2 rows and 3 columns, type these bonuses, and press **Save draft**.
+
+       0.0  0.1  0.2
+       1.0  1.1  1.2
+
+2. **Open it.** Press **Open to trainees** and then **Open it**. The screen shows the code that trainees join with.
+
+3. **Sow it as Ann.** In a private window, press **Create an account** and make one for Ann. On your own machine, the email that confirms her address is printed in the terminal. Enter the trial's code and press **Join trial**. Click the north-west plot and type `abccba`, which sows ABC in the north row and CBA in the south. Press **Mark blocks** and then **Blocks along the rows**. A block is a group of plots whose soil looks alike, and it has every variety once. Press **Hand in**.
+
+4. **Sow it as Bo.** Sign out in that window, and make an account for Bo. Join in the same way, type `abacbc`, and hand that in with no blocks.
+
+5. **Lock it.** In your first window, press **Lock the layouts**. Everyone now sees both layouts, so ask the group which they would trust.
+
+6. **Reveal it.** Press **Reveal the harvest** and then **Reveal it**.
+
+The **Harvest** tab shows one layout at a time, which you choose under **Layout by**. Expect these averages, in tonnes per hectare. A layout's distortion is how much more soil bonus its luckiest variety got than its unluckiest, for each plot.
+
+| Layout by | Alder | Birch | Cedar | Distortion | Pairs in the wrong order |
+|-|-|-|-|-|-|
+| Ann | 9.60 | 9.30 | 9.00 | 0.00 | None |
+| Bo | 9.10 | 9.30 | 9.50 | 1.00 | 3 of 3 |
+
+Ann gave every variety a plot on each terrace. Bo put all his Alder on the poor one and all his Cedar on the rich one, so the worst variety looks the best. Ann's harvest also judges her blocks: no layout in them has a distortion above 0.20, where one with no blocks can have 1.10.
+
+The **Group** tab compares the layouts and offers a spreadsheet, and **What if?** lets anyone swap plots. **Methods** draws 200 layouts by each of the usual methods. Here, "Completely random" gets a pair wrong in 103 of them, and "Blocks along the rows" in none.
+
+For a larger field, press **Fill in an example** in step 1. An officer can also require blocks, reopen a locked trial, copy a trial for another group, or hand it over to a colleague. NOTES.md has the rules.
 
 ## Before you run a trial
 - **Reopening lets trainees copy.** The lock shows everyone all the layouts. If you then reopen the trial, anyone can hand in a layout that they saw.
@@ -29,96 +55,37 @@ Open http://127.0.0.1:8081, sign in, and press **New trial** and then **Fill in 
 ## Known limits
 - Names that are made to look alike, by another alphabet, a blank symbol or a change of direction, count as different. That goes for trainees and for varieties.
 - A former officer's copy form may save once the original has been deleted.
-- In the design form, four or more marks in one plot can overlap its bonus.
+- In the design form, four or more clues' icons in one plot can overlap its bonus.
 - A draft shows its figures without asking, even if it's a copy of a running trial.
 - A list of hundreds of trials takes seconds to appear.
 - A name can't be changed once its account is in use.
 - Inviting someone again replaces their role.
 
-## What's proved
-The proofs cover what the server saves and sends, and the sums. What the screens then show is only tested. The proofs take Stet's store and sign-in on trust, and say nothing of how long a reply takes, or of a call that panics.
+## What's proved and what's tested
+These things are proved for every input. The proofs take Stet's store and sign-in on trust, and say nothing of how long a reply takes, or of a call that panics.
 
-Of every change that anyone can ask the server for, in src/state.stet:
-- A saved layout fills its trial's field, and gives every variety the same number of plots.
-- If a saved layout has blocks, they're numbered from 1 with no gaps, and every plot is in just one. Each is in one piece, joined by sides, and has every variety exactly once. If its trial requires blocks, it has them.
-- Only its author saves a layout, in a trial that they've joined, while that's open. Nobody removes one.
-- People only add themselves to a trial, and never to one that is or was their own. Until the reveal, it isn't handed to anyone who has joined it. A trial that someone has joined isn't deleted.
-- A trial's figures and its plan, which is all of its design that trainees see, change only while it's a draft, and only by its officer. That includes whether it requires blocks. Only she or an admin changes its stage.
-- A trial has exactly one officer, though her account may since have been disabled or demoted. Only she hands it over, and that leaves its plan, figures, stage and code as they were.
-- A reveal comes only after a lock, and is final. No trial goes back to being a draft.
-- Every trial has figures, with a bonus for each of its plots and a true yield for each of its varieties. They belong to its officer, and are deleted with the trial.
+- A layout is saved only if it fills the field with equal shares and keeps the rules for blocks. Only its author saves it, while the trial is open, and it's saved just as it was sent. Such a layout from a trainee who has joined is only refused if their screen was out of date.
+- A trial's stages come in order, and a reveal is final. Only its officer changes its design, and only while it's a draft. Only she or an admin moves it on.
+- Only its officer hands a trial over, and that changes none of its design, stage, code, trainees or layouts.
+- People only add themselves to a trial, and never to one that is or was their own. A trial that someone has joined isn't deleted.
+- A trial is sent only to its officer, to those who have joined it, and to admins once it's been opened.
+- Until the reveal, listing, viewing, editing, copying or handing over a trial tells nobody but its officer anything of its figures. A copy that has the same figures can still give them away.
+- While a trial is open, listing, viewing or copying it, or handing in a layout, tells nobody anything of someone else's layout, except that it was handed in.
+- Each plot yields its variety's true yield plus its soil bonus, whatever the blocks are. The wrong pairs are just those in which the truly better variety harvests less. Dead heats, distortion, luck, the rounding of averages and a set of blocks' worst case follow their rules too.
+- No two trainees in a trial are sent under matching names, and a design is refused if two varieties' names match. What counts as a match is only tested.
 
-Of what's saved and sent, in src/designs.stet, src/running.stet, src/taking_part.stet and src/trials.stet:
-- Joining puts someone in just the trial whose code they typed. Tidying its spaces, hyphens and case is only tested.
-- A trial that's moved on goes to the stage that was asked for. Moving or deleting one changes no other's stage or plan.
-- While a trial is open, anyone who has joined can hand in any layout that fills the field with equal shares and keeps the rules for blocks. It can only be refused if their screen was out of date about what they last handed in.
-- A new design or a layout that's accepted is saved unaltered, blocks and all. After an edit, the design that's sent back is the one that was saved. That it has her changes is only tested.
-- A trial is listed for, and sent to, just these people: its officer unless she's been demoted, those who have joined it, and admins once it's been opened. Only its officer and admins get its code with it.
-- Only its officer is sent its design, to copy it, or to edit it while it's a draft. An officer isn't refused the form for a copy because its trial has been deleted, and is never told that a trial which is or was hers has gone while it's still there.
-- A trial is sent with the plan and the stage that were saved, and after the reveal with its own figures. The name after "run by" is only tested.
-- Its list of trainees has everyone who has joined, and nobody else. From the lock onward, it has every layout that was handed in, with its blocks, under the account that handed it in. Who is marked "(you)" or "Handed in" is only tested.
-- No two trainees in that list have the same name. It's only tested that case, extra spaces and characters that don't show are ignored, that each gets their own name with the right number, and that a later joiner never changes it.
+Three things are checked as the server runs, and aren't proved. Only staff can set someone else's name, each value that's received has to be within its limits, and data from another release has to fit together before the server starts on it.
 
-Of handing over, in src/handover.stet, src/designs.stet and src/people.stet:
-- A handover is accepted just when the trial's officer asks for it, her screen has the trial's latest version, and she picks another officer or admin who isn't disabled. Until the reveal, that mustn't be someone who has joined. That an edit or a change of stage puts older screens out of date is only tested.
-- The trial and its figures then belong to the colleague who was picked, and older screens are out of date. No other trial changes, and nor does who has joined, or any layout.
-- A former officer can't save a copy of the trial, unless it has come back to her or been deleted. That relies on the form saying which trial it copies, which is only tested. Nothing stops her from typing the same design again.
-- An invitation isn't deleted while its colleague has a trial.
+The rest is only tested. That includes all that the screens show and the forms send, the 200 draws, the worst case with no blocks, the spreadsheet, unsent work, and keeping figures off a projector. It also includes races, lost replies and restarts, and that no other call gives away figures or layouts.
 
-Of what's hidden, in src/secrecy.stet and src/main.stet. Each rule is about one trial, and doesn't stop a copy with the same figures from giving it away:
-- Until the reveal, nobody but a trial's present officer can learn anything of its figures by listing, viewing, editing, copying or handing over a trial. Not even a refusal depends on them.
-- While a trial is open, nobody but a layout's author can learn anything of its plots, blocks or reasoning by listing, viewing or copying a trial, or by handing in their own. They can tell that one was handed in. After a reopening, they've already seen it.
-- No other call looks inside saved figures or layouts. That no call copies them to where others can see them, or gives them away by comparing them, is only tested.
+## Working on it
+    stet prove              # proves the claims
+    stet test --scripts     # runs the tests, which need Node 22.15 or later, Python 3.10 and Chromium
+    stet accept             # records the saved types, after they change
 
-Of a design, in share/design.stet:
-- Its check accepts just those that are within the limits in NOTES.md. It compares varieties' names by the same code as trainees'. That this ignores case, extra spaces and characters that don't show is only tested.
-- Each plot keeps the bonus that the officer put in its row and column, and each variety keeps its name and its true yield. Putting the plan and the figures back together gives her design again.
+The server is in src/, the page is in site/, and what they both use is in share/. AGENTS.md says where to start.
 
-Of the sums, in share/:
-- The check on a layout accepts just those that fill the field with equal shares of the trial's varieties.
-- The check on blocks accepts just those that keep the rules above. What a refusal says is only tested.
-- A plot yields its variety's true yield plus its soil bonus. In a design that passes its check, that's never below zero.
-- The wrong pairs are just those in which the truly better variety harvests less. In each of them, the worse variety had the better soil. The dead heats are just those that truly differ and harvest the same.
-- No pair is listed twice, or as both wrong and a dead heat.
-- Distortion is the gap between the soil that the luckiest variety got and the unluckiest's. A layout with none gets every pair right.
-- A layout is lucky just if it has every pair right, and its distortion is more than the gap between some two different true yields.
-- A layout's averages are rounded to the nearest hundredth, with a half going upward. That never reverses an order, and a true yield and its rounded soil add up to its rounded harvest.
-- The average distortion of a method or a set of blocks is rounded in the same way, in site/src/methods.stet. The 200 draws, and adding them up, are only tested.
-- No layout in a set of accepted blocks has more distortion than their worst case, and some layout in them has just that much. The worst case with no blocks is only tested, against every layout of some small fields.
-- A trainee's harvest is worked out from just the trial's figures and the plots that they sowed, in site/src/results.stet. So blocks can't change it, or its wrong pairs, distortion or luck. That every layout gets a harvest is only tested.
-- Ordering the harvests for the group's table loses none of them, and puts the least distortion first, in site/src/group.stet.
-
-Of the page, in site/src/app.stet:
-- Only the frame that has the "Sign out" button can sign anyone out, which is what erases their unsent work. That the work then outlasts a password reset is only tested.
-
-## What's checked as it runs
-- Only staff can set someone else's name. That's checked after each change, and isn't proved.
-- The limits on one value, such as a yield's range, a title's length or a layout's equal shares, are checked whenever one is received.
-- If another release saved the data, the server checks at its start that every trial has figures, and that they and its layouts fit it, blocks and all. If not, it doesn't start. The other rules are about changes, and say nothing of older rows.
-
-## What's only tested
-- All that the screens show, and that the forms send what was typed. The page works out each harvest with the proved code, and tests compare what it draws with answers that were worked out by hand. That includes the headline, the notes on luck and dead heats, and sorting a table by a column.
-- That an officer's screen asks before it shows a running trial's figures, that a tab that she left open stops showing them, and that unsaved work outlasts a reload, a stray click or the end of a session.
-- That an unsaved copy outlasts its trial, and is offered in her list with no figure. site/src/copies.stet finds its changes by the name that Stet keeps them under, and src/screens/copies.tests fails if a new Stet changes that.
-- That someone who resets her password isn't let into the account that was signed in at that browser.
-- That a trial which was saved with two matching variety names still runs, and can be edited or copied.
-- Who is offered as a colleague, what a refused handover says, that a former officer's open tabs stop showing the figures, and that trainees keep their unsent work. That a trial from before there were handovers can be handed over was checked by hand.
-- That a sign-out erases unsaved work, and that no other account is shown it. Another account's sign-in erases an unsaved design too. Stet has no call for that, so site/src/leftovers.stet goes by the names that Stet stores it under. test/shared_computer.py searches a real browser's storage, and fails if a new Stet changes them.
-- Marking blocks, and undoing that. That lots drawn within blocks keep what's sown, and give each way of completing them about equally often.
-- The blocks' records, and that the same blocks have the same one however they're numbered or sown. test/largest_group.py times the group's table for 40 sets of blocks.
-- That a form for editing or copying starts from the saved design, and that resizing a field loses no bonus.
-- Where things are drawn: that long names fit a phone, that a slope's mark points downhill, that no mark covers a figure outside the design form, and that no block's number or outline covers anything. These are measured in Chromium.
-- The rank chart, the comparison of methods with its averages, and the spreadsheet.
-- That the server accepts a valid design, code, change of stage or deletion.
-- That no call tells a stranger that a trial exists.
-- What happens with old screens, races, lost replies and restarts.
-
-## Finding your way
-- share/ has what the server and the page both use: the field, the design, the layout, its blocks and their worst case, the harvest and the numbering of namesakes.
-- src/ is the server. Start at state.stet for the data and its rules, and access.stet for who may see what. The tests in src/screens/ drive the page against it.
-- site/ is the page, which starts in site/src/app.stet.
-
-The page uses Stet's look, data tables, tabs, dialogs, combobox, toasts, shortcuts, undo, drafts and icons. It hides the list of drafts whose form has gone, which would show figures with no warning. The field and its blocks are drawn by hand, though its arrow keys use extra/data_table/cells. That package's grid edits records in columns and isn't a map, and extra/sortable shifts every item along, where a swap has to move just two plots. A slope's mark is drawn by hand too, since the icons have no dip.
+The page uses Stet's look, data tables, tabs, dialogs, combobox, toasts, shortcuts, undo, drafts and icons. It hides Stet's list of unsaved drafts, which would show figures with no warning. The field is drawn by hand, since extra/data_table's grid isn't a map, and extra/sortable shifts every item along where a swap moves just two. So is a slope's icon, since Stet's icons have no dip.
 
 ## Putting it online
 Stet's pages are experimental.
