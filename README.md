@@ -64,7 +64,7 @@ For a larger field, press **Fill in an example** in step 1. An officer can also 
 ## What's proved and what's tested
 These things are proved for every input. The proofs take Stet's store and sign-in on trust, and say nothing of how long a reply takes, or of a call that panics.
 
-- A layout is saved only if it fills the field with equal shares and keeps the rules for blocks. Only its author saves it, while the trial is open, and it's saved just as it was sent. Such a layout from a trainee who has joined is only refused if their screen was out of date.
+- A layout is saved only if it fills the field with equal shares and keeps the rules for blocks. Only its author saves it, while the trial is open, and it's saved just as it was sent. Until the lock, such a layout from a trainee who has joined is only refused if their screen was out of date.
 - A trial's stages come in order, and a reveal is final. Only its officer changes its design, and only while it's a draft. Only she or an admin moves it on.
 - Only its officer hands a trial over, and that changes none of its design, stage, code, trainees or layouts.
 - People only add themselves to a trial, and never to one that is or was their own. A trial that someone has joined isn't deleted.

@@ -43,8 +43,8 @@ pub fn trial(db: State, user: User, id: Str, action: Action) -> Trial {
   visible = visible_trial(db, user, id)
 
   // A former officer is told that she handed it over, in place of the two refusals that would
-  // puzzle her: that it has gone, and that it's only for its officer. But if she's an admin she can
-  // still see it and run it, so she mustn't be stopped from those.
+  // puzzle her: that it has gone, and that it's only for its officer. It isn't checked otherwise,
+  // since if she's an admin she may still see it and run it.
   if visible is none or action is :design { check_not_handed_over(db, user, id) }
   found = visible else fail calls.not_found(refusals.no_such_trial)
   Standing { is_its_officer, may_run, takes_part } = standing(db, user, id, found)

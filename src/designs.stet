@@ -22,8 +22,8 @@ export query get(user: User, db: State, id: Text) -> Design? {
 // A trial to copy. Its stage tells the page whether a group is still working on these figures.
 pub data Original { design: Design, stage: Stage }
 
-// `original` is none if the trial has been deleted, or the officer can't tell that it hasn't. That
-// isn't a refusal, which would take an unsaved copy's form away.
+// `original` is none if the trial has been deleted, or is one that she isn't meant to know of.
+// That isn't a refusal, which would take an unsaved copy's form away.
 pub type StartingPoint = blank | copy_of(id: Text, original: Original?)
 
 // What the form for a new trial starts from. `like` is the id of a trial to copy.
