@@ -142,8 +142,9 @@ pub fn a_layout_fits_its_trial(before: State, after: State, edit checks: Checks)
   proved require is_kept
 }
 
-// A change to either table could part a trial from its figures. State.is_valid has the proof.
-pub fn a_trial_has_its_figures(before: State, after: State, edit checks: Checks) {
+// A change to either table could part a trial from its figures. It's inline so that the proof of
+// State.is_valid, in State.invariants, can see these guards.
+pub inline fn a_trial_has_its_figures(before: State, after: State, edit checks: Checks) {
   State { trials, figures, .. } = after
   checks.guard_rule(
     "a trial is saved and deleted with figures that fit it",
